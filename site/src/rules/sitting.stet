@@ -1,0 +1,134 @@
+// All that the whip enters about a day: the parties, their members, the votes and the requests.
+import unicode
+import ./house { Member, MemberId, Position, Request, RequestId, Side, Vote, VoteId }
+
+// Every seat is drawn, so there has to be a limit. This one is above any real party's size.
+pub const max_seats = 999
+
+pub type Seats = Int where 1 <= it <= max_seats
+pub data Party { name: Text, seats: Seats }
+
+pub type Refusal = name_taken | too_few_seats(side: Side) | overlapping(request: Request) | gone
+
+// Only the members who ask for leave or leave the line need to be named. The rest of a party's
+// seats are held by members who attend every vote, and follow the line.
+pub type Sitting {
+  pub title: Text,
+  pub readonly government: Party,
+  pub readonly opposition: Party,
+  pub readonly members: List<Member> = [],
+  pub readonly votes: List<Vote> = [],
+  last_id: Int = 0,
+}
+  claim every i, member in @members {
+    Int(member.id) <= @last_id and (every j in 0..i { @members[j].id != member.id })
+  }
+  claim every i, vote in @votes {
+    Int(vote.id) <= @last_id and (every j in 0..i { @votes[j].id != vote.id })
+  }
+  claim @members.count(member => member.side == :government) <= @government.seats
+  claim @members.count(member => member.side == :opposition) <= @opposition.seats
+
+pub fn Sitting.new(title: Str, take government: Party, take opposition: Party) -> Sitting {
+  Sitting { title, government, opposition }
+}
+
+pub fn Sitting.party(self, side: Side) -> read Party {
+  if side == :government { @government } else { @opposition }
+}
+
+pub fn Sitting.named(self, side: Side) -> Int { @members.count(member => member.side == side) }
+
+pub fn Sitting.unnamed(self, side: Side) -> Int {
+  claim result >= 0
+
+  @party(side).seats - @named(side)
+}
+
+pub fn Sitting.member(self, id: MemberId) -> read Member? {
+  @members.first_where(member => member.id == id)
+}
+
+pub fn Sitting.member_called(self, name: Str) -> read Member? {
+  wanted = unicode.name_key(name)
+  @members.first_where(member => unicode.name_key(member.name) == wanted)
+}
+
+pub fn Sitting.vote(self, id: VoteId) -> read Vote? { @votes.first_where(vote => vote.id == id) }
+
+// Votes at the same minute stay in the order that they were entered.
+pub fn Sitting.timetable(self) -> List<Vote> {
+  claim is_permutation(result, @votes)
+
+  @votes.sorted_by(vote => vote.time)
+}
+
+pub fn Sitting.set_party(edit self, side: Side, take party: Party) {
+  if party.seats < @named(side) { fail Refusal.too_few_seats(side) }
+  if side == :government { @government = party } else { @opposition = party }
+}
+
+pub fn Sitting.add_member(edit self, name: Str, side: Side) -> MemberId {
+  if @member_called(name) is not none { fail Refusal.name_taken }
+  if @unnamed(side) == 0 { fail Refusal.too_few_seats(side) }
+  @last_id += 1
+  @members.push(Member { id: MemberId(@last_id), name, side })
+  MemberId(@last_id)
+}
+
+pub fn Sitting.rename_member(edit self, id: MemberId, name: Str) {
+  if @member_called(name) is some(other) and other.id != id { fail Refusal.name_taken }
+  @members[@place_of(id)].name = name
+}
+
+// Their seat goes back to being an unnamed one.
+pub fn Sitting.remove_member(edit self, id: MemberId) { @members.retain(member => member.id != id) }
+
+// The vote is given an id of its own, whatever it came with.
+pub fn Sitting.add_vote(edit self, vote: Vote) -> VoteId {
+  @last_id += 1
+  @votes.push(Vote { ..vote, id: VoteId(@last_id) })
+  VoteId(@last_id)
+}
+
+pub fn Sitting.replace_vote(edit self, take vote: Vote) {
+  place = @votes.find_where(other => other.id == vote.id) else fail Refusal.gone
+  @votes[place] = vote
+}
+
+pub fn Sitting.remove_vote(edit self, id: VoteId) { @votes.retain(vote => vote.id != id) }
+
+// Someone who's put back on the party's line follows it from then on, even if it changes.
+pub fn Sitting.set_position(edit self, id: MemberId, vote: Vote, position: Position) {
+  edit member = @members[@place_of(id)]
+  if position == vote.line(member.side) {
+    _ = member.dissents.swap_remove(vote.id)
+  } else {
+    member.dissents[vote.id] = position
+  }
+}
+
+// The request is given an id of its own, whatever it came with.
+pub fn Sitting.add_request(edit self, id: MemberId, request: Request) {
+  place = @place_of(id)
+  if @members[place].requests.first_where(other => other.span.overlaps(request.span))
+      is some(other) {
+    fail Refusal.overlapping(other)
+  }
+
+  @last_id += 1
+  edit requests = @members[place].requests
+  requests.push(Request { ..request, id: RequestId(@last_id) })
+  requests.sort_by(other => other.span.leaves)
+}
+
+pub fn Sitting.withdraw_request(edit self, id: MemberId, request_id: RequestId) {
+  edit requests = @members[@place_of(id)].requests
+  _ = requests.remove(
+    requests.find_where(request => request.id == request_id) else fail Refusal.gone
+  )
+}
+
+fn Sitting.place_of(self, id: MemberId) -> Size {
+  @members.find_where(member => member.id == id) else fail Refusal.gone
+}

@@ -1,0 +1,56 @@
+import ./clock { Span }
+
+fn small_house() -> Sitting {
+  Sitting("Monday", Party { name: "Reds", seats: 2 }, Party { name: "Blues", seats: 1 })
+}
+
+fn vote_at(time: clock.Minute) -> Vote {
+  Vote { id: VoteId(0), title: "Vote", time, government_line: :aye, opposition_line: :no }
+}
+
+test "a party can't have more named members than seats" {
+  var sitting = small_house()
+  _ = sitting.add_member("Ann", :government)
+  bea = sitting.add_member("Bea", :government)
+  expect sitting.add_member("Cy", :government) fails :too_few_seats(:government)
+  expect sitting.set_party(:government, Party { name: "Reds", seats: 1 }) fails :too_few_seats(_)
+  sitting.remove_member(bea)
+  expect sitting.unnamed(:government) == 1 and sitting.unnamed(:opposition) == 1
+}
+
+test "two members can't share a name, however it's capitalized" {
+  var sitting = small_house()
+  ann = sitting.add_member("Ann", :government)
+  bea = sitting.add_member("Bea", :government)
+  expect sitting.add_member("ANN", :opposition) fails :name_taken
+  expect sitting.rename_member(bea, "ann") fails :name_taken
+  sitting.rename_member(ann, "ANN")
+  expect sitting.member(ann)?.name == "ANN"
+}
+
+test "the timetable is in order of time, and then of entry" {
+  var sitting = small_house()
+  ids = [900, 600, 900].map(time => sitting.add_vote(vote_at(time)))
+  expect sitting.timetable().map(vote => vote.id) == [ids[1], ids[0], ids[2]]
+}
+
+test "a member's requests may touch, but not overlap" {
+  var sitting = small_house()
+  ann = sitting.add_member("Ann", :government)
+  sitting.add_request(ann, Request { id: RequestId(0), span: Span { leaves: 600 } })
+  sitting.add_request(ann, Request { id: RequestId(0), span: Span { returns: 600 } })
+  expect sitting.add_request(ann, Request { id: RequestId(0), span: Span {} }) fails :overlapping(_)
+  expect sitting.members[0].requests.map(request => request.span.leaves) == [0, 600]
+}
+
+test "a rebel keeps their position when the line changes, and a loyalist follows it" {
+  var sitting = small_house()
+  ann = sitting.add_member("Ann", :government)
+  bea = sitting.add_member("Bea", :government)
+  vote = Vote { ..vote_at(600), id: sitting.add_vote(vote_at(600)) }
+  sitting.set_position(ann, vote, :no)
+  sitting.set_position(bea, vote, :no)
+  sitting.set_position(bea, vote, :aye)
+  changed = Vote { ..vote, government_line: :abstain }
+  expect sitting.members.map(member => member.position(changed)) == [:no, :abstain]
+}
