@@ -1,0 +1,140 @@
+// The pairing book: a sitting, and the pairs that the whip has confirmed for it.
+import ./house { MemberId, Side, VoteId }
+import ./sitting { Sitting }
+
+pub data Pair { government: MemberId, opposition: MemberId }
+
+pub fn Pair.has(self, id: MemberId) -> Bool { @government == id or @opposition == id }
+
+pub fn Pair.on(self, side: Side) -> MemberId {
+  if side == :government { @government } else { @opposition }
+}
+
+pub fn Pair.other_than(self, id: MemberId) -> MemberId {
+  if @government == id { @opposition } else { @government }
+}
+
+// A pair's agreement to miss one vote.
+pub data Pairing { pair: Pair, vote: VoteId }
+
+pub fn Pairing.counts(self, sitting: Sitting) -> Bool {
+  government = sitting.member(@pair.government) else return false
+  opposition = sitting.member(@pair.opposition) else return false
+  vote = sitting.vote(@vote) else return false
+  house.can_pair(government, opposition, vote)
+}
+
+fn Pairing.clashes_with(self, other: Pairing) -> Bool {
+  @vote == other.vote and (other.pair.has(@pair.government) or other.pair.has(@pair.opposition))
+}
+
+// A pair, and the votes that its members miss together.
+pub data Agreement { key pair: Pair, votes: List<VoteId> }
+
+// The pairs in `kept_apart` have been broken or declined, and aren't to be proposed again.
+pub type Book {
+  pub readonly sitting: Sitting,
+  pub readonly pairings: List<Pairing> = [],
+  pub readonly kept_apart: List<Pair> = [],
+}
+  // A pair only counts for a vote on which its members would take opposite sides.
+  claim every pairing in @pairings { pairing.counts(@sitting) }
+  // Nobody is paired twice for the same vote.
+  claim every i, pairing in @pairings {
+    every j, other in @pairings { i == j or not pairing.clashes_with(other) }
+  }
+
+pub fn Book.new(take sitting: Sitting) -> Book { Book { sitting } }
+
+pub fn Book.is_paired(self, id: MemberId, vote: VoteId) -> Bool {
+  @pairings.any(pairing => pairing.vote == vote and pairing.pair.has(id))
+}
+
+pub fn Book.partner(self, id: MemberId, vote: VoteId) -> MemberId? {
+  claim (result is not none) == @is_paired(id, vote)
+
+  found = try @pairings.first_where(pairing => pairing.vote == vote and pairing.pair.has(id))
+  found.pair.other_than(id)
+}
+
+pub fn Book.can_add(self, pairing: Pairing) -> Bool {
+  pairing.counts(@sitting)
+    and not @is_paired(pairing.pair.government, pairing.vote)
+    and not @is_paired(pairing.pair.opposition, pairing.vote)
+}
+
+// Pairs two members for one vote, and returns false if the rules don't allow that.
+pub fn Book.add(edit self, pairing: Pairing) -> Bool {
+  claim result == old @can_add(pairing)
+  claim @pairings == if result { old @pairings + [pairing] } else { old @pairings }
+  claim identical(@sitting, old @sitting)
+
+  if not @can_add(pairing) { return false }
+  @pairings.push(pairing)
+  @allow(pairing.pair)
+  true
+}
+
+// Confirms all of an agreement's votes. If one isn't allowed, it confirms none and returns false.
+pub fn Book.confirm(edit self, agreement: Agreement) -> Bool {
+  claim if not result { identical(self, old self) }
+  claim if result {
+    @pairings == old @pairings + agreement.votes.map(vote => Pairing { pair: agreement.pair, vote })
+  }
+
+  var trial = copy self
+  for vote in agreement.votes {
+    if not trial.add(Pairing { pair: agreement.pair, vote }) { return false }
+  }
+
+  self = trial
+  true
+}
+
+pub fn Book.break_pair(edit self, pair: Pair) {
+  claim @pairings == (old @pairings).filter(pairing => pairing.pair != pair)
+  claim identical(@sitting, old @sitting) and @kept_apart.has(pair)
+
+  @pairings.retain(pairing => pairing.pair != pair)
+  @keep_apart(pair)
+}
+
+pub fn Book.keep_apart(edit self, pair: Pair) {
+  if not @kept_apart.has(pair) { @kept_apart.push(pair) }
+}
+
+pub fn Book.allow(edit self, pair: Pair) { @kept_apart.retain(other => other != pair) }
+
+// Replaces the sitting with an edited one. An edit can stop a pair from counting for a vote, as
+// when a member turns rebel, so those pairings are dropped and returned.
+pub fn Book.revise(edit self, take sitting: Sitting) -> List<Pairing> {
+  claim identical(@sitting, old sitting)
+  claim @pairings == (old @pairings).filter(pairing => pairing.counts(@sitting))
+  claim result == (old @pairings).filter(pairing => not pairing.counts(@sitting))
+
+  lapsed = @pairings.filter(pairing => not pairing.counts(sitting))
+  @pairings.retain(pairing => pairing.counts(sitting))
+  @kept_apart.retain(pair => Side.all.all(side => sitting.member(pair.on(side)) is not none))
+  @sitting = sitting
+  lapsed
+}
+
+pub fn Book.agreements(self) -> List<Agreement> { gather(@sitting, @pairings) }
+
+// All the votes that these two could still be paired for.
+pub fn Book.possible_agreement(self, pair: Pair) -> Agreement {
+  votes = @sitting.timetable().map(vote => vote.id)
+  Agreement { pair, votes: votes.filter(vote => @can_add(Pairing { pair, vote })) }
+}
+
+// Groups pairings by their pair. The pairs and their votes are both in order of time.
+pub fn gather(sitting: Sitting, pairings: [Pairing]) -> List<Agreement> {
+  var votes_by_pair = Map<Pair, List<VoteId>>()
+  for vote in sitting.timetable() {
+    for pairing in pairings {
+      if pairing.vote == vote.id { votes_by_pair.get_or_insert(pairing.pair, []).push(vote.id) }
+    }
+  }
+
+  votes_by_pair.map((pair, votes) => Agreement { pair, votes })
+}

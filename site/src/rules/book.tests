@@ -1,0 +1,52 @@
+import ./house { Vote }
+import ./worlds { Plan, World, pair_of, sitting_of, votes_at }
+
+const all_day = Plan { hours: (0, 3) }
+
+test "a pair is possible only where both are away and on opposite sides" {
+  rebel = Plan { hours: (0, 2), dissent: (1, :no) }
+  book = Book(sitting_of([rebel], [all_day, Plan { hours: (1, 3), dissent: (1, :aye) }]))
+  expect book.possible_agreement(pair_of(book, 0, 0)).votes == votes_at(book, [0, 2])
+  expect book.possible_agreement(pair_of(book, 0, 1)).votes == votes_at(book, [1, 2])
+}
+
+test "two who would abstain aren't on opposite sides" {
+  abstainer = Plan { hours: (0, 0), dissent: (0, :abstain) }
+  book = Book(sitting_of([abstainer], [abstainer, all_day]))
+  expect book.possible_agreement(pair_of(book, 0, 0)).votes.is_empty()
+  expect book.possible_agreement(pair_of(book, 0, 1)).votes.is_empty()
+}
+
+test "an agreement that would pair someone twice is refused whole" {
+  var book = Book(sitting_of([all_day], [all_day, all_day]))
+  first = Agreement { pair: pair_of(book, 0, 0), votes: votes_at(book, [1]) }
+  expect book.confirm(first)
+  expect not book.confirm(first)
+  expect not book.confirm(Agreement { pair: pair_of(book, 0, 1), votes: votes_at(book, [0, 1]) })
+  expect book.agreements() == [first]
+}
+
+test "barring a vote ends a pair for that vote alone" {
+  var book = Book(sitting_of([all_day], [all_day]))
+  pair = pair_of(book, 0, 0)
+  expect book.confirm(book.possible_agreement(pair))
+  var edited = copy book.sitting
+  edited.replace_vote(Vote { ..edited.votes[2], is_barred: true })
+  expect book.revise(edited) == [Pairing { pair, vote: book.sitting.votes[2].id }]
+  expect book.agreements() == [Agreement { pair, votes: votes_at(book, [0, 1, 3]) }]
+}
+
+test "a broken pair is kept apart until it's confirmed again" {
+  var book = Book(sitting_of([all_day], [all_day]))
+  agreement = book.possible_agreement(pair_of(book, 0, 0))
+  expect book.confirm(agreement)
+  book.break_pair(agreement.pair)
+  expect book.pairings.is_empty() and book.kept_apart == [agreement.pair]
+  expect book.confirm(agreement) and book.kept_apart.is_empty()
+}
+
+test "the agreements hold each pairing once" (world: World) {
+  book = world.book()
+  listed = book.agreements().flat_map(it => it.votes.map(vote => Pairing { pair: it.pair, vote }))
+  expect listed.size == book.pairings.size and Set.of(listed) == Set.of(book.pairings)
+}
