@@ -1,0 +1,91 @@
+// Who is in the House for each vote, and how the vote comes out.
+import ./book { Book }
+import ./house { Member, MemberId, Position, Side, Vote }
+import ./sitting { Sitting }
+
+pub type Attendance =
+  | present           // They haven't asked to miss the vote.
+  | paired(MemberId)  // They're away, and so is this partner.
+  | excused           // They're away, and would have abstained anyway.
+  | recalled          // They asked to be away, but have no pair and must come.
+  | unpaired          // They're away with no pair, since they go regardless.
+
+pub fn Attendance.is_away(self) -> Bool { self is :paired(_) | :excused | :unpaired }
+
+pub fn attendance(book: Book, member: Member, vote: Vote) -> Attendance {
+  claim (result is :paired(_)) == book.is_paired(member.id, vote.id)
+  claim if result == :excused { member.position(vote) == :abstain }
+  claim if result == :unpaired { member.goes_regardless(vote) }
+
+  // Nobody is counted on for a vote that they can't come to.
+  claim if member.goes_regardless(vote) { result.is_away() }
+
+  if book.partner(member.id, vote.id) is some(partner) { return :paired(partner) }
+  if not member.asks_to_miss(vote) { return :present }
+  if member.position(vote) == :abstain { return :excused }
+  if member.goes_regardless(vote) { :unpaired } else { :recalled }
+}
+
+pub table Outcome | label: Str {
+  carried         | "Carried"
+  tied            | "Tied"
+  defeated        | "Defeated"
+}
+
+pub data Tally { ayes: Int, noes: Int }
+
+// The Ayes' lead, which is negative if they lose.
+pub fn Tally.margin(self) -> Int { @ayes - @noes }
+
+pub fn Tally.outcome(self) -> Outcome {
+  claim (result == :carried) == (@ayes > @noes) and (result == :defeated) == (@ayes < @noes)
+
+  if @margin() > 0 { :carried } else if @margin() < 0 { :defeated } else { :tied }
+}
+
+pub fn Tally.describe(self) -> Text {
+  if @outcome() == :tied { "Tied" } else { "{@outcome().label} by {@margin().abs()}" }
+}
+
+// The expected count, with every member in the House.
+pub fn full_house(sitting: Sitting, vote: Vote) -> Tally {
+  Tally { ayes: all_heads(sitting, vote, :aye), noes: all_heads(sitting, vote, :no) }
+}
+
+// The count as the book stands, with every recall answered.
+pub fn tally(book: Book, vote: Vote) -> Tally {
+  Tally { ayes: heads_present(book, vote, :aye), noes: heads_present(book, vote, :no) }
+}
+
+pub fn is_upset(book: Book, vote: Vote) -> Bool {
+  tally(book, vote).outcome() != full_house(book.sitting, vote).outcome()
+}
+
+// The members whose absence isn't canceled by anyone's.
+pub fn unpaired_absentees(book: Book, vote: Vote) -> List<Member> {
+  book.sitting.members.filter(member => attendance(book, member, vote) == :unpaired)
+}
+
+fn all_heads(sitting: Sitting, vote: Vote, position: Position) -> Int {
+  unnamed_heads(sitting, vote, position)
+    + sitting.members.count(member => member.position(vote) == position)
+}
+
+fn heads_present(book: Book, vote: Vote, position: Position) -> Int {
+  unnamed_heads(book.sitting, vote, position) + book.sitting.members.count(
+    member => member.position(vote) == position and not attendance(book, member, vote).is_away()
+  )
+}
+
+fn unnamed_heads(sitting: Sitting, vote: Vote, position: Position) -> Int {
+  (if vote.government_line == position { sitting.unnamed(:government) } else { 0 })
+    + (if vote.opposition_line == position { sitting.unnamed(:opposition) } else { 0 })
+}
+
+// Every seat is counted exactly once: as an Aye, a No, an abstention or an absence.
+pub proof fn every_head_counts_once(book: Book, vote: Vote) {
+  spec counted = tally(book, vote)
+  spec away = book.sitting.members.count(member => attendance(book, member, vote).is_away())
+  claim counted.ayes + counted.noes + heads_present(book, vote, :abstain) + away
+    == book.sitting.government.seats + book.sitting.opposition.seats
+}
