@@ -89,3 +89,23 @@ pub proof fn every_head_counts_once(book: Book, vote: Vote) {
   claim counted.ayes + counted.noes + heads_present(book, vote, :abstain) + away
     == book.sitting.government.seats + book.sitting.opposition.seats
 }
+
+// A count depends on the pairs only through who is there.
+pub proof fn same_attendance_same_tally(a: Book, b: Book, vote: Vote) {
+  require identical(a.sitting, b.sitting)
+  require every member in a.sitting.members {
+    attendance(a, member, vote) == attendance(b, member, vote)
+  }
+
+  claim tally(a, vote) == tally(b, vote)
+
+  prove every position: Position {
+    heads_present(a, vote, position) == heads_present(b, vote, position)
+  } by {
+    count_same(
+      a.sitting.members,
+      it => it.position(vote) == position and not attendance(a, it, vote).is_away(),
+      it => it.position(vote) == position and not attendance(b, it, vote).is_away(),
+    )
+  }
+}
