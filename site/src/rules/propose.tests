@@ -1,0 +1,106 @@
+import ./worlds { Plan, World, pair_of, sitting_of, votes_at }
+
+const all_day = Plan { hours: (0, 3) }
+
+fn agreement(book: Book, government: Int, opposition: Int, hours: [Int]) -> Agreement {
+  Agreement { pair: pair_of(book, government, opposition), votes: votes_at(book, hours) }
+}
+
+fn with_proposals(book: Book) -> Book {
+  var confirmed = copy book
+  for proposal in proposals(book) { expect confirmed.confirm(proposal) }
+  confirmed
+}
+
+test "nothing is proposed when only one party asks" {
+  expect proposals(Book(sitting_of([], []))).is_empty()
+  expect proposals(Book(sitting_of([all_day, all_day], []))).is_empty()
+}
+
+test "one long absence is covered by two short ones" {
+  book = Book(sitting_of([all_day], [Plan { hours: (0, 1) }, Plan { hours: (2, 3) }]))
+  expect proposals(book) == [agreement(book, 0, 0, [0, 1]), agreement(book, 0, 1, [2, 3])]
+}
+
+test "someone who goes regardless has the first call on a partner" {
+  book = Book(sitting_of([Plan { hours: (1, 1) }, Plan { ..all_day, is_firm: true }], [all_day]))
+  expect proposals(book) == [agreement(book, 1, 0, [0, 1, 2, 3])]
+}
+
+test "two members are let go in preference to one" {
+  book = Book(sitting_of([all_day, Plan { hours: (0, 1) }, Plan { hours: (2, 3) }], [all_day]))
+  expect proposals(book) == [agreement(book, 1, 0, [0, 1]), agreement(book, 2, 0, [2, 3])]
+}
+
+test "members who are away for the same votes are kept together" {
+  short = Plan { hours: (0, 1) }
+  book = Book(sitting_of([short, all_day], [all_day, short]))
+  expect Set.of(proposals(book))
+    == Set.of([agreement(book, 0, 1, [0, 1]), agreement(book, 1, 0, [0, 1, 2, 3])])
+}
+
+test "a pair that's kept apart is worked around" {
+  var book = Book(sitting_of([all_day, all_day], [all_day, all_day]))
+  book.keep_apart(pair_of(book, 1, 1))
+  expect Set.of(proposals(book).map(it => it.pair))
+    == Set.of([pair_of(book, 0, 1), pair_of(book, 1, 0)])
+}
+
+// Tries every way to pair the government's members from `first` on. Returns the most pairs that the
+// vote can gain, and then the fewest members that those leave away unpaired, as a negative number.
+fn best_possible(book: Book, vote: Vote, first: Int) -> (Int, Int) {
+  if first == 4 {
+    return (book.pairings.size, -count.unpaired_absentees(book, vote).size)
+  }
+
+  var best = best_possible(book, vote, first + 1)
+  for second in 0..4 {
+    pair = pair_of(book, first, second)
+    var trial = copy book
+    if not book.kept_apart.has(pair) and trial.add(Pairing { pair, vote: vote.id }) {
+      found = best_possible(trial, vote, first + 1)
+      if found > best { best = found }
+    }
+  }
+
+  best
+}
+
+test "no choice has more pairs on a vote, or covers more who go regardless" (
+  world: World,
+  hour: worlds.Hour,
+) {
+  book = world.book()
+  vote = book.sitting.votes[hour]
+  after = with_proposals(book)
+  size = book.pairings.size + after.pairings[book.pairings.size..].count(it => it.vote == vote.id)
+  expect (size, -count.unpaired_absentees(after, vote).size) == best_possible(book, vote, 0)
+}
+
+test "once the proposals are confirmed, there are no more" (world: World) {
+  book = world.book()
+  expect proposals(book).all(proposal => not book.kept_apart.has(proposal.pair))
+  expect proposals(with_proposals(book)).is_empty()
+}
+
+// With no rebels, a group of the government's members can all go if no vote needs more partners
+// than the opposition has away. This tries every group.
+test "with no rebels, as many are cleared as could be" (hours: [(worlds.Hour, worlds.Hour); 8]) {
+  plans = hours.map(it => Plan { hours: it })
+  book = Book(sitting_of(plans[..4], plans[4..]))
+  (ours, theirs) = (book.sitting.members[..4], book.sitting.members[4..])
+  var most = 0
+  for bits in 0..16 {
+    group = [0, 1, 2, 3].filter(i => ((bits >> i) & 1) == 1).map(i => ours[i])
+    fits = book.sitting.votes.all(
+      vote => group.count(it => it.asks_to_miss(vote)) <= theirs.count(it => it.asks_to_miss(vote))
+    )
+    if fits { most = max(most, group.size) }
+  }
+
+  after = with_proposals(book)
+  cleared = ours.count(
+    member => book.sitting.votes.all(vote => count.attendance(after, member, vote) != :recalled)
+  )
+  expect cleared == most
+}
