@@ -1,0 +1,34 @@
+.vote-card { display: grid; gap: 0.125rem; padding: 0.625rem 0.5rem; text-align: center; font-weight: 400; }
+.when { display: flex; justify-content: center; align-items: center; gap: 0.5rem; font-size: 0.8125rem; }
+time { font-weight: 700; font-variant-numeric: tabular-nums; }
+.barred { display: inline-flex; align-items: center; gap: 0.2rem; font-size: 0.75rem; color: var(--muted-foreground); white-space: nowrap; }
+
+.title {
+  height: 2.3em;
+  overflow: hidden;
+  overflow-wrap: anywhere;
+  font: 0.9375rem/1.15 var(--font-heading);
+  color: var(--foreground);
+}
+
+.chamber { width: 100%; max-width: 7.25rem; margin: 0.25rem auto 0; }
+circle { fill: var(--party); stroke: var(--party); transition: fill 0.3s, stroke 0.3s; }
+circle.abstain { fill: var(--muted-foreground); stroke: var(--muted-foreground); }
+circle.away { fill: transparent; }
+
+.tally {
+  display: flex;
+  justify-content: center;
+  gap: 0.75rem;
+  font-size: 1.125rem;
+  font-weight: 700;
+  font-variant-numeric: tabular-nums;
+  color: var(--foreground);
+}
+
+.tally small { font-size: 0.6875rem; font-weight: 400; color: var(--muted-foreground); }
+.result { font-size: 0.8125rem; font-weight: 700; color: var(--foreground); }
+.expected { font-size: 0.6875rem; color: var(--muted-foreground); }
+
+.upset { background: var(--alarm-tint); box-shadow: inset 0 3px var(--alarm); }
+.upset .result, .upset .expected { color: var(--alarm); }

@@ -1,0 +1,56 @@
+// A vote's heading on the board, with its count and a picture of the chamber.
+import icons { Icon }
+import ../desk
+import ../rules/chamber
+import ../rules/clock
+import ../rules/count
+import ../rules/house { Vote }
+
+pub view VoteCard(vote: Vote) {
+  live tally = count.tally(desk.book, vote)
+  live expected = count.full_house(desk.book.sitting, vote)
+
+  <div class="vote-card" class.upset={count.is_upset(desk.book, vote)}>
+    <div class="when">
+      <time>{clock.show(vote.time)}</time>
+      if vote.is_barred {
+        <span class="barred"><Icon name={icons.lock}/>"No pairs"</span>
+      }
+    </div>
+    <div class="title">{vote.title}</div>
+    <Chamber vote={vote}/>
+    <div class="tally">
+      <span><small>"Aye "</small>"{@tally.ayes}"</span>
+      " "
+      <span>"{@tally.noes}"<small>" No"</small></span>
+    </div>
+    <div class="result">{@tally.describe()}</div>
+    <div class="expected">
+      if @tally.margin() == @expected.margin() {
+        "As expected"
+      } else {
+        "Expected: {@expected.describe().lower_ascii()}"
+      }
+    </div>
+  </div>
+}
+
+view Chamber(vote: Vote) {
+  live seats = chamber.seats(desk.book, vote)
+  live total = @seats.size
+  live dots = chamber.dots(@total)
+
+  <svg class="chamber" viewBox="-1.12 -1.12 2.24 1.24" aria-hidden="true">
+    for i, seat in @seats key i {
+      dot = @dots.get(i) else continue
+      <circle
+        class="{seat.side.name} {seat.position.name}"
+        class.away={seat.is_away}
+        cx={dot.x}
+        cy={dot.y}
+        r={dot.radius}
+        stroke-width={dot.radius * 0.35}
+      />
+    }
+  </svg>
+}
