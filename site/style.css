@@ -10,6 +10,7 @@
   --bench: #17402f;
   --good: light-dark(#1b6b45, #74d3a1);
   --alarm: light-dark(#b3261e, #ff9a8f);
+  --rebel: light-dark(#7b3fa8, #d0a6f2);
   --alarm-tint: color-mix(in srgb, var(--alarm) 9%, var(--card));
 }
 
@@ -29,4 +30,31 @@ body { background: var(--paper); }
   color: #f6f2e9;
 }
 
-.bar h1 { display: flex; align-items: center; gap: 0.5rem; margin: 0; font-size: 1.375rem; color: inherit; }
+.bar h1 {
+  display: flex;
+  align-items: center;
+  gap: 0.5rem;
+  margin: 0;
+  font-size: 1.375rem;
+  color: inherit;
+}
+
+.verdict {
+  flex: none;
+  padding: 0.125rem 0.5rem;
+  border-radius: 1rem;
+  font-size: 0.6875rem;
+  font-weight: 600;
+  white-space: nowrap;
+  background: var(--muted);
+  color: var(--muted-foreground);
+}
+
+.verdict.may_leave { background: var(--good); color: var(--card); }
+
+.verdict.in_part {
+  background: color-mix(in srgb, var(--good) 14%, var(--card));
+  color: var(--good);
+}
+
+.verdict.goes_unpaired { background: var(--alarm-tint); color: var(--alarm); }

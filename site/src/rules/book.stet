@@ -1,8 +1,15 @@
 // The pairing book: a sitting, and the pairs that the whip has confirmed for it.
-import ./house { MemberId, Side, VoteId }
+import ./house { Member, MemberId, Side, VoteId }
 import ./sitting { Sitting }
 
 pub data Pair { government: MemberId, opposition: MemberId }
+
+pub fn Pair.with_member(member: Member, partner: MemberId) -> Pair {
+  match member.side {
+    :government => Pair { government: member.id, opposition: partner }
+    :opposition => Pair { government: partner, opposition: member.id }
+  }
+}
 
 pub fn Pair.has(self, id: MemberId) -> Bool { @government == id or @opposition == id }
 

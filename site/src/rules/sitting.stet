@@ -54,6 +54,15 @@ pub fn Sitting.member_called(self, name: Str) -> read Member? {
   @members.first_where(member => unicode.name_key(member.name) == wanted)
 }
 
+// The last word of a member's name, unless someone else's ends the same way.
+pub fn Sitting.short_name(self, member: Member) -> Text {
+  surname = last_word(member.name)
+  is_shared = @members.any(other => other.id != member.id and last_word(other.name) == surname)
+  if is_shared { member.name } else { surname }
+}
+
+fn last_word(name: Str) -> Str { name.cut_last(' ').1 else name }
+
 pub fn Sitting.vote(self, id: VoteId) -> read Vote? { @votes.first_where(vote => vote.id == id) }
 
 // Votes at the same minute stay in the order that they were entered.

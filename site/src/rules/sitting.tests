@@ -54,3 +54,12 @@ test "a rebel keeps their position when the line changes, and a loyalist follows
   changed = Vote { ..vote, government_line: :abstain }
   expect sitting.members.map(member => member.position(changed)) == [:no, :abstain]
 }
+
+test "a surname is enough, until two members share it" {
+  var sitting = small_house()
+  _ = sitting.add_member("Ann Lee", :government)
+  _ = sitting.add_member("Bea", :government)
+  expect sitting.members.map(member => sitting.short_name(member)) == ["Lee", "Bea"]
+  _ = sitting.add_member("Cy Lee", :opposition)
+  expect sitting.members.map(member => sitting.short_name(member)) == ["Ann Lee", "Bea", "Cy Lee"]
+}

@@ -1,7 +1,29 @@
-.vote-card { display: grid; gap: 0.125rem; padding: 0.625rem 0.5rem; text-align: center; font-weight: 400; }
-.when { display: flex; justify-content: center; align-items: center; gap: 0.5rem; font-size: 0.8125rem; }
+.vote-card {
+  display: grid;
+  gap: 0.125rem;
+  padding: 0.625rem 0.5rem;
+  text-align: center;
+  font-weight: 400;
+}
+
+.when {
+  display: flex;
+  justify-content: center;
+  align-items: center;
+  gap: 0.5rem;
+  font-size: 0.8125rem;
+}
+
 time { font-weight: 700; font-variant-numeric: tabular-nums; }
-.barred { display: inline-flex; align-items: center; gap: 0.2rem; font-size: 0.75rem; color: var(--muted-foreground); white-space: nowrap; }
+
+.barred {
+  display: inline-flex;
+  align-items: center;
+  gap: 0.2rem;
+  font-size: 0.75rem;
+  color: var(--muted-foreground);
+  white-space: nowrap;
+}
 
 .title {
   height: 2.3em;

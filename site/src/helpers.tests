@@ -1,0 +1,13 @@
+// What the page tests read back from the board.
+import test_tabs { BrowserTab, css }
+
+// A member's cells, for the votes that they've asked to miss or will rebel on.
+pub fn cells(tab: BrowserTab, name: Str) -> List<Text> {
+  tab.texts(css("tr[data-member='{name}'] .cell"))
+}
+
+pub fn with_verdict(tab: BrowserTab, verdict: Str) -> List<Text> {
+  tab.texts(css("tr.member:has(.{verdict}) b"))
+}
+
+pub fn results(tab: BrowserTab) -> List<Text> { tab.texts(css(".vote-card .result")) }

@@ -1,0 +1,53 @@
+// Lays out the board: a row for each member who has asked for leave, and in each vote's column a
+// thread between the two members of each pair.
+import ./book { Agreement, Book, Pair }
+import ./house { MemberId, Side, VoteId }
+import ./papers { Leave }
+
+// Each party has a heading, and then its members.
+pub type Row = heading(Side) | member(Leave)
+
+pub fn Row.identity(self) -> Text {
+  match self {
+    :heading(side) => side.name
+    :member(leave) => "{Int(leave.member.id)}"
+  }
+}
+
+pub fn rows(book: Book) -> List<Row> {
+  asking = papers.all_leave(book)
+  Side.all.flat_map(
+    side => [Row.heading(side)]
+      + asking.filter(it => it.member.side == side).map(it => Row.member(it))
+  )
+}
+
+// `from` and `to` are rows. Each thread of a column has its own `lane`, counting out from the dots.
+pub data Thread { key pair: Pair, from: Size, to: Size, lane: Size = 0, is_confirmed: Bool }
+
+pub fn threads(
+  rows: [Row],
+  vote: VoteId,
+  confirmed: [Agreement],
+  proposed: [Agreement],
+) -> List<Thread> {
+  var found = List<Thread>()
+  for i, agreement in confirmed + proposed {
+    if not agreement.votes.has(vote) { continue }
+    found.push(Thread {
+      pair: agreement.pair,
+      from: row_of(rows, agreement.pair.government) else continue,
+      to: row_of(rows, agreement.pair.opposition) else continue,
+      is_confirmed: i < confirmed.size,
+    })
+  }
+
+  // With the short threads on the inside, one that's nested in another doesn't cross it.
+  found.sort_by(thread => thread.to - thread.from)
+  for lane in 0..found.size { found[lane].lane = lane }
+  found
+}
+
+fn row_of(rows: [Row], id: MemberId) -> Size? {
+  rows.find_where(row => row is :member(leave) and leave.member.id == id)
+}

@@ -1,0 +1,98 @@
+.board {
+  --names: 14rem;
+  overflow: auto;
+  border: 1px solid var(--border);
+  border-radius: var(--radius);
+  background: var(--card);
+  isolation: isolate;
+}
+
+table {
+  width: 100%;
+  min-width: calc(var(--names) + var(--votes) * 8rem);
+  margin: 0;
+  table-layout: fixed;
+  border-collapse: separate;
+  border-spacing: 0;
+}
+
+th, td { padding: 0; border: 0; height: auto; white-space: normal; vertical-align: top; }
+tr > :not(:first-child) { box-shadow: inset 1px 0 var(--border); }
+
+/* The margins and the names stay in view while the rest scrolls. */
+thead tr > * {
+  position: sticky;
+  top: 0;
+  z-index: 3;
+  background: var(--card);
+  border-bottom: 1px solid var(--border);
+}
+
+tbody th { position: sticky; left: 0; z-index: 2; background: var(--card); text-align: start; }
+thead .corner { left: 0; z-index: 4; width: var(--names); vertical-align: bottom; }
+
+/* Every row is exactly this high, since the threads are drawn to match. */
+.line { position: relative; display: flex; align-items: center; height: 2.75rem; }
+th .line { justify-content: space-between; gap: 0.5rem; padding: 0 0.75rem; }
+th .line > :first-child { min-width: 0; }
+
+b, small {
+  display: block;
+  overflow: hidden;
+  text-overflow: ellipsis;
+  white-space: nowrap;
+  line-height: 1.25;
+}
+
+b { font-size: 0.875rem; font-weight: 600; color: var(--foreground); }
+small { font-size: 0.75rem; font-weight: 400; color: var(--muted-foreground); }
+
+.party > * { background-color: color-mix(in srgb, var(--party) 5%, var(--card)); }
+.party b { font: 700 1rem/1.2 var(--font-heading); color: var(--party); }
+.party th { box-shadow: inset 3px 0 var(--party); }
+.party-line { padding-left: 3rem; font-size: 0.75rem; color: var(--muted-foreground); }
+
+.barred {
+  background-image: repeating-linear-gradient(135deg, transparent 0 5px, color-mix(in srgb, var(--foreground) 5%, transparent) 5px 7px);
+}
+
+.threads {
+  position: absolute;
+  top: 0;
+  left: 0;
+  z-index: 1;
+  width: 2.25rem;
+  height: 2.75rem;
+  overflow: visible;
+  pointer-events: none;
+}
+
+path { fill: none; stroke: var(--good); stroke-width: 2; transition: opacity 0.15s; }
+path.proposed { stroke: var(--muted-foreground); stroke-width: 1.5; stroke-dasharray: 3 3; }
+path.lit { stroke: var(--foreground); stroke-width: 2.5; }
+path.dim { opacity: 0.25; }
+
+.legend {
+  display: grid;
+  gap: 0.25rem;
+  margin: 0;
+  padding: 0.75rem;
+  list-style: none;
+  font-size: 0.75rem;
+  color: var(--muted-foreground);
+}
+
+.legend li { display: flex; align-items: center; gap: 0.5rem; margin: 0; }
+.solid { width: 1.25rem; border-top: 2px solid var(--good); }
+.dashed { width: 1.25rem; border-top: 2px dashed var(--muted-foreground); }
+
+.seat {
+  width: 0.75rem;
+  height: 0.75rem;
+  margin: 0 0.25rem;
+  border: 2px solid;
+  border-radius: 50%;
+  background: currentColor;
+}
+
+.seat.hollow { background: none; }

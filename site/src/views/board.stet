@@ -1,0 +1,112 @@
+// The board has the votes across the top, and the members who want to be away down the side.
+import ../desk
+import ../rules/board { Row, Thread }
+import ../rules/house { Side, Vote }
+import ../rules/papers { Leave }
+import ./cell { Cell }
+import ./vote_card { VoteCard }
+
+pub view Board() {
+  live rows = board.rows(desk.book)
+
+  <div class="board" role="region" aria-label="Pairing board" tabindex="0">
+    <table style.--votes={desk.timetable.size}>
+      <thead>
+        <tr>
+          <td class="corner"><Legend/></td>
+          for vote in desk.timetable { <th scope="col"><VoteCard vote={vote}/></th> }
+        </tr>
+      </thead>
+      <tbody>
+        for row in @rows key row.identity() {
+          match row {
+            :heading(side) => <PartyRow side={side} rows={@rows}/>
+            :member(leave) => <MemberRow leave={leave}/>
+          }
+        }
+      </tbody>
+    </table>
+  </div>
+}
+
+// The threads all hang from the first row, and reach down over the others.
+view PartyRow(side: Side, rows: [Row]) {
+  live party = desk.book.sitting.party(side)
+
+  <tr class="party {side.name}">
+    <th scope="row">
+      <div class="line">
+        <div>
+          <b>{@party.name}</b>
+          <small>"{side.label} · {@party.seats.with_noun("seat", "seats")}"</small>
+        </div>
+      </div>
+    </th>
+    for vote in desk.timetable {
+      <td class.barred={vote.is_barred}>
+        <div class="line party-line">
+          "Line: {vote.line(side).label}"
+          if side == :government { <Threads vote={vote} rows={rows}/> }
+        </div>
+      </td>
+    }
+  </tr>
+}
+
+view MemberRow(leave: Leave) {
+  member = leave.member
+
+  <tr class="member {member.side.name}" data-member={member.name}>
+    <th scope="row">
+      <div class="line">
+        <div>
+          <b>{member.name}</b>
+          <small>{member.requests.map(request => request.span.describe()).join(", ")}</small>
+        </div>
+        <span class="verdict {leave.verdict().name}">{leave.verdict().label}</span>
+      </div>
+    </th>
+    for vote in desk.timetable {
+      <td class.barred={vote.is_barred}>
+        <div class="line"><Cell member={member} vote={vote}/></div>
+      </td>
+    }
+  </tr>
+}
+
+// In the drawing's units, a row is this high, and its dot is this far from the column's edge.
+// board.css and cell.css give the same lengths in rem, at 16 units each.
+const row_height = 44
+const dot_x = 36
+
+view Threads(vote: Vote, rows: [Row]) {
+  live threads = board.threads(rows, vote.id, desk.confirmed, desk.proposed)
+
+  <svg class="threads" viewBox="0 0 {dot_x} {row_height}" aria-hidden="true">
+    for thread in @threads {
+      <path
+        class.proposed={not thread.is_confirmed}
+        class.lit={desk.spotlight == thread.pair}
+        class.dim={desk.spotlight is some(pair) and pair != thread.pair}
+        d={outline(thread, @threads.size)}
+      />
+    }
+  </svg>
+}
+
+// A bracket with round corners, from one member's dot to the other's.
+fn outline(thread: Thread, lanes: Size) -> Text {
+  top = thread.from * row_height + row_height / 2
+  bottom = thread.to * row_height + row_height / 2
+  x = dot_x - 14 - min(thread.lane * 7, thread.lane * 20 / max(1, lanes - 1))
+  "M{dot_x} {top} H{x + 8} Q{x} {top} {x} {top + 8} V{bottom - 8} Q{x} {bottom} {x + 8} {bottom} H{dot_x}"
+}
+
+view Legend() {
+  <ul class="legend">
+    <li><i class="solid"></i>"Confirmed pair"</li>
+    <li><i class="dashed"></i>"Proposed pair"</li>
+    <li><i class="seat"></i>"In the House"</li>
+    <li><i class="seat hollow"></i>"Away"</li>
+  </ul>
+}

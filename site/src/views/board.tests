@@ -1,0 +1,40 @@
+import test_tabs { css, open_tab }
+import ../helpers { cells, with_verdict }
+
+with test_tabs
+
+test "the board says who may leave" {
+  tab = open_tab("/")
+  expect with_verdict(tab, "may_leave")
+    == ["Bram Okafor", "Tobias Wren", "Edda Lind", "Hana Ruiz", "Marisol Quill"]
+  expect with_verdict(tab, "goes_unpaired") == ["Ada Thorne"]
+  expect with_verdict(tab, "must_stay")
+    == ["Cecily Vane", "Felix Marsh", "Gideon Pike", "Noor Haddad", "Ivo Castell"]
+}
+
+test "each cell says where its member will be" {
+  tab = open_tab("/")
+  expect cells(tab, "Tobias Wren") == ["Rebel No", "with Quill Rebel No", "with Quill Aye"]
+  expect cells(tab, "Edda Lind") == ["Excused Abstains"]
+  expect cells(tab, "Cecily Vane")
+    == ["Recalled pair Haddad?", "Recalled pair Castell?", "Recalled Aye"]
+  expect cells(tab, "Felix Marsh") == ["Recalled Aye"]
+}
+
+test "a thread runs from one member's dot to their partner's" {
+  tab = open_tab("/")
+  thread = tab.bounding_box(css("td:nth-child(2) path:not(.proposed)"))
+  okafor = tab.bounding_box(css("tr[data-member='Bram Okafor'] td:nth-child(2) .cell"))
+  ruiz = tab.bounding_box(css("tr[data-member='Hana Ruiz'] td:nth-child(2) .cell"))
+  expect (thread.y - (okafor.y + okafor.height / 2.0)).abs() < 2.0
+  expect (thread.y + thread.height - (ruiz.y + ruiz.height / 2.0)).abs() < 2.0
+}
+
+test "pointing at a paired cell picks out the pair's votes" {
+  tab = open_tab("/")
+  expect tab.count(css(".threads path:not(.proposed)")) == 4
+    and tab.count(css(".threads path.proposed")) == 7
+  tab.hover(css("tr[data-member='Hana Ruiz'] td:nth-child(2) .cell"))
+  expect tab.texts(css(".cell.lit .state"))
+    == ["with Ruiz", "with Ruiz", "with Okafor", "with Okafor"]
+}
