@@ -18,7 +18,25 @@
 .government { --party: light-dark(#b4610c, #eba24e); }
 .opposition { --party: light-dark(#26679c, #78b4e6); }
 
-body { background: var(--paper); }
+.app { min-height: 100dvh; background: var(--paper); }
+main { padding: 0.75rem 1.25rem 1rem; }
+
+@media screen and (min-width: 60rem) {
+  .app { display: grid; grid-template: auto minmax(0, 1fr) / minmax(0, 1fr); height: 100dvh; }
+  main { overflow-y: auto; }
+}
+
+/* Each screen begins with a heading and a line under it, and then its buttons. */
+.screen-head {
+  display: flex;
+  flex-wrap: wrap;
+  align-items: center;
+  justify-content: space-between;
+  gap: 0.5rem 1rem;
+}
+
+.screen-head h2 { margin: 0; font-size: 1.5rem; }
+.screen-head p { margin: 0; font-size: 0.875rem; }
 
 .bar {
   display: flex;

@@ -1,12 +1,14 @@
 // A whip's pairing book, for one day of votes.
 import icons { Icon }
-import ./views/board { Board }
+import widgets/toasts
+import ./views/pairing_screen { PairingScreen }
 
 view Page() {
   <div class="app">
     <header class="bar">
       <h1><Icon name={icons.scale}/>"Paired Off"</h1>
     </header>
-    <main><Board/></main>
+    <main><PairingScreen/></main>
+    <toasts.ToastList/>
   </div>
 }

@@ -1,7 +1,9 @@
-// The page's state: the book that's open, and what follows from it.
-import ./rules/book { Book, Pair }
+// The page's state: the book that's open, what follows from it, and the ways to change it.
+import widgets/toasts
+import ./rules/book { Agreement, Book, Pair }
+import ./rules/clock
 import ./rules/example
-import ./rules/house { MemberId }
+import ./rules/house { MemberId, VoteId }
 import ./rules/propose
 
 pub var book: Book = example.day()
@@ -19,4 +21,45 @@ pub fn short_name_of(id: MemberId) -> Text {
   @book.sitting.short_name(@book.sitting.member(id) else return "")
 }
 
+pub fn names_of(pair: Pair) -> Text { "{name_of(pair.government)} and {name_of(pair.opposition)}" }
+
+pub fn times_of(votes: [VoteId]) -> Text {
+  @timetable.filter(vote => votes.has(vote.id)).map(vote => clock.show(vote.time)).join(", ")
+}
+
 pub fn shine_on(pair: Pair?) { @spotlight = pair }
+
+// Every change to the book comes through here.
+fn commit(take next: Book) {
+  @book = next
+
+  // What the pointer was on may be gone, and then it never says that it has left.
+  @spotlight = none
+}
+
+pub fn confirm(agreements: [Agreement]) {
+  var next = @book
+  for agreement in agreements {
+    if not next.confirm(agreement) {
+      toasts.show(
+        "{names_of(agreement.pair)} can no longer be paired for those votes.",
+        kind: :error,
+      )
+      return
+    }
+  }
+
+  commit(next)
+}
+
+pub fn decline(pair: Pair) {
+  var next = @book
+  next.keep_apart(pair)
+  commit(next)
+}
+
+pub fn allow(pair: Pair) {
+  var next = @book
+  next.allow(pair)
+  commit(next)
+}

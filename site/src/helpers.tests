@@ -11,3 +11,10 @@ pub fn with_verdict(tab: BrowserTab, verdict: Str) -> List<Text> {
 }
 
 pub fn results(tab: BrowserTab) -> List<Text> { tab.texts(css(".vote-card .result")) }
+
+// The pairs in one section of the list, each with the times of its votes.
+pub fn pairs(tab: BrowserTab, section: Str) -> List<Text> {
+  names = tab.texts(css("section.{section} .names"))
+  times = tab.texts(css("section.{section} .times"))
+  List.filled_by(names.size, i => "{names[i]}: {times[i]}")
+}

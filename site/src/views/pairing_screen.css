@@ -1,0 +1,16 @@
+.pairing { display: grid; grid-template-columns: minmax(0, 1fr); gap: 0.75rem 1rem; }
+.screen-head { grid-column: 1 / -1; }
+.outlook { display: flex; align-items: center; gap: 0.375rem; color: var(--good); }
+.outlook.upset { color: var(--alarm); }
+
+/* On a desk, the screen fills the window, and the board and the pairs each scroll by themselves. */
+@media screen and (min-width: 60rem) {
+  .pairing {
+    height: 100%;
+    grid-template: auto minmax(0, 1fr) / minmax(0, 1fr) 19rem;
+    align-items: start;
+  }
+
+  .pairing > :global(*) { max-height: 100%; }
+  .pairing > :global(aside) { overflow-y: auto; }
+}

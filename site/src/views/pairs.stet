@@ -1,0 +1,117 @@
+// The list of pairs beside the board: proposed, confirmed and kept apart.
+import icons { Icon }
+import ../desk
+import ../rules/book { Agreement, Pair }
+import ../rules/clock
+import ../rules/effects
+
+pub view Pairs() {
+  <aside class="pairs" aria-label="Pairs" tabindex="-1">
+    <section class="proposed">
+      <header>
+        <h2>"Proposed"</h2>
+        if desk.proposed.size > 1 {
+          <button class="primary small" on.click={desk.confirm(desk.proposed)}>
+            "Confirm all {desk.proposed.size}"
+          </button>
+        }
+      </header>
+      if desk.proposed.is_empty() { <p class="none">"There's nobody left to pair."</p> }
+      <ul>
+        for agreement in desk.proposed { <Proposal agreement={agreement}/> }
+      </ul>
+    </section>
+    <section class="confirmed">
+      <header><h2>"Confirmed"</h2></header>
+      if desk.confirmed.is_empty() { <p class="none">"No pair has been confirmed."</p> }
+      <ul>
+        for agreement in desk.confirmed { <PairCard agreement={agreement}></PairCard> }
+      </ul>
+    </section>
+    if not desk.book.kept_apart.is_empty() { <KeptApart/> }
+  </aside>
+}
+
+// The next card slides under the pointer when one goes, so a double click would act on both.
+fn is_first_click(event: PointerEvent) -> Bool { event.click_count <= 1 }
+
+view Proposal(agreement: Agreement) {
+  names = desk.names_of(agreement.pair)
+
+  <PairCard agreement={agreement}>
+    <Consequences agreement={agreement}/>
+    <div class="buttons">
+      <button
+        class="ghost small"
+        aria-label="Decline {names}"
+        on.click={if is_first_click(event) { desk.decline(agreement.pair) }}
+      >
+        "Decline"
+      </button>
+      <button
+        class="small"
+        aria-label="Confirm {names}"
+        on.click={if is_first_click(event) { desk.confirm([agreement]) }}
+      >
+        "Confirm"
+      </button>
+    </div>
+  </PairCard>
+}
+
+view PairCard(agreement: Agreement, children: view()) {
+  pair = agreement.pair
+
+  <li
+    class="pair"
+    class.lit={desk.spotlight == pair}
+    on.pointerenter={desk.shine_on(pair)}
+    on.pointerleave={desk.shine_on(none)}
+    on.focusin={desk.shine_on(pair)}
+    on.focusout={desk.shine_on(none)}
+  >
+    <div class="names">
+      <b class="government">{desk.name_of(pair.government)}</b>
+      " & "
+      <b class="opposition">{desk.name_of(pair.opposition)}</b>
+    </div>
+    <div class="times">{desk.times_of(agreement.votes)}</div>
+    children()
+  </li>
+}
+
+// Which results would change if this were confirmed.
+pub view Consequences(agreement: Agreement) {
+  for effect in effects.of_confirming(desk.book, agreement) key effect.vote.id {
+    time = clock.show(effect.vote.time)
+    if effect.restores_result() {
+      <p class="consequence good"><Icon name={icons.shield_check}/>"Restores the {time} result"</p>
+    } else if effect.upsets_result() {
+      <p class="consequence bad">
+        <Icon name={icons.triangle_alert}/>
+        "Leaves the {time} vote {effect.after.describe().lower_ascii()}"
+      </p>
+    }
+  }
+}
+
+view KeptApart() {
+  <section class="kept-apart">
+    <header><h2>"Kept apart"</h2></header>
+    <p class="none">"These were broken or declined, and won't be proposed."</p>
+    <ul>
+      for pair in desk.book.kept_apart key pair {
+        <li>
+          <span>{desk.names_of(pair)}</span>
+          <button
+            class="ghost small"
+            aria-label="Allow {desk.names_of(pair)}"
+            on.click={if is_first_click(event) { desk.allow(pair) }}
+          >
+            "Allow"
+          </button>
+        </li>
+      }
+    </ul>
+  </section>
+}
