@@ -76,3 +76,14 @@ main { padding: 0.75rem 1.25rem 1rem; }
 }
 
 .verdict.goes_unpaired { background: var(--alarm-tint); color: var(--alarm); }
+
+dialog h2 { overflow-wrap: anywhere; }
+dialog.wide { width: 50rem; }
+
+dialog > footer {
+  display: flex;
+  flex-wrap: wrap;
+  justify-content: end;
+  gap: 0.5rem;
+  margin-top: 1rem;
+}

@@ -1,6 +1,7 @@
 // A whip's pairing book, for one day of votes.
 import icons { Icon }
 import widgets/toasts
+import ./views/dialogs { Dialogs }
 import ./views/pairing_screen { PairingScreen }
 
 view Page() {
@@ -9,6 +10,7 @@ view Page() {
       <h1><Icon name={icons.scale}/>"Paired Off"</h1>
     </header>
     <main><PairingScreen/></main>
+    <Dialogs/>
     <toasts.ToastList/>
   </div>
 }

@@ -2,6 +2,7 @@
 import widgets/toasts
 import ./rules/book { Agreement, Book, Pair }
 import ./rules/clock
+import ./rules/effects
 import ./rules/example
 import ./rules/house { MemberId, VoteId }
 import ./rules/propose
@@ -51,6 +52,8 @@ pub fn confirm(agreements: [Agreement]) {
 
   commit(next)
 }
+
+pub fn break_pair(pair: Pair) { commit(effects.after_breaking(@book, pair)) }
 
 pub fn decline(pair: Pair) {
   var next = @book

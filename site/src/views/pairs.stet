@@ -4,6 +4,7 @@ import ../desk
 import ../rules/book { Agreement, Pair }
 import ../rules/clock
 import ../rules/effects
+import ./dialogs
 
 pub view Pairs() {
   <aside class="pairs" aria-label="Pairs" tabindex="-1">
@@ -25,15 +26,12 @@ pub view Pairs() {
       <header><h2>"Confirmed"</h2></header>
       if desk.confirmed.is_empty() { <p class="none">"No pair has been confirmed."</p> }
       <ul>
-        for agreement in desk.confirmed { <PairCard agreement={agreement}></PairCard> }
+        for agreement in desk.confirmed { <Confirmed agreement={agreement}/> }
       </ul>
     </section>
     if not desk.book.kept_apart.is_empty() { <KeptApart/> }
   </aside>
 }
-
-// The next card slides under the pointer when one goes, so a double click would act on both.
-fn is_first_click(event: PointerEvent) -> Bool { event.click_count <= 1 }
 
 view Proposal(agreement: Agreement) {
   names = desk.names_of(agreement.pair)
@@ -44,16 +42,26 @@ view Proposal(agreement: Agreement) {
       <button
         class="ghost small"
         aria-label="Decline {names}"
-        on.click={if is_first_click(event) { desk.decline(agreement.pair) }}
+        on.click={desk.decline(agreement.pair)}
       >
         "Decline"
       </button>
-      <button
-        class="small"
-        aria-label="Confirm {names}"
-        on.click={if is_first_click(event) { desk.confirm([agreement]) }}
-      >
+      <button class="small" aria-label="Confirm {names}" on.click={desk.confirm([agreement])}>
         "Confirm"
+      </button>
+    </div>
+  </PairCard>
+}
+
+view Confirmed(agreement: Agreement) {
+  <PairCard agreement={agreement}>
+    <div class="buttons">
+      <button
+        class="ghost small"
+        aria-label="Break {desk.names_of(agreement.pair)}"
+        on.click={dialogs.open(:breaking(agreement.pair))}
+      >
+        "Break…"
       </button>
     </div>
   </PairCard>
@@ -106,7 +114,7 @@ view KeptApart() {
           <button
             class="ghost small"
             aria-label="Allow {desk.names_of(pair)}"
-            on.click={if is_first_click(event) { desk.allow(pair) }}
+            on.click={desk.allow(pair)}
           >
             "Allow"
           </button>

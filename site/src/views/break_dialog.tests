@@ -1,0 +1,34 @@
+import test_tabs { css, open_tab }
+import ../helpers { cells, pairs, results }
+
+with test_tabs
+
+test "breaking a pair shows each vote that it affects, and then does what it showed" {
+  tab = open_tab("/")
+  tab.click("Confirm all 4")
+  tab.click("Break Ada Thorne and Gideon Pike")
+  expect tab.texts(css(".impact")) == ["This affects 3 votes, and changes 1 result."]
+  fates = "Thorne stays away. Pike is recalled."
+  expect tab.texts(css("dialog .effect")) == [
+    "10:30 Ferry Subsidies Bill", "Carried by 3 (30–27)", "Carried by 2 (30–28)", fates,
+    "12:15 Motion to Save the Lighthouses", "Defeated by 3 (26–29)", "Defeated by 2 (27–29)", fates,
+    "14:30 Eel Fisheries Bill", "Carried by 1 (29–28)", "Tied (29–29)", fates,
+  ]
+  expect tab.texts(css("dialog .effect.changed")) == ["Tied (29–29)"]
+
+  tab.click("Break the pair")
+  expect results(tab)[..3] == ["Carried by 2", "Defeated by 2", "Tied"]
+  expect cells(tab, "Gideon Pike") == ["Recalled No", "Recalled Aye", "Recalled No"]
+  expect pairs(tab, "proposed").is_empty() and tab.is_visible("Allow Ada Thorne and Gideon Pike")
+}
+
+test "the pair stands if the whip thinks better of it" {
+  tab = open_tab("/")
+  before = pairs(tab, "confirmed")
+  tab.click("Break Bram Okafor and Hana Ruiz")
+  expect tab.texts(css(".impact")) == ["This affects 2 votes, and changes no result."]
+  tab.click("Keep the pair")
+  tab.click("Break Tobias Wren and Marisol Quill")
+  tab.press("escape")
+  expect tab.count(css("dialog")) == 0 and pairs(tab, "confirmed") == before
+}
