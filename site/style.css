@@ -7,7 +7,6 @@
   --font-heading: "Iowan Old Style", "Palatino Linotype", Palatino, Georgia, "Liberation Serif", serif;
   --radius: 0.5rem;
   --paper: light-dark(#f6f2e9, #161512);
-  --bench: #17402f;
   --good: light-dark(#1b6b45, #74d3a1);
   --alarm: light-dark(#b3261e, #ff9a8f);
   --rebel: light-dark(#7b3fa8, #d0a6f2);
@@ -17,6 +16,8 @@
 /* Whatever belongs to a party takes its color from --party. */
 .government { --party: light-dark(#b4610c, #eba24e); }
 .opposition { --party: light-dark(#26679c, #78b4e6); }
+
+h2, h3 { font-family: var(--font-heading); letter-spacing: 0; }
 
 .app { min-height: 100dvh; background: var(--paper); }
 main { padding: 0.75rem 1.25rem 1rem; }
@@ -35,27 +36,8 @@ main { padding: 0.75rem 1.25rem 1rem; }
   gap: 0.5rem 1rem;
 }
 
-.screen-head h2 { margin: 0; font-size: 1.5rem; }
+.screen-head h2 { margin: 0; font-size: 1.625rem; }
 .screen-head p { margin: 0; font-size: 0.875rem; }
-
-.bar {
-  display: flex;
-  flex-wrap: wrap;
-  align-items: center;
-  gap: 0.25rem 1.5rem;
-  padding: 0.5rem 1.25rem;
-  background: var(--bench);
-  color: #f6f2e9;
-}
-
-.bar h1 {
-  display: flex;
-  align-items: center;
-  gap: 0.5rem;
-  margin: 0;
-  font-size: 1.375rem;
-  color: inherit;
-}
 
 .verdict {
   flex: none;

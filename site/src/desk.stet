@@ -1,4 +1,6 @@
 // The page's state: the book that's open, what follows from it, and the ways to change it.
+import storage
+import extra/undo
 import widgets/toasts
 import ./rules/book { Agreement, Book, Pair }
 import ./rules/clock
@@ -7,7 +9,15 @@ import ./rules/example
 import ./rules/house { MemberId, VoteId }
 import ./rules/propose
 
-pub var book: Book = example.day()
+var history = undo.History<Book>.new(max_steps: 200)
+
+// If the history outlived another tab's change, Undo would erase that tab's work.
+live store = storage.slot("book", example.day(), on.outside_change: @history.clear())
+
+pub live book = @store.value
+pub live is_unreadable = @store.is_unreadable
+pub live can_undo = @history.can_undo()
+pub live can_redo = @history.can_redo()
 
 // The pair that the pointer or the focus is on, which the board picks out.
 pub var spotlight: Pair? = none
@@ -30,9 +40,25 @@ pub fn times_of(votes: [VoteId]) -> Text {
 
 pub fn shine_on(pair: Pair?) { @spotlight = pair }
 
-// Every change to the book comes through here.
+// Every change to the book comes through here, and is one step for Undo.
 fn commit(take next: Book) {
-  @book = next
+  if next == @book { return }
+  @history.record(@book)
+  save(next)
+}
+
+pub fn undo_change() {
+  var restored = copy @book
+  if @history.undo(edit restored) { save(restored) }
+}
+
+pub fn redo_change() {
+  var restored = copy @book
+  if @history.redo(edit restored) { save(restored) }
+}
+
+fn save(next: Book) {
+  @store.set(next)
 
   // What the pointer was on may be gone, and then it never says that it has left.
   @spotlight = none

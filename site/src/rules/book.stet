@@ -1,4 +1,5 @@
 // The pairing book: a sitting, and the pairs that the whip has confirmed for it.
+import json { Json }
 import ./house { Member, MemberId, Side, VoteId }
 import ./sitting { Sitting }
 
@@ -50,6 +51,9 @@ pub type Book {
   claim every i, pairing in @pairings {
     every j, other in @pairings { i == j or not pairing.clashes_with(other) }
   }
+
+// Reading one tests the claims above, so a saved book that breaks them isn't loaded.
+pub Book is Json
 
 pub fn Book.new(take sitting: Sitting) -> Book { Book { sitting } }
 

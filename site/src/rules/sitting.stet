@@ -1,4 +1,5 @@
 // All that the whip enters about a day: the parties, their members, the votes and the requests.
+import json { Json }
 import unicode
 import ./house { Member, MemberId, Position, Request, RequestId, Side, Vote, VoteId }
 
@@ -28,6 +29,8 @@ pub type Sitting {
   }
   claim @members.count(member => member.side == :government) <= @government.seats
   claim @members.count(member => member.side == :opposition) <= @opposition.seats
+
+pub Sitting is Json
 
 pub fn Sitting.new(title: Str, take government: Party, take opposition: Party) -> Sitting {
   Sitting { title, government, opposition }

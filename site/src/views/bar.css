@@ -1,0 +1,30 @@
+.bar {
+  display: flex;
+  flex-wrap: wrap;
+  align-items: center;
+  gap: 0 2rem;
+  padding: 0 1.25rem;
+  background: #17402f;
+  color: #f6f2e9;
+}
+
+h1 {
+  display: flex;
+  align-items: center;
+  gap: 0.5rem;
+  min-height: 3rem;
+  margin: 0;
+  font-size: 1.375rem;
+  color: inherit;
+}
+
+.tools {
+  display: flex;
+  align-items: center;
+  gap: 0.125rem;
+  min-width: 0;
+  margin-inline-start: auto;
+}
+
+.tools > :global(button) { color: inherit; outline-color: currentColor; }
+.tools > :global(button:is(:hover, [aria-expanded="true"])) { background: #ffffff22; }
