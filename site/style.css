@@ -69,3 +69,9 @@ dialog > footer {
   gap: 0.5rem;
   margin-top: 1rem;
 }
+
+/* Fields that share a line of a form, and the button that sits apart from its Save and Cancel. */
+.fields { display: flex; flex-wrap: wrap; align-items: start; gap: 0.75rem; }
+.fields > * { flex: 1 1 8rem; min-width: 0; }
+.fields > .long { flex: 3 1 12rem; }
+footer > .remove { margin-inline-end: auto; color: var(--alarm); }

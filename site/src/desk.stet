@@ -2,12 +2,13 @@
 import storage
 import extra/undo
 import widgets/toasts
-import ./rules/book { Agreement, Book, Pair }
+import ./rules/book { Agreement, Book, Pair, Pairing, gather }
 import ./rules/clock
 import ./rules/effects
 import ./rules/example
 import ./rules/house { MemberId, VoteId }
 import ./rules/propose
+import ./rules/sitting { Sitting }
 
 var history = undo.History<Book>.new(max_steps: 200)
 
@@ -62,6 +63,23 @@ fn save(next: Book) {
 
   // What the pointer was on may be gone, and then it never says that it has left.
   @spotlight = none
+}
+
+// Takes an edited sitting, and tells the whip of any pairs that the edit has ended.
+pub fn revise(take sitting: Sitting) {
+  var next = @book
+  lapsed = next.revise(sitting)
+  if not lapsed.is_empty() {
+    toasts.show(describe_lapsed(lapsed), kind: :warning, duration: 12s)
+  }
+
+  commit(next)
+}
+
+fn describe_lapsed(pairings: [Pairing]) -> Text {
+  gather(@book.sitting, pairings)
+    .map(it => "{names_of(it.pair)} are no longer paired at {times_of(it.votes)}.")
+    .join(" ")
 }
 
 pub fn confirm(agreements: [Agreement]) {

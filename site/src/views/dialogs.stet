@@ -1,8 +1,11 @@
 // Which dialog is open. There's only ever one.
 import ../rules/book { Pair }
+import ../rules/house { Vote }
 import ./break_dialog { BreakDialog }
+import ./vote_dialog { VoteDialog }
 
-pub type Subject = breaking(Pair)
+// A form that's given none adds something new.
+pub type Subject = breaking(Pair) | vote(Vote?)
 
 var subject: Subject? = none
 
@@ -15,5 +18,6 @@ pub view Dialogs() {
 
   match shown {
     :breaking(pair) => <BreakDialog pair={pair}/>
+    :vote(vote) => <VoteDialog key={vote?.id} existing={vote}/>
   }
 }

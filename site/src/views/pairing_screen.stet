@@ -6,11 +6,17 @@ import ../rules/count
 import ../rules/house { Vote }
 import ../rules/papers
 import ./board { Board }
+import ./dialogs
 import ./pairs { Pairs }
 
 pub view PairingScreen() {
   <div class="pairing">
-    <header class="screen-head"><Summary/></header>
+    <header class="screen-head">
+      <Summary/>
+      <div class="row">
+        <button on.click={dialogs.open(:vote(none))}><Icon name={icons.plus}/>"Add vote"</button>
+      </div>
+    </header>
     <Board/>
     <Pairs/>
   </div>

@@ -1,4 +1,5 @@
 .vote-card {
+  position: relative;
   display: grid;
   gap: 0.125rem;
   padding: 0.625rem 0.5rem;
@@ -26,12 +27,19 @@ time { font-weight: 700; font-variant-numeric: tabular-nums; }
 }
 
 .title {
+  display: grid;
+  align-content: start;
   height: 2.3em;
+  text-align: center;
   overflow: hidden;
   overflow-wrap: anywhere;
   font: 0.9375rem/1.15 var(--font-heading);
   color: var(--foreground);
 }
+
+/* The title's button covers the whole card. */
+.title::after { content: ""; position: absolute; inset: 0; }
+.title:hover { text-decoration: underline; }
 
 .chamber { width: 100%; max-width: 7.25rem; margin: 0.25rem auto 0; }
 circle { fill: var(--party); stroke: var(--party); transition: fill 0.3s, stroke 0.3s; }

@@ -5,6 +5,7 @@ import ../rules/chamber
 import ../rules/clock
 import ../rules/count
 import ../rules/house { Vote }
+import ./dialogs
 
 pub view VoteCard(vote: Vote) {
   live tally = count.tally(desk.book, vote)
@@ -17,7 +18,9 @@ pub view VoteCard(vote: Vote) {
         <span class="barred"><Icon name={icons.lock}/>"No pairs"</span>
       }
     </div>
-    <div class="title">{vote.title}</div>
+    <button class="plain title" data-tip="Edit “{vote.title}”" on.click={dialogs.open(:vote(vote))}>
+      {vote.title}
+    </button>
     <Chamber vote={vote}/>
     <div class="tally">
       <span><small>"Aye "</small>"{@tally.ayes}"</span>

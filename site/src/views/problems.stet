@@ -1,0 +1,42 @@
+// Why a form can't be saved, in the whip's words.
+import unicode
+import ../desk
+import ../rules/sitting { Refusal }
+
+// Something that's wrong with what was typed, before the rules see it.
+pub data Problem { message: Text }
+
+// Returns the text without the space round it, or fails with `message` if that leaves nothing.
+pub fn required(typed: Str, message: Str) -> Text {
+  text = unicode.trim(typed)
+  if text.is_empty() { fail Problem { message } }
+  text
+}
+
+// Runs a form's `save`, and returns what stopped it, if anything did.
+pub fn attempt(save: fn() fails Problem | Refusal) -> Text? {
+  save() catch failure {
+    return match failure {
+      Problem(problem) => problem.message
+      Refusal(refusal) => explain(refusal)
+    }
+  }
+
+  none
+}
+
+fn explain(refusal: Refusal) -> Text {
+  match refusal {
+    :name_taken => "Another member already has that name."
+    :too_few_seats(side) => {
+      named = desk.book.sitting.named(side).with_noun("named member", "named members")
+      "{desk.book.sitting.party(side).name} has {named} already, and each member needs a seat."
+    }
+    :overlapping(request) => "They've already asked to be away {request.span.describe()}."
+    :gone => "That has just been removed in another tab."
+  }
+}
+
+pub view ProblemNote(problem: Text?) {
+  if problem is some(message) { <p class="alert danger" role="alert">{message}</p> }
+}

@@ -1,0 +1,78 @@
+// The form for adding a vote, or changing one.
+import widgets/dialog
+import ../desk
+import ../rules/clock
+import ../rules/house { Position, Side, Vote, VoteId }
+import ./dialogs
+import ./problems { Problem, ProblemNote, attempt, required }
+
+pub view VoteDialog(existing: Vote?) {
+  var title = existing?.title else ""
+  var time = if existing is some(vote) { clock.show(vote.time) } else { "" }
+  var government_line = existing?.government_line else Position.aye
+  var opposition_line = existing?.opposition_line else Position.no
+  var is_barred = existing?.is_barred else false
+  var problem: Text? = none
+
+  live heading = if existing is none { "Add a vote" } else { "Edit the vote" }
+
+  fn entered() -> Vote {
+    Vote {
+      id: existing?.id else VoteId(0),
+      title: required(@title, "Give the vote a title."),
+      time: clock.parse(@time) else fail Problem { message: "Give the vote a time." },
+      government_line: @government_line,
+      opposition_line: @opposition_line,
+      is_barred: @is_barred,
+    }
+  }
+
+  fn save() {
+    vote = entered()
+    var sitting = desk.book.sitting
+    if existing is none { _ = sitting.add_vote(vote) } else { sitting.replace_vote(vote) }
+    desk.revise(sitting)
+    dialogs.close()
+  }
+
+  fn remove(id: VoteId) {
+    var sitting = desk.book.sitting
+    sitting.remove_vote(id)
+    desk.revise(sitting)
+    dialogs.close()
+  }
+
+  <dialog.AlertDialog aria-label={@heading} on.close={dialogs.close()}>
+    <form on.submit={@problem = attempt(() => save())}>
+      <h2>{@heading}</h2>
+      <div class="fields">
+        <label class="long">"Title" <input autofocus value={edit @title}/></label>
+        <label>"Time" <input type="time" value={edit @time}/></label>
+      </div>
+      <div class="fields">
+        <LineField side={:government} line={edit @government_line}/>
+        <LineField side={:opposition} line={edit @opposition_line}/>
+      </div>
+      <label><input type="checkbox" checked={edit @is_barred}/>"Pairing is barred"</label>
+      <ProblemNote problem={@problem}/>
+      <footer>
+        if existing is some(vote) {
+          <button type="button" class="ghost remove" on.click={remove(vote.id)}>
+            "Remove vote"
+          </button>
+        }
+        <button type="button" on.click={dialogs.close()}>"Cancel"</button>
+        <button class="primary">"Save"</button>
+      </footer>
+    </form>
+  </dialog.AlertDialog>
+}
+
+view LineField(side: Side, edit line: Position) {
+  <label>
+    "{desk.book.sitting.party(side).name} line"
+    <select value={edit @line}>
+      for position in Position.all { <option value={position.name}>{position.label}</option> }
+    </select>
+  </label>
+}
