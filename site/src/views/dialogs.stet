@@ -1,11 +1,12 @@
 // Which dialog is open. There's only ever one.
 import ../rules/book { Pair }
-import ../rules/house { Vote }
+import ../rules/house { Member, Request, Vote }
 import ./break_dialog { BreakDialog }
+import ./request_dialog { RequestDialog }
 import ./vote_dialog { VoteDialog }
 
 // A form that's given none adds something new.
-pub type Subject = breaking(Pair) | vote(Vote?)
+pub type Subject = breaking(Pair) | vote(Vote?) | request(Member?, Request?)
 
 var subject: Subject? = none
 
@@ -19,5 +20,10 @@ pub view Dialogs() {
   match shown {
     :breaking(pair) => <BreakDialog pair={pair}/>
     :vote(vote) => <VoteDialog key={vote?.id} existing={vote}/>
+    :request(member, request) => <RequestDialog
+      key={(member?.id, request?.id)}
+      member={member}
+      existing={request}
+    />
   }
 }

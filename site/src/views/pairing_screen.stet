@@ -15,6 +15,9 @@ pub view PairingScreen() {
       <Summary/>
       <div class="row">
         <button on.click={dialogs.open(:vote(none))}><Icon name={icons.plus}/>"Add vote"</button>
+        <button on.click={dialogs.open(:request(none, none))}>
+          <Icon name={icons.plus}/>"Add request"
+        </button>
       </div>
     </header>
     <Board/>

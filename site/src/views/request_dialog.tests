@@ -1,0 +1,55 @@
+import test_tabs { css, open_tab }
+import ../helpers { cells, pairs, results, with_verdict }
+
+with test_tabs
+
+test "a new member's request finds a partner" {
+  tab = open_tab("/")
+  tab.click("Add request")
+  tab.type("Member", "Petra Sol")
+  tab.type("Party", "Harbor League")
+  tab.type("Leaves at", "21:00")
+  expect tab.texts(css(".misses")) == ["Would miss 1 vote: 21:00."]
+  tab.click("Save")
+  tab.click("Confirm all 5")
+  expect with_verdict(tab, "may_leave").has("Felix Marsh")
+  expect with_verdict(tab, "may_leave").has("Petra Sol")
+
+  // Petra Sol has one of the party's 29 seats, and doesn't add a thirtieth.
+  expect tab.texts(css(".vote-card .tally"))[5] == "Aye 29 26 No"
+}
+
+test "a member who's already named keeps their party, and can ask twice" {
+  tab = open_tab("/")
+  tab.click("Add request")
+  tab.type("Member", "noor haddad ")
+  expect tab.value("Party") == "Harbor League"
+  tab.type("Leaves at", "16:00")
+  tab.type("Back at", "18:30")
+  tab.click("Goes even without a pair, and can't be recalled")
+  tab.click("Save")
+  expect cells(tab, "Noor Haddad") == ["Recalled pair Vane?", "Unpaired No"]
+  expect results(tab)[3] == "Carried by 3"
+}
+
+test "each mistake is explained, and leaves nothing behind" {
+  tab = open_tab("/")
+  tab.click("Add request")
+  tab.click("Save")
+  expect tab.is_visible("Say who is asking.")
+  tab.type("Member", "Petra Sol")
+  tab.click("Save")
+  expect tab.is_visible("Choose their party.")
+  tab.type("Party", "Lantern Party")
+  tab.type("Leaves at", "12:30")
+  tab.type("Back at", "12:30")
+  tab.click("Save")
+  expect tab.is_visible("They have to be back later than they leave.")
+  tab.type("Member", "Hana Ruiz")
+  tab.type("Back at", "14:00")
+  expect tab.texts(css(".misses")) == ["Would miss no votes."]
+  tab.click("Save")
+  expect tab.is_visible("They've already asked to be away until 13:00.")
+  tab.click("Cancel")
+  expect tab.is_disabled("Undo") and pairs(tab, "confirmed").size == 2
+}
