@@ -138,6 +138,14 @@ pub fn Book.possible_agreement(self, pair: Pair) -> Agreement {
   Agreement { pair, votes: votes.filter(vote => @can_add(Pairing { pair, vote })) }
 }
 
+// Everyone who could still be paired with this member, with the longest agreements first.
+pub fn Book.possible_agreements(self, member: Member) -> List<Agreement> {
+  @sitting.members
+    .map(other => @possible_agreement(Pair.with_member(member, other.id)))
+    .filter(agreement => not agreement.votes.is_empty())
+    .sorted_by(agreement => -agreement.votes.size)
+}
+
 // Groups pairings by their pair. The pairs and their votes are both in order of time.
 pub fn gather(sitting: Sitting, pairings: [Pairing]) -> List<Agreement> {
   var votes_by_pair = Map<Pair, List<VoteId>>()

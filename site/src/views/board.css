@@ -47,6 +47,11 @@ b, small {
 b { font-size: 0.875rem; font-weight: 600; color: var(--foreground); }
 small { font-size: 0.75rem; font-weight: 400; color: var(--muted-foreground); }
 
+/* A name's button covers its whole cell. */
+.name { display: block; max-width: 100%; }
+.name::after { content: ""; position: absolute; inset: 0; }
+.name:hover { text-decoration: underline; }
+
 .party > * { background-color: color-mix(in srgb, var(--party) 5%, var(--card)); }
 .party b { font: 700 1rem/1.2 var(--font-heading); color: var(--party); }
 .party th { box-shadow: inset 3px 0 var(--party); }

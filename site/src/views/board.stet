@@ -4,6 +4,7 @@ import ../rules/board { Row, Thread }
 import ../rules/house { Side, Vote }
 import ../rules/papers { Leave }
 import ./cell { Cell }
+import ./dialogs
 import ./vote_card { VoteCard }
 
 pub view Board() {
@@ -60,7 +61,9 @@ view MemberRow(leave: Leave) {
     <th scope="row">
       <div class="line">
         <div>
-          <b>{member.name}</b>
+          <button class="plain name" on.click={dialogs.open(:member(member.id))}>
+            <b>{member.name}</b>
+          </button>
           <small>{member.requests.map(request => request.span.describe()).join(", ")}</small>
         </div>
         <span class="verdict {leave.verdict().name}">{leave.verdict().label}</span>

@@ -1,12 +1,13 @@
 // Which dialog is open. There's only ever one.
 import ../rules/book { Pair }
-import ../rules/house { Member, Request, Vote }
+import ../rules/house { Member, MemberId, Request, Vote }
 import ./break_dialog { BreakDialog }
+import ./member_sheet { MemberSheet }
 import ./request_dialog { RequestDialog }
 import ./vote_dialog { VoteDialog }
 
 // A form that's given none adds something new.
-pub type Subject = breaking(Pair) | vote(Vote?) | request(Member?, Request?)
+pub type Subject = breaking(Pair) | member(MemberId) | vote(Vote?) | request(Member?, Request?)
 
 var subject: Subject? = none
 
@@ -19,6 +20,7 @@ pub view Dialogs() {
 
   match shown {
     :breaking(pair) => <BreakDialog pair={pair}/>
+    :member(id) => <MemberSheet id={id}/>
     :vote(vote) => <VoteDialog key={vote?.id} existing={vote}/>
     :request(member, request) => <RequestDialog
       key={(member?.id, request?.id)}

@@ -1,0 +1,147 @@
+// All about one member: their requests, their pairs, and who else they could be paired with.
+import icons { Icon }
+import widgets/dialog
+import ../desk
+import ../rules/book { Agreement }
+import ../rules/house { Member, MemberId, Request }
+import ./dialogs
+import ./pairs { Consequences }
+import ./problems { ProblemNote, attempt, required }
+
+pub view MemberSheet(id: MemberId) {
+  live member = copy desk.book.sitting.member(id)
+
+  <dialog.Sheet side={:right} class="member-sheet" aria-label="Member" on.close={dialogs.close()}>
+    <header>
+      if @member is some(member) {
+        <hgroup class={member.side.name}>
+          <h2>{member.name}</h2>
+          <p>{desk.book.sitting.party(member.side).name}</p>
+        </hgroup>
+      } else {
+        <p>"This member has been removed."</p>
+      }
+      <button class="ghost icon" aria-label="Close" on.click={dialogs.close()}>
+        <Icon name={icons.x}/>
+      </button>
+    </header>
+    if @member is some(member) {
+      <Requests member={member}/>
+      <Partners member={member}/>
+      <Details key={member.id} member={member}/>
+    }
+  </dialog.Sheet>
+}
+
+view Requests(member: Member) {
+  fn withdraw(request: Request) {
+    var sitting = desk.book.sitting
+    sitting.withdraw_request(member.id, request.id)
+    desk.revise(sitting)
+  }
+
+  <section class="requests" tabindex="-1">
+    <h3>"Requests"</h3>
+    <ul class="list">
+      for request in member.requests {
+        span = request.span.describe()
+        <li>
+          <div>
+            <b>"Away {span}"</b>
+            <small>{request.reason}</small>
+            if request.is_firm { <small>"Goes even without a pair"</small> }
+          </div>
+          <button
+            class="ghost small"
+            aria-label="Edit {span}"
+            on.click={dialogs.open(:request(member, request))}
+          >
+            "Edit"
+          </button>
+          <button class="ghost small" aria-label="Withdraw {span}" on.click={withdraw(request)}>
+            "Withdraw"
+          </button>
+        </li>
+      }
+    </ul>
+    <button class="small" on.click={dialogs.open(:request(member, none))}>
+      <Icon name={icons.plus}/>
+      "Add a request"
+    </button>
+  </section>
+}
+
+view Partners(member: Member) {
+  live confirmed = desk.confirmed.filter(agreement => agreement.pair.has(member.id))
+  live possible = desk.book.possible_agreements(member)
+
+  fn partner(agreement: Agreement) -> Text { desk.name_of(agreement.pair.other_than(member.id)) }
+
+  <section class="partners" tabindex="-1">
+    <h3>"Pairs"</h3>
+    if @confirmed.is_empty() and @possible.is_empty() {
+      <p class="muted">"Nobody across the floor is free to pair with them."</p>
+    }
+    <ul class="list">
+      for agreement in @confirmed {
+        <li>
+          <div>
+            <b>"Paired with {partner(agreement)}"</b><small>{desk.times_of(agreement.votes)}</small>
+          </div>
+          <button
+            class="ghost small"
+            aria-label="Break with {partner(agreement)}"
+            on.click={dialogs.open(:breaking(agreement.pair))}
+          >
+            "Break…"
+          </button>
+        </li>
+      }
+      for agreement in @possible {
+        <li>
+          <div>
+            <b>"Could pair with {partner(agreement)}"</b>
+            <small>{desk.times_of(agreement.votes)}</small>
+            <Consequences agreement={agreement}/>
+          </div>
+          <button
+            class="small"
+            aria-label="Pair with {partner(agreement)}"
+            on.click={desk.confirm([agreement])}
+          >
+            "Pair"
+          </button>
+        </li>
+      }
+    </ul>
+  </section>
+}
+
+view Details(member: Member) {
+  var name = copy member.name
+  var problem: Text? = none
+
+  fn rename() {
+    var sitting = desk.book.sitting
+    sitting.rename_member(member.id, required(@name, "Give the member a name."))
+    desk.revise(sitting)
+  }
+
+  fn remove() {
+    var sitting = desk.book.sitting
+    sitting.remove_member(member.id)
+    dialogs.close()
+    desk.revise(sitting)
+  }
+
+  <section>
+    <h3>"Details"</h3>
+    <form class="rename" on.submit={@problem = attempt(() => rename())}>
+      <input aria-label="Name" value={edit @name}/>
+      <button disabled={@name == member.name}>"Rename"</button>
+    </form>
+    <ProblemNote problem={@problem}/>
+    <button class="small remove" on.click={remove()}>"Remove member"</button>
+    <small class="muted">"Their seat stays with the party, and follows its line."</small>
+  </section>
+}
