@@ -21,10 +21,12 @@ h2, h3 { font-family: var(--font-heading); letter-spacing: 0; }
 
 .app { min-height: 100dvh; background: var(--paper); }
 main { padding: 0.75rem 1.25rem 1rem; }
+.screen { margin: 0; padding: 0; }
 
 @media screen and (min-width: 60rem) {
   .app { display: grid; grid-template: auto minmax(0, 1fr) / minmax(0, 1fr); height: 100dvh; }
-  main { overflow-y: auto; }
+  main { display: flex; flex-direction: column; overflow-y: auto; }
+  .screen { flex: 1; min-height: 0; }
 }
 
 /* Each screen begins with a heading and a line under it, and then its buttons. */

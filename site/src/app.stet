@@ -1,11 +1,13 @@
 // A whip's pairing book, for one day of votes.
 import widgets/shortcuts
+import widgets/tabs
 import widgets/toasts
 import widgets/tooltips
 import ./desk
-import ./views/bar { Bar }
+import ./views/bar { Bar, Screen }
 import ./views/dialogs { Dialogs }
 import ./views/pairing_screen { PairingScreen }
+import ./views/positions_screen { PositionsScreen }
 
 type Command = undo | redo
 
@@ -15,6 +17,7 @@ const commands: List<shortcuts.Command<Command>> = [
 ]
 
 view Page() {
+  var screen = Screen.pairing
   var listener = shortcuts.Listener()
 
   fn press(key: KeyEvent) {
@@ -26,14 +29,19 @@ view Page() {
   }
 
   <div class="app" on.keydown={press(event)}>
-    <Bar/>
+    <Bar screen={edit @screen}/>
     <main>
       if desk.is_unreadable {
         <p class="alert warning" role="alert">
           "The saved day couldn't be read, so this is the example."
         </p>
       }
-      <PairingScreen/>
+      <tabs.Panel id="screens" class="screen">
+        match @screen {
+          :pairing => <PairingScreen/>
+          :positions => <PositionsScreen/>
+        }
+      </tabs.Panel>
     </main>
     <Dialogs/>
     <toasts.ToastList/>

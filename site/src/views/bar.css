@@ -28,3 +28,20 @@ h1 {
 
 .tools > :global(button) { color: inherit; outline-color: currentColor; }
 .tools > :global(button:is(:hover, [aria-expanded="true"])) { background: #ffffff22; }
+
+.screens { align-self: stretch; margin: 0; border: 0; box-shadow: none; }
+
+.screens :global([role="tab"]) {
+  height: auto;
+  min-height: 2.75rem;
+  color: #c5d6cc;
+  outline-color: currentColor;
+}
+
+.screens :global([role="tab"]:hover) { color: #fff; }
+
+.screens :global([role="tab"][aria-selected="true"]) {
+  color: #fff;
+  border-color: transparent;
+  box-shadow: inset 0 -3px #e5b85c;
+}

@@ -1,10 +1,26 @@
 // The bar along the top of the page.
 import icons { Icon }
+import widgets/tabs
 import ../desk
 
-pub view Bar() {
+pub table Screen | label: Str {
+  pairing        | "Pairing"
+  positions      | "Positions"
+}
+
+pub view Bar(edit screen: Screen) {
   <header class="bar">
     <h1><Icon name={icons.scale}/>"Paired Off"</h1>
+    <tabs.Tabs
+      id="screens"
+      class="screens"
+      aria-label="Screens"
+      items={Screen.all}
+      selected={@screen}
+      on.select={@screen = value}
+    >
+      view label(item) { {item.label} }
+    </tabs.Tabs>
     <div class="tools">
       <button
         class="ghost icon"
