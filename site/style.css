@@ -77,3 +77,9 @@ dialog > footer {
 .fields > * { flex: 1 1 8rem; min-width: 0; }
 .fields > .long { flex: 3 1 12rem; }
 footer > .remove { margin-inline-end: auto; color: var(--alarm); }
+
+@media print {
+  .app { min-height: 0; background: none; }
+  main { padding: 0; }
+  .screen-only { display: none !important; }
+}

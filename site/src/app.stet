@@ -8,6 +8,7 @@ import ./views/bar { Bar, Screen }
 import ./views/dialogs { Dialogs }
 import ./views/pairing_screen { PairingScreen }
 import ./views/positions_screen { PositionsScreen }
+import ./views/slips_screen { SlipsScreen }
 
 type Command = undo | redo
 
@@ -40,6 +41,7 @@ view Page() {
         match @screen {
           :pairing => <PairingScreen/>
           :positions => <PositionsScreen/>
+          :slips => <SlipsScreen/>
         }
       </tabs.Panel>
     </main>

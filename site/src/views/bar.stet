@@ -6,10 +6,11 @@ import ../desk
 pub table Screen | label: Str {
   pairing        | "Pairing"
   positions      | "Positions"
+  slips          | "Slips"
 }
 
 pub view Bar(edit screen: Screen) {
-  <header class="bar">
+  <header class="bar screen-only">
     <h1><Icon name={icons.scale}/>"Paired Off"</h1>
     <tabs.Tabs
       id="screens"
