@@ -41,6 +41,15 @@ main { padding: 0.75rem 1.25rem 1rem; }
 .screen-head h2 { margin: 0; font-size: 1.625rem; }
 .screen-head p { margin: 0; font-size: 0.875rem; }
 
+/* A sheet of paper on the desk, for a table to stand on. */
+.sheet {
+  --background: var(--card);
+  padding: 1rem 1.25rem;
+  border: 1px solid var(--border);
+  border-radius: var(--radius);
+  background: var(--card);
+}
+
 .verdict {
   flex: none;
   padding: 0.125rem 0.5rem;
@@ -80,6 +89,6 @@ footer > .remove { margin-inline-end: auto; color: var(--alarm); }
 
 @media print {
   .app { min-height: 0; background: none; }
-  main { padding: 0; }
+  main, .sheet { padding: 0; border: 0; }
   .screen-only { display: none !important; }
 }

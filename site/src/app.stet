@@ -8,6 +8,7 @@ import ./views/bar { Bar, Screen }
 import ./views/dialogs { Dialogs }
 import ./views/pairing_screen { PairingScreen }
 import ./views/positions_screen { PositionsScreen }
+import ./views/recall_screen { RecallScreen }
 import ./views/slips_screen { SlipsScreen }
 
 type Command = undo | redo
@@ -42,6 +43,7 @@ view Page() {
           :pairing => <PairingScreen/>
           :positions => <PositionsScreen/>
           :slips => <SlipsScreen/>
+          :recall => <RecallScreen/>
         }
       </tabs.Panel>
     </main>

@@ -39,6 +39,10 @@ pub fn times_of(votes: [VoteId]) -> Text {
   @timetable.filter(vote => votes.has(vote.id)).map(vote => clock.show(vote.time)).join(", ")
 }
 
+pub fn proposal_for(id: MemberId, vote: VoteId) -> Pair? {
+  @proposed.first_where(it => it.pair.has(id) and it.votes.has(vote))?.pair
+}
+
 pub fn shine_on(pair: Pair?) { @spotlight = pair }
 
 // Every change to the book comes through here, and is one step for Undo.

@@ -7,6 +7,7 @@ pub table Screen | label: Str {
   pairing        | "Pairing"
   positions      | "Positions"
   slips          | "Slips"
+  recall         | "Recall list"
 }
 
 pub view Bar(edit screen: Screen) {

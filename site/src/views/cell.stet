@@ -6,8 +6,7 @@ import ../rules/house { Member, Vote }
 
 pub view Cell(member: Member, vote: Vote) {
   live attendance = count.attendance(desk.book, member, vote)
-  live proposal =
-    desk.proposed.first_where(it => it.pair.has(member.id) and it.votes.has(vote.id))?.pair
+  live proposal = desk.proposal_for(member.id, vote.id)
   live pair = if @attendance is :paired(partner) {
     Pair.with_member(member, partner)
   } else {

@@ -1,0 +1,16 @@
+.recall { margin: 1rem 0; }
+
+hgroup {
+  display: flex;
+  flex-wrap: wrap;
+  align-items: baseline;
+  justify-content: space-between;
+  gap: 0 1rem;
+  margin-bottom: 0.5rem;
+}
+
+h3 { margin: 0; font-size: 1.5rem; }
+hgroup p { margin: 0; color: var(--muted-foreground); }
+h4 { margin: 1.5rem 0 0.25rem; color: var(--alarm); }
+ul { margin: 0; padding: 0; list-style: none; }
+.tick-box { display: block; width: 1rem; height: 1rem; border: 1px solid var(--muted-foreground); }

@@ -1,0 +1,84 @@
+// The members whom the whip has to fetch, vote by vote.
+import fields
+import extra/data_table
+import ../desk
+import ../rules/clock
+import ../rules/count
+import ../rules/house { Member, Vote }
+import ../rules/papers
+import ./printing { PrintHead }
+
+data Line {
+  id: Text,
+  vote: Text,
+  member: Text,
+  party: Text,
+  position: Text,
+  why: Text,
+  margin: Text,
+}
+
+Line is fields.Fields
+
+pub view RecallScreen() {
+  live lines = papers.recalls(desk.book)
+    .flat_map(recall => recall.members.map(member => line_for(recall.vote, member)))
+  live columns = [
+    data_table.column("vote", "Vote", sortable: false, cell_class: "wrap"),
+    data_table.column("member", "Member", sortable: false, cell_class: "wrap"),
+    data_table.column("party", "Party", sortable: false, cell_class: "wrap"),
+    data_table.column("position", "Votes", sortable: false, width: 64),
+    data_table.column("why", "Why", sortable: false, cell_class: "wrap"),
+    data_table.column("margin", "If all come", sortable: false, cell_class: "wrap"),
+    data_table.column("told", "Told", width: 56, cell_class: "wide-only", has_data: false),
+  ]
+  live table = data_table.table(@lines, line => line.id, @columns, is_paged: false)
+
+  <PrintHead
+    title={@lines.size.with_noun("recall", "recalls")}
+    button="Print recall list"
+    is_empty={desk.timetable.is_empty()}
+  />
+  <article class="recall sheet">
+    <hgroup><h3>"Recall list"</h3><p>{desk.book.sitting.title}</p></hgroup>
+    <data_table.Table table={@table} label="Recalls" empty="Nobody needs to be recalled.">
+      view cell(line, field) {
+        if field == "told" {
+          <span class="tick-box"></span>
+        } else {
+          <span class="entry">{@table.cell_text(line, field)}</span>
+        }
+      }
+    </data_table.Table>
+    <BeyondRecall/>
+  </article>
+}
+
+fn line_for(vote: Vote, member: Member) -> Line {
+  Line {
+    id: "{Int(vote.id)} {Int(member.id)}",
+    vote: "{clock.show(vote.time)} {vote.title}",
+    member: member.name,
+    party: desk.book.sitting.party(member.side).name,
+    position: member.position(vote).label,
+    why: why_recalled(vote, member),
+    margin: count.tally(desk.book, vote).describe(),
+  }
+}
+
+fn why_recalled(vote: Vote, member: Member) -> Str {
+  if vote.is_barred { return "Pairing is barred" }
+  if desk.proposal_for(member.id, vote.id) is none { "No pair" } else { "Pair not confirmed" }
+}
+
+view BeyondRecall() {
+  live absent = papers.all_leave(desk.book).filter(leave => not leave.unpaired.is_empty())
+
+  if @absent.is_empty() { return }
+  <h4>"Away without a pair, and can't be recalled"</h4>
+  <ul class="beyond-recall">
+    for leave in @absent key leave.member.id {
+      <li><b>{leave.member.name}</b>": {desk.times_of(leave.unpaired.map(vote => vote.id))}"</li>
+    }
+  </ul>
+}

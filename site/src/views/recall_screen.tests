@@ -1,0 +1,41 @@
+import test_tabs { BrowserTab, css, open_tab }
+
+with test_tabs
+
+fn lines(tab: BrowserTab) -> List<Text> {
+  var found = List<Text>()
+  for entries in tab.texts(css(".recall .entry")).chunks(6) { found.push(entries.join(" | ")) }
+  found
+}
+
+test "the list has everyone who must come to a vote that they asked to miss" {
+  tab = open_tab("/")
+  tab.click("Confirm all 4")
+  tab.click("Recall list")
+  expect lines(tab) == [
+    "16:00 The Salt Budget | Cecily Vane | Lantern Party | Aye | Pairing is barred | Carried by 2",
+    "16:00 The Salt Budget | Ivo Castell | Harbor League | No | Pairing is barred | Carried by 2",
+    "21:00 Bell-Ringing Hours Order | Felix Marsh | Lantern Party | Aye | No pair | Carried by 3",
+  ]
+  expect tab.texts(css(".beyond-recall li")) == ["Ada Thorne: 16:00"]
+}
+
+test "a member whose pair is only proposed is still recalled" {
+  tab = open_tab("/")
+  tab.click("Recall list")
+  expect tab.is_visible("12 recalls")
+  expect lines(tab)[0]
+    == "10:30 Ferry Subsidies Bill | Gideon Pike | Harbor League | No | Pair not confirmed | Carried by 2"
+}
+
+test "breaking a pair recalls both its members" {
+  tab = open_tab("/")
+  tab.click("Confirm all 4")
+  tab.click("Break Cecily Vane and Noor Haddad")
+  tab.click("Break the pair")
+  tab.click("Recall list")
+  expect lines(tab)
+      .filter(line => line.starts_with("12:15"))
+      .map(line => line.split('|').list()[1].trim()[..])
+    == ["Cecily Vane", "Noor Haddad"]
+}
