@@ -1,4 +1,5 @@
 // A whip's pairing book, for one day of votes.
+import widgets/dialog
 import widgets/shortcuts
 import widgets/tabs
 import widgets/toasts
@@ -48,6 +49,7 @@ view Page() {
       </tabs.Panel>
     </main>
     <Dialogs/>
+    <dialog.ConfirmDialog/>
     <toasts.ToastList/>
     <tooltips.Tooltips/>
   </div>

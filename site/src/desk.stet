@@ -69,6 +69,8 @@ fn save(next: Book) {
   @spotlight = none
 }
 
+pub fn open_book(take other: Book) { commit(other) }
+
 // Takes an edited sitting, and tells the whip of any pairs that the edit has ended.
 pub fn revise(take sitting: Sitting) {
   var next = @book

@@ -48,6 +48,7 @@ pub type Book {
   // A pair only counts for a vote on which its members would take opposite sides.
   claim every pairing in @pairings { pairing.counts(@sitting) }
   // Nobody is paired twice for the same vote.
+  // allow(slow-guard): one day has at most a few thousand pairings.
   claim every i, pairing in @pairings {
     every j, other in @pairings { i == j or not pairing.clashes_with(other) }
   }

@@ -21,9 +21,11 @@ pub type Sitting {
   pub readonly votes: List<Vote> = [],
   last_id: Int = 0,
 }
+  // allow(slow-guard): the members are limited by the seats.
   claim every i, member in @members {
     Int(member.id) <= @last_id and (every j in 0..i { @members[j].id != member.id })
   }
+  // allow(slow-guard): one day has at most a few dozen votes.
   claim every i, vote in @votes {
     Int(vote.id) <= @last_id and (every j in 0..i { @votes[j].id != vote.id })
   }

@@ -2,6 +2,7 @@
 import icons { Icon }
 import widgets/tabs
 import ../desk
+import ./day_menu { DayMenu }
 
 pub table Screen | label: Str {
   pairing        | "Pairing"
@@ -24,6 +25,7 @@ pub view Bar(edit screen: Screen) {
       view label(item) { {item.label} }
     </tabs.Tabs>
     <div class="tools">
+      <DayMenu/>
       <button
         class="ghost icon"
         aria-label="Undo"

@@ -2,12 +2,19 @@
 import ../rules/book { Pair }
 import ../rules/house { Member, MemberId, Request, Vote }
 import ./break_dialog { BreakDialog }
+import ./day_dialog { DayDialog }
 import ./member_sheet { MemberSheet }
 import ./request_dialog { RequestDialog }
 import ./vote_dialog { VoteDialog }
 
 // A form that's given none adds something new.
-pub type Subject = breaking(Pair) | member(MemberId) | vote(Vote?) | request(Member?, Request?)
+pub type Subject =
+  | day
+  | new_day
+  | breaking(Pair)
+  | member(MemberId)
+  | vote(Vote?)
+  | request(Member?, Request?)
 
 var subject: Subject? = none
 
@@ -19,6 +26,7 @@ pub view Dialogs() {
   shown = @subject else return
 
   match shown {
+    :day | :new_day => <DayDialog key={shown == :new_day} is_new={shown == :new_day}/>
     :breaking(pair) => <BreakDialog pair={pair}/>
     :member(id) => <MemberSheet id={id}/>
     :vote(vote) => <VoteDialog key={vote?.id} existing={vote}/>

@@ -3,6 +3,10 @@
 .outlook { display: flex; align-items: center; gap: 0.375rem; color: var(--good); }
 .outlook.upset { color: var(--alarm); }
 
+.first-steps { padding: 2rem; }
+.first-steps h3 { margin: 0; font-size: 1.375rem; }
+.first-steps ol { margin: 0.75rem 0 1.25rem; line-height: 1.9; }
+
 /* On a desk, the screen fills the window, and the board and the pairs each scroll by themselves. */
 @media screen and (min-width: 60rem) {
   .pairing {

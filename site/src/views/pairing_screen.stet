@@ -20,8 +20,25 @@ pub view PairingScreen() {
         </button>
       </div>
     </header>
-    <Board/>
+    if desk.timetable.is_empty() and desk.book.sitting.members.all(it => it.requests.is_empty()) {
+      <FirstSteps/>
+    } else {
+      <Board/>
+    }
     <Pairs/>
+  </div>
+}
+
+view FirstSteps() {
+  <div class="sheet first-steps">
+    <h3>"A clean order paper"</h3>
+    <ol>
+      <li>"Add each of the day's votes, with its time and the parties' lines."</li>
+      <li>"Add each request to be away, from both sides of the House."</li>
+      <li>"Mark any rebels, under Positions."</li>
+      <li>"Confirm the pairs that are proposed, and print the slips and the recall list."</li>
+    </ol>
+    <button class="primary" on.click={dialogs.open(:vote(none))}>"Add the first vote"</button>
   </div>
 }
 
