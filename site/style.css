@@ -6,6 +6,8 @@
 :root {
   --font-heading: "Iowan Old Style", "Palatino Linotype", Palatino, Georgia, "Liberation Serif", serif;
   --radius: 0.5rem;
+  --gutter: clamp(0.625rem, 2vw, 1.25rem);
+  --background: var(--card);
   --paper: light-dark(#f6f2e9, #161512);
   --good: light-dark(#1b6b45, #74d3a1);
   --alarm: light-dark(#b3261e, #ff9a8f);
@@ -20,7 +22,7 @@
 h2, h3 { font-family: var(--font-heading); letter-spacing: 0; }
 
 .app { min-height: 100dvh; background: var(--paper); }
-main { padding: 0.75rem 1.25rem 1rem; }
+main { padding: 0.75rem var(--gutter) 1rem; }
 .screen { margin: 0; padding: 0; }
 
 @media screen and (min-width: 60rem) {
@@ -39,11 +41,12 @@ main { padding: 0.75rem 1.25rem 1rem; }
 }
 
 .screen-head h2 { margin: 0; font-size: 1.625rem; }
+.screen-head button:not(.primary) { border: 1px solid var(--input); background: var(--card); }
+.screen-head button:not(.primary):hover { background: var(--muted); }
 .screen-head p { margin: 0; font-size: 0.875rem; }
 
 /* A sheet of paper on the desk, for a table to stand on. */
 .sheet {
-  --background: var(--card);
   padding: 1rem 1.25rem;
   border: 1px solid var(--border);
   border-radius: var(--radius);

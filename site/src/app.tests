@@ -12,7 +12,7 @@ test "each vote shows its head count and its result" {
   ]
   expect tab.texts(css(".vote-card .result"))
     == ["Carried by 2", "Defeated by 2", "Tied", "Carried by 2", "Carried by 1", "Carried by 2"]
-  expect tab.texts(css(".upset .expected")) == ["Expected: carried by 1"]
+  expect tab.texts(css(".upset .expected")) == ["Expected 31–30"]
 }
 
 test "the picture of a vote has a dot for each head" {
@@ -22,4 +22,13 @@ test "the picture of a vote has a dot for each head" {
   expect tab.count(css(".upset circle.government.no")) == 1
   expect tab.count(css(".upset circle.opposition.no")) == 29
   expect tab.count(css(".upset circle.away")) == 1
+}
+
+test "every screen fits a phone" {
+  tab = open_tab("/")
+  tab.resize(360, 740)
+  for screen in ["Positions", "Slips", "Recall list", "Pairing"] {
+    tab.click(screen)
+    expect not tab.overflows_horizontally(css("html"))
+  }
 }

@@ -3,7 +3,7 @@
   flex-wrap: wrap;
   align-items: center;
   gap: 0 2rem;
-  padding: 0 1.25rem;
+  padding: 0 var(--gutter);
   background: #17402f;
   color: #f6f2e9;
 }
@@ -44,4 +44,11 @@ h1 {
   color: #fff;
   border-color: transparent;
   box-shadow: inset 0 -3px #e5b85c;
+}
+
+@media (max-width: 56rem) {
+  .bar { display: grid; grid-template-columns: auto minmax(0, 1fr); column-gap: 0.5rem; }
+  h1 { font-size: 1.125rem; }
+  .tools { justify-content: end; gap: 0; margin: 0; }
+  .screens { grid-area: 2 / 1 / 3 / 3; }
 }

@@ -1,5 +1,5 @@
 .board {
-  --names: 14rem;
+  --names: 13.5rem;
   overflow: auto;
   border: 1px solid var(--border);
   border-radius: var(--radius);
@@ -9,7 +9,7 @@
 
 table {
   width: 100%;
-  min-width: calc(var(--names) + var(--votes) * 8rem);
+  min-width: calc(var(--names) + var(--votes) * 7.5rem);
   margin: 0;
   table-layout: fixed;
   border-collapse: separate;
@@ -32,7 +32,7 @@ tbody th { position: sticky; left: 0; z-index: 2; background: var(--card); text-
 thead .corner { left: 0; z-index: 4; width: var(--names); vertical-align: bottom; }
 
 /* Every row is exactly this high, since the threads are drawn to match. */
-.line { position: relative; display: flex; align-items: center; height: 2.75rem; }
+.line { position: relative; display: flex; align-items: center; height: 2.5rem; }
 th .line { justify-content: space-between; gap: 0.5rem; padding: 0 0.75rem; }
 th .line > :first-child { min-width: 0; }
 
@@ -55,7 +55,7 @@ small { font-size: 0.75rem; font-weight: 400; color: var(--muted-foreground); }
 .party > * { background-color: color-mix(in srgb, var(--party) 5%, var(--card)); }
 .party b { font: 700 1rem/1.2 var(--font-heading); color: var(--party); }
 .party th { box-shadow: inset 3px 0 var(--party); }
-.party-line { padding-left: 3rem; font-size: 0.75rem; color: var(--muted-foreground); }
+.party-line { padding-left: 2.875rem; font-size: 0.75rem; color: var(--muted-foreground); }
 
 .barred {
   background-image: repeating-linear-gradient(135deg, transparent 0 5px, color-mix(in srgb, var(--foreground) 5%, transparent) 5px 7px);
@@ -67,7 +67,7 @@ small { font-size: 0.75rem; font-weight: 400; color: var(--muted-foreground); }
   left: 0;
   z-index: 1;
   width: 2.25rem;
-  height: 2.75rem;
+  height: 2.5rem;
   overflow: visible;
   pointer-events: none;
 }
@@ -76,6 +76,8 @@ path { fill: none; stroke: var(--good); stroke-width: 2; transition: opacity 0.1
 path.proposed { stroke: var(--muted-foreground); stroke-width: 1.5; stroke-dasharray: 3 3; }
 path.lit { stroke: var(--foreground); stroke-width: 2.5; }
 path.dim { opacity: 0.25; }
+
+.hint { margin: 0; padding: 0.75rem 0.75rem 0; font: italic 0.9375rem/1.25 var(--font-heading); }
 
 .legend {
   display: grid;
@@ -101,3 +103,21 @@ path.dim { opacity: 0.25; }
 }
 
 .seat.hollow { background: none; }
+
+/* A phone has room for a name and its verdict, one above the other. */
+@media screen and (max-width: 40rem) {
+  .board { --names: 7.75rem; }
+
+  .member th .line {
+    flex-direction: column;
+    align-items: stretch;
+    justify-content: center;
+    gap: 0;
+  }
+
+  th .line { padding: 0 0.5rem; }
+  .member .verdict { align-self: start; padding-block: 0; }
+  .member th small, .hint { display: none; }
+  .party b { font-size: 0.875rem; }
+  .legend { padding: 0.5rem; font-size: 0.6875rem; }
+}

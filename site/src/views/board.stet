@@ -39,7 +39,7 @@ view PartyRow(side: Side, rows: [Row]) {
       <div class="line">
         <div>
           <b>{@party.name}</b>
-          <small>"{side.label} · {@party.seats.with_noun("seat", "seats")}"</small>
+          <small>"{@party.seats.with_noun("seat", "seats")} · {side.label}"</small>
         </div>
       </div>
     </th>
@@ -79,7 +79,7 @@ view MemberRow(leave: Leave) {
 
 // In the drawing's units, a row is this high, and its dot is this far from the column's edge.
 // board.css and cell.css give the same lengths in rem, at 16 units each.
-const row_height = 44
+const row_height = 40
 const dot_x = 36
 
 view Threads(vote: Vote, rows: [Row]) {
@@ -106,6 +106,9 @@ fn outline(thread: Thread, lanes: Size) -> Text {
 }
 
 view Legend() {
+  <p class="hint">
+    "Two members who would vote opposite ways can both miss a vote, and its margin holds."
+  </p>
   <ul class="legend">
     <li><i class="solid"></i>"Confirmed pair"</li>
     <li><i class="dashed"></i>"Proposed pair"</li>

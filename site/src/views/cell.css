@@ -4,8 +4,8 @@
   align-content: center;
   flex: 1;
   min-width: 0;
-  height: 2.375rem;
-  padding: 0 0.25rem 0 3rem;
+  height: 2.1875rem;
+  padding: 0 0 0 2.875rem;
   line-height: 1.2;
 }
 
@@ -36,7 +36,7 @@
 
 .away::before { background: var(--card); }
 
-.state { font-size: 0.8125rem; }
+.state { font-size: 0.78125rem; }
 .paired .state, .excused .state { font-weight: 600; color: var(--good); }
 .unpaired .state { font-weight: 700; color: var(--alarm); }
 

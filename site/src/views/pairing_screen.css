@@ -11,7 +11,7 @@
 @media screen and (min-width: 60rem) {
   .pairing {
     height: 100%;
-    grid-template: auto minmax(0, 1fr) / minmax(0, 1fr) 19rem;
+    grid-template: auto minmax(0, 1fr) / minmax(0, 1fr) clamp(17rem, 21vw, 22rem);
     align-items: start;
   }
 

@@ -9,6 +9,9 @@
 .new-member > * { width: auto; }
 .screen-head > :global(.alert) { width: 100%; }
 
+.sheet :global(thead th), .sheet :global(thead th *) { white-space: normal; }
+.sheet :global(thead th) { padding-block: 0.375rem; vertical-align: bottom; }
+
 .party { font-weight: 600; color: var(--party); }
 
 /* A position that follows the line keeps quiet, so that the others stand out. */

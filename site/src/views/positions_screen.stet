@@ -47,24 +47,26 @@ pub view PositionsScreen() {
       </div>
       <NewMember/>
     </header>
-    <data_table.DataTable
-      table={@table}
-      label="Expected positions"
-      empty="No member has been named yet."
-      class="pin-first"
-      cards={false}
-    >
-      view cell(line, field) {
-        member = desk.book.sitting.member(MemberId(line.id)) else return
-        if desk.timetable.first_where(vote => field_of(vote) == field) is some(vote) {
-          <PositionField member={member} vote={vote}/>
-        } else if field == "name" {
-          <button class="link" on.click={dialogs.open(:member(member.id))}>{member.name}</button>
-        } else {
-          <span class="party {member.side.name}">{line.party}</span>
+    <div class="sheet">
+      <data_table.DataTable
+        table={@table}
+        label="Expected positions"
+        empty="No member has been named yet."
+        class="pin-first"
+        cards={false}
+      >
+        view cell(line, field) {
+          member = desk.book.sitting.member(MemberId(line.id)) else return
+          if desk.timetable.first_where(vote => field_of(vote) == field) is some(vote) {
+            <PositionField member={member} vote={vote}/>
+          } else if field == "name" {
+            <button class="link" on.click={dialogs.open(:member(member.id))}>{member.name}</button>
+          } else {
+            <span class="party {member.side.name}">{line.party}</span>
+          }
         }
-      }
-    </data_table.DataTable>
+      </data_table.DataTable>
+    </div>
   </div>
 }
 

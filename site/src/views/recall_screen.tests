@@ -39,3 +39,11 @@ test "breaking a pair recalls both its members" {
       .map(line => line.split('|').list()[1].trim()[..])
     == ["Cecily Vane", "Noor Haddad"]
 }
+
+test "the printed list fits the width of the paper" {
+  tab = open_tab("/")
+  tab.click("Recall list")
+  tab.resize(700, 1000)
+  tab.set_printing(true)
+  expect not tab.overflows_horizontally(css("html"))
+}

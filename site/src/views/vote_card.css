@@ -2,7 +2,7 @@
   position: relative;
   display: grid;
   gap: 0.125rem;
-  padding: 0.625rem 0.5rem;
+  padding: 0.5rem 0.25rem;
   text-align: center;
   font-weight: 400;
 }
@@ -62,3 +62,8 @@ circle.away { fill: transparent; }
 
 .upset { background: var(--alarm-tint); box-shadow: inset 0 3px var(--alarm); }
 .upset .result, .upset .expected { color: var(--alarm); }
+
+/* The cards stay in view, so in a short window they leave more room for the members. */
+@media screen and (max-height: 48rem) {
+  .chamber { max-width: 4.5rem; margin-top: 0; }
+}

@@ -30,9 +30,9 @@ pub view VoteCard(vote: Vote) {
     <div class="result">{@tally.describe()}</div>
     <div class="expected">
       if @tally.margin() == @expected.margin() {
-        "As expected"
+        "Margin holds"
       } else {
-        "Expected: {@expected.describe().lower_ascii()}"
+        "Expected {@expected.ayes}–{@expected.noes}"
       }
     </div>
   </div>
