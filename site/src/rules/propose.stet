@@ -1,131 +1,64 @@
 // Proposes pairs. Nothing here is trusted: each pairing has to be accepted by a trial copy of the
 // book, which keeps the rules.
 //
-// Each vote gets as many pairs as it can have. When there aren't enough partners to go round, they
-// go first to those who leave regardless, and then to those whose whole request can be met. After
-// that, it keeps the same two members together for as long as it can.
-
+// Each vote gets as many pairs as it can have, unless they would upset its result. When there
+// aren't enough partners to go round, they go first to those who leave regardless, and then to
+// those whose whole request can be met. After that, the same two members are kept together.
 import ./book { Agreement, Book, Pair, Pairing, gather }
 import ./count
-import ./house { Member, MemberId, Position, Side, Vote, VoteId }
+import ./house { Side, Vote, VoteId }
 import ./matching { Candidate, cheapest_matching }
+import ./needs { Needs, Options }
 
 pub fn proposals(book: Book) -> List<Agreement> {
-  seekers = find_seekers(book)
-  options = find_options(book, seekers)
-  priorities = rank(seekers, options)
+  needs = Needs(book)
   var trial = copy book
-  var partners = Set.of(book.pairings.map(pairing => pairing.pair))
   for vote in book.sitting.timetable() {
-    for pair in best_pairs(vote.id, options, priorities, partners) {
-      if trial.add(Pairing { pair, vote: vote.id }) { _ = partners.add(pair) }
-    }
+    open = needs.options.filter((_, votes) => votes.has(vote.id))
+    if add_if_safe(edit trial, vote, open, needs) { continue }
+
+    // Two unpaired absences can cancel by luck, and pairing only one of them spoils that. So take
+    // the pairs that can't move the margin, and then the rest if they've become safe.
+    steady = open.filter((pair, _) => is_steady(pair, vote.id, needs))
+    _ = add_if_safe(edit trial, vote, steady, needs)
+    _ = add_if_safe(edit trial, vote, open, needs)
   }
 
   gather(book.sitting, trial.pairings[book.pairings.size..])
 }
 
-// A member, and the votes that they still need a pair for, in order of time.
-data Seeker { member: Member, votes: List<Vote> }
-
-fn find_seekers(book: Book) -> List<Seeker> {
-  timetable = book.sitting.timetable()
-  book.sitting.members.filter_map(member => {
-    votes = timetable.filter(vote => count.attendance(book, member, vote) is :recalled | :unpaired)
-    if votes.is_empty() { none } else { Seeker { member, votes } }
-  })
+// Either both members are away already, or neither is.
+fn is_steady(pair: Pair, vote: VoteId, needs: Needs) -> Bool {
+  Side.all.count(side => needs.priority(pair.on(side), vote) == :goes_regardless) != 1
 }
 
-// The votes that each possible pair could miss together.
-type Options = Map<Pair, List<VoteId>>
-
-fn find_options(book: Book, seekers: [Seeker]) -> Options {
-  var options = Options()
-  for first in seekers {
-    for second in seekers {
-      pair = Pair { government: first.member.id, opposition: second.member.id }
-      shared = first.votes.filter(
-        vote => house.can_pair(first.member, second.member, vote)
-          and second.votes.any(it => it.id == vote.id)
-      )
-      if not shared.is_empty() and not book.kept_apart.has(pair) {
-        options[pair] = shared.map(vote => vote.id)
-      }
-    }
+// Adds the best of these pairs, unless that would give the vote a new result that isn't expected.
+fn add_if_safe(edit trial: Book, vote: Vote, options: Options, needs: Needs) -> Bool {
+  var next = copy trial
+  for pair in best_pairs(trial, vote.id, options, needs) {
+    _ = next.add(Pairing { pair, vote: vote.id })
   }
 
-  options
+  is_changed = count.tally(next, vote).outcome() != count.tally(trial, vote).outcome()
+  if is_changed and count.is_upset(next, vote) { return false }
+  trial = next
+  true
 }
 
-// Who has the first call on a partner, from first to last.
-type Priority = goes_regardless | can_be_cleared | other
-
-// A member who has no entry for a vote comes last.
-type Priorities = Map<(MemberId, VoteId), Priority>
-
-// Members of one party who'd vote the same way compete for the same partners.
-data Queue { vote: VoteId, side: Side, position: Position }
-
-fn queue_of(member: Member, vote: Vote) -> Queue {
-  Queue { vote: vote.id, side: member.side, position: member.position(vote) }
-}
-
-// Taking members in the order that their last vote comes leaves the most room for the others.
-fn rank(seekers: [Seeker], options: Options) -> Priorities {
-  choices = count_choices(options)
-  var priorities = Priorities(), promised = Map<Queue, Int>()
-  for Seeker { member, votes } in seekers {
-    for vote in votes {
-      if not member.goes_regardless(vote) { continue }
-      priorities[(member.id, vote.id)] = :goes_regardless
-      promised.get_or_insert(queue_of(member, vote), 0) += 1
-    }
-  }
-
-  for Seeker { member, votes } in seekers.sorted_by(
-    it => (it.votes.last()?.time else 0, it.votes.size)
-  ) {
-    wanted = votes.filter(vote => not member.goes_regardless(vote))
-    has_room = wanted.all(
-      vote => (promised.get(queue_of(member, vote)) else 0)
-        < (choices.get((member.id, vote.id)) else 0)
-    )
-    if not has_room { continue }
-    for vote in wanted {
-      priorities[(member.id, vote.id)] = :can_be_cleared
-      promised.get_or_insert(queue_of(member, vote), 0) += 1
-    }
-  }
-
-  priorities
-}
-
-// How many partners each member could have for each vote.
-fn count_choices(options: Options) -> Map<(MemberId, VoteId), Int> {
-  var choices = Map<(MemberId, VoteId), Int>()
-  for pair, votes in options {
-    for vote in votes {
-      for side in Side.all { choices.get_or_insert((pair.on(side), vote), 0) += 1 }
-    }
-  }
-
-  choices
-}
-
-fn best_pairs(
-  vote: VoteId,
-  options: Options,
-  priorities: Priorities,
-  partners: Set<Pair>,
-) -> List<Pair> {
-  open = options.filter((_, votes) => votes.has(vote))
+fn best_pairs(book: Book, vote: VoteId, options: Options, needs: Needs) -> List<Pair> {
+  partners = Set.of(book.pairings.map(pairing => pairing.pair))
+  taken = Set.of(book.pairings
+    .filter(it => it.vote == vote)
+    .flat_map(it => [it.pair.government, it.pair.opposition]))
+  open =
+    options.filter((pair, _) => not taken.has(pair.government) and not taken.has(pair.opposition))
   longest = open.values().map(votes => votes.size).max() else return []
 
-  // Each of these outweighs everything that comes before it.
+  // Being partners already outweighs having more votes in common, and priority outweighs both.
   new_partner_cost = longest
   priority_cost = 2 * longest * open.size
   cheapest_matching(open.map((pair, votes) => {
-    ranks = Side.all.sum(side => Int(priorities.get((pair.on(side), vote)) else Priority.other))
+    ranks = Side.all.sum(side => Int(needs.priority(pair.on(side), vote)))
     strangeness = if partners.has(pair) { 0 } else { new_partner_cost }
     Candidate { pair, cost: (longest - votes.size) + strangeness + ranks * priority_cost }
   }))

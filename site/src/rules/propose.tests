@@ -46,35 +46,47 @@ test "a pair that's kept apart is worked around" {
     == Set.of([pair_of(book, 0, 1), pair_of(book, 1, 0)])
 }
 
-// Tries every way to pair the government's members from `first` on. Returns the most pairs that the
-// vote can gain, and then the fewest members that those leave away unpaired, as a negative number.
-fn best_possible(book: Book, vote: Vote, first: Int) -> (Int, Int) {
-  if first == 4 {
-    return (book.pairings.size, -count.unpaired_absentees(book, vote).size)
-  }
+test "a pair isn't proposed if it would spoil two absences that cancel" {
+  firm = Plan { hours: (0, 0), is_firm: true }
+  var book = Book(sitting_of([firm, Plan { hours: (0, 0) }], [firm]))
+  book.keep_apart(pair_of(book, 0, 0))
+  expect proposals(book).is_empty()
+}
 
+// More pairs on the vote are better, and then fewer members away unpaired.
+fn score(book: Book, vote: Vote) -> (Int, Int) {
+  (book.pairings.count(it => it.vote == vote.id), -count.unpaired_absentees(book, vote).size)
+}
+
+// Tries every way to pair the government's members from `first` on, and returns the best.
+fn best_possible(book: Book, vote: Vote, first: Int) -> Book {
+  if first == 4 { return book }
   var best = best_possible(book, vote, first + 1)
   for second in 0..4 {
     pair = pair_of(book, first, second)
     var trial = copy book
     if not book.kept_apart.has(pair) and trial.add(Pairing { pair, vote: vote.id }) {
       found = best_possible(trial, vote, first + 1)
-      if found > best { best = found }
+      if score(found, vote) > score(best, vote) { best = found }
     }
   }
 
   best
 }
 
-test "no choice has more pairs on a vote, or covers more who go regardless" (
+fn upsets(before: Book, after: Book, vote: Vote) -> Bool {
+  count.is_upset(after, vote)
+    and count.tally(after, vote).outcome() != count.tally(before, vote).outcome()
+}
+
+test "a vote gets the best choice of pairs, unless that would upset its result" (
   world: World,
   hour: worlds.Hour,
 ) {
   book = world.book()
   vote = book.sitting.votes[hour]
-  after = with_proposals(book)
-  size = book.pairings.size + after.pairings[book.pairings.size..].count(it => it.vote == vote.id)
-  expect (size, -count.unpaired_absentees(after, vote).size) == best_possible(book, vote, 0)
+  best = best_possible(book, vote, 0)
+  expect (score(with_proposals(book), vote) == score(best, vote)) == not upsets(book, best, vote)
 }
 
 test "once the proposals are confirmed, there are no more" (world: World) {
@@ -103,4 +115,10 @@ test "with no rebels, as many are cleared as could be" (hours: [(worlds.Hour, wo
     member => book.sitting.votes.all(vote => count.attendance(after, member, vote) != :recalled)
   )
   expect cleared == most
+}
+
+test "confirming all the proposals never gives a vote an unexpected result" (world: World) {
+  book = world.book()
+  after = with_proposals(book)
+  expect not book.sitting.votes.any(vote => upsets(book, after, vote))
 }
