@@ -49,7 +49,7 @@ circle.away { fill: transparent; }
 .tally {
   display: flex;
   justify-content: center;
-  gap: 0.75rem;
+  gap: 0.5rem;
   font-size: 1.125rem;
   font-weight: 700;
   font-variant-numeric: tabular-nums;
