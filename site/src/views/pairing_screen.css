@@ -1,7 +1,5 @@
 .pairing { display: grid; grid-template-columns: minmax(0, 1fr); gap: 0.75rem 1rem; }
 .screen-head { grid-column: 1 / -1; }
-.outlook { display: flex; align-items: center; gap: 0.375rem; color: var(--good); }
-.outlook.upset { color: var(--alarm); }
 
 .first-steps { padding: 2rem; }
 .first-steps h3 { margin: 0; font-size: 1.375rem; }

@@ -1,12 +1,10 @@
 // The main screen: how the day stands, the board, and the pairs.
 import icons { Icon }
 import ../desk
-import ../rules/clock
-import ../rules/count
-import ../rules/house { Vote }
 import ../rules/papers
 import ./board { Board }
 import ./dialogs
+import ./outlook { Outlook }
 import ./pairs { Pairs }
 
 pub view PairingScreen() {
@@ -45,7 +43,6 @@ view FirstSteps() {
 view Summary() {
   live asking = papers.all_leave(desk.book)
   live leaving = @asking.count(leave => leave.verdict() == :may_leave)
-  live upset = desk.timetable.filter(vote => count.is_upset(desk.book, vote))
 
   <div role="status">
     <h2>
@@ -55,22 +52,6 @@ view Summary() {
         "{@leaving} of {@asking.size.with_noun("member", "members")} may leave"
       }
     </h2>
-    if not @upset.is_empty() {
-      <p class="outlook upset"><Icon name={icons.triangle_alert}/>{describe_upsets(@upset)}</p>
-    } else if not desk.timetable.is_empty() {
-      <p class="outlook"><Icon name={icons.shield_check}/>"Every result is as expected."</p>
-    }
+    <Outlook/>
   </div>
-}
-
-fn describe_upsets(votes: [Vote]) -> Text {
-  [vote] = votes else {
-    times = desk.times_of(votes.map(it => it.id))
-    return "Unpaired absences change {votes.size} results, at {times}."
-  }
-
-  outcome = count.tally(desk.book, vote).outcome().name
-  expected = count.full_house(desk.book.sitting, vote).outcome().name
-  absent = count.unpaired_absentees(desk.book, vote).map(member => member.name).join(", ")
-  "The {clock.show(vote.time)} vote would be {outcome}, not {expected}. Away unpaired: {absent}."
 }

@@ -49,3 +49,22 @@ test "only the slips are printed" {
   expect not tab.is_visible("Print slips") and not tab.is_visible("Paired Off")
   expect tab.is_visible("Hana Ruiz")
 }
+
+test "the whip is warned before printing slips for a pair that has upset a result" {
+  tab = open_tab("/")
+  tab.click("Gideon Pike")
+  tab.click("Edit until 15:30")
+  tab.click("Goes even without a pair, and can't be recalled")
+  tab.click("Save")
+  tab.click("Slips")
+  expect tab.is_visible("Every result is as expected.")
+
+  // Thorne's absence and Pike's cancel at 14:30, until only his is paired.
+  tab.click("Pairing")
+  tab.click("Cecily Vane")
+  expect tab.texts(css(".partners .consequence")) == ["Leaves the 14:30 vote tied"]
+  tab.click("Pair with Gideon Pike")
+  tab.click("Close")
+  tab.click("Slips")
+  expect tab.is_visible("The 14:30 vote would be tied, not carried. Away unpaired: Ada Thorne.")
+}
