@@ -98,14 +98,4 @@ pub proof fn same_attendance_same_tally(a: Book, b: Book, vote: Vote) {
   }
 
   claim tally(a, vote) == tally(b, vote)
-
-  prove every position: Position {
-    heads_present(a, vote, position) == heads_present(b, vote, position)
-  } by {
-    count_same(
-      a.sitting.members,
-      it => it.position(vote) == position and not attendance(a, it, vote).is_away(),
-      it => it.position(vote) == position and not attendance(b, it, vote).is_away(),
-    )
-  }
 }
