@@ -38,3 +38,23 @@ test "pointing at a paired cell picks out the pair's votes" {
   expect tab.texts(css(".cell.lit .state"))
     == ["with Ruiz", "with Ruiz", "with Okafor", "with Okafor"]
 }
+
+test "each party's row gives its own line" {
+  tab = open_tab("/")
+  expect tab.texts(css(".government .party-line"))[..3] == ["Line: Aye", "Line: No", "Line: Aye"]
+  expect tab.texts(css(".opposition .party-line"))[..3] == ["Line: No", "Line: Aye", "Line: No"]
+}
+
+test "a seat is hollow for each member who'll be away, whatever the reason" {
+  tab = open_tab("/")
+  expect tab.texts(css("td:nth-child(6) .cell.away .state"))
+    == ["Unpaired", "with Quill", "Excused", "with Wren"]
+}
+
+test "the Ayes sit on the left of a vote's picture, and the Noes on the right" {
+  tab = open_tab("/")
+  chamber = tab.bounding_box(css(".upset .chamber"))
+  middle = chamber.x + chamber.width / 2.0
+  expect tab.bounding_box(css(".upset circle.aye:first-of-type")).x < middle
+  expect tab.bounding_box(css(".upset circle.no:last-of-type")).x > middle
+}

@@ -46,3 +46,15 @@ test "a member keeps their pairs when renamed, but can't take another's name" {
   expect not tab.is_visible("Another member already has that name.")
   expect pairs(tab, "confirmed")[0] == "Bram Okafor & Hana Ruiz-Vega: 10:30, 12:15"
 }
+
+test "a request's form opens with all that was entered" {
+  tab = open_tab("/")
+  tab.click("Ada Thorne")
+  tab.click("Edit all day")
+  expect tab.is_checked("Goes even without a pair, and can't be recalled")
+  tab.click("Cancel")
+  tab.click("Cecily Vane")
+  tab.click("Edit 12:00–17:00")
+  expect tab.value("Leaves at") == "12:00" and tab.value("Back at") == "17:00"
+  expect not tab.is_checked("Goes even without a pair, and can't be recalled")
+}

@@ -47,3 +47,12 @@ test "the printed list fits the width of the paper" {
   tab.set_printing(true)
   expect not tab.overflows_horizontally(css("html"))
 }
+
+test "a recalled rebel is listed with their own position" {
+  tab = open_tab("/")
+  tab.click("Break Tobias Wren and Marisol Quill")
+  tab.click("Break the pair")
+  tab.click("Recall list")
+  expect lines(tab)
+    .has("18:30 Night Trains Bill | Tobias Wren | Lantern Party | No | No pair | Carried by 1")
+}

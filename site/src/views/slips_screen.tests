@@ -68,3 +68,13 @@ test "the whip is warned before printing slips for a pair that has upset a resul
   tab.click("Slips")
   expect tab.is_visible("The 14:30 vote would be tied, not carried. Away unpaired: Ada Thorne.")
 }
+
+test "a slip says whose it is, and marks what isn't permitted" {
+  tab = open_tab("/")
+  tab.click("Confirm all 4")
+  tab.click("Slips")
+  expect tab.texts(css(".slip[data-member='Noor Haddad'] p"))
+    == ["Harbor League", "Asked to be away 12:00–13:00: Dentist"]
+  expect tab.texts(css(".withheld small"))
+    == ["Away without a pair", "You must attend", "You must attend"]
+}
