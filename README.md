@@ -21,8 +21,8 @@ It opens on an example day. The menu under the day's title starts a new one.
 - **Positions** is where you mark who will rebel or abstain.
 - **Slips** and **Recall list** are for printing.
 
-Any change can be undone until the page is reloaded, or another tab changes the day. A day can be
-downloaded, and opened again.
+The last 200 changes can be undone, until the page is reloaded or another tab changes the day. A day
+can be downloaded, and opened again.
 
 ## What was decided where the brief is silent
 

@@ -82,3 +82,14 @@ test "a busy day in a large House is paired off" {
   expect tab.is_visible("80 of 80 members may leave")
   expect results(tab) == List.filled(12, "Carried by 10")
 }
+
+test "a long recall list is printed whole, though only part of it is drawn on screen" {
+  set_time_limit(120s)
+  tab = open_tab("/")
+  tab.store(:local, "book", json.encode(busy_day()))
+  tab.click("Recall list")
+  tab.set_printing(true)
+
+  // Each side asks to miss 132 votes in all, and 10 of those are by members who go regardless.
+  expect tab.count(css(".tick-box")) == 2 * (132 - 10)
+}

@@ -1,5 +1,6 @@
 .board {
   --names: 13.5rem;
+  max-width: calc(var(--names) + var(--votes) * 16rem + 2px);
   overflow: auto;
   border: 1px solid var(--border);
   border-radius: var(--radius);

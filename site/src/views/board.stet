@@ -10,8 +10,14 @@ import ./vote_card { VoteCard }
 pub view Board() {
   live rows = board.rows(desk.book)
 
-  <div class="board" role="region" aria-label="Pairing board" tabindex="0">
-    <table style.--votes={desk.timetable.size}>
+  <div
+    class="board"
+    role="region"
+    aria-label="Pairing board"
+    tabindex="0"
+    style.--votes={desk.timetable.size}
+  >
+    <table>
       <thead>
         <tr>
           <td class="corner"><Legend/></td>

@@ -17,7 +17,7 @@ pub view Pairs() {
           </button>
         }
       </header>
-      if desk.proposed.is_empty() { <p class="none">"There's nobody left to pair."</p> }
+      if desk.proposed.is_empty() { <p class="none">"There's no pair to propose."</p> }
       <ul>
         for agreement in desk.proposed { <Proposal agreement={agreement}/> }
       </ul>

@@ -35,7 +35,7 @@ test "with everything confirmed, only the barred vote's margin is short" {
     == ["Expected 32–29"]
   expect with_verdict(tab, "in_part") == ["Cecily Vane", "Ivo Castell"]
   expect with_verdict(tab, "must_stay") == ["Felix Marsh"]
-  expect tab.is_visible("There's nobody left to pair.")
+  expect tab.is_visible("There's no pair to propose.")
 }
 
 test "a declined pair gives way to others, until it's allowed again" {

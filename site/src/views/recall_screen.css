@@ -13,11 +13,21 @@ h3 { margin: 0; font-size: 1.5rem; }
 hgroup p { margin: 0; color: var(--muted-foreground); }
 h4 { margin: 1.5rem 0 0.25rem; color: var(--alarm); }
 ul { margin: 0; padding: 0; list-style: none; }
-.tick-box { display: block; width: 1rem; height: 1rem; border: 1px solid var(--muted-foreground); }
 
 /* The table's columns are wider than a sheet of paper, so there they fit their text instead. */
 @media print {
   .recall { padding: 0 0.75rem; }
   .recall :global(table) { width: 100% !important; min-width: 0 !important; table-layout: auto; }
   .recall :global(:is(col, th, td)) { width: auto !important; min-width: 0 !important; }
+}
+
+/* On paper, each name has a box to tick once its member has been told. */
+@media print {
+  .tick-box {
+    display: inline-block;
+    width: 0.75rem;
+    height: 0.75rem;
+    margin-inline-end: 0.375rem;
+    border: 1px solid;
+  }
 }

@@ -30,7 +30,6 @@ pub view RecallScreen() {
     data_table.column("position", "Votes", sortable: false, width: 64),
     data_table.column("why", "Why", sortable: false, cell_class: "wrap"),
     data_table.column("margin", "If all come", sortable: false, cell_class: "wrap"),
-    data_table.column("told", "Told", width: 56, cell_class: "wide-only", has_data: false),
   ]
   live table = data_table.table(@lines, line => line.id, @columns, is_paged: false)
 
@@ -43,11 +42,8 @@ pub view RecallScreen() {
     <hgroup><h3>"Recall list"</h3><p>{desk.book.sitting.title}</p></hgroup>
     <data_table.Table table={@table} label="Recalls" empty="Nobody needs to be recalled.">
       view cell(line, field) {
-        if field == "told" {
-          <span class="tick-box"></span>
-        } else {
-          <span class="entry">{@table.cell_text(line, field)}</span>
-        }
+        if field == "member" { <span class="tick-box"></span> }
+        <span class="entry">{@table.cell_text(line, field)}</span>
       }
     </data_table.Table>
     <BeyondRecall/>

@@ -49,13 +49,14 @@ circle.away { fill: transparent; }
 .tally {
   display: flex;
   justify-content: center;
-  gap: 0.5rem;
+  white-space: nowrap;
   font-size: 1.125rem;
   font-weight: 700;
   font-variant-numeric: tabular-nums;
   color: var(--foreground);
 }
 
+.tally > :last-child::before { content: "–"; font-weight: 400; color: var(--muted-foreground); }
 .tally small { font-size: 0.6875rem; font-weight: 400; color: var(--muted-foreground); }
 .result { font-size: 0.8125rem; font-weight: 700; color: var(--foreground); }
 .expected { font-size: 0.6875rem; color: var(--muted-foreground); }
