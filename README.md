@@ -68,8 +68,9 @@ breaks one.
 
 ## What's only tested
 
-- The proofs take a member's position, and the count of a full House, as the code gives them. Those
-  are tested with examples, and the counts against a plain walk through the lobbies.
+- The proofs take a member's position, the votes that they've asked to miss, and the count of a full
+  House as the code gives them. Those are tested with examples, and the counts against a plain walk
+  through the lobbies.
 - The proposals. On small generated days, all of them can be confirmed together, and doing so never
   gives a vote an unexpected result that it didn't have. Apart from that limit, each vote gets as many
   pairs as trying every choice finds. On days with no rebels, bars or other constraints, they let as

@@ -26,6 +26,17 @@ pub fn Pair.other_than(self, id: MemberId) -> MemberId {
 pub data Pairing { pair: Pair, vote: VoteId }
 
 pub fn Pairing.counts(self, sitting: Sitting) -> Bool {
+  claim result == any first in sitting.members {
+    any second in sitting.members {
+      any held in sitting.votes {
+        first.id == @pair.government
+          and second.id == @pair.opposition
+          and held.id == @vote
+          and house.can_pair(first, second, held)
+      }
+    }
+  }
+
   government = sitting.member(@pair.government) else return false
   opposition = sitting.member(@pair.opposition) else return false
   vote = sitting.vote(@vote) else return false
@@ -70,6 +81,10 @@ pub fn Book.partner(self, id: MemberId, vote: VoteId) -> MemberId? {
 }
 
 pub fn Book.can_add(self, pairing: Pairing) -> Bool {
+  // Nothing but the book's two rules stands in a pairing's way.
+  claim result
+    == (pairing.counts(@sitting) and not @pairings.any(other => pairing.clashes_with(other)))
+
   pairing.counts(@sitting)
     and not @is_paired(pairing.pair.government, pairing.vote)
     and not @is_paired(pairing.pair.opposition, pairing.vote)
@@ -157,4 +172,11 @@ pub fn gather(sitting: Sitting, pairings: [Pairing]) -> List<Agreement> {
   }
 
   votes_by_pair.map((pair, votes) => Agreement { pair, votes })
+}
+
+// The rule against pairing twice, from a member's side, and without the helpers that keep it.
+pub proof fn nobody_is_paired_twice(book: Book, id: MemberId, vote: VoteId) {
+  claim book.pairings.count(
+    it => it.vote == vote and (it.pair.government == id or it.pair.opposition == id)
+  ) <= 1
 }
