@@ -50,6 +50,7 @@ test "a saved day that breaks a rule isn't loaded" {
     saved.replace(`"opposition_line":"no"`, `"opposition_line":"aye"`),
     saved.replace(`"is_barred":false`, `"is_barred":true`),
     saved.replace(`"seats":32`, `"seats":2`),
+    saved.replace("Edda Lind", "Ada Thorne"),
   )
 
   tab = open_tab("/")

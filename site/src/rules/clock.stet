@@ -33,7 +33,16 @@ pub fn Span.covers(self, minute: Minute) -> Bool {
   @leaves <= minute < @end()
 }
 
-pub fn Span.overlaps(self, other: Span) -> Bool { @leaves < other.end() and other.leaves < @end() }
+pub fn Span.overlaps(self, other: Span) -> Bool {
+  claim result == any minute: Minute { @covers(minute) and other.covers(minute) }
+
+  spec first = max(@leaves, other.leaves)
+  prove if @leaves < other.end() and other.leaves < @end() {
+    @covers(first) and other.covers(first)
+  }
+
+  @leaves < other.end() and other.leaves < @end()
+}
 
 pub fn Span.describe(self) -> Text {
   match (@leaves, @returns) {

@@ -31,8 +31,40 @@ pub type Sitting {
   }
   claim @members.count(member => member.side == :government) <= @government.seats
   claim @members.count(member => member.side == :opposition) <= @opposition.seats
+  // The whip picks members by name, so no two names are alike.
+  claim are_all_different(@members.map(member => key_of(member.name)))
+  // A member's requests are in order of time and don't overlap, and each has an id of its own.
+  // allow(slow-guard): requests that don't overlap are limited by the minutes in a day.
+  claim every member in @members {
+    every i, later in member.requests {
+      every j in 0..i {
+        member.requests[j].span.end() <= later.span.leaves and member.requests[j].id != later.id
+      }
+    }
+  }
+  // Nothing refers to an id that's yet to be given out. A position may outlast its vote, which is
+  // harmless, since no id is given out twice.
+  // allow(slow-guard): each request and position is looked at once.
+  claim every member in @members {
+    (every request in member.requests { Int(request.id) <= @last_id })
+      and (every vote, _ in member.dissents { Int(vote) <= @last_id })
+  }
 
+// Reading one tests the claims above, so a file can't bring in what the forms would refuse.
 pub Sitting is Json
+
+// It's optional only so that a claim may call it, since name_key isn't proved to return.
+fn key_of(name: Str) -> Text? { unicode.name_key(name) }
+
+fn are_all_different(keys: [Text?]) -> Bool {
+  claim result == keys.all_distinct(key => key)
+
+  for i, key in keys {
+    if keys[..i].has(key) { return false }
+  }
+
+  true
+}
 
 pub fn Sitting.new(title: Str, take government: Party, take opposition: Party) -> Sitting {
   Sitting { title, government, opposition }
@@ -55,8 +87,8 @@ pub fn Sitting.member(self, id: MemberId) -> read Member? {
 }
 
 pub fn Sitting.member_called(self, name: Str) -> read Member? {
-  wanted = unicode.name_key(name)
-  @members.first_where(member => unicode.name_key(member.name) == wanted)
+  wanted = key_of(name)
+  @members.first_where(member => key_of(member.name) == wanted)
 }
 
 // The last word of a member's name, unless someone else's ends the same way.
@@ -83,6 +115,11 @@ pub fn Sitting.set_party(edit self, side: Side, take party: Party) {
 }
 
 pub fn Sitting.add_member(edit self, name: Str, side: Side) -> MemberId {
+  claim succeeds == (old @member_called(name) is none and old @unnamed(side) > 0)
+  claim if succeeds {
+    @members == old @members + [Member { id: result, name, side }]
+  }
+
   if @member_called(name) is not none { fail Refusal.name_taken }
   if @unnamed(side) == 0 { fail Refusal.too_few_seats(side) }
   @last_id += 1
@@ -91,6 +128,9 @@ pub fn Sitting.add_member(edit self, name: Str, side: Side) -> MemberId {
 }
 
 pub fn Sitting.rename_member(edit self, id: MemberId, name: Str) {
+  spec is_taken = old @members.any(it => it.id != id and key_of(it.name) == key_of(name))
+  claim succeeds == (old @member(id) is not none and not is_taken)
+
   if @member_called(name) is some(other) and other.id != id { fail Refusal.name_taken }
   @members[@place_of(id)].name = name
 }
@@ -100,6 +140,11 @@ pub fn Sitting.remove_member(edit self, id: MemberId) { @members.retain(member =
 
 // The vote is given an id of its own, whatever it came with.
 pub fn Sitting.add_vote(edit self, vote: Vote) -> VoteId {
+  claim @votes == old @votes + [Vote { ..vote, id: result }]
+
+  // Nobody is a rebel on a new vote until the whip says so.
+  claim every member in @members { not member.rebels(Vote { ..vote, id: result }) }
+
   @last_id += 1
   @votes.push(Vote { ..vote, id: VoteId(@last_id) })
   VoteId(@last_id)
@@ -114,6 +159,10 @@ pub fn Sitting.remove_vote(edit self, id: VoteId) { @votes.retain(vote => vote.i
 
 // Someone who's put back on the party's line follows it from then on, even if it changes.
 pub fn Sitting.set_position(edit self, id: MemberId, vote: Vote, position: Position) {
+  claim succeeds == (old @member(id) is not none and old @vote(vote.id) is not none)
+  claim if succeeds { @member(id)?.position(vote) == position }
+
+  if @vote(vote.id) is none { fail Refusal.gone }
   edit member = @members[@place_of(id)]
   if position == vote.line(member.side) {
     _ = member.dissents.swap_remove(vote.id)
@@ -124,6 +173,10 @@ pub fn Sitting.set_position(edit self, id: MemberId, vote: Vote, position: Posit
 
 // The request is given an id of its own, whatever it came with.
 pub fn Sitting.add_request(edit self, id: MemberId, request: Request) {
+  claim succeeds
+    == (old @member(id) is some(member)
+      and not member.requests.any(other => other.span.overlaps(request.span)))
+
   place = @place_of(id)
   if @members[place].requests.first_where(other => other.span.overlaps(request.span))
       is some(other) {

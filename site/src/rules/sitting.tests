@@ -63,3 +63,9 @@ test "a surname is enough, until two members share it" {
   _ = sitting.add_member("Cy Lee", :opposition)
   expect sitting.members.map(member => sitting.short_name(member)) == ["Ann Lee", "Bea", "Cy Lee"]
 }
+
+test "a position can't be set on a vote that isn't there" {
+  var sitting = small_house()
+  ann = sitting.add_member("Ann", :government)
+  expect sitting.set_position(ann, Vote { ..vote_at(600), id: VoteId(2) }, :no) fails :gone
+}

@@ -1,0 +1,48 @@
+// What a saved day may hold. The browser's storage and a day's file are read in the same way.
+import json
+import ./book { Book }
+
+// The first release saved this, after a vote with rebels had been removed, and a pair had been
+// broken in one tab just after its member was removed in another.
+const first_release: Str = embed "samples/first_release.json"
+
+// Reads that day with one piece of its text replaced.
+fn read_with(piece: Str, replacement: Str) -> Book? {
+  expect first_release.contains(piece)
+  json.try_decode<Book>(first_release.replace(piece, replacement))
+}
+
+test "a day that the first release saved is read whole" {
+  expect json.encode(json.decode<Book>(first_release)) == first_release.trim()
+}
+
+test "two members can't have one name" {
+  expect read_with("Edda Lind", each("Ada Thorne", "ADA THORNE", " ada thorne", "Ivo Castell"))
+    is none
+  expect read_with("Edda Lind", "Ada Thorn") is not none
+}
+
+// Bram Okafor's request has the id 10, and lasts until minute 780. This gives him a later one.
+fn with_second_request(id: Int, leaves: Int) -> Book? {
+  first = `"reason":"Opening a school","is_firm":false}`
+  second = json.fill(`{"id":?,"span":{"leaves":?}}`, id, leaves)
+  read_with(first, "{first},{second}")
+}
+
+test "a member's requests can't overlap, or share an id" {
+  expect with_second_request(22, 780) is not none
+  expect with_second_request(22, 779) is none
+  expect with_second_request(10, 780) is none
+}
+
+test "a member's requests can't be out of order" {
+  late = `{"id":22,"span":{"leaves":900}},`
+  expect read_with(`{"id":10,`, late + `{"id":10,`) is none
+}
+
+// The last id that was given out is 28.
+test "nothing can have an id that's yet to be given out" {
+  expect with_second_request(29, 780) is none
+  expect read_with(`[[5,"abstain"]]`, `[[29,"abstain"]]`) is none
+  expect read_with(`"last_id":28`, `"last_id":27`) is none
+}
