@@ -22,6 +22,10 @@ pub fn Pair.other_than(self, id: MemberId) -> MemberId {
   if @government == id { @opposition } else { @government }
 }
 
+pub fn Pair.is_in(self, sitting: Sitting) -> Bool {
+  sitting.member(@government) is not none and sitting.member(@opposition) is not none
+}
+
 // A pair's agreement to miss one vote.
 pub data Pairing { pair: Pair, vote: VoteId }
 
@@ -63,6 +67,9 @@ pub type Book {
   claim every i, pairing in @pairings {
     every j, other in @pairings { i == j or not pairing.clashes_with(other) }
   }
+  // The page lists these by pair, so none is there twice.
+  // allow(slow-guard): the whip keeps pairs apart one at a time.
+  claim every i, pair in @kept_apart { not @kept_apart[..i].has(pair) }
 
 // Reading one tests the claims above, so a saved book that breaks them isn't loaded.
 pub Book is Json
@@ -120,14 +127,16 @@ pub fn Book.confirm(edit self, agreement: Agreement) -> Bool {
 
 pub fn Book.break_pair(edit self, pair: Pair) {
   claim @pairings == (old @pairings).filter(pairing => pairing.pair != pair)
-  claim identical(@sitting, old @sitting) and @kept_apart.has(pair)
+  claim identical(@sitting, old @sitting)
+  claim if pair.is_in(@sitting) { @kept_apart.has(pair) }
 
   @pairings.retain(pairing => pairing.pair != pair)
   @keep_apart(pair)
 }
 
+// Another tab may have removed one of the two, and then there's nothing to remember.
 pub fn Book.keep_apart(edit self, pair: Pair) {
-  if not @kept_apart.has(pair) { @kept_apart.push(pair) }
+  if pair.is_in(@sitting) and not @kept_apart.has(pair) { @kept_apart.push(pair) }
 }
 
 pub fn Book.allow(edit self, pair: Pair) { @kept_apart.retain(other => other != pair) }
@@ -141,7 +150,7 @@ pub fn Book.revise(edit self, take sitting: Sitting) -> List<Pairing> {
 
   lapsed = @pairings.filter(pairing => not pairing.counts(sitting))
   @pairings.retain(pairing => pairing.counts(sitting))
-  @kept_apart.retain(pair => Side.all.all(side => sitting.member(pair.on(side)) is not none))
+  @kept_apart.retain(pair => pair.is_in(sitting))
   @sitting = sitting
   lapsed
 }

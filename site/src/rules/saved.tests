@@ -46,3 +46,13 @@ test "nothing can have an id that's yet to be given out" {
   expect read_with(`[[5,"abstain"]]`, `[[29,"abstain"]]`) is none
   expect read_with(`"last_id":28`, `"last_id":27`) is none
 }
+
+test "no name or title can be blank" {
+  name = each("Edda Lind", "The Salt Budget", "Harbor League", "Assembly of Varrow, day 41")
+  expect read_with(name, each("", "  ")) is none
+}
+
+test "a pair can't be kept apart twice" {
+  pair = `{"government":9,"opposition":21}`
+  expect read_with(pair, "{pair},{pair}") is none
+}

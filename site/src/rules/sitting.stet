@@ -14,7 +14,7 @@ pub type Refusal = name_taken | too_few_seats(side: Side) | overlapping(request:
 // Only the members who ask for leave or leave the line need to be named. The rest of a party's
 // seats are held by members who attend every vote, and follow the line.
 pub type Sitting {
-  pub title: Text,
+  pub readonly title: Text,
   pub readonly government: Party,
   pub readonly opposition: Party,
   pub readonly members: List<Member> = [],
@@ -31,6 +31,9 @@ pub type Sitting {
   }
   claim @members.count(member => member.side == :government) <= @government.seats
   claim @members.count(member => member.side == :opposition) <= @opposition.seats
+  // The whip clicks on names and titles, so none is blank.
+  claim is_filled(@title) and is_filled(@government.name) and is_filled(@opposition.name)
+  claim @members.all(member => is_filled(member.name)) and @votes.all(vote => is_filled(vote.title))
   // The whip picks members by name, so no two names are alike.
   claim are_all_different(@members.map(member => key_of(member.name)))
   // A member's requests are in order of time and don't overlap, and each has an id of its own.
@@ -53,6 +56,8 @@ pub type Sitting {
 // Reading one tests the claims above, so a file can't bring in what the forms would refuse.
 pub Sitting is Json
 
+pub fn is_filled(name: Str) -> Bool { not unicode.trim(name).is_empty() }
+
 // It's optional only so that a claim may call it, since name_key isn't proved to return.
 fn key_of(name: Str) -> Text? { unicode.name_key(name) }
 
@@ -67,6 +72,8 @@ fn are_all_different(keys: [Text?]) -> Bool {
 }
 
 pub fn Sitting.new(title: Str, take government: Party, take opposition: Party) -> Sitting {
+  require is_filled(title) and is_filled(government.name) and is_filled(opposition.name)
+
   Sitting { title, government, opposition }
 }
 
@@ -109,12 +116,21 @@ pub fn Sitting.timetable(self) -> List<Vote> {
   @votes.sorted_by(vote => vote.time)
 }
 
+pub fn Sitting.set_title(edit self, title: Str) {
+  require is_filled(title)
+
+  @title = title
+}
+
 pub fn Sitting.set_party(edit self, side: Side, take party: Party) {
+  require is_filled(party.name)
+
   if party.seats < @named(side) { fail Refusal.too_few_seats(side) }
   if side == :government { @government = party } else { @opposition = party }
 }
 
 pub fn Sitting.add_member(edit self, name: Str, side: Side) -> MemberId {
+  require is_filled(name)
   claim succeeds == (old @member_called(name) is none and old @unnamed(side) > 0)
   claim if succeeds {
     @members == old @members + [Member { id: result, name, side }]
@@ -128,6 +144,8 @@ pub fn Sitting.add_member(edit self, name: Str, side: Side) -> MemberId {
 }
 
 pub fn Sitting.rename_member(edit self, id: MemberId, name: Str) {
+  require is_filled(name)
+
   spec is_taken = old @members.any(it => it.id != id and key_of(it.name) == key_of(name))
   claim succeeds == (old @member(id) is not none and not is_taken)
 
@@ -140,6 +158,7 @@ pub fn Sitting.remove_member(edit self, id: MemberId) { @members.retain(member =
 
 // The vote is given an id of its own, whatever it came with.
 pub fn Sitting.add_vote(edit self, vote: Vote) -> VoteId {
+  require is_filled(vote.title)
   claim @votes == old @votes + [Vote { ..vote, id: result }]
 
   // Nobody is a rebel on a new vote until the whip says so.
@@ -151,6 +170,8 @@ pub fn Sitting.add_vote(edit self, vote: Vote) -> VoteId {
 }
 
 pub fn Sitting.replace_vote(edit self, take vote: Vote) {
+  require is_filled(vote.title)
+
   place = @votes.find_where(other => other.id == vote.id) else fail Refusal.gone
   @votes[place] = vote
 }

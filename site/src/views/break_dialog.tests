@@ -32,3 +32,13 @@ test "the pair stands if the whip thinks better of it" {
   tab.press("escape")
   expect tab.count(css("dialog")) == 0 and pairs(tab, "confirmed") == before
 }
+
+test "a pair whose member another tab has removed isn't kept apart" {
+  (first, second) = (open_tab("/"), open_tab("/"))
+  first.click("Break Bram Okafor and Hana Ruiz")
+  second.click("Hana Ruiz")
+  second.click("Remove member")
+  expect first.texts(css(".impact")) == ["This affects 0 votes, and changes no result."]
+  first.click("Break the pair")
+  expect first.count(css(".kept-apart")) == 0
+}

@@ -42,7 +42,7 @@ pub view DayDialog(is_new: Bool) {
 
   fn amend(named: Str) {
     var sitting = desk.book.sitting
-    sitting.title = named
+    sitting.set_title(named)
     sitting.set_party(:government, @government.party())
     sitting.set_party(:opposition, @opposition.party())
     desk.revise(sitting)

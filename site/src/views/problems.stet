@@ -1,7 +1,7 @@
 // Why a form can't be saved, in the whip's words.
 import unicode
 import ../desk
-import ../rules/sitting { Refusal }
+import ../rules/sitting { Refusal, is_filled }
 
 // Something that's wrong with what was typed, before the rules see it.
 pub data Problem { message: Text }
@@ -9,7 +9,7 @@ pub data Problem { message: Text }
 // Returns the text without the space round it, or fails with `message` if that leaves nothing.
 pub fn required(typed: Str, message: Str) -> Text {
   text = unicode.trim(typed)
-  if text.is_empty() { fail Problem { message } }
+  if not is_filled(text) { fail Problem { message } }
   text
 }
 
