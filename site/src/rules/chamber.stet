@@ -2,6 +2,7 @@
 import ./book { Book }
 import ./count
 import ./house { Position, Side, Vote }
+import ./sitting { Sitting }
 
 pub data Seat { side: Side, position: Position, is_away: Bool }
 
@@ -14,25 +15,46 @@ const pi = 3.141592653589793
 // The seats from left to right: the Ayes, those who abstain, and the Noes. The empty ones are
 // nearest to the middle, and a lobby's smaller party is next to them, so that rebels stand out.
 pub fn seats(book: Book, vote: Vote) -> List<Seat> {
+  // The picture has every seat, and shows the same count as the figures under it.
+  claim result.size == book.sitting.government.seats + book.sitting.opposition.seats
+  claim filled(result, :aye) == count.tally(book, vote).ayes
+  claim filled(result, :no) == count.tally(book, vote).noes
+
   var all = book.sitting.members.map(member => Seat {
     side: member.side,
     position: member.position(vote),
     is_away: count.attendance(book, member, vote).is_away(),
   })
 
-  for side in Side.all {
-    all.grow_by(book.sitting.unnamed(side), Seat {
-      side,
-      position: vote.line(side),
-      is_away: false,
-    })
+  prove every lobby: Position {
+    filled(all, lobby) == book.sitting.members.count(
+      member => member.position(vote) == lobby
+        and not count.attendance(book, member, vote).is_away()
+    )
   }
+
+  add_unnamed(edit all, book.sitting, vote, :government)
+  add_unnamed(edit all, book.sitting, vote, :opposition)
 
   all.sorted_by(seat => {
     is_rebel = seat.position != vote.line(seat.side)
     distance = if seat.is_away { 1 } else if is_rebel { 2 } else { 3 + Int(seat.side) }
     -seat.position.swing * distance
   })
+}
+
+fn add_unnamed(edit all: List<Seat>, sitting: Sitting, vote: Vote, side: Side) {
+  claim all.size == (old all).size + sitting.unnamed(side)
+  claim every lobby: Position {
+    filled(all, lobby)
+      == filled(old all, lobby) + if vote.line(side) == lobby { sitting.unnamed(side) } else { 0 }
+  }
+
+  all.grow_by(sitting.unnamed(side), Seat { side, position: vote.line(side), is_away: false })
+}
+
+spec fn filled(all: [Seat], lobby: Position) -> Int {
+  all.count(seat => seat.position == lobby and not seat.is_away)
 }
 
 // Places this many dots on rings, and returns them from left to right.

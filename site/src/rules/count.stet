@@ -1,7 +1,8 @@
 // Who is in the House for each vote, and how the vote comes out.
-import ./book { Book }
+import ./book { Book, Pair }
 import ./house { Member, MemberId, Position, Side, Vote }
 import ./sitting { Sitting }
+import ./tellers { full_lobby, missing_from }
 
 pub type Attendance =
   | present           // They haven't asked to miss the vote.
@@ -14,8 +15,19 @@ pub fn Attendance.is_away(self) -> Bool { self is :paired(_) | :excused | :unpai
 
 pub fn attendance(book: Book, member: Member, vote: Vote) -> Attendance {
   claim (result is :paired(_)) == book.is_paired(member.id, vote.id)
-  claim if result == :excused { member.position(vote) == :abstain }
-  claim if result == :unpaired { member.goes_regardless(vote) }
+  claim if result is :paired(partner) {
+    any pairing in book.pairings {
+      pairing.vote == vote.id
+        and (pairing.pair == Pair { government: member.id, opposition: partner }
+          or pairing.pair == Pair { government: partner, opposition: member.id })
+    }
+  }
+
+  spec has_no_pair = member.asks_to_miss(vote) and not book.is_paired(member.id, vote.id)
+  spec would_vote = member.position(vote) != :abstain
+  claim (result == :excused) == (has_no_pair and not would_vote)
+  claim (result == :unpaired) == (has_no_pair and would_vote and member.goes_regardless(vote))
+  claim (result == :recalled) == (has_no_pair and would_vote and not member.goes_regardless(vote))
 
   // Nobody is counted on for a vote that they can't come to.
   claim if member.goes_regardless(vote) { result.is_away() }
@@ -49,20 +61,38 @@ pub fn Tally.describe(self) -> Text {
 
 // The expected count, with every member in the House.
 pub fn full_house(sitting: Sitting, vote: Vote) -> Tally {
+  claim result.ayes == full_lobby(sitting, vote, :aye)
+  claim result.noes == full_lobby(sitting, vote, :no)
+
   Tally { ayes: all_heads(sitting, vote, :aye), noes: all_heads(sitting, vote, :no) }
 }
 
 // The count as the book stands, with every recall answered.
 pub fn tally(book: Book, vote: Vote) -> Tally {
+  claim result.ayes == full_lobby(book.sitting, vote, :aye) - missing_from(book, vote, :aye)
+  claim result.noes == full_lobby(book.sitting, vote, :no) - missing_from(book, vote, :no)
+
   Tally { ayes: heads_present(book, vote, :aye), noes: heads_present(book, vote, :no) }
 }
 
 pub fn is_upset(book: Book, vote: Vote) -> Bool {
+  spec counted = tally(book, vote)
+  spec expected = full_house(book.sitting, vote)
+  claim result
+    == ((counted.ayes > counted.noes) != (expected.ayes > expected.noes)
+      or (counted.ayes < counted.noes) != (expected.ayes < expected.noes))
+
   tally(book, vote).outcome() != full_house(book.sitting, vote).outcome()
 }
 
 // The members whose absence isn't canceled by anyone's.
 pub fn unpaired_absentees(book: Book, vote: Vote) -> List<Member> {
+  claim result == book.sitting.members.filter(
+    it => it.goes_regardless(vote)
+      and not book.is_paired(it.id, vote.id)
+      and it.position(vote) != :abstain
+  )
+
   book.sitting.members.filter(member => attendance(book, member, vote) == :unpaired)
 }
 

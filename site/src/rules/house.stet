@@ -1,5 +1,6 @@
 // The members and the votes, and the rule for when two members' absences cancel.
 import ./clock { Minute, Span }
+import ./tellers { falls_in, line_of, lobby_of }
 
 pub type MemberId = distinct Int
 pub type VoteId = distinct Int
@@ -28,6 +29,8 @@ pub data Vote {
 }
 
 pub fn Vote.line(self, side: Side) -> Position {
+  claim result == line_of(side, self)
+
   if side == :government { @government_line } else { @opposition_line }
 }
 
@@ -44,16 +47,26 @@ pub data Member {
 }
 
 pub fn Member.position(self, vote: Vote) -> Position {
+  claim result == lobby_of(self, vote)
+
   @dissents.get(vote.id) else vote.line(@side)
 }
 
-pub fn Member.rebels(self, vote: Vote) -> Bool { @position(vote) != vote.line(@side) }
+pub fn Member.rebels(self, vote: Vote) -> Bool {
+  claim result == (lobby_of(self, vote) != line_of(@side, vote))
+
+  @position(vote) != vote.line(@side)
+}
 
 pub fn Member.asks_to_miss(self, vote: Vote) -> Bool {
+  claim result == any request in @requests { falls_in(vote, request) }
+
   @requests.any(request => request.span.covers(vote.time))
 }
 
 pub fn Member.goes_regardless(self, vote: Vote) -> Bool {
+  claim result == any request in @requests { request.is_firm and falls_in(vote, request) }
+
   @requests.any(request => request.is_firm and request.span.covers(vote.time))
 }
 

@@ -2,6 +2,7 @@
 import ./book { Book, Pairing }
 import ./count { attendance, full_house, is_upset, tally, unpaired_absentees }
 import ./house { Member, Vote }
+import ./tellers { lobby_of, stays_away }
 
 // However many pairs there are, a margin moves only by the members who are away without one.
 pub proof fn only_unpaired_absences_move_a_margin(book: Book, vote: Vote) {
@@ -72,14 +73,10 @@ proof fn absences_add_up(book: Book, vote: Vote, n: Int) {
   require 0 <= n <= book.sitting.members.size
 
   spec members = book.sitting.members[..n]
-  spec ayes = members.count(it => it.position(vote) == :aye)
-  spec noes = members.count(it => it.position(vote) == :no)
-  spec ayes_here =
-    members.count(it => it.position(vote) == :aye and not attendance(book, it, vote).is_away())
-  spec noes_here =
-    members.count(it => it.position(vote) == :no and not attendance(book, it, vote).is_away())
+  spec ayes = members.count(it => lobby_of(it, vote) == :aye and stays_away(book, it, vote))
+  spec noes = members.count(it => lobby_of(it, vote) == :no and stays_away(book, it, vote))
   spec unpaired = members.filter(it => attendance(book, it, vote) == :unpaired)
-  claim (ayes - noes) - (ayes_here - noes_here)
+  claim ayes - noes
     == members.sum(it => paired_swing(book.pairings, vote, it))
       + unpaired.sum(it => it.position(vote).swing)
 
