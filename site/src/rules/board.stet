@@ -15,6 +15,14 @@ pub fn Row.identity(self) -> Text {
 }
 
 pub fn rows(book: Book) -> List<Row> {
+  // Everyone who has asked for leave has a row, under their own party's heading.
+  spec everyone = papers.all_leave(book)
+  claim result
+    == [Row.heading(:government)]
+      + everyone.filter(it => it.member.side == :government).map(it => Row.member(it))
+      + [Row.heading(:opposition)]
+      + everyone.filter(it => it.member.side == :opposition).map(it => Row.member(it))
+
   asking = papers.all_leave(book)
   Side.all.flat_map(
     side => [Row.heading(side)]

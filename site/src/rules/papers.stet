@@ -2,6 +2,7 @@
 import ./book { Book }
 import ./count { attendance }
 import ./house { Member, Vote }
+import ./tellers { lobby_of, stays_away }
 
 pub table Verdict | label: Str {
   may_leave       | "May leave"
@@ -14,16 +15,39 @@ pub table Verdict | label: Str {
 pub data Leave { member: Member, permitted: List<Vote>, recalled: List<Vote>, unpaired: List<Vote> }
 
 pub fn Leave.verdict(self) -> Verdict {
+  claim (result == :goes_unpaired) == (@unpaired.size > 0)
+  claim (result == :must_stay) == (@recalled.size > 0 and @permitted.size + @unpaired.size == 0)
+  claim (result == :may_leave) == (@recalled.size + @unpaired.size == 0)
+
   if not @unpaired.is_empty() { return :goes_unpaired }
   if @recalled.is_empty() { return :may_leave }
   if @permitted.is_empty() { :must_stay } else { :in_part }
 }
 
 // A request that falls between votes gets a slip too.
-pub fn Leave.has_slip(self) -> Bool { @verdict() == :may_leave or not @permitted.is_empty() }
+pub fn Leave.has_slip(self) -> Bool {
+  claim result == (@permitted.size > 0 or @recalled.size + @unpaired.size == 0)
+
+  @verdict() == :may_leave or not @permitted.is_empty()
+}
+
+pub spec fn may_miss(book: Book, member: Member, vote: Vote) -> Bool {
+  book.is_paired(member.id, vote.id)
+    or (member.asks_to_miss(vote) and member.position(vote) == :abstain)
+}
+
+pub spec fn is_denied(book: Book, member: Member, vote: Vote) -> Bool {
+  member.asks_to_miss(vote) and not may_miss(book, member, vote)
+}
+
+// Only someone who is denied a vote, and may miss none, goes without a slip.
+pub spec fn is_owed_slip(book: Book, member: Member) -> Bool {
+  book.sitting.votes.any(vote => may_miss(book, member, vote))
+    or not book.sitting.votes.any(vote => is_denied(book, member, vote))
+}
 
 pub fn leave_of(book: Book, member: Member) -> Leave {
-  claim result.member == member
+  claim identical(result.member, member)
 
   // Nobody is permitted to miss a vote unless they have a pair for it, or would abstain.
   claim every vote in result.permitted {
@@ -44,6 +68,14 @@ pub fn leave_of(book: Book, member: Member) -> Leave {
     }
   }
 
+  // Which answer it gets depends on whether they'd be missed, and whether they can be fetched.
+  spec day = book.sitting.timetable()
+  claim result.permitted == day.filter(vote => may_miss(book, member, vote))
+  claim result.recalled
+    == day.filter(vote => is_denied(book, member, vote) and not member.goes_regardless(vote))
+  claim result.unpaired
+    == day.filter(vote => is_denied(book, member, vote) and member.goes_regardless(vote))
+
   votes = book.sitting.timetable()
   Leave {
     member,
@@ -55,10 +87,52 @@ pub fn leave_of(book: Book, member: Member) -> Leave {
 
 // Everyone who has asked for leave, with the government first, and then by when they'd go.
 pub fn all_leave(book: Book) -> List<Leave> {
+  // Nobody who has asked is left out or listed twice, and each has their own answer.
+  claim is_permutation(
+    result.map(leave => leave.member),
+    book.sitting.members.filter(member => member.requests.size > 0),
+  )
+  claim every leave in result { identical(leave, leave_of(book, leave.member)) }
+
   asking = book.sitting.members.filter(member => not member.requests.is_empty())
   asking
     .sorted_by(member => (Int(member.side), member.requests.first()?.span.leaves else 0))
     .map(member => leave_of(book, member))
+}
+
+// The slips to print.
+pub fn slips(book: Book) -> List<Leave> {
+  // Everyone who has asked, and is owed a slip, gets just one.
+  claim is_permutation(
+    result.map(leave => leave.member),
+    book.sitting.members.filter(member => member.requests.size > 0 and is_owed_slip(book, member)),
+  )
+  claim every leave in result { identical(leave, leave_of(book, leave.member)) }
+
+  everyone = all_leave(book)
+  prove every leave in everyone { leave.has_slip() == is_owed_slip(book, leave.member) } by {
+    slip_is_owed(book, leave.member)
+  }
+
+  prove identical(
+    everyone.filter(leave => leave.has_slip()).map(leave => leave.member),
+    everyone.map(leave => leave.member).filter(member => is_owed_slip(book, member)),
+  )
+  proof permutation_filter(
+    everyone.map(leave => leave.member),
+    book.sitting.members.filter(member => member.requests.size > 0),
+    member => is_owed_slip(book, member),
+  )
+  everyone.filter(leave => leave.has_slip())
+}
+
+proof fn slip_is_owed(book: Book, member: Member) {
+  spec leave = leave_of(book, member)
+  claim leave.has_slip() == is_owed_slip(book, member)
+
+  prove (leave.permitted.size > 0) == book.sitting.votes.any(vote => may_miss(book, member, vote))
+  prove (leave.verdict() == :may_leave)
+    == not book.sitting.votes.any(vote => is_denied(book, member, vote))
 }
 
 // The members who have to come to a vote that they asked to miss.
@@ -70,15 +144,29 @@ pub fn recalls(book: Book) -> List<Recall> {
 
   // Each has everyone who asked to miss the vote but is being counted on for it, and nobody else.
   claim every recall in result {
-    every member in book.sitting.members {
-      recall.members.has(member)
-        == (member.asks_to_miss(recall.vote)
-          and not attendance(book, member, recall.vote).is_away())
-    }
+    recall.members == book.sitting.members.filter(
+      member => member.asks_to_miss(recall.vote)
+        and not attendance(book, member, recall.vote).is_away()
+    )
   }
 
   book.sitting.timetable().map(vote => Recall {
     vote,
     members: book.sitting.members.filter(member => attendance(book, member, vote) == :recalled),
   })
+}
+
+// Nobody who acts on their slip is missed: they aren't recalled for that vote, or counted on for
+// it.
+pub proof fn a_slip_is_safe_to_use(book: Book, member: Member, vote: Vote) {
+  require leave_of(book, member).permitted.has(vote)
+  claim lobby_of(member, vote) == :abstain or stays_away(book, member, vote)
+  claim every recall in recalls(book) { recall.vote != vote or not recall.members.has(member) }
+}
+
+// A pair only cancels if both of its members are told that they may go.
+pub proof fn both_partners_get_slips(book: Book, member: Member, vote: Vote) {
+  require book.sitting.members.has(member) and book.sitting.votes.has(vote)
+  require book.is_paired(member.id, vote.id)
+  claim slips(book).any(leave => leave.member.id == member.id and leave.permitted.has(vote))
 }

@@ -112,6 +112,7 @@ pub fn Sitting.vote(self, id: VoteId) -> read Vote? { @votes.first_where(vote =>
 // Votes at the same minute stay in the order that they were entered.
 pub fn Sitting.timetable(self) -> List<Vote> {
   claim is_permutation(result, @votes)
+  claim every i in 1..result.size { result[i - 1].time <= result[i].time }
 
   @votes.sorted_by(vote => vote.time)
 }

@@ -7,7 +7,7 @@ import ../rules/papers { Leave }
 import ./printing { PrintHead }
 
 pub view SlipsScreen() {
-  live granted = papers.all_leave(desk.book).filter(leave => leave.has_slip())
+  live granted = papers.slips(desk.book)
 
   <PrintHead
     title={@granted.size.with_noun("permission slip", "permission slips")}
