@@ -109,15 +109,29 @@ pub fn Book.add(edit self, pairing: Pairing) -> Bool {
   true
 }
 
+// An agreement is fair if it names no vote twice, and the rules allow each of its pairings.
+pub spec fn Book.is_fair(self, agreement: Agreement) -> Bool {
+  agreement.votes.all_distinct(vote => vote)
+    and agreement.votes.all(vote => @can_add(Pairing { pair: agreement.pair, vote }))
+}
+
 // Confirms all of an agreement's votes. If one isn't allowed, it confirms none and returns false.
 pub fn Book.confirm(edit self, agreement: Agreement) -> Bool {
+  claim result == (old self).is_fair(agreement)
+  claim identical(@sitting, old @sitting)
   claim if not result { identical(self, old self) }
   claim if result {
     @pairings == old @pairings + agreement.votes.map(vote => Pairing { pair: agreement.pair, vote })
   }
 
   var trial = copy self
-  for vote in agreement.votes {
+  for at, vote in agreement.votes {
+    invariant identical(trial.sitting, @sitting)
+    invariant trial.pairings
+      == @pairings + agreement.votes[..at].map(it => Pairing { pair: agreement.pair, vote: it })
+    invariant agreement.votes[..at].all_distinct(it => it)
+    invariant agreement.votes[..at].all(it => @can_add(Pairing { pair: agreement.pair, vote: it }))
+
     if not trial.add(Pairing { pair: agreement.pair, vote }) { return false }
   }
 
@@ -159,6 +173,9 @@ pub fn Book.agreements(self) -> List<Agreement> { gather(@sitting, @pairings) }
 
 // All the votes that these two could still be paired for.
 pub fn Book.possible_agreement(self, pair: Pair) -> Agreement {
+  claim result.pair == pair and @is_fair(result)
+  claim every vote: VoteId { result.votes.has(vote) == @can_add(Pairing { pair, vote }) }
+
   votes = @sitting.timetable().map(vote => vote.id)
   Agreement { pair, votes: votes.filter(vote => @can_add(Pairing { pair, vote })) }
 }

@@ -129,3 +129,11 @@ pub proof fn same_attendance_same_tally(a: Book, b: Book, vote: Vote) {
 
   claim tally(a, vote) == tally(b, vote)
 }
+
+// Nor does it depend on the pairs' order, or on those for other votes.
+pub proof fn same_pairs_same_tally(a: Book, b: Book, vote: Vote) {
+  require identical(a.sitting, b.sitting)
+  require every pairing in a.pairings { pairing.vote != vote.id or b.pairings.has(pairing) }
+  require every pairing in b.pairings { pairing.vote != vote.id or a.pairings.has(pairing) }
+  claim tally(a, vote) == tally(b, vote)
+}

@@ -6,13 +6,26 @@ import ./house { Vote }
 // One vote's count before and after a change, and what's expected of it in a full House.
 pub data Effect { vote: Vote, before: Tally, after: Tally, expected: Tally }
 
-pub fn Effect.changes_result(self) -> Bool { @after.outcome() != @before.outcome() }
+// Two counts have the same result if the same lobby is ahead in both, or both are level.
+spec fn have_same_result(a: Tally, b: Tally) -> Bool {
+  (a.ayes > a.noes) == (b.ayes > b.noes) and (a.ayes < a.noes) == (b.ayes < b.noes)
+}
+
+pub fn Effect.changes_result(self) -> Bool {
+  claim result == not have_same_result(@before, @after)
+
+  @after.outcome() != @before.outcome()
+}
 
 pub fn Effect.restores_result(self) -> Bool {
+  claim result == (have_same_result(@after, @expected) and not have_same_result(@before, @expected))
+
   @changes_result() and @after.outcome() == @expected.outcome()
 }
 
 pub fn Effect.upsets_result(self) -> Bool {
+  claim result == not (have_same_result(@after, @expected) or have_same_result(@after, @before))
+
   @changes_result() and @after.outcome() != @expected.outcome()
 }
 
@@ -31,16 +44,36 @@ pub fn of_breaking(book: Book, pair: Pair) -> List<Effect> {
   claim every effect in result {
     effect.before == tally(book, effect.vote)
       and effect.after == tally(after_breaking(book, pair), effect.vote)
+      and effect.expected == full_house(book.sitting, effect.vote)
   }
+
+  claim result.map(effect => effect.vote)
+    == book.sitting.timetable().filter(vote => book.pairings.has(Pairing { pair, vote: vote.id }))
 
   votes =
     book.sitting.timetable().filter(vote => book.pairings.has(Pairing { pair, vote: vote.id }))
   compare(book, after_breaking(book, pair), votes)
 }
 
-pub fn of_confirming(book: Book, agreement: Agreement) -> List<Effect> {
+// It's none if the agreement is refused.
+fn after_confirming(book: Book, agreement: Agreement) -> Book? {
   var confirmed = copy book
-  if not confirmed.confirm(agreement) { return [] }
+  if confirmed.confirm(agreement) { confirmed } else { none }
+}
+
+pub fn of_confirming(book: Book, agreement: Agreement) -> List<Effect> {
+  // Just the agreement's votes are listed, unless it would be refused.
+  claim result.map(effect => effect.vote) == book.sitting.timetable()
+    .filter(vote => book.is_fair(agreement) and agreement.votes.has(vote.id))
+
+  claim every effect in result {
+    after_confirming(book, agreement) is some(after)
+      and effect.before == tally(book, effect.vote)
+      and effect.after == tally(after, effect.vote)
+      and effect.expected == full_house(book.sitting, effect.vote)
+  }
+
+  confirmed = after_confirming(book, agreement) else return []
   compare(book, confirmed, book.sitting.timetable().filter(vote => agreement.votes.has(vote.id)))
 }
 
@@ -67,4 +100,26 @@ pub proof fn breaking_hides_nothing(book: Book, pair: Pair, vote: Vote) {
   claim tally(broken, vote) == tally(book, vote)
 
   count.same_attendance_same_tally(broken, book, vote)
+}
+
+// Confirming a pair changes no result without a word to the whip, and the word is the right one.
+pub proof fn confirming_hides_nothing(book: Book, agreement: Agreement, after: Book, vote: Vote) {
+  require book.sitting.votes.has(vote)
+  require after_confirming(book, agreement) is some(confirmed) and identical(after, confirmed)
+
+  spec shown = of_confirming(book, agreement)
+  spec is_changed = not have_same_result(tally(book, vote), tally(after, vote))
+  claim shown.any(it => it.vote == vote and it.upsets_result())
+    == (is_changed and count.is_upset(after, vote))
+  claim shown.any(it => it.vote == vote and it.restores_result())
+    == (is_changed and not count.is_upset(after, vote))
+
+  if agreement.votes.has(vote.id) {
+    prove book.is_fair(agreement) and identical(after.sitting, book.sitting)
+    prove book.sitting.timetable().has(vote)
+    prove shown.map(it => it.vote).has(vote)
+    prove shown.any(it => it.vote == vote)
+  } else {
+    count.same_pairs_same_tally(book, after, vote)
+  }
 }

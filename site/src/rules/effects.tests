@@ -41,3 +41,13 @@ test "the votes that are listed are those where anything changes" (world: World)
     expect of_breaking(book, agreement.pair).map(effect => effect.vote) == changed
   }
 }
+
+test "a pair that only moves a vote from one wrong result to another is still warned of" {
+  firm = Plan { hours: (0, 0), is_firm: true }
+  book = Book(sitting_of([firm, firm], [Plan { hours: (0, 0) }]))
+  [effect] = of_confirming(book, book.possible_agreement(pair_of(book, 0, 0)))
+    else panic("one vote should be listed")
+  expect [effect.before, effect.after, effect.expected].map(it => it.describe())
+    == ["Defeated by 1", "Tied", "Carried by 1"]
+  expect effect.upsets_result() and not effect.restores_result()
+}
