@@ -90,14 +90,9 @@ fn describe_lapsed(pairings: [Pairing]) -> Text {
 
 pub fn confirm(agreements: [Agreement]) {
   var next = @book
-  for agreement in agreements {
-    if not next.confirm(agreement) {
-      toasts.show(
-        "{names_of(agreement.pair)} can no longer be paired for those votes.",
-        kind: :error,
-      )
-      return
-    }
+  if next.confirm_all(agreements) is some(refused) {
+    toasts.show("{names_of(refused)} can no longer be paired for those votes.", kind: :error)
+    return
   }
 
   commit(next)

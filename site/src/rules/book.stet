@@ -54,6 +54,10 @@ fn Pairing.clashes_with(self, other: Pairing) -> Bool {
 // A pair, and the votes that its members miss together.
 pub data Agreement { key pair: Pair, votes: List<VoteId> }
 
+pub spec fn Agreement.has(self, pairing: Pairing) -> Bool {
+  @pair == pairing.pair and @votes.has(pairing.vote)
+}
+
 // The pairs in `kept_apart` have been broken or declined, and aren't to be proposed again.
 pub type Book {
   pub readonly sitting: Sitting,
@@ -139,6 +143,44 @@ pub fn Book.confirm(edit self, agreement: Agreement) -> Bool {
   true
 }
 
+// Each agreement is fair, and no two of them want the same member for the same vote.
+pub spec fn Book.are_fair_together(self, agreements: [Agreement]) -> Bool {
+  every i, agreement in agreements {
+    @is_fair(agreement) and every j in 0..i { not compete(agreement, agreements[j]) }
+  }
+}
+
+spec fn compete(a: Agreement, b: Agreement) -> Bool {
+  (b.pair.has(a.pair.government) or b.pair.has(a.pair.opposition))
+    and a.votes.any(vote => b.votes.has(vote))
+}
+
+// This book is the earlier one with just these agreements added.
+pub spec fn Book.is_result_of(self, earlier: Book, agreements: [Agreement]) -> Bool {
+  identical(@sitting, earlier.sitting) and every pairing: Pairing {
+    @pairings.has(pairing)
+      == (earlier.pairings.has(pairing) or agreements.any(it => it.has(pairing)))
+  }
+}
+
+// Confirms all of these. If one is refused, it confirms none and returns that one's pair.
+pub fn Book.confirm_all(edit self, agreements: [Agreement]) -> Pair? {
+  claim (result is none) == (old self).are_fair_together(agreements)
+  claim if result is none { @is_result_of(old self, agreements) } else { identical(self, old self) }
+
+  var trial = copy self
+  for at, agreement in agreements {
+    invariant trial.is_result_of(self, agreements[..at])
+    invariant @are_fair_together(agreements[..at])
+
+    proof fair_after_others(self, agreements[..at], trial, agreement)
+    if not trial.confirm(agreement) { return agreement.pair }
+  }
+
+  self = trial
+  none
+}
+
 pub fn Book.break_pair(edit self, pair: Pair) {
   claim @pairings == (old @pairings).filter(pairing => pairing.pair != pair)
   claim identical(@sitting, old @sitting)
@@ -169,7 +211,11 @@ pub fn Book.revise(edit self, take sitting: Sitting) -> List<Pairing> {
   lapsed
 }
 
-pub fn Book.agreements(self) -> List<Agreement> { gather(@sitting, @pairings) }
+pub fn Book.agreements(self) -> List<Agreement> {
+  claim every pairing: Pairing { result.any(it => it.has(pairing)) == @pairings.has(pairing) }
+
+  gather(@sitting, @pairings)
+}
 
 // All the votes that these two could still be paired for.
 pub fn Book.possible_agreement(self, pair: Pair) -> Agreement {
@@ -190,14 +236,48 @@ pub fn Book.possible_agreements(self, member: Member) -> List<Agreement> {
 
 // Groups pairings by their pair. The pairs and their votes are both in order of time.
 pub fn gather(sitting: Sitting, pairings: [Pairing]) -> List<Agreement> {
-  var votes_by_pair = Map<Pair, List<VoteId>>()
-  for vote in sitting.timetable() {
-    for pairing in pairings {
-      if pairing.vote == vote.id { votes_by_pair.get_or_insert(pairing.pair, []).push(vote.id) }
-    }
+  // Each pair is listed once, with all of its votes and no others.
+  claim result.all_distinct(agreement => agreement.pair)
+  claim every agreement in result {
+    agreement.votes.size > 0
+      and agreement.votes.all(vote => pairings.has(Pairing { pair: agreement.pair, vote }))
   }
 
-  votes_by_pair.map((pair, votes) => Agreement { pair, votes })
+  claim every pairing in pairings {
+    sitting.vote(pairing.vote) is none or result.any(agreement => agreement.has(pairing))
+  }
+
+  claim if pairings.all_distinct(it => it) {
+    every agreement in result { agreement.votes.all_distinct(it => it) }
+  }
+
+  in_order_of_time(sitting, pairings)
+    .group_by(pairing => pairing.pair)
+    .map((pair, group) => Agreement { pair, votes: group.map(pairing => pairing.vote) })
+}
+
+fn in_order_of_time(sitting: Sitting, pairings: [Pairing]) -> List<Pairing> {
+  claim every pairing in result { pairings.has(pairing) }
+  claim every pairing in pairings { sitting.vote(pairing.vote) is none or result.has(pairing) }
+  claim if pairings.all_distinct(it => it) { result.all_distinct(it => it) }
+
+  timetable = sitting.timetable()
+  var ordered = List<Pairing>()
+  for at, vote in timetable {
+    invariant every pairing in ordered {
+      pairings.has(pairing) and timetable[..at].any(it => it.id == pairing.vote)
+    }
+
+    invariant every pairing in pairings {
+      not timetable[..at].any(it => it.id == pairing.vote) or ordered.has(pairing)
+    }
+
+    invariant if pairings.all_distinct(it => it) { ordered.all_distinct(it => it) }
+
+    ordered.append(pairings.filter(pairing => pairing.vote == vote.id))
+  }
+
+  ordered
 }
 
 // The rule against pairing twice, from a member's side, and without the helpers that keep it.
@@ -205,4 +285,20 @@ pub proof fn nobody_is_paired_twice(book: Book, id: MemberId, vote: VoteId) {
   claim book.pairings.count(
     it => it.vote == vote and (it.pair.government == id or it.pair.opposition == id)
   ) <= 1
+}
+
+// Confirming some agreements rules out just those that compete with them.
+proof fn fair_after_others(book: Book, others: [Agreement], after: Book, agreement: Agreement) {
+  require after.is_result_of(book, others)
+  claim after.is_fair(agreement)
+    == (book.is_fair(agreement) and every other in others { not compete(agreement, other) })
+
+  prove every pairing in book.pairings { after.pairings.has(pairing) }
+  prove every other in others {
+    every vote in other.votes { after.pairings.has(Pairing { pair: other.pair, vote }) }
+  }
+
+  prove every pairing in after.pairings {
+    book.pairings.has(pairing) or others.any(it => it.has(pairing))
+  }
 }

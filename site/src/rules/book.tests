@@ -50,3 +50,12 @@ test "the agreements hold each pairing once" (world: World) {
   listed = book.agreements().flat_map(it => it.votes.map(vote => Pairing { pair: it.pair, vote }))
   expect listed.size == book.pairings.size and Set.of(listed) == Set.of(book.pairings)
 }
+
+test "of several agreements, none is confirmed if one would pair someone twice" {
+  var book = Book(sitting_of([all_day, all_day], [all_day]))
+  first = Agreement { pair: pair_of(book, 0, 0), votes: votes_at(book, [0, 1]) }
+  rival = Agreement { pair: pair_of(book, 1, 0), votes: votes_at(book, [2, 1]) }
+  expect book.confirm_all([first, rival]) == rival.pair and book.pairings.is_empty()
+  later = Agreement { ..rival, votes: votes_at(book, [2, 3]) }
+  expect book.confirm_all([later, first]) is none and book.agreements() == [first, later]
+}
