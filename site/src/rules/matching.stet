@@ -10,6 +10,8 @@ const sink = 1
 
 // Returns as many of the pairs as can stand together, and of all such choices the cheapest.
 pub fn cheapest_matching(candidates: [Candidate]) -> List<Pair> {
+  claim every pair in result { candidates.any(candidate => candidate.pair == pair) }
+
   var nodes = Map<MemberId, Int>()
   var pair_edges = List<(Int, Int)>(), member_edges = Set<(Int, Int)>()
   for Candidate { pair, .. } in candidates {

@@ -6,6 +6,8 @@ import ./house { Member, MemberId, Position, Side, Vote, VoteId }
 pub type Needs { pub readonly options: Options, priorities: Priorities }
 
 pub fn Needs.new(book: Book) -> Needs {
+  claim every pair, _ in result.options { not book.kept_apart.has(pair) }
+
   seekers = find_seekers(book)
   options = find_options(book, seekers)
   priorities = rank(seekers, options)
@@ -31,6 +33,8 @@ fn find_seekers(book: Book) -> List<Seeker> {
 pub type Options = Map<Pair, List<VoteId>>
 
 fn find_options(book: Book, seekers: [Seeker]) -> Options {
+  claim every pair, _ in result { not book.kept_apart.has(pair) }
+
   var options = Options()
   for first in seekers {
     for second in seekers {

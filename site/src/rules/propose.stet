@@ -11,20 +11,99 @@ import ./matching { Candidate, cheapest_matching }
 import ./needs { Needs, Options }
 
 pub fn proposals(book: Book) -> List<Agreement> {
+  // They can all be confirmed together, and doing that upsets no result.
+  claim book.are_fair_together(result)
+  claim every after: Book {
+    if after.is_result_of(book, result) {
+      every vote in book.sitting.votes { not upsets(book, after, vote) }
+    }
+  }
+
+  // A pair that was broken or declined isn't proposed.
+  claim every agreement in result { not book.kept_apart.has(agreement.pair) }
+
+  trial = with_best_pairs(book)
+  found = added_to(book, trial)
+  prove every after: Book {
+    if after.is_result_of(book, found) {
+      every vote in book.sitting.votes { not upsets(book, after, vote) }
+    }
+  } by {
+    order_is_ignored(book, found, trial, after)
+  }
+
+  found
+}
+
+// The vote has a new result, and it isn't the expected one.
+spec fn upsets(before: Book, after: Book, vote: Vote) -> Bool {
+  count.is_upset(after, vote)
+    and count.tally(after, vote).outcome() != count.tally(before, vote).outcome()
+}
+
+// The later book has the earlier one's pairings, and then perhaps some more.
+spec fn extends(earlier: Book, later: Book) -> Bool {
+  identical(later.sitting, earlier.sitting)
+    and later.pairings.size >= earlier.pairings.size
+    and later.pairings[..earlier.pairings.size] == earlier.pairings
+}
+
+// The agreements that would turn the book into the trial copy.
+fn added_to(book: Book, trial: Book) -> List<Agreement> {
+  proved require extends(book, trial)
+  claim book.are_fair_together(result) and trial.is_result_of(book, result)
+  claim every agreement in result {
+    trial.pairings.any(pairing => pairing.pair == agreement.pair and not book.pairings.has(pairing))
+  }
+
+  added = trial.pairings[book.pairings.size..]
+  prove every pairing in added {
+    trial.pairings.has(pairing) and not book.pairings.has(pairing)
+  }
+
+  prove every pairing in trial.pairings { book.pairings.has(pairing) or added.has(pairing) }
+  prove added.all_distinct(it => it)
+  found = gather(book.sitting, added)
+  prove every agreement in found {
+    added.has(Pairing { pair: agreement.pair, vote: agreement.votes[0] })
+  }
+
+  found
+}
+
+fn with_best_pairs(book: Book) -> Book {
+  claim extends(book, result)
+  claim every vote in book.sitting.votes { not upsets(book, result, vote) }
+  claim every pairing in result.pairings {
+    book.pairings.has(pairing) or not book.kept_apart.has(pairing.pair)
+  }
+
   needs = Needs(book)
   var trial = copy book
   for vote in book.sitting.timetable() {
+    invariant extends(book, trial)
+    invariant every other in book.sitting.votes { not upsets(book, trial, other) }
+    invariant every pairing in trial.pairings {
+      book.pairings.has(pairing) or needs.options.has(pairing.pair)
+    }
+
     open = needs.options.filter((_, votes) => votes.has(vote.id))
+    prove every pair, _ in open { needs.options.has(pair) }
     if add_if_safe(edit trial, vote, open, needs) { continue }
 
     // Two unpaired absences can cancel by luck, and pairing only one of them spoils that. So take
     // the pairs that can't move the margin, and then the rest if they've become safe.
     steady = open.filter((pair, _) => is_steady(pair, vote.id, needs))
+    prove every pair, _ in steady { needs.options.has(pair) }
     _ = add_if_safe(edit trial, vote, steady, needs)
+    prove every pairing in trial.pairings {
+      book.pairings.has(pairing) or needs.options.has(pairing.pair)
+    }
+
     _ = add_if_safe(edit trial, vote, open, needs)
   }
 
-  gather(book.sitting, trial.pairings[book.pairings.size..])
+  trial
 }
 
 // Either both members are away already, or neither is.
@@ -34,9 +113,27 @@ fn is_steady(pair: Pair, vote: VoteId, needs: Needs) -> Bool {
 
 // Adds the best of these pairs, unless that would give the vote a new result that isn't expected.
 fn add_if_safe(edit trial: Book, vote: Vote, options: Options, needs: Needs) -> Bool {
+  proved require trial.sitting.votes.has(vote)
+  claim extends(old trial, trial)
+  claim every other in trial.sitting.votes { not upsets(old trial, trial, other) }
+  claim every pairing in trial.pairings {
+    (old trial).pairings.has(pairing) or options.has(pairing.pair)
+  }
+
   var next = copy trial
   for pair in best_pairs(trial, vote.id, options, needs) {
+    invariant extends(trial, next)
+    invariant every pairing in next.pairings[trial.pairings.size..] {
+      pairing.vote == vote.id and options.has(pairing.pair)
+    }
+
     _ = next.add(Pairing { pair, vote: vote.id })
+  }
+
+  prove every other in trial.sitting.votes {
+    if other.id != vote.id { count.tally(next, other) == count.tally(trial, other) }
+  } by {
+    count.same_pairs_same_tally(next, trial, other)
   }
 
   is_changed = count.tally(next, vote).outcome() != count.tally(trial, vote).outcome()
@@ -46,6 +143,8 @@ fn add_if_safe(edit trial: Book, vote: Vote, options: Options, needs: Needs) -> 
 }
 
 fn best_pairs(book: Book, vote: VoteId, options: Options, needs: Needs) -> List<Pair> {
+  claim every pair in result { options.has(pair) }
+
   partners = Set.of(book.pairings.map(pairing => pairing.pair))
   taken = Set.of(book.pairings
     .filter(it => it.vote == vote)
@@ -62,4 +161,16 @@ fn best_pairs(book: Book, vote: VoteId, options: Options, needs: Needs) -> List<
     strangeness = if partners.has(pair) { 0 } else { new_partner_cost }
     Candidate { pair, cost: (longest - votes.size) + strangeness + ranks * priority_cost }
   }))
+}
+
+// Two books that hold the same agreements have the same counts.
+proof fn order_is_ignored(book: Book, agreements: [Agreement], a: Book, b: Book) {
+  require a.is_result_of(book, agreements) and b.is_result_of(book, agreements)
+  claim every vote in book.sitting.votes { count.tally(a, vote) == count.tally(b, vote) }
+
+  prove every pairing in a.pairings { a.pairings.has(pairing) and b.pairings.has(pairing) }
+  prove every pairing in b.pairings { b.pairings.has(pairing) and a.pairings.has(pairing) }
+  prove every vote in book.sitting.votes { count.tally(a, vote) == count.tally(b, vote) } by {
+    count.same_pairs_same_tally(a, b, vote)
+  }
 }
