@@ -280,6 +280,11 @@ fn in_order_of_time(sitting: Sitting, pairings: [Pairing]) -> List<Pairing> {
   ordered
 }
 
+// No rule that's tested on reading turns away a day that the page has saved.
+pub proof fn a_saved_day_reads_back(book: Book) {
+  claim json.try_decode<Book>(json.encode(book)) == book
+}
+
 // The rule against pairing twice, from a member's side, and without the helpers that keep it.
 pub proof fn nobody_is_paired_twice(book: Book, id: MemberId, vote: VoteId) {
   claim book.pairings.count(

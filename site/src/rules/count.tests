@@ -41,9 +41,9 @@ fn counted_by_tellers(book: Book, vote: Vote) -> Tally {
     named = book.sitting.members.filter(member => member.side == side)
     for _ in named.size..seats { lobby.push(line) }
     for member in named {
-      request = member.requests[0]
-      is_gone =
-        request.is_firm and request.span.leaves <= vote.time < (request.span.returns else 1440)
+      is_gone = member.requests.any(
+        it => it.is_firm and it.span.leaves <= vote.time < (it.span.returns else 1440)
+      )
       is_paired = book.pairings.any(
         it => it.vote == vote.id
           and (it.pair.government == member.id or it.pair.opposition == member.id)

@@ -33,11 +33,13 @@ test "the votes that are listed are those where anything changes" (world: World)
   book = world.book()
   for agreement in book.agreements() {
     broken = after_breaking(book, agreement.pair)
-    changed = book.sitting.votes.filter(
-      vote => book.sitting.members.any(
-        it => attendance(book, it, vote) != attendance(broken, it, vote)
+    changed = book.sitting.votes
+      .sorted_by(vote => vote.time)
+      .filter(
+        vote => book.sitting.members.any(
+          it => attendance(book, it, vote) != attendance(broken, it, vote)
+        )
       )
-    )
     expect of_breaking(book, agreement.pair).map(effect => effect.vote) == changed
   }
 }

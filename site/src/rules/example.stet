@@ -76,6 +76,7 @@ fn ask(
   reason: Str,
   is_firm: Bool = false,
 ) -> MemberId {
+  // allow(slow-guard): the name is only tested for being blank.
   id = day.add_member(name, side)
   span = Span { leaves: clock.parse(leaves) else 0, returns: clock.parse(returns) }
   day.add_request(id, Request { id: RequestId(0), span, reason, is_firm })

@@ -1,6 +1,7 @@
 // What a saved day may hold. The browser's storage and a day's file are read in the same way.
 import json
 import ./book { Book }
+import ./worlds { World }
 
 // The first release saved this, after a vote with rebels had been removed, and a pair had been
 // broken in one tab just after its member was removed in another.
@@ -55,4 +56,9 @@ test "no name or title can be blank" {
 test "a pair can't be kept apart twice" {
   pair = `{"government":9,"opposition":21}`
   expect read_with(pair, "{pair},{pair}") is none
+}
+
+test "any day reads back as it was saved" (world: World) {
+  book = world.book()
+  expect json.decode<Book>(json.encode(book)) == book
 }

@@ -9,12 +9,22 @@ pub type Hour = Int where 0 <= it < 4
 // One member's day. They leave at one hour's vote, and come back after another's.
 pub data Plan { hours: (Hour, Hour), is_firm: Bool = false, dissent: (Hour, Position)? = none }
 
-// Four members on each side, and a vote on each of four hours.
+type Wish = stay | ask | go_regardless
+
+// A member who makes a separate request for each hour, and may leave the line on any vote.
+data Habits { wishes: [Wish; 4], dissents: [Position?; 4] }
+
+// What makes a day untidy. The votes move to any hours, so they may share a minute or be entered
+// out of order, and the members' habits take the place of their plans' requests.
+data Tangle { hours: [Hour; 4], habits: [Habits; 8] }
+
+// Four members on each side, and four votes. Unless the day is tangled, there's one on each hour.
 pub data World {
   government: [Plan; 4],
   opposition: [Plan; 4],
   barred: Hour?,
   odd_lines: (Hour, Position, Position)?,
+  tangle: Tangle?,
   pairings: List<(Hour, Hour, Hour)>,
   kept_apart: List<(Hour, Hour)>,
 }
@@ -69,6 +79,7 @@ pub fn World.book(self) -> Book {
     sitting.replace_vote(Vote { ..sitting.votes[hour], government_line, opposition_line })
   }
 
+  if @tangle is some(tangle) { tangle.apply(edit sitting) }
   var book = Book(sitting)
   for (g, o, hour) in @pairings {
     _ = book.add(Pairing { pair: pair_of(book, g, o), vote: book.sitting.votes[hour].id })
@@ -76,4 +87,27 @@ pub fn World.book(self) -> Book {
 
   for (g, o) in @kept_apart { book.keep_apart(pair_of(book, g, o)) }
   book
+}
+
+fn Tangle.apply(self, edit sitting: Sitting) {
+  for i, hour in @hours {
+    sitting.replace_vote(Vote { ..sitting.votes[i], time: hour * 60 })
+  }
+
+  for i, habits in @habits {
+    member = copy sitting.members[i]
+    sitting.withdraw_request(member.id, member.requests[0].id)
+    for hour in reverse 0..4 {
+      if habits.dissents[hour] is some(position) {
+        sitting.set_position(member.id, copy sitting.votes[hour], position)
+      }
+
+      if habits.wishes[hour] == :stay { continue }
+      sitting.add_request(member.id, Request {
+        id: RequestId(0),
+        span: Span { leaves: hour * 60, returns: (hour + 1) * 60 },
+        is_firm: habits.wishes[hour] == :go_regardless,
+      })
+    }
+  }
 }
