@@ -1,0 +1,111 @@
+// No claim says what a view draws. So these open generated days, and compare each screen with the
+// rules, which are proved.
+import json
+import test_tabs { BrowserTab, css, open_tab }
+import ../helpers { with_verdict }
+import ../rules/book { Book }
+import ../rules/clock
+import ../rules/count { Tally }
+import ../rules/effects
+import ../rules/papers { Verdict }
+import ../rules/propose
+import ../rules/worlds { World }
+
+with test_tabs
+
+fn open_day(book: Book) -> BrowserTab {
+  tab = open_tab("/")
+  tab.store(:local, "book", json.encode(book))
+  tab
+}
+
+fn expect_board(tab: BrowserTab, book: Book) {
+  timetable = book.sitting.timetable()
+  tallies = timetable.map(vote => count.tally(book, vote))
+  expect tab.texts(css(".vote-card .tally")) == tallies.map(it => "Aye {it.ayes} {it.noes} No")
+  upset = timetable.filter(vote => count.is_upset(book, vote))
+  expect tab.texts(css(".vote-card.upset .title")) == upset.map(vote => vote.title)
+  expect tab.is_visible("Every result is as expected.") == upset.is_empty()
+  for verdict in Verdict.all {
+    leaves = papers.all_leave(book).filter(leave => leave.verdict() == verdict)
+    expect with_verdict(tab, verdict.name) == leaves.map(leave => leave.member.name)
+  }
+}
+
+test "the board shows a day's counts and verdicts, before and after its proposals" (world: World) {
+  set_time_limit(120s)
+  var book = world.book()
+  tab = open_day(book)
+  expect_board(tab, book)
+
+  proposed = propose.proposals(book)
+  if proposed.is_empty() { return }
+  shown = proposed.flat_map(agreement => effects.of_confirming(book, agreement))
+  expect tab.count(css(".consequence.good")) == shown.count(it => it.restores_result())
+  expect tab.count(css(".consequence.bad")) == shown.count(it => it.upsets_result())
+  tab.click(
+    if proposed.size == 1 {
+      css(".proposed button", text: "Confirm")
+    } else {
+      "Confirm all {proposed.size}"
+    }
+  )
+  expect book.confirm_all(proposed) is none
+  expect_board(tab, book)
+}
+
+// A day with its proposals confirmed, so that it has plenty of pairs.
+fn paired_off(world: World) -> Book {
+  var book = world.book()
+  expect book.confirm_all(propose.proposals(book)) is none
+  book
+}
+
+test "the slips and the recall list show what a day's papers say" (world: World) {
+  set_time_limit(120s)
+  book = paired_off(world)
+  tab = open_day(book)
+  tab.click("Slips")
+  slips = papers.slips(book)
+  expect tab.texts(css(".slip h3")) == slips.map(leave => leave.member.name)
+  granted = slips.filter(leave => leave.verdict() == :may_leave)
+  expect tab.texts(css(".slip:not(:has(.partial)) h3")) == granted.map(leave => leave.member.name)
+  permitted = slips.flat_map(leave => leave.permitted.map(vote => clock.show(vote.time)))
+  expect tab.texts(css(".slip li:not(.withheld) time")) == permitted
+
+  tab.click("Recall list")
+  tab.set_printing(true)
+  var listed = List<Text>()
+  for line in tab.texts(css(".recall .entry")).chunks(6) {
+    listed.push("{line[0].cut(' ').1 else ""}: {line[1]}")
+  }
+
+  expect listed == papers.recalls(book)
+    .flat_map(it => it.members.map(member => "{it.vote.title}: {member.name}"))
+  absent = papers.all_leave(book).filter(leave => leave.verdict() == :goes_unpaired)
+  expect tab.texts(css(".beyond-recall b")) == absent.map(leave => leave.member.name)
+}
+
+fn score(tally: Tally) -> Text { "{tally.describe()} ({tally.ayes}–{tally.noes})" }
+
+test "breaking any pair shows each of its votes, and then the board has those counts" (
+  world: World,
+) {
+  set_time_limit(120s)
+  book = paired_off(world)
+  pair = book.agreements().first()?.pair else return
+  names = [pair.government, pair.opposition].map(id => book.sitting.member(id)?.name else "")
+  tab = open_day(book)
+  tab.click("Break {names.join(" and ")}")
+  var listed = List<Text>()
+  for line in tab.texts(css("dialog .effect")).chunks(4) {
+    listed.push("{line[0].cut(' ').1 else ""}: {line[1]}, {line[2]}")
+  }
+
+  affected = effects.of_breaking(book, pair)
+  expect listed == affected.map(it => "{it.vote.title}: {score(it.before)}, {score(it.after)}")
+  expect tab.texts(css("dialog .effect.changed"))
+    == affected.filter(it => it.changes_result()).map(it => score(it.after))
+  tab.click("Break the pair")
+  expect_board(tab, effects.after_breaking(book, pair))
+}
