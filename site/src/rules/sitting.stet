@@ -155,7 +155,11 @@ pub fn Sitting.rename_member(edit self, id: MemberId, name: Str) {
 }
 
 // Their seat goes back to being an unnamed one.
-pub fn Sitting.remove_member(edit self, id: MemberId) { @members.retain(member => member.id != id) }
+pub fn Sitting.remove_member(edit self, id: MemberId) {
+  claim @members == (old @members).filter(member => member.id != id)
+
+  @members.retain(member => member.id != id)
+}
 
 // The vote is given an id of its own, whatever it came with.
 pub fn Sitting.add_vote(edit self, vote: Vote) -> VoteId {
@@ -172,17 +176,32 @@ pub fn Sitting.add_vote(edit self, vote: Vote) -> VoteId {
 
 pub fn Sitting.replace_vote(edit self, take vote: Vote) {
   require is_filled(vote.title)
+  claim succeeds == ((old self).vote((old vote).id) is not none)
+  claim @votes
+    == (old @votes).map(other => if other.id == (old vote).id { old vote } else { other })
 
   place = @votes.find_where(other => other.id == vote.id) else fail Refusal.gone
   @votes[place] = vote
 }
 
-pub fn Sitting.remove_vote(edit self, id: VoteId) { @votes.retain(vote => vote.id != id) }
+pub fn Sitting.remove_vote(edit self, id: VoteId) {
+  claim @votes == (old @votes).filter(vote => vote.id != id)
+
+  @votes.retain(vote => vote.id != id)
+}
 
 // Someone who's put back on the party's line follows it from then on, even if it changes.
 pub fn Sitting.set_position(edit self, id: MemberId, vote: Vote, position: Position) {
   claim succeeds == (old @member(id) is not none and old @vote(vote.id) is not none)
   claim if succeeds { @member(id)?.position(vote) == position }
+
+  // Nobody's position changes on any other vote, and nobody else's on this one.
+  claim @members.size == (old @members).size and every i, before in old @members {
+    every other in @votes {
+      (before.id == id and other.id == vote.id)
+        or @members[i].position(other) == before.position(other)
+    }
+  }
 
   if @vote(vote.id) is none { fail Refusal.gone }
   edit member = @members[@place_of(id)]
@@ -199,6 +218,16 @@ pub fn Sitting.add_request(edit self, id: MemberId, request: Request) {
     == (old @member(id) is some(member)
       and not member.requests.any(other => other.span.overlaps(request.span)))
 
+  // They keep their other requests.
+  claim if succeeds {
+    (old self).member(id) is some(before)
+      and @member(id) is some(after)
+      and is_permutation(
+        after.requests,
+        before.requests + [Request { ..request, id: RequestId(@last_id) }],
+      )
+  }
+
   place = @place_of(id)
   if @members[place].requests.first_where(other => other.span.overlaps(request.span))
       is some(other) {
@@ -212,6 +241,14 @@ pub fn Sitting.add_request(edit self, id: MemberId, request: Request) {
 }
 
 pub fn Sitting.withdraw_request(edit self, id: MemberId, request_id: RequestId) {
+  claim succeeds
+    == (old @member(id) is some(member) and member.requests.any(it => it.id == request_id))
+  claim if succeeds {
+    (old self).member(id) is some(before)
+      and @member(id) is some(after)
+      and after.requests == before.requests.filter(it => it.id != request_id)
+  }
+
   edit requests = @members[@place_of(id)].requests
   _ = requests.remove(
     requests.find_where(request => request.id == request_id) else fail Refusal.gone
