@@ -62,3 +62,13 @@ test "any day reads back as it was saved" (world: World) {
   book = world.book()
   expect json.decode<Book>(json.encode(book)) == book
 }
+
+test "a day that has used up its ids refuses more, without a panic" {
+  book = read_with(`"last_id":28`, `"last_id":9223372036854775807`) else panic("it should be read")
+  var sitting = copy book.sitting
+  member = book.sitting.members[1]
+  expect sitting.add_member("Zed", :government) fails :out_of_ids
+  expect sitting.add_vote(book.sitting.votes[0]) fails :out_of_ids
+  sitting.withdraw_request(member.id, member.requests[0].id)
+  expect sitting.add_request(member.id, member.requests[0]) fails :out_of_ids
+}

@@ -9,7 +9,12 @@ pub const max_seats = 999
 pub type Seats = Int where 1 <= it <= max_seats
 pub data Party { name: Text, seats: Seats }
 
-pub type Refusal = name_taken | too_few_seats(side: Side) | overlapping(request: Request) | gone
+pub type Refusal =
+  | name_taken
+  | too_few_seats(side: Side)
+  | overlapping(request: Request)
+  | gone
+  | out_of_ids
 
 // Only the members who ask for leave or leave the line need to be named. The rest of a party's
 // seats are held by members who attend every vote, and follow the line.
@@ -132,13 +137,15 @@ pub fn Sitting.set_party(edit self, side: Side, take party: Party) {
 
 pub fn Sitting.add_member(edit self, name: Str, side: Side) -> MemberId {
   require is_filled(name)
-  claim succeeds == (old @member_called(name) is none and old @unnamed(side) > 0)
+  claim succeeds
+    == (old @member_called(name) is none and old @unnamed(side) > 0 and old @has_spare_id())
   claim if succeeds {
     @members == old @members + [Member { id: result, name, side }]
   }
 
   if @member_called(name) is not none { fail Refusal.name_taken }
   if @unnamed(side) == 0 { fail Refusal.too_few_seats(side) }
+  if not @has_spare_id() { fail Refusal.out_of_ids }
   @last_id += 1
   @members.push(Member { id: MemberId(@last_id), name, side })
   MemberId(@last_id)
@@ -164,11 +171,15 @@ pub fn Sitting.remove_member(edit self, id: MemberId) {
 // The vote is given an id of its own, whatever it came with.
 pub fn Sitting.add_vote(edit self, vote: Vote) -> VoteId {
   require is_filled(vote.title)
-  claim @votes == old @votes + [Vote { ..vote, id: result }]
+  claim succeeds == old @has_spare_id()
+  claim if succeeds { @votes == old @votes + [Vote { ..vote, id: result }] }
 
   // Nobody is a rebel on a new vote until the whip says so.
-  claim every member in @members { not member.rebels(Vote { ..vote, id: result }) }
+  claim if succeeds {
+    every member in @members { not member.rebels(Vote { ..vote, id: result }) }
+  }
 
+  if not @has_spare_id() { fail Refusal.out_of_ids }
   @last_id += 1
   @votes.push(Vote { ..vote, id: VoteId(@last_id) })
   VoteId(@last_id)
@@ -216,7 +227,8 @@ pub fn Sitting.set_position(edit self, id: MemberId, vote: Vote, position: Posit
 pub fn Sitting.add_request(edit self, id: MemberId, request: Request) {
   claim succeeds
     == (old @member(id) is some(member)
-      and not member.requests.any(other => other.span.overlaps(request.span)))
+      and not member.requests.any(other => other.span.overlaps(request.span))
+      and old @has_spare_id())
 
   // They keep their other requests.
   claim if succeeds {
@@ -234,6 +246,7 @@ pub fn Sitting.add_request(edit self, id: MemberId, request: Request) {
     fail Refusal.overlapping(other)
   }
 
+  if not @has_spare_id() { fail Refusal.out_of_ids }
   @last_id += 1
   edit requests = @members[place].requests
   requests.push(Request { ..request, id: RequestId(@last_id) })
@@ -258,3 +271,6 @@ pub fn Sitting.withdraw_request(edit self, id: MemberId, request_id: RequestId) 
 fn Sitting.place_of(self, id: MemberId) -> Size {
   @members.find_where(member => member.id == id) else fail Refusal.gone
 }
+
+// Only a day whose file was edited by hand can run out.
+pub fn Sitting.has_spare_id(self) -> Bool { @last_id < Int.max_value() }

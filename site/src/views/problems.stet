@@ -34,6 +34,7 @@ fn explain(refusal: Refusal) -> Text {
     }
     :overlapping(request) => "They've already asked to be away {request.span.describe()}."
     :gone => "That has just been removed in another tab."
+    :out_of_ids => "Nothing more can be added to this day. Start a new one."
   }
 }
 
