@@ -130,11 +130,8 @@ pub fn Book.confirm(edit self, agreement: Agreement) -> Bool {
 
   var trial = copy self
   for at, vote in agreement.votes {
-    invariant identical(trial.sitting, @sitting)
     invariant trial.pairings
       == @pairings + agreement.votes[..at].map(it => Pairing { pair: agreement.pair, vote: it })
-    invariant agreement.votes[..at].all_distinct(it => it)
-    invariant agreement.votes[..at].all(it => @can_add(Pairing { pair: agreement.pair, vote: it }))
 
     if not trial.add(Pairing { pair: agreement.pair, vote }) { return false }
   }
@@ -171,7 +168,6 @@ pub fn Book.confirm_all(edit self, agreements: [Agreement]) -> Pair? {
   var trial = copy self
   for at, agreement in agreements {
     invariant trial.is_result_of(self, agreements[..at])
-    invariant @are_fair_together(agreements[..at])
 
     proof fair_after_others(self, agreements[..at], trial, agreement)
     if not trial.confirm(agreement) { return agreement.pair }

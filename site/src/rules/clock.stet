@@ -36,11 +36,6 @@ pub fn Span.covers(self, minute: Minute) -> Bool {
 pub fn Span.overlaps(self, other: Span) -> Bool {
   claim result == any minute: Minute { @covers(minute) and other.covers(minute) }
 
-  spec first = max(@leaves, other.leaves)
-  prove if @leaves < other.end() and other.leaves < @end() {
-    @covers(first) and other.covers(first)
-  }
-
   @leaves < other.end() and other.leaves < @end()
 }
 

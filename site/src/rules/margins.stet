@@ -46,6 +46,8 @@ proof fn pairs_cancel(book: Book, vote: Vote, n: Int) {
 
   a = members.find_where(member => member.id == latest.pair.government) else return
   b = members.find_where(member => member.id == latest.pair.opposition) else return
+
+  // The book only holds pairs whose members are on opposite sides.
   prove members[a].position(vote).swing + members[b].position(vote).swing == 0
   sum_differs_twice(
     members,

@@ -162,6 +162,12 @@ pub proof fn a_slip_is_safe_to_use(book: Book, member: Member, vote: Vote) {
   require leave_of(book, member).permitted.has(vote)
   claim lobby_of(member, vote) == :abstain or stays_away(book, member, vote)
   claim every recall in recalls(book) { recall.vote != vote or not recall.members.has(member) }
+
+  // The list only has members who aren't away, whichever record of them it holds.
+  prove attendance(book, member, vote).is_away()
+  prove every other in book.sitting.members {
+    other != member or attendance(book, other, vote).is_away()
+  }
 }
 
 // A pair only cancels if both of its members are told that they may go.

@@ -61,7 +61,6 @@ fn added_to(book: Book, trial: Book) -> List<Agreement> {
     trial.pairings.has(pairing) and not book.pairings.has(pairing)
   }
 
-  prove every pairing in trial.pairings { book.pairings.has(pairing) or added.has(pairing) }
   prove added.all_distinct(it => it)
   found = gather(book.sitting, added)
   prove every agreement in found {
@@ -122,7 +121,6 @@ fn add_if_safe(edit trial: Book, vote: Vote, options: Options, needs: Needs) -> 
 
   var next = copy trial
   for pair in best_pairs(trial, vote.id, options, needs) {
-    invariant extends(trial, next)
     invariant every pairing in next.pairings[trial.pairings.size..] {
       pairing.vote == vote.id and options.has(pairing.pair)
     }
@@ -168,8 +166,6 @@ proof fn order_is_ignored(book: Book, agreements: [Agreement], a: Book, b: Book)
   require a.is_result_of(book, agreements) and b.is_result_of(book, agreements)
   claim every vote in book.sitting.votes { count.tally(a, vote) == count.tally(b, vote) }
 
-  prove every pairing in a.pairings { a.pairings.has(pairing) and b.pairings.has(pairing) }
-  prove every pairing in b.pairings { b.pairings.has(pairing) and a.pairings.has(pairing) }
   prove every vote in book.sitting.votes { count.tally(a, vote) == count.tally(b, vote) } by {
     count.same_pairs_same_tally(a, b, vote)
   }
