@@ -46,38 +46,68 @@ can be downloaded, and opened again.
 
 ## What's proved
 
-These hold for every day that can be entered. The claims are in site/src/rules.
+These hold for every day that can be entered or read. The claims are in site/src/rules.
 
 - **A pair only counts for a vote on which its members would take opposite sides,** which both have
   asked to miss, and on which pairing isn't barred. No edit leaves any other pair in the book, and an
   edit drops only the pairings that no longer count. (house.stet, book.stet)
 - **Nobody is paired twice for the same vote.** A pairing that keeps these two rules is never
-  refused. (book.stet)
-- **Margins are exact head counts.** The Ayes, Noes, abstentions and absences add up to the seats.
-  A margin differs from a full House's by exactly the votes of those who are away unpaired. So where
-  nobody goes regardless, no choice of pairs changes the result. (count.stet, margins.stet)
+  refused, and nor is an agreement for several votes, or several agreements at once. If any part is
+  refused, nothing is confirmed. (book.stet)
+- **Margins are exact head counts.** Each seat is counted in the lobby of its party's line, unless
+  its member is marked otherwise on that vote. It's left out just when that member is paired for the
+  vote, or goes regardless at its time. tellers.stet says that from the entries alone, and both the
+  counts and the dots in each vote's picture add up to what it says. A margin differs from a full
+  House's by exactly the votes of those who are away unpaired. So where nobody goes regardless, no
+  choice of pairs changes the result. (count.stet, margins.stet, chamber.stet)
 - **Breaking a pair shows every vote that it affects.** The votes that are listed are just those that
   the pair counts for, with their counts before and after. On any other vote, neither the count nor
   anyone's attendance changes. (effects.stet)
-- A member may leave just when they have a pair, or would abstain, for each vote that they asked to
-  miss. A vote's recall list has just those who asked to miss it and are being counted on.
-  (papers.stet)
+- **Confirming a pair changes no result unannounced.** Its preview marks a vote as restored or upset
+  just when confirming would give it a new result that is, or isn't, the expected one. (effects.stet)
+- **The proposals can all be confirmed together, and doing so upsets no result:** each vote keeps the
+  result that it had, or gets the expected one. None is for a pair that's kept apart. This says
+  nothing of confirming only some of them. (propose.stet)
+- **Everyone who asks for leave gets one row on the board, and the right answer for each vote.** They
+  may miss it if they're paired or would abstain. Otherwise they're away unpaired if they go
+  regardless, and recalled if not. They get one slip, unless they're denied a vote and may miss none.
+  Both members of a pair get a slip for its votes, and nobody is recalled or counted on for a vote
+  that their slip permits. A vote's recall list has just those who asked to miss it and are being
+  counted on. (papers.stet, board.stet)
+- **A day stays well formed.** No name or title is blank, no two members share a name, and no party
+  has more named members than seats. A member's requests don't overlap or share an id, and nobody is
+  a rebel on a vote that's just been added. Any day that's saved reads back the same. (sitting.stet,
+  book.stet)
 
-A saved day is checked against the first two rules each time that it's read, and is refused if it
-breaks one.
+### Where the proofs stop
+
+- They're about the rules' functions, and not about what the page passes to them or draws from them.
+- They cover the calls that return. It isn't proved that none panics, or runs out of memory.
+- Which names count as the same, or as blank, is taken from Stet's unicode library.
+- A proposer that proposed nothing would meet its claims. How good the proposals are is only tested.
+
+## What's checked as it runs
+
+- A saved day or a file is checked each time that it's read, and is refused if it breaks either of
+  the first two rules or isn't well formed. That includes a position on a vote that's yet to be
+  added. A position on a vote that was removed, or a pair kept apart whose member was, is let
+  through, since the page has saved such days and no count depends on them.
+- The forms refuse a blank name or title. The rules require that of them, and check it on each call
+  where it isn't proved.
 
 ## What's only tested
 
-- The proofs take a member's position, the votes that they've asked to miss, and the count of a full
-  House as the code gives them. Those are tested with examples, and the counts against a plain walk
-  through the lobbies.
-- The proposals. On small generated days, all of them can be confirmed together, and doing so never
-  gives a vote an unexpected result that it didn't have. Apart from that limit, each vote gets as many
-  pairs as trying every choice finds. On days with no rebels, bars or other constraints, they let as
-  many of the government's members leave as any choice could. Otherwise that's a rule of thumb.
+- How good the proposals are. On small generated days, each vote gets as many pairs as trying every
+  choice finds, unless that would upset its result. Those days have eight named members and four
+  votes, and include members with several requests and dissents, and votes at the same minute. On
+  days with no rebels, bars or other constraints, the proposals let as many of the government's
+  members leave as any choice could. Otherwise that's a rule of thumb.
+- The order of the board's rows and of the pairs, the threads between partners, and where each dot
+  sits in a vote's picture.
 - All that the page draws and does: the board, the forms, the slips, the recall list, saving, Undo and
-  two tabs at once. The largest day that's tested has 650 seats, 12 votes and 80 requests. Printing
-  is tested with the browser's print styles, and not on paper.
+  two tabs at once. On generated days, the counts, verdicts, warnings, slips, recall list and break
+  dialog are read back and compared with the rules. The largest day that's tested has 650 seats, 12
+  votes and 80 requests. Printing is tested with the browser's print styles, and not on paper.
 
 ## The code
 
