@@ -27,6 +27,14 @@ test "someone who goes regardless has the first call on a partner" {
   expect proposals(book) == [agreement(book, 1, 0, [0, 1, 2, 3])]
 }
 
+// The government leads by one, so two absences lose it the vote, and one pair only levels it.
+test "they have the first call even if it takes more than one pair to win back a vote" {
+  plain = Plan { hours: (0, 0) }
+  firm = Plan { ..plain, is_firm: true }
+  book = Book(sitting_of([firm, firm, plain], [plain]))
+  expect count.unpaired_absentees(with_proposals(book), book.sitting.votes[0]).size == 1
+}
+
 test "two members are let go in preference to one" {
   book = Book(sitting_of([all_day, Plan { hours: (0, 1) }, Plan { hours: (2, 3) }], [all_day]))
   expect proposals(book) == [agreement(book, 1, 0, [0, 1]), agreement(book, 2, 0, [2, 3])]
