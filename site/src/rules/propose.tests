@@ -97,6 +97,33 @@ test "a vote gets the best choice of pairs, unless that would upset its result" 
   expect (score(with_proposals(book), vote) == score(best, vote)) == not upsets(book, best, vote)
 }
 
+// How many steps the vote's result is from the expected one, where a tie is between the other two.
+fn distance(book: Book, vote: Vote) -> Int {
+  expected = count.full_house(book.sitting, vote).outcome()
+  (Int(count.tally(book, vote).outcome()) - Int(expected)).abs()
+}
+
+// Tries giving each of them every possible partner, in place of any proposal for that partner.
+test "whoever goes regardless isn't passed over, unless their pair would harm the result" (
+  world: World,
+  hour: worlds.Hour,
+) {
+  book = world.book()
+  vote = book.sitting.votes[hour]
+  after = with_proposals(book)
+  for absent in count.unpaired_absentees(after, vote) {
+    for other in book.sitting.members {
+      pair = Pair.with_member(absent, other.id)
+      rival = after.partner(other.id, vote.id).map(id => copy book.sitting.member(id)) else none
+      if book.kept_apart.has(pair) or (rival?.goes_regardless(vote) else false) { continue }
+      var swapped = copy book
+      if not swapped.add(Pairing { pair, vote: vote.id }) { continue }
+      for pairing in after.pairings { _ = swapped.add(pairing) }
+      expect distance(swapped, vote) > distance(after, vote)
+    }
+  }
+}
+
 test "once the proposals are confirmed, there are no more" (world: World) {
   book = world.book()
   expect proposals(book).all(proposal => not book.kept_apart.has(proposal.pair))
