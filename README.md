@@ -41,8 +41,8 @@ can be downloaded, and opened again.
 - If an edit stops a pair from counting for a vote, the pair ends for that vote and the whip is told.
   Undo brings it back. Reversing the edit by hand doesn't, so it has to be confirmed again.
 - A pair that was broken or declined isn't proposed again until it's allowed.
-- When partners are scarce, they go first to those who leave regardless, and then to those whose
-  whole request can be met.
+- When partners are scarce, they go first to those who leave regardless, unless that would take a
+  vote further from its expected result. Next come those whose whole request can be met.
 
 ## What's proved
 
@@ -65,9 +65,10 @@ These hold for every day that can be entered or read. The claims are in site/src
   anyone's attendance changes. (effects.stet)
 - **Confirming a pair changes no result unannounced.** Its preview marks a vote as restored or upset
   just when confirming would give it a new result that is, or isn't, the expected one. (effects.stet)
-- **The proposals can all be confirmed together, and doing so upsets no result:** each vote keeps the
-  result that it had, or gets the expected one. None is for a pair that's kept apart. This says
-  nothing of confirming only some of them. (propose.stet)
+- **The proposals can all be confirmed together, and doing so upsets no result.** A vote that has its
+  expected result keeps it. One that has lost it stays as it is, gets it back, or gets as far as a
+  tie. None is for a pair that's kept apart. This says nothing of confirming only some of them.
+  (propose.stet)
 - **Everyone who asks for leave gets one row on the board, and the right answer for each vote.** They
   may miss it if they're paired or would abstain. Otherwise they're away unpaired if they go
   regardless, and recalled if not. They get one slip, unless they're denied a vote and may miss none.

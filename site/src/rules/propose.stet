@@ -5,7 +5,7 @@
 // aren't enough partners to go round, they go first to those who leave regardless, and then to
 // those whose whole request can be met. After that, the same two members are kept together.
 import ./book { Agreement, Book, Pair, Pairing, gather }
-import ./count
+import ./count { Outcome }
 import ./house { Side, Vote, VoteId }
 import ./matching { Candidate, cheapest_matching }
 import ./needs { Needs, Options }
@@ -16,6 +16,15 @@ pub fn proposals(book: Book) -> List<Agreement> {
   claim every after: Book {
     if after.is_result_of(book, result) {
       every vote in book.sitting.votes { not upsets(book, after, vote) }
+    }
+  }
+
+  // So a vote that has its expected result keeps it.
+  claim every after: Book {
+    if after.is_result_of(book, result) {
+      every vote in book.sitting.votes {
+        count.is_upset(book, vote) or not count.is_upset(after, vote)
+      }
     }
   }
 
@@ -35,10 +44,12 @@ pub fn proposals(book: Book) -> List<Agreement> {
   found
 }
 
-// The vote has a new result, and it isn't the expected one.
+// The vote has a new result that isn't the expected one, or a tie on the way back to it.
 spec fn upsets(before: Book, after: Book, vote: Vote) -> Bool {
+  outcome = count.tally(after, vote).outcome()
   count.is_upset(after, vote)
-    and count.tally(after, vote).outcome() != count.tally(before, vote).outcome()
+    and outcome != count.tally(before, vote).outcome()
+    and not (outcome == :tied and count.is_upset(before, vote))
 }
 
 // The later book has the earlier one's pairings, and then perhaps some more.
@@ -88,21 +99,46 @@ fn with_best_pairs(book: Book) -> Book {
 
     open = needs.options.filter((_, votes) => votes.has(vote.id))
     prove every pair, _ in open { needs.options.has(pair) }
-    if add_if_safe(edit trial, vote, open, needs) { continue }
-
-    // Two unpaired absences can cancel by luck, and pairing only one of them spoils that. So take
-    // the pairs that can't move the margin, and then the rest if they've become safe.
-    steady = open.filter((pair, _) => is_steady(pair, vote.id, needs))
-    prove every pair, _ in steady { needs.options.has(pair) }
-    _ = add_if_safe(edit trial, vote, steady, needs)
-    prove every pairing in trial.pairings {
-      book.pairings.has(pairing) or needs.options.has(pairing.pair)
-    }
-
-    _ = add_if_safe(edit trial, vote, open, needs)
+    pair_off(edit trial, vote, open, needs)
   }
 
   trial
+}
+
+// The later book adds only pairs from among these, and upsets no result.
+spec fn adds_safely(earlier: Book, later: Book, options: Options) -> Bool {
+  extends(earlier, later)
+    and (every vote in earlier.sitting.votes { not upsets(earlier, later, vote) })
+    and every pairing in later.pairings {
+      earlier.pairings.has(pairing) or options.has(pairing.pair)
+    }
+}
+
+// Adds pairs for one vote, until no more are safe.
+fn pair_off(edit trial: Book, vote: Vote, options: Options, needs: Needs) {
+  proved require trial.sitting.votes.has(vote)
+  claim adds_safely(old trial, trial, options)
+
+  loop {
+    invariant adds_safely(old trial, trial, options)
+
+    size = trial.pairings.size
+    best = best_pairs(trial, vote.id, options, needs)
+    if add_if_safe(edit trial, vote, best) { return }
+
+    // Two unpaired absences can cancel by luck, and pairing only one of them spoils that. So take
+    // the pairs that move the margin one at a time, and share out the other partners after that.
+    for pair in best.filter(it => not is_steady(it, vote.id, needs)) {
+      invariant adds_safely(old trial, trial, options)
+
+      _ = add_if_safe(edit trial, vote, [pair])
+    }
+
+    if trial.pairings.size > size { continue }
+    steady = options.filter((pair, _) => is_steady(pair, vote.id, needs))
+    _ = add_if_safe(edit trial, vote, best_pairs(trial, vote.id, steady, needs))
+    if trial.pairings.size == size { return }
+  }
 }
 
 // Either both members are away already, or neither is.
@@ -110,19 +146,19 @@ fn is_steady(pair: Pair, vote: VoteId, needs: Needs) -> Bool {
   Side.all.count(side => needs.priority(pair.on(side), vote) == :goes_regardless) != 1
 }
 
-// Adds the best of these pairs, unless that would give the vote a new result that isn't expected.
-fn add_if_safe(edit trial: Book, vote: Vote, options: Options, needs: Needs) -> Bool {
+// Adds these pairs, unless that would upset the vote's result.
+fn add_if_safe(edit trial: Book, vote: Vote, pairs: [Pair]) -> Bool {
   proved require trial.sitting.votes.has(vote)
   claim extends(old trial, trial)
   claim every other in trial.sitting.votes { not upsets(old trial, trial, other) }
   claim every pairing in trial.pairings {
-    (old trial).pairings.has(pairing) or options.has(pairing.pair)
+    (old trial).pairings.has(pairing) or pairs.has(pairing.pair)
   }
 
   var next = copy trial
-  for pair in best_pairs(trial, vote.id, options, needs) {
+  for pair in pairs {
     invariant every pairing in next.pairings[trial.pairings.size..] {
-      pairing.vote == vote.id and options.has(pairing.pair)
+      pairing.vote == vote.id and pairs.has(pairing.pair)
     }
 
     _ = next.add(Pairing { pair, vote: vote.id })
@@ -134,10 +170,15 @@ fn add_if_safe(edit trial: Book, vote: Vote, options: Options, needs: Needs) -> 
     count.same_pairs_same_tally(next, trial, other)
   }
 
-  is_changed = count.tally(next, vote).outcome() != count.tally(trial, vote).outcome()
-  if is_changed and count.is_upset(next, vote) { return false }
+  before = count.tally(trial, vote).outcome()
+  expected = count.full_house(trial.sitting, vote).outcome()
+  if not is_between(count.tally(next, vote).outcome(), before, expected) { return false }
   trial = next
   true
+}
+
+fn is_between(outcome: Outcome, a: Outcome, b: Outcome) -> Bool {
+  outcome == a or outcome == b or (outcome == :tied and a != b)
 }
 
 fn best_pairs(book: Book, vote: VoteId, options: Options, needs: Needs) -> List<Pair> {

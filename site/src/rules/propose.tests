@@ -82,9 +82,16 @@ fn best_possible(book: Book, vote: Vote, first: Int) -> Book {
   best
 }
 
+// How many steps the vote's result is from the expected one, where a tie is between the other two.
+fn distance(book: Book, vote: Vote) -> Int {
+  expected = count.full_house(book.sitting, vote).outcome()
+  (Int(count.tally(book, vote).outcome()) - Int(expected)).abs()
+}
+
+// The result has changed, and has come no nearer to the expected one.
 fn upsets(before: Book, after: Book, vote: Vote) -> Bool {
-  count.is_upset(after, vote)
-    and count.tally(after, vote).outcome() != count.tally(before, vote).outcome()
+  count.tally(after, vote).outcome() != count.tally(before, vote).outcome()
+    and distance(after, vote) >= distance(before, vote)
 }
 
 test "a vote gets the best choice of pairs, unless that would upset its result" (
@@ -95,12 +102,6 @@ test "a vote gets the best choice of pairs, unless that would upset its result" 
   vote = book.sitting.votes[hour]
   best = best_possible(book, vote, 0)
   expect (score(with_proposals(book), vote) == score(best, vote)) == not upsets(book, best, vote)
-}
-
-// How many steps the vote's result is from the expected one, where a tie is between the other two.
-fn distance(book: Book, vote: Vote) -> Int {
-  expected = count.full_house(book.sitting, vote).outcome()
-  (Int(count.tally(book, vote).outcome()) - Int(expected)).abs()
 }
 
 // Tries giving each of them every possible partner, in place of any proposal for that partner.
@@ -152,7 +153,7 @@ test "with no rebels, as many are cleared as could be" (hours: [(worlds.Hour, wo
   expect cleared == most
 }
 
-test "confirming all the proposals never gives a vote an unexpected result" (world: World) {
+test "confirming all the proposals never upsets a result" (world: World) {
   book = world.book()
   after = with_proposals(book)
   expect not book.sitting.votes.any(vote => upsets(book, after, vote))
