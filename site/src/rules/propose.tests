@@ -61,6 +61,22 @@ test "a pair isn't proposed if it would spoil two absences that cancel" {
   expect proposals(book).is_empty()
 }
 
+// Two Ayes and a rebel No go regardless, which leaves a tie. Pairing an Aye wins the vote back, and
+// pairing the rebel as well throws it away again.
+test "a result that one proposal restores isn't lost again by another" {
+  plain = Plan { hours: (0, 0) }
+  firm = Plan { ..plain, is_firm: true }
+  book = Book(
+    sitting_of(
+      [firm, firm, Plan { ..firm, dissent: (0, :no) }],
+      [plain, Plan { ..plain, dissent: (0, :aye) }],
+    )
+  )
+  vote = book.sitting.votes[0]
+  expect count.tally(book, vote).outcome() == :tied
+  expect count.tally(with_proposals(book), vote).outcome() == :carried
+}
+
 // More pairs on the vote are better, and then fewer members away unpaired.
 fn score(book: Book, vote: Vote) -> (Int, Int) {
   (book.pairings.count(it => it.vote == vote.id), -count.unpaired_absentees(book, vote).size)
