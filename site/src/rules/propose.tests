@@ -141,6 +141,24 @@ test "whoever goes regardless isn't passed over, unless their pair would harm th
   }
 }
 
+test "no choice among the proposals gives a better result than all of them" (
+  world: World,
+  hour: worlds.Hour,
+) {
+  book = world.book()
+  vote = book.sitting.votes[hour]
+  offered = proposals(book).filter(proposal => proposal.votes.has(vote.id))
+  of_all = distance(with_proposals(book), vote)
+  for bits in 0..(1 << offered.size) {
+    var trial = copy book
+    for i, proposal in offered {
+      if ((bits >> i) & 1) == 1 { expect trial.confirm(proposal) }
+    }
+
+    expect distance(trial, vote) >= of_all
+  }
+}
+
 test "once the proposals are confirmed, there are no more" (world: World) {
   book = world.book()
   expect proposals(book).all(proposal => not book.kept_apart.has(proposal.pair))
