@@ -99,10 +99,12 @@ These hold for every day that can be entered or read. The claims are in site/src
 ## What's only tested
 
 - How good the proposals are. On small generated days, each vote gets as many pairs as trying every
-  choice finds, unless that would upset its result. Those days have eight named members and four
-  votes, and include members with several requests and dissents, and votes at the same minute. On
-  days with no rebels, bars or other constraints, the proposals let as many of the government's
-  members leave as any choice could. Otherwise that's a rule of thumb.
+  choice finds, unless fewer keep it nearer to its expected result. Nobody who goes regardless is
+  passed over without need, and confirming only some of the proposals gives no better result than
+  confirming all. Those days have eight named members and four votes, and include members with
+  several requests and dissents, and votes at the same minute. On days with no rebels, bars or other
+  constraints, the proposals let as many of the government's members leave as any choice could.
+  Otherwise that's a rule of thumb.
 - The order of the board's rows and of the pairs, the threads between partners, and where each dot
   sits in a vote's picture.
 - All that the page draws and does: the board, the forms, the slips, the recall list, saving, Undo and

@@ -1,9 +1,10 @@
 // Proposes pairs. Nothing here is trusted: each pairing has to be accepted by a trial copy of the
 // book, which keeps the rules.
 //
-// Each vote gets as many pairs as it can have, unless they would upset its result. When there
-// aren't enough partners to go round, they go first to those who leave regardless, and then to
-// those whose whole request can be met. After that, the same two members are kept together.
+// Each vote gets as many pairs as it can have, unless fewer would keep it nearer to its expected
+// result. When there aren't enough partners to go round, they go first to those who leave
+// regardless, and then to those whose whole request can be met. After that, the same two members
+// are kept together.
 import ./book { Agreement, Book, Pair, Pairing, gather }
 import ./count { Outcome }
 import ./house { Side, Vote, VoteId }
@@ -124,19 +125,28 @@ fn pair_off(edit trial: Book, vote: Vote, options: Options, needs: Needs) {
 
     size = trial.pairings.size
     best = best_pairs(trial, vote.id, options, needs)
-    if add_if_safe(edit trial, vote, best) { return }
+    with_best = with_pairs(trial, vote, best)
+    if not count.is_upset(with_best, vote) {
+      trial = with_best
+      return
+    }
 
     // Two unpaired absences can cancel by luck, and pairing only one of them spoils that. So take
-    // the pairs that move the margin one at a time, and share out the other partners after that.
-    for pair in best.filter(it => not is_steady(it, vote.id, needs)) {
+    // the pairs that move the margin one at a time, starting with those that win back lost votes,
+    // and share out the other partners after that.
+    shortfall = count.full_house(trial.sitting, vote).margin() - count.tally(trial, vote).margin()
+    moving = best
+      .filter(pair => not is_steady(pair, vote.id, needs))
+      .sorted_by(pair => -shortfall * swing_of(pair, trial, vote))
+    for pair in moving {
       invariant adds_safely(old trial, trial, options)
 
-      _ = add_if_safe(edit trial, vote, [pair])
+      add_if_safe(edit trial, vote, [pair])
     }
 
     if trial.pairings.size > size { continue }
     steady = options.filter((pair, _) => is_steady(pair, vote.id, needs))
-    _ = add_if_safe(edit trial, vote, best_pairs(trial, vote.id, steady, needs))
+    add_if_safe(edit trial, vote, best_pairs(trial, vote.id, steady, needs))
     if trial.pairings.size == size { return }
   }
 }
@@ -146,8 +156,15 @@ fn is_steady(pair: Pair, vote: VoteId, needs: Needs) -> Bool {
   Side.all.count(side => needs.priority(pair.on(side), vote) == :goes_regardless) != 1
 }
 
+// What pairing these two adds to the Ayes' lead, by canceling the absence of one who goes anyway.
+fn swing_of(pair: Pair, book: Book, vote: Vote) -> Int {
+  book.sitting.members
+    .filter(member => pair.has(member.id) and member.goes_regardless(vote))
+    .sum(member => member.position(vote).swing)
+}
+
 // Adds these pairs, unless that would upset the vote's result.
-fn add_if_safe(edit trial: Book, vote: Vote, pairs: [Pair]) -> Bool {
+fn add_if_safe(edit trial: Book, vote: Vote, pairs: [Pair]) {
   proved require trial.sitting.votes.has(vote)
   claim extends(old trial, trial)
   claim every other in trial.sitting.votes { not upsets(old trial, trial, other) }
@@ -155,26 +172,36 @@ fn add_if_safe(edit trial: Book, vote: Vote, pairs: [Pair]) -> Bool {
     (old trial).pairings.has(pairing) or pairs.has(pairing.pair)
   }
 
-  var next = copy trial
+  next = with_pairs(trial, vote, pairs)
+  before = count.tally(trial, vote).outcome()
+  expected = count.full_house(trial.sitting, vote).outcome()
+  if is_between(count.tally(next, vote).outcome(), before, expected) { trial = next }
+}
+
+fn with_pairs(book: Book, vote: Vote, pairs: [Pair]) -> Book {
+  claim extends(book, result)
+  claim every other in book.sitting.votes {
+    other.id == vote.id or count.tally(result, other) == count.tally(book, other)
+  }
+
+  claim every pairing in result.pairings { book.pairings.has(pairing) or pairs.has(pairing.pair) }
+
+  var next = copy book
   for pair in pairs {
-    invariant every pairing in next.pairings[trial.pairings.size..] {
+    invariant every pairing in next.pairings[book.pairings.size..] {
       pairing.vote == vote.id and pairs.has(pairing.pair)
     }
 
     _ = next.add(Pairing { pair, vote: vote.id })
   }
 
-  prove every other in trial.sitting.votes {
-    if other.id != vote.id { count.tally(next, other) == count.tally(trial, other) }
+  prove every other in book.sitting.votes {
+    if other.id != vote.id { count.tally(next, other) == count.tally(book, other) }
   } by {
-    count.same_pairs_same_tally(next, trial, other)
+    count.same_pairs_same_tally(next, book, other)
   }
 
-  before = count.tally(trial, vote).outcome()
-  expected = count.full_house(trial.sitting, vote).outcome()
-  if not is_between(count.tally(next, vote).outcome(), before, expected) { return false }
-  trial = next
-  true
+  next
 }
 
 fn is_between(outcome: Outcome, a: Outcome, b: Outcome) -> Bool {

@@ -110,14 +110,19 @@ fn upsets(before: Book, after: Book, vote: Vote) -> Bool {
     and distance(after, vote) >= distance(before, vote)
 }
 
-test "a vote gets the best choice of pairs, unless that would upset its result" (
+test "a vote gets the best choice of pairs, unless fewer give a better result" (
   world: World,
   hour: worlds.Hour,
 ) {
   book = world.book()
   vote = book.sitting.votes[hour]
   best = best_possible(book, vote, 0)
-  expect (score(with_proposals(book), vote) == score(best, vote)) == not upsets(book, best, vote)
+  after = with_proposals(book)
+  if score(after, vote) == score(best, vote) {
+    expect not upsets(book, best, vote)
+  } else {
+    expect distance(after, vote) < distance(best, vote)
+  }
 }
 
 // Tries giving each of them every possible partner, in place of any proposal for that partner.
