@@ -58,3 +58,29 @@ test "a vote that another tab has removed can't be saved" {
   first.click("Save")
   expect first.is_visible("That has just been removed in another tab.")
 }
+
+test "a form that was left open doesn't lift another tab's bar" {
+  (first, second) = (open_tab("/"), open_tab("/"))
+  first.click("Night Trains Bill")
+  second.click("Night Trains Bill")
+  second.click("Pairing is barred")
+  second.click("Save")
+  first.type("Title", "Night Trains Act")
+  first.click("Save")
+  expect second.texts(css(".vote-card .when")).has("18:30 No pairs")
+}
+
+test "a form that was left open doesn't replace a vote of the next day" {
+  (first, second) = (open_tab("/"), open_tab("/"))
+  first.click("Ferry Subsidies Bill")
+  second.click("Day")
+  second.click("Start a new day…")
+  second.type("Title", "Friday")
+  second.click("Start")
+  second.click("Add the first vote")
+  second.type("Title", "Goat Census")
+  second.type("Time", "09:00")
+  second.click("Save")
+  first.click(each("Save", "Remove vote"))
+  expect second.texts(css(".vote-card .title")) == ["Goat Census"]
+}
