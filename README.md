@@ -22,7 +22,8 @@ It opens on an example day. The menu under the day's title starts a new one.
 - **Slips** and **Recall list** are for printing.
 
 The last 200 changes can be undone, until the page is reloaded or another tab changes the day. A day
-can be downloaded, and opened again.
+can be downloaded, and opened again. The form for a vote, a request or the day isn't saved if another
+tab has changed its entries since it was opened.
 
 ## What was decided where the brief is silent
 

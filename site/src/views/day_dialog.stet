@@ -5,7 +5,7 @@ import ../rules/book { Book }
 import ../rules/house { Side }
 import ../rules/sitting { Party, Seats, Sitting, max_seats }
 import ./dialogs
-import ./problems { Problem, ProblemNote, attempt, required }
+import ./problems { Problem, ProblemNote, attempt, check_unchanged, required }
 
 data PartyDraft { name: Text, seats: Int? }
 
@@ -22,7 +22,10 @@ fn PartyDraft.party(self) -> Party {
   }
 }
 
+fn entries_of(day: Sitting) -> (Text, Party, Party) { (day.title, day.government, day.opposition) }
+
 pub view DayDialog(is_new: Bool) {
+  var shown = entries_of(desk.book.sitting)
   var title = if is_new { "" } else { copy desk.book.sitting.title }
   var government = draft_of(:government)
   var opposition = draft_of(:opposition)
@@ -42,6 +45,7 @@ pub view DayDialog(is_new: Bool) {
 
   fn amend(named: Str) {
     var sitting = desk.book.sitting
+    check_unchanged(@shown, entries_of(sitting))
     sitting.set_title(named)
     sitting.set_party(:government, @government.party())
     sitting.set_party(:opposition, @opposition.party())

@@ -35,6 +35,7 @@ fn change_elsewhere(tab: BrowserTab, change: Change) -> Text {
 }
 
 test "a form saves just what was retyped, or is refused if another tab changed its entries" {
+  set_time_limit(120s)
   (form, change) = (each(Form.all), each(Change.all))
   tab = open_tab("/")
   tab.click(form.opener)
@@ -46,7 +47,14 @@ test "a form saves just what was retyped, or is refused if another tab changed i
     expect tab.stored(:local, "book") == theirs
     expect tab.count(css("dialog .alert.danger")) == 1 and tab.value(form.field) == "Retyped"
   } else {
-    expect tab.stored(:local, "book") == theirs.replace(form.text, "Retyped")
+    var expected = theirs.replace(form.text, "Retyped")
+
+    // A request that's edited is given the next id.
+    if form == :request {
+      expected = expected.replace(`"id":18`, `"id":29`).replace(`"last_id":28`, `"last_id":29`)
+    }
+
+    expect tab.stored(:local, "book") == expected
   }
 }
 

@@ -13,6 +13,17 @@ pub fn required(typed: Str, message: Str) -> Text {
   text
 }
 
+// A form holds a copy of what it edits. Another tab may have changed that since, or opened a day in
+// which the same id means something else, and saving the copy would undo its work.
+pub fn check_unchanged<T: Equal>(shown: T, current: T?) {
+  now = current else fail Refusal.gone
+  if now != shown {
+    fail Problem {
+      message: "That has just been changed in another tab. Cancel, and open it again.",
+    }
+  }
+}
+
 // Runs a form's `save`, and returns what stopped it, if anything did.
 pub fn attempt(save: fn() fails Problem | Refusal) -> Text? {
   save() catch failure {

@@ -6,8 +6,9 @@ import widgets/dialog
 import ../desk
 import ../rules/clock { Span }
 import ../rules/house { Member, Request, RequestId, Side }
+import ../rules/sitting { Refusal, Sitting }
 import ./dialogs
-import ./problems { Problem, ProblemNote, attempt, required }
+import ./problems { Problem, ProblemNote, attempt, check_unchanged, required }
 
 // With no `member`, the form asks who it's for, and a name that's new adds a member.
 pub view RequestDialog(member: Member?, existing: Request?) {
@@ -29,6 +30,7 @@ pub view RequestDialog(member: Member?, existing: Request?) {
 
   fn save() {
     var sitting = desk.book.sitting
+    if member is some(shown) { check_still_there(shown, existing, sitting) }
     id = member?.id
       else sitting.member_called(@name)?.id
       else sitting.add_member(required(@name, "Say who is asking."), @side
@@ -73,6 +75,14 @@ pub view RequestDialog(member: Member?, existing: Request?) {
       </footer>
     </form>
   </dialog.AlertDialog>
+}
+
+fn check_still_there(member: Member, request: Request?, sitting: Sitting) {
+  current = sitting.member(member.id) else fail Refusal.gone
+  check_unchanged((member.name, member.side), (current.name, current.side))
+  if request is some(shown) {
+    check_unchanged(shown, copy current.requests.first_where(it => it.id == shown.id))
+  }
 }
 
 view WhoFields(edit name: Text, edit side: Side?) {

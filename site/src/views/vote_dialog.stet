@@ -4,7 +4,7 @@ import ../desk
 import ../rules/clock
 import ../rules/house { Position, Side, Vote, VoteId }
 import ./dialogs
-import ./problems { Problem, ProblemNote, attempt, required }
+import ./problems { Problem, ProblemNote, attempt, check_unchanged, required }
 
 pub view VoteDialog(existing: Vote?) {
   var title = existing?.title else ""
@@ -30,14 +30,21 @@ pub view VoteDialog(existing: Vote?) {
   fn save() {
     vote = entered()
     var sitting = desk.book.sitting
-    if existing is none { _ = sitting.add_vote(vote) } else { sitting.replace_vote(vote) }
+    if existing is some(shown) {
+      check_unchanged(shown, copy sitting.vote(shown.id))
+      sitting.replace_vote(vote)
+    } else {
+      _ = sitting.add_vote(vote)
+    }
+
     desk.revise(sitting)
     dialogs.close()
   }
 
-  fn remove(id: VoteId) {
+  fn remove(shown: Vote) {
     var sitting = desk.book.sitting
-    sitting.remove_vote(id)
+    check_unchanged(shown, copy sitting.vote(shown.id))
+    sitting.remove_vote(shown.id)
     desk.revise(sitting)
     dialogs.close()
   }
@@ -57,7 +64,11 @@ pub view VoteDialog(existing: Vote?) {
       <ProblemNote problem={@problem}/>
       <footer>
         if existing is some(vote) {
-          <button type="button" class="ghost remove" on.click={remove(vote.id)}>
+          <button
+            type="button"
+            class="ghost remove"
+            on.click={@problem = attempt(() => remove(vote))}
+          >
             "Remove vote"
           </button>
         }
