@@ -53,3 +53,21 @@ test "each mistake is explained, and leaves nothing behind" {
   tab.click("Cancel")
   expect tab.is_disabled("Undo") and pairs(tab, "confirmed").size == 2
 }
+
+test "a name with a stray space in it is still that member's" {
+  tab = open_tab("/")
+  tab.click("Add request")
+  tab.type("Member", "Hana  Ruiz")
+  expect tab.value("Party") == "Harbor League"
+  tab.click("Save")
+  expect tab.is_visible("They've already asked to be away until 13:00.")
+}
+
+test "a name that shows nothing is blank" {
+  tab = open_tab("/")
+  tab.click("Add request")
+  tab.type("Member", "\u{200b}")
+  tab.type("Party", "Harbor League")
+  tab.click("Save")
+  expect tab.is_visible("Say who is asking.")
+}
