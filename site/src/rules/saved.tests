@@ -23,6 +23,10 @@ test "two members can't have one name" {
   expect read_with("Edda Lind", "Ada Thorn") is not none
 }
 
+test "a day that was saved with two names that only look alike is still read" {
+  expect read_with("Edda Lind", each("Ada  Thorne", "Ada Thorne\u{200b}", "\u{200b}")) is not none
+}
+
 // Bram Okafor's request has the id 10, and lasts until minute 780. This gives him a later one.
 fn with_second_request(id: Int, leaves: Int) -> Book? {
   first = `"reason":"Opening a school","is_firm":false}`

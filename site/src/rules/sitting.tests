@@ -28,6 +28,43 @@ test "two members can't share a name, however it's capitalized" {
   expect sitting.member(ann)?.name == "ANN"
 }
 
+// What may come between two words, and what may hide among them, in a name that's typed or pasted.
+table Gap        | text: Str {
+  space          | " "
+  two_spaces     | "  "
+  tab            | "\t"
+  no_break_space | "\u{a0}"
+}
+
+table Hidden       | text: Str {
+  nothing          | ""
+  zero_width_space | "\u{200b}"
+  soft_hyphen      | "\u{ad}"
+  direction_mark   | "\u{200e}"
+}
+
+type Surname = lee | leek | le
+data Spelling { surname: Surname, gap: Gap, hidden: [Hidden; 4] }
+
+fn Spelling.text(self) -> Text {
+  marks = @hidden.map(it => it.text)
+  "{marks[0]}An{marks[1]}n{@gap.text}{marks[2]}{@surname.name}{marks[3]}"
+}
+
+test "two names are one member's just when they read the same" (first: Spelling, second: Spelling) {
+  var sitting = small_house()
+  ann = sitting.add_member(first.text(), :government)
+  bea = sitting.add_member("Bea", :government)
+  if first.surname == second.surname {
+    expect sitting.member_called(second.text())?.id == ann
+    expect sitting.add_member(second.text(), :opposition) fails :name_taken
+    expect sitting.rename_member(bea, second.text()) fails :name_taken
+  } else {
+    expect sitting.member_called(second.text()) is none
+    expect sitting.rename_member(bea, second.text()) succeeds
+  }
+}
+
 test "the timetable is in order of time, and then of entry" {
   var sitting = small_house()
   ids = [900, 600, 900].map(time => sitting.add_vote(vote_at(time)))
