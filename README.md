@@ -39,6 +39,7 @@ tab has changed its entries since it was opened.
   day runs from 00:00 to 23:59.
 - The expected result is that of a full House. A tie is a result of its own, with no casting vote.
 - A party has 1 to 999 seats. Members who aren't named attend every vote, and follow the line.
+- Two names are one member's if they differ only in capitals, spacing or invisible characters.
 - If an edit stops a pair from counting for a vote, the pair ends for that vote and the whip is told.
   Undo brings it back. Reversing the edit by hand doesn't, so it has to be confirmed again.
 - A pair that was broken or declined isn't proposed again until it's allowed.
@@ -85,7 +86,9 @@ These hold for every day that can be entered or read. The claims are in site/src
 
 - They're about the rules' functions, and not about what the page passes to them or draws from them.
 - They cover the calls that return. It isn't proved that none panics, or runs out of memory.
-- Which names count as the same, or as blank, is taken from Stet's unicode library.
+- They compare names by Stet's unicode library, which ignores capitals and the space at either end.
+  That a name is refused if it only looks like another, or looks blank, is only tested. A saved day
+  that holds such a name is still read.
 - A proposer that proposed nothing would meet its claims. How good the proposals are is only tested.
 
 ## What's checked as it runs

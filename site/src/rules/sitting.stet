@@ -39,7 +39,8 @@ pub type Sitting {
   // The whip clicks on names and titles, so none is blank.
   claim is_filled(@title) and is_filled(@government.name) and is_filled(@opposition.name)
   claim @members.all(member => is_filled(member.name)) and @votes.all(vote => is_filled(vote.title))
-  // The whip picks members by name, so no two names are alike.
+  // The whip picks members by name, so no two are the same. A name that only looks like another
+  // can't be entered, but a saved day may hold one.
   claim are_all_different(@members.map(member => key_of(member.name)))
   // A member's requests are in order of time and don't overlap, and each has an id of its own.
   // allow(slow-guard): requests that don't overlap are limited by the minutes in a day.
@@ -58,13 +59,26 @@ pub type Sitting {
       and (every vote, _ in member.dissents { Int(vote) <= @last_id })
   }
 
-// Reading one tests the claims above, so a file can't bring in what the forms would refuse.
+// Reading one tests the claims above, so a file that breaks them isn't opened.
 pub Sitting is Json
 
 pub fn is_filled(name: Str) -> Bool { not unicode.trim(name).is_empty() }
 
 // It's optional only so that a claim may call it, since name_key isn't proved to return.
 fn key_of(name: Str) -> Text? { unicode.name_key(name) }
+
+// Two names read the same on the page just when they have the same look.
+fn look_of(name: Str) -> Text? { as_shown(try key_of(name)) }
+
+// A page draws any run of spaces as one, and some characters not at all.
+pub fn as_shown(text: Str) -> Text {
+  var visible = ""
+  for character in text.chars {
+    if not unicode.is_default_ignorable(character) { visible.push_char(character) }
+  }
+
+  unicode.words(visible).join(" ")
+}
 
 fn are_all_different(keys: [Text?]) -> Bool {
   claim result == keys.all_distinct(key => key)
@@ -99,8 +113,8 @@ pub fn Sitting.member(self, id: MemberId) -> read Member? {
 }
 
 pub fn Sitting.member_called(self, name: Str) -> read Member? {
-  wanted = key_of(name)
-  @members.first_where(member => key_of(member.name) == wanted)
+  wanted = look_of(name)
+  @members.first_where(member => look_of(member.name) == wanted)
 }
 
 // The last word of a member's name, unless someone else's ends the same way.
@@ -154,10 +168,14 @@ pub fn Sitting.add_member(edit self, name: Str, side: Side) -> MemberId {
 pub fn Sitting.rename_member(edit self, id: MemberId, name: Str) {
   require is_filled(name)
 
-  spec is_taken = old @members.any(it => it.id != id and key_of(it.name) == key_of(name))
+  spec is_taken = old @members.any(it => it.id != id and look_of(it.name) == look_of(name))
   claim succeeds == (old @member(id) is not none and not is_taken)
 
-  if @member_called(name) is some(other) and other.id != id { fail Refusal.name_taken }
+  wanted = look_of(name)
+  if @members.any(other => other.id != id and look_of(other.name) == wanted) {
+    fail Refusal.name_taken
+  }
+
   @members[@place_of(id)].name = name
 }
 

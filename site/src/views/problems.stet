@@ -1,15 +1,15 @@
 // Why a form can't be saved, in the whip's words.
 import unicode
 import ../desk
-import ../rules/sitting { Refusal, is_filled }
+import ../rules/sitting { Refusal, as_shown, is_filled }
 
 // Something that's wrong with what was typed, before the rules see it.
 pub data Problem { message: Text }
 
-// Returns the text without the space round it, or fails with `message` if that leaves nothing.
+// Returns the text without the space round it, or fails with `message` if nothing would show.
 pub fn required(typed: Str, message: Str) -> Text {
   text = unicode.trim(typed)
-  if not is_filled(text) { fail Problem { message } }
+  if not is_filled(as_shown(text)) { fail Problem { message } }
   text
 }
 
