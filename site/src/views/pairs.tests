@@ -56,3 +56,13 @@ test "a double click confirms one pair, and not the one that takes its place" {
   tab.double_click("Confirm Cecily Vane and Noor Haddad")
   expect pairs(tab, "confirmed").size == 3
 }
+
+const first_release: Str = embed "../rules/samples/first_release.json"
+
+test "a pair that was kept apart isn't listed once one of its members has gone" {
+  tab = open_tab("/")
+  tab.store(:local, "book", first_release)
+  expect tab.count(css(".kept-apart")) == 0
+  tab.click("Decline Ada Thorne and Gideon Pike")
+  expect tab.texts(css(".kept-apart li span")) == ["Ada Thorne and Gideon Pike"]
+}
