@@ -27,6 +27,9 @@ pub live timetable = @book.sitting.timetable()
 pub live confirmed = @book.agreements()
 pub live proposed = propose.proposals(@book)
 
+// A saved day may still remember a pair whose member has been removed.
+pub live kept_apart = @book.kept_apart.filter(pair => pair.is_in(@book.sitting))
+
 pub fn name_of(id: MemberId) -> Text { @book.sitting.member(id)?.name else "" }
 
 pub fn short_name_of(id: MemberId) -> Text {

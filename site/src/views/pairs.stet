@@ -29,7 +29,7 @@ pub view Pairs() {
         for agreement in desk.confirmed { <Confirmed agreement={agreement}/> }
       </ul>
     </section>
-    if not desk.book.kept_apart.is_empty() { <KeptApart/> }
+    if not desk.kept_apart.is_empty() { <KeptApart/> }
   </aside>
 }
 
@@ -108,7 +108,7 @@ view KeptApart() {
     <header><h2>"Kept apart"</h2></header>
     <p class="none">"These were broken or declined, and won't be proposed."</p>
     <ul>
-      for pair in desk.book.kept_apart key pair {
+      for pair in desk.kept_apart key pair {
         <li>
           <span>{desk.names_of(pair)}</span>
           <button
