@@ -11,6 +11,21 @@ Stet, whose pages are experimental, and it has been tried only in Chromium.
     stet prove --thorough             # proves the claims
     stet test --thorough --scripts    # runs the tests, some of them in Chromium
 
+## Open questions for the owner
+
+- **Should a pair be proposed if it only brings a lost vote up to a tie?** It is, with a warning
+  beside it. Otherwise its partner goes to someone who could have been recalled, or to nobody.
+- **May a member leave without a pair when the margin can spare them?** They're recalled, even from a
+  vote that's carried by 100. The alternative is to let the whip grant such leave.
+- **May a rebel pair with a loyal colleague?** Their absences would cancel, but a pair needs one
+  member from each party.
+- **Must the proposals let as many members leave as possible?** With bars or declined pairs they may
+  not. A partner can go to someone who must come back for a barred vote anyway, while a colleague
+  with a declined pair stays. No result suffers, and the whip can pair them by hand.
+- **Should the page offer to download a saved day that it can't read?** It warns, and shows the
+  example. The next change replaces that day, and keeps its text only under the browser's storage
+  key `book.unread`. That can happen only to a day that was edited by hand or damaged.
+
 ## Using it
 
 It opens on an example day. The menu under the day's title starts a new one.
@@ -44,7 +59,8 @@ tab has changed its entries since it was opened.
   Undo brings it back. Reversing the edit by hand doesn't, so it has to be confirmed again.
 - A pair that was broken or declined isn't proposed again until it's allowed.
 - When partners are scarce, they go first to those who leave regardless, unless that would take a
-  vote further from its expected result. Next come those whose whole request can be met.
+  vote further from its expected result. Next, as a rule of thumb, come those whose whole request
+  can be met.
 
 ## What's proved
 
