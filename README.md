@@ -11,21 +11,6 @@ Stet, whose pages are experimental, and it has been tried only in Chromium.
     stet prove --thorough             # proves the claims
     stet test --thorough --scripts    # runs the tests, some of them in Chromium
 
-## Open questions for the owner
-
-- **Should a pair be proposed if it only brings a lost vote up to a tie?** It is, with a warning
-  beside it. Otherwise its partner goes to someone who could have been recalled, or to nobody.
-- **May a member leave without a pair when the margin can spare them?** They're recalled, even from a
-  vote that's carried by 100. The alternative is to let the whip grant such leave.
-- **May a rebel pair with a loyal colleague?** Their absences would cancel, but a pair needs one
-  member from each party.
-- **Must the proposals let as many members leave as possible?** With bars or declined pairs they may
-  not. A partner can go to someone who must come back for a barred vote anyway, while a colleague
-  with a declined pair stays. No result suffers, and the whip can pair them by hand.
-- **Should the page offer to download a saved day that it can't read?** It warns, and shows the
-  example. The next change replaces that day, and keeps its text only under the browser's storage
-  key `book.unread`. That can happen only to a day that was edited by hand or damaged.
-
 ## Using it
 
 It opens on an example day. The menu under the day's title starts a new one.
@@ -42,11 +27,15 @@ tab has changed its entries since it was opened.
 
 ## What was decided where the brief is silent
 
-- A pair has one member from each party. So a rebel can pair with a rebel across the floor, but not
+The owner has decided all of these.
+
+- A pair needs one member from each party. So a rebel can pair with a rebel across the floor, but not
   with a loyal colleague.
+- A pair that only brings a lost vote up to a tie is wanted. It's proposed, with a warning beside it.
 - A member with no pair for a vote is recalled, however large the margin, and the count assumes that
   they come. There are two exceptions. Someone who would abstain needs no pair, even on a barred
-  vote. And a request can say that its member goes even without a pair, as to hospital.
+  vote. And a request can say that its member goes even without a pair, as to hospital. The whip
+  can't grant any other leave without a pair, and that stays as it is for now.
 - Those last absences are the only ones that move a margin. Two of them can cancel by luck, and then
   pairing just one can change a result. The page warns of that beside the pair, and lets the whip
   decide.
@@ -61,6 +50,9 @@ tab has changed its entries since it was opened.
 - When partners are scarce, they go first to those who leave regardless, unless that would take a
   vote further from its expected result. Next, as a rule of thumb, come those whose whole request
   can be met.
+- Letting the most members leave is only a rule of thumb. With bars or declined pairs, a partner can
+  go to someone who must come back anyway, while a colleague stays. No result suffers, and the whip
+  can pair them by hand.
 
 ## What's proved
 
