@@ -1,5 +1,55 @@
-// What the page tests read back from the board.
-import test_tabs { BrowserTab, css }
+// The days that the page tests open, and what they read back.
+import json
+import test_tabs { BrowserTab, css, open_blank_tab }
+import ./rules/book { Book, Pair }
+import ./rules/clock { Span }
+import ./rules/house { MemberId, Request, RequestId, Side, Vote, VoteId }
+import ./rules/sitting { Party, Sitting }
+
+pub fn open_saved(text: Str) -> BrowserTab {
+  tab = open_blank_tab()
+  tab.store(:local, "book", text)
+  tab.visit("/")
+  tab
+}
+
+// Two of the three votes are at 22:00. "Red 1" is paired with "Blue 1" for all three, and so on up
+// to 20.
+pub fn open_twenty_pairs() -> BrowserTab {
+  var day = Sitting("Busy", Party { name: "Reds", seats: 330 }, Party { name: "Blues", seats: 320 })
+  for (hour, title) in [(15, "Ferry Bill"), (22, "Amendment 4"), (22, "Third Reading")] {
+    _ = day.add_vote(
+      Vote { id: VoteId(0), title, time: hour * 60, government_line: :aye, opposition_line: :no }
+    )
+  }
+
+  var twenty = List<Pair>()
+  for i in 1..=20 {
+    twenty.push(Pair {
+      government: add_absentee(edit day, "Red {i}", :government),
+      opposition: add_absentee(edit day, "Blue {i}", :opposition),
+    })
+  }
+
+  var book = Book(day)
+  for pair in twenty { expect book.confirm(book.possible_agreement(pair)) }
+  open_saved(json.encode(book))
+}
+
+fn add_absentee(edit day: Sitting, name: Str, side: Side) -> MemberId {
+  id = day.add_member(name, side)
+  day.add_request(id, Request { id: RequestId(0), span: Span {} })
+  id
+}
+
+pub fn bar_vote(tab: BrowserTab, title: Str) {
+  tab.click(title)
+  tab.click("Pairing is barred")
+  tab.click("Save")
+}
+
+// The heading and the lines of each notice of ended pairs.
+pub fn notices(tab: BrowserTab) -> List<Text> { tab.texts(css(".notice :is(h2, li)")) }
 
 // A member's cells, for the votes that they've asked to miss or will rebel on.
 pub fn cells(tab: BrowserTab, name: Str) -> List<Text> {

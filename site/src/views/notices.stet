@@ -1,0 +1,1 @@
+// The notices of the pairs that edits have ended.
