@@ -1,5 +1,10 @@
+import json
 import test_tabs { BrowserTab, css, open_tab, wait }
-import ../helpers { bar_vote, notices, open_twenty_pairs }
+import ../helpers { bar_vote, notices, open_saved, open_twenty_pairs }
+import ../rules/book { Book, Pair }
+import ../rules/clock
+import ../rules/propose
+import ../rules/worlds { Hour, World }
 
 with test_tabs
 
@@ -73,4 +78,111 @@ test "the pairs that an edit ended can still be read a minute later" {
   expect tab.is_visible(okafor_and_ruiz[1])
   wait(1m)
   expect tab.is_visible(okafor_and_ruiz[1])
+}
+
+// What the whip does next. A number picks one of the day's votes, or of the members on the board.
+type Step =
+  | bar(Hour)
+  | move(Hour, Hour)
+  | remove_vote(Hour)
+  | remove_member(Hour)
+  | undo
+  | redo
+  | dismiss
+  | replace_day
+
+// Returns false if there's nothing to take the step on.
+fn take_step(tab: BrowserTab, day: Book, step: Step) -> Bool {
+  titles = day.sitting.votes.map(vote => vote.title)
+  match step {
+    :bar(i) => bar_vote(tab, titles.get(i) else return false)
+    :move(i, hour) => {
+      tab.click(titles.get(i) else return false)
+      tab.type("Time", clock.show(hour * 60))
+      tab.click("Save")
+    }
+    :remove_vote(i) => {
+      tab.click(titles.get(i) else return false)
+      tab.click("Remove vote")
+    }
+    :remove_member(i) => {
+      names = tab.texts(css(".member .name"))
+      tab.click(names.get(i) else return false)
+      tab.click("Remove member")
+    }
+    :undo => tab.press("ctrl+z")
+    :redo => tab.press("ctrl+shift+z")
+    :dismiss => {
+      if notices(tab).is_empty() { return false }
+      tab.click(css(".notice:first-child button"))
+    }
+    :replace_day => {
+      tab.click("Day")
+      tab.click("Load the example…")
+      tab.click("Replace")
+    }
+  }
+
+  true
+}
+
+// The notice that's owed, worked out from what was saved before an edit and after it.
+fn notice_owed(before: Book, after: Book) -> List<Text> {
+  var lost = Map<Pair, List<Text>>()
+  for vote in before.sitting.timetable() {
+    for pairing in before.pairings {
+      if pairing.vote == vote.id and not after.pairings.has(pairing) {
+        lost.get_or_insert(pairing.pair, []).push(clock.show(vote.time))
+      }
+    }
+  }
+
+  if lost.is_empty() { return [] }
+  var lines: List<Text> = ["{lost.size.with_noun("pair", "pairs")} ended"]
+  for pair, votes in lost {
+    names = [pair.government, pair.opposition].map(id => before.sitting.member(id)?.name else "")
+    lines.push("{names.join(" and ")} are no longer paired at {votes.join(", ")}.")
+  }
+
+  lines
+}
+
+data Done { at: Int, notice: List<Text>, is_replacement: Bool }
+
+test "whatever the whip does, she can read just the notices that she's still owed" (
+  world: World,
+  steps: [Step; 8],
+) {
+  set_time_limit(120s)
+  var day = world.book()
+  expect day.confirm_all(propose.proposals(day)) is none
+  tab = open_saved(json.encode(day))
+
+  var done = List<Done>(), undone = List<Done>(), owed = List<Done>()
+  for at, step in steps {
+    if not take_step(tab, day, step) { continue }
+    next = json.decode<Book>(tab.stored(:local, "book") else "")
+    var made: Done? = none
+    match step {
+      :dismiss => _ = owed.pop()
+      :undo => if done.pop() is some(last) {
+        owed.retain(it => it.at != last.at)
+        undone.push(last)
+      }
+      :redo => made = undone.pop()
+      :replace_day => made = Done { at, notice: [], is_replacement: true }
+      else => made = Done { at, notice: notice_owed(day, next), is_replacement: false }
+    }
+
+    if made is some(change) {
+      if change.is_replacement { owed.clear() }
+      if not change.notice.is_empty() { owed.push(change) }
+      if next != day { done.push(change) }
+      if next != day and step != :redo { undone.clear() }
+    }
+
+    day = next
+    wait(1m)
+    expect notices(tab) == owed.reversed().flat_map(it => it.notice)
+  }
 }
