@@ -21,6 +21,12 @@ It opens on an example day. The menu under the day's title starts a new one.
 - **Positions** is where you mark who will rebel or abstain.
 - **Slips** and **Recall list** are for printing.
 
+An edit that ends pairs leaves a notice above every screen, with a line for each pair and the votes
+that it lost. The newest comes first, and a member's sheet repeats those of the edits made in it. A
+notice stays until it's dismissed, its edit is undone, the day is replaced or the page is reloaded.
+Redo brings it back. It belongs to the tab that made the edit, so nothing that another tab does
+removes it. It's never printed.
+
 The last 200 changes can be undone, until the page is reloaded or another tab changes the day. A day
 can be downloaded, and opened again. The form for a vote, a request or the day isn't saved if another
 tab has changed its entries since it was opened.
@@ -134,6 +140,8 @@ combobox, file button and undo. It leaves these parts:
 
 - **extra/data_table, for the board alone.** The threads between partners need every row drawn, at
   one height and in one order, so the board can't be sorted, windowed or turned into cards.
+- **Toasts, for the notices of ended pairs.** A toast is one run of text, with no lines to scroll
+  through, and it would cover the controls for as long as it stayed.
 - **extra/panes.** The list of pairs has no use for more width, and goes under the board on a phone.
 - **extra/sortable.** Votes are ordered by their times, so there's nothing to drag.
 - **MultiSelect, for a vote's rebels.** Each member has three possible positions, which a table shows

@@ -7,6 +7,7 @@
   --font-heading: "Iowan Old Style", "Palatino Linotype", Palatino, Georgia, "Liberation Serif", serif;
   --radius: 0.5rem;
   --gutter: clamp(0.625rem, 2vw, 1.25rem);
+  --notices-height: 28dvh;
   --background: var(--card);
   --paper: light-dark(#f6f2e9, #161512);
   --good: light-dark(#1b6b45, #74d3a1);
@@ -26,8 +27,8 @@ main { padding: 0.75rem var(--gutter) 1rem; }
 .screen { margin: 0; padding: 0; }
 
 @media screen and (min-width: 60rem) {
-  .app { display: grid; grid-template: auto minmax(0, 1fr) / minmax(0, 1fr); height: 100dvh; }
-  main { display: flex; flex-direction: column; overflow-y: auto; }
+  .app { display: flex; flex-direction: column; height: 100dvh; }
+  main { display: flex; flex: 1; flex-direction: column; overflow-y: auto; }
   .screen { flex: 1; min-height: 0; }
 }
 

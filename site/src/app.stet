@@ -7,6 +7,7 @@ import widgets/tooltips
 import ./desk
 import ./views/bar { Bar, Screen }
 import ./views/dialogs { Dialogs }
+import ./views/notices { Notices }
 import ./views/pairing_screen { PairingScreen }
 import ./views/positions_screen { PositionsScreen }
 import ./views/recall_screen { RecallScreen }
@@ -33,6 +34,7 @@ view Page() {
 
   <div class="app" on.keydown={press(event)}>
     <Bar screen={edit @screen}/>
+    <Notices id="page-notices" notices={desk.notices}/>
     <main>
       if desk.is_unreadable {
         <p class="alert warning" role="alert">

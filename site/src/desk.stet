@@ -10,7 +10,20 @@ import ./rules/house { MemberId, VoteId }
 import ./rules/propose
 import ./rules/sitting { Sitting }
 
-var history = undo.History<Book>.new(max_steps: 200)
+// A line for each pair that one edit ended. A later notice has a higher id.
+pub data Notice { key id: Int, lines: List<Text> }
+
+type Change = quiet | ends_pairs(Notice) | replaces_day
+
+// A book, and the change that led to it, so that Undo and Redo keep the notices true.
+data Version { book: Book, change: Change }
+
+var history = undo.History<Version>.new(max_steps: 200)
+var last_change = Change.quiet
+
+// The newest comes first.
+pub var notices: List<Notice> = []
+pub var last_notice_id = 0
 
 // If the history outlived another tab's change, Undo would erase that tab's work.
 live store = storage.slot("book", example.day(), on.outside_change: @history.clear())
@@ -49,46 +62,62 @@ pub fn proposal_for(id: MemberId, vote: VoteId) -> Pair? {
 pub fn shine_on(pair: Pair?) { @spotlight = pair }
 
 // Every change to the book comes through here, and is one step for Undo.
-fn commit(take next: Book) {
+fn commit(take next: Book, change: Change = :quiet) {
+  announce(change)
   if next == @book { return }
-  @history.record(@book)
-  save(next)
+  @history.record(current_version())
+  save(Version { book: next, change })
 }
 
 pub fn undo_change() {
-  var restored = copy @book
-  if @history.undo(edit restored) { save(restored) }
+  var restored = current_version()
+  if not @history.undo(edit restored) { return }
+  if @last_change is :ends_pairs(notice) { dismiss(notice.id) }
+  save(restored)
 }
 
 pub fn redo_change() {
-  var restored = copy @book
-  if @history.redo(edit restored) { save(restored) }
+  var restored = current_version()
+  if not @history.redo(edit restored) { return }
+  announce(restored.change)
+  save(restored)
 }
 
-fn save(next: Book) {
-  @store.set(next)
+fn current_version() -> Version { Version { book: @book, change: @last_change } }
+
+fn announce(change: Change) {
+  match change {
+    :quiet => {}
+    :ends_pairs(notice) => @notices.insert(0, notice)
+    :replaces_day => @notices.clear()
+  }
+}
+
+pub fn dismiss(id: Int) { @notices.retain(notice => notice.id != id) }
+
+fn save(next: Version) {
+  @store.set(next.book)
+  @last_change = next.change
 
   // What the pointer was on may be gone, and then it never says that it has left.
   @spotlight = none
 }
 
-pub fn open_book(take other: Book) { commit(other) }
+pub fn open_book(take other: Book) { commit(other, change: :replaces_day) }
 
 // Takes an edited sitting, and tells the whip of any pairs that the edit has ended.
 pub fn revise(take sitting: Sitting) {
   var next = @book
   lapsed = next.revise(sitting)
-  if not lapsed.is_empty() {
-    toasts.show(describe_lapsed(lapsed), kind: :warning, duration: 12s)
-  }
-
-  commit(next)
+  commit(next, change: if lapsed.is_empty() { :quiet } else { :ends_pairs(new_notice(lapsed)) })
 }
 
-fn describe_lapsed(pairings: [Pairing]) -> Text {
-  gather(@book.sitting, pairings)
+// It's written before the edit is saved, so it names the members and the votes as they stood.
+fn new_notice(lapsed: [Pairing]) -> Notice {
+  @last_notice_id += 1
+  lines = gather(@book.sitting, lapsed)
     .map(it => "{names_of(it.pair)} are no longer paired at {times_of(it.votes)}.")
-    .join(" ")
+  Notice { id: @last_notice_id, lines }
 }
 
 pub fn confirm(agreements: [Agreement]) {

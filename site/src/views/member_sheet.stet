@@ -5,11 +5,17 @@ import ../desk
 import ../rules/book { Agreement }
 import ../rules/house { Member, MemberId, Request }
 import ./dialogs
+import ./notices { Notices }
 import ./pairs { Consequences }
 import ./problems { ProblemNote, attempt, required }
 
 pub view MemberSheet(id: MemberId) {
+  var last_notice_before = desk.last_notice_id
+
   live member = copy desk.book.sitting.member(id)
+
+  // The sheet covers the page's notices, so it repeats those of the edits that are made in it.
+  live notices = desk.notices.filter(notice => notice.id > @last_notice_before)
 
   <dialog.Sheet side={:right} class="member-sheet" aria-label="Member" on.close={dialogs.close()}>
     <header>
@@ -25,6 +31,7 @@ pub view MemberSheet(id: MemberId) {
         <Icon name={icons.x}/>
       </button>
     </header>
+    <Notices id="sheet-notices" notices={@notices}/>
     if @member is some(member) {
       <Requests member={member}/>
       <Partners member={member}/>

@@ -80,6 +80,62 @@ test "the pairs that an edit ended can still be read a minute later" {
   expect tab.is_visible(okafor_and_ruiz[1])
 }
 
+test "a new notice is in view, though the last was scrolled to its end" {
+  tab = open_twenty_pairs()
+  tab.resize(1366, 680)
+  bar_vote(tab, "Third Reading")
+  tab.scroll_by(css(".notices"), 0.0, 5000.0)
+  wait(1s)
+  bar_vote(tab, "Ferry Bill")
+  expect is_in_reach(tab, css(".notice:first-child li:first-child"), 1366, 680)
+}
+
+test "a notice is in view on a phone, however far down its edit was made" {
+  tab = open_twenty_pairs()
+  tab.resize(390, 800)
+  tab.click("Blue 20")
+  tab.click("Remove member")
+  expect tab.bounding_box(css(".bar")).y < -800.0
+  expect is_in_reach(tab, css(".notice"), 390, 800)
+}
+
+test "a member's sheet shows the notices of the edits that are made in it" {
+  tab = open_tab("/")
+  bar_vote(tab, "Ferry Subsidies Bill")
+  tab.click("Marisol Quill")
+  tab.click("Withdraw from 17:30")
+  expect tab.texts(css("dialog .notice li"))
+    == ["Tobias Wren and Marisol Quill are no longer paired at 18:30, 21:00."]
+  tab.click(css("dialog .notice button"))
+  tab.click("Close")
+  expect notices(tab) == okafor_and_ruiz
+}
+
+test "a notice outlasts another tab's change, and the undoing of a later one" {
+  (first, second) = (open_tab("/"), open_tab("/"))
+  bar_vote(first, "Ferry Subsidies Bill")
+  second.click("Felix Marsh")
+  second.click("Pair with Ivo Castell")
+  bar_vote(first, "Night Trains Bill")
+  first.click("Undo")
+  expect first.is_disabled("Undo") and notices(first) == okafor_and_ruiz
+  expect notices(second).is_empty()
+}
+
+test "starting a new day clears the notices, and so does redoing that" {
+  tab = open_tab("/")
+  bar_vote(tab, "Ferry Subsidies Bill")
+  tab.click("Day")
+  tab.click("Start a new day…")
+  tab.type("Title", "Friday")
+  tab.click("Start")
+  expect notices(tab).is_empty()
+  for button in ["Undo", "Undo", "Redo"] { tab.click(button) }
+  expect notices(tab) == okafor_and_ruiz
+  tab.click("Redo")
+  expect notices(tab).is_empty()
+}
+
 // What the whip does next. A number picks one of the day's votes, or of the members on the board.
 type Step =
   | bar(Hour)
