@@ -1,6 +1,6 @@
 import json
 import test_tabs { css, open_tab }
-import ./helpers { pairs }
+import ./helpers { bar_vote, notices, open_twenty_pairs, pairs }
 
 with test_tabs
 
@@ -57,4 +57,52 @@ test "a saved day that breaks a rule isn't loaded" {
   tab.store(:local, "book", damaged)
   tab.reload()
   expect tab.is_visible("The saved day couldn't be read, so this is the example.")
+}
+
+fn twenty_lines(votes: Str) -> List<Text> {
+  ["20 pairs ended"]
+    + List.filled_by(20, i => "Red {i + 1} and Blue {i + 1} are no longer paired at {votes}.")
+}
+
+test "two votes at one minute are named with their titles, on the cards and in a notice" {
+  tab = open_twenty_pairs()
+  expect tab.texts(css(".pair .times"))
+    == List<Text>.filled(20, "15:00, 22:00 Amendment 4, 22:00 Third Reading")
+  bar_vote(tab, "Third Reading")
+  expect notices(tab) == twenty_lines("22:00 Third Reading")
+}
+
+test "a notice names a vote as it stood before the edit" {
+  tab = open_twenty_pairs()
+  tab.click("Third Reading")
+  tab.click("Remove vote")
+  expect notices(tab) == twenty_lines("22:00 Third Reading")
+  expect tab.texts(css(".pair .times")) == List<Text>.filled(20, "15:00, 22:00")
+}
+
+test "a vote gains its title everywhere once another is moved to its minute" {
+  tab = open_tab("/")
+  tab.click("The Salt Budget")
+  tab.type("Time", "14:30")
+  tab.click("Save")
+  expect notices(tab).is_empty()
+  expect tab.texts(css(".outlook"))
+    == ["The 14:30 Eel Fisheries Bill vote would be tied, not carried. Away unpaired: Ada Thorne."]
+  expect pairs(tab, "proposed")[0]
+    == "Ada Thorne & Gideon Pike: 10:30, 12:15, 14:30 Eel Fisheries Bill"
+  expect tab.texts(css(".consequence")) == ["Restores the 14:30 Eel Fisheries Bill result"]
+  tab.click("Recall list")
+  expect tab.texts(css(".beyond-recall li"))
+    == ["Ada Thorne: 10:30, 12:15, 14:30 Eel Fisheries Bill, 14:30 The Salt Budget, 18:30, 21:00"]
+}
+
+test "two votes with one title are told apart for a screen reader" {
+  tab = open_tab("/")
+  tab.click("The Salt Budget")
+  tab.type("Title", each("Night Trains Bill", "Night  Trains Bill"))
+  tab.click("Save")
+  expect tab.name_of(css("th:nth-child(6) .title")) == "18:30 Night Trains Bill"
+  tab.click("Positions")
+  expect tab.value("Tobias Wren on 18:30 Night Trains Bill")
+    != tab.value("Tobias Wren on Ferry Subsidies Bill")
 }
