@@ -48,6 +48,18 @@ pub fn bar_vote(tab: BrowserTab, title: Str) {
   tab.click("Save")
 }
 
+// What the page should call these votes, in order of time.
+pub fn names_owed(book: Book, votes: [VoteId]) -> Text {
+  var names = List<Text>()
+  for vote in book.sitting.timetable() {
+    if not votes.has(vote.id) { continue }
+    is_alone = book.sitting.votes.count(other => other.time == vote.time) == 1
+    names.push(if is_alone { clock.show(vote.time) } else { "{clock.show(vote.time)} {vote.title}" })
+  }
+
+  names.join(", ")
+}
+
 // The heading and the lines of each notice of ended pairs.
 pub fn notices(tab: BrowserTab) -> List<Text> { tab.texts(css(".notice :is(h2, li)")) }
 

@@ -2,8 +2,8 @@
 // rules, which are proved.
 import json
 import test_tabs { BrowserTab, css, open_tab }
-import ../helpers { with_verdict }
-import ../rules/book { Book }
+import ../helpers { names_owed, with_verdict }
+import ../rules/book { Agreement, Book }
 import ../rules/clock
 import ../rules/count { Tally }
 import ../rules/effects
@@ -54,6 +54,50 @@ test "the board shows a day's counts and verdicts, before and after its proposal
   expect_board(tab, book)
 }
 
+fn warnings_owed(book: Book, agreements: [Agreement]) -> List<Text> {
+  var warnings = List<Text>()
+  for effect in agreements.flat_map(agreement => effects.of_confirming(book, agreement)) {
+    name = names_owed(book, [effect.vote.id])
+    if effect.restores_result() { warnings.push("Restores the {name} result") }
+    if effect.upsets_result() {
+      warnings.push("Leaves the {name} vote {effect.after.describe().lower_ascii()}")
+    }
+  }
+
+  warnings
+}
+
+test "a vote is named by its time, and by its title too if it shares its minute" (world: World) {
+  set_time_limit(120s)
+  book = world.book()
+  tab = open_day(book)
+  proposed = propose.proposals(book)
+  expect tab.texts(css(".pair .times"))
+    == (proposed + book.agreements()).map(it => names_owed(book, it.votes))
+  expect tab.texts(css(".consequence")) == warnings_owed(book, proposed)
+
+  upset = book.sitting.votes.filter(vote => count.is_upset(book, vote)).map(vote => vote.id)
+  if upset.size == 1 {
+    expect tab.has_text(css(".outlook"), "The {names_owed(book, upset)} vote ")
+  }
+
+  if upset.size > 1 {
+    expect tab.has_text(css(".outlook"), "at {names_owed(book, upset)}.")
+  }
+
+  tab.click("Add request")
+  expect tab.texts(css(".misses"))
+    == ["Would miss 4 votes: {names_owed(book, book.sitting.votes.map(vote => vote.id))}."]
+  tab.click("Cancel")
+
+  member = book.sitting.members.first_where(it => not it.requests.is_empty()) else return
+  tab.click(member.name)
+  possible = book.possible_agreements(member)
+  listed = book.agreements().filter(it => it.pair.has(member.id)) + possible
+  expect tab.texts(css(".partners small")) == listed.map(it => names_owed(book, it.votes))
+  expect tab.texts(css(".partners .consequence")) == warnings_owed(book, possible)
+}
+
 // A day with its proposals confirmed, so that it has plenty of pairs.
 fn paired_off(world: World) -> Book {
   var book = world.book()
@@ -83,7 +127,9 @@ test "the slips and the recall list show what a day's papers say" (world: World)
   expect listed == papers.recalls(book)
     .flat_map(it => it.members.map(member => "{it.vote.title}: {member.name}"))
   absent = papers.all_leave(book).filter(leave => leave.verdict() == :goes_unpaired)
-  expect tab.texts(css(".beyond-recall b")) == absent.map(leave => leave.member.name)
+  expect tab.texts(css(".beyond-recall li")) == absent.map(
+    leave => "{leave.member.name}: {names_owed(book, leave.unpaired.map(vote => vote.id))}"
+  )
 }
 
 fn score(tally: Tally) -> Text { "{tally.describe()} ({tally.ayes}–{tally.noes})" }

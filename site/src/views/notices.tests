@@ -1,8 +1,9 @@
 import json
 import test_tabs { BrowserTab, css, open_tab, wait }
-import ../helpers { bar_vote, notices, open_saved, open_twenty_pairs }
+import ../helpers { bar_vote, names_owed, notices, open_saved, open_twenty_pairs }
 import ../rules/book { Book, Pair }
 import ../rules/clock
+import ../rules/house { VoteId }
 import ../rules/propose
 import ../rules/worlds { Hour, World }
 
@@ -184,11 +185,11 @@ fn take_step(tab: BrowserTab, day: Book, step: Step) -> Bool {
 
 // The notice that's owed, worked out from what was saved before an edit and after it.
 fn notice_owed(before: Book, after: Book) -> List<Text> {
-  var lost = Map<Pair, List<Text>>()
+  var lost = Map<Pair, List<VoteId>>()
   for vote in before.sitting.timetable() {
     for pairing in before.pairings {
       if pairing.vote == vote.id and not after.pairings.has(pairing) {
-        lost.get_or_insert(pairing.pair, []).push(clock.show(vote.time))
+        lost.get_or_insert(pairing.pair, []).push(vote.id)
       }
     }
   }
@@ -197,7 +198,7 @@ fn notice_owed(before: Book, after: Book) -> List<Text> {
   var lines: List<Text> = ["{lost.size.with_noun("pair", "pairs")} ended"]
   for pair, votes in lost {
     names = [pair.government, pair.opposition].map(id => before.sitting.member(id)?.name else "")
-    lines.push("{names.join(" and ")} are no longer paired at {votes.join(", ")}.")
+    lines.push("{names.join(" and ")} are no longer paired at {names_owed(before, votes)}.")
   }
 
   lines
