@@ -50,6 +50,9 @@ The owner has decided all of these.
 - The expected result is that of a full House. A tie is a result of its own, with no casting vote.
 - A party has 1 to 999 seats. Members who aren't named attend every vote, and follow the line.
 - Two names are one member's if they differ only in capitals, spacing or invisible characters.
+- Where a vote is named by its time, its title is added if another vote has that time. Where a screen
+  reader is given only its title, its time is added if another vote has that title. Titles that
+  differ only in spacing or invisible characters read the same.
 - If an edit stops a pair from counting for a vote, the pair ends for that vote and the whip is told.
   Undo brings it back. Reversing the edit by hand doesn't, so it has to be confirmed again.
 - A pair that was broken or declined isn't proposed again until it's allowed.
@@ -91,6 +94,9 @@ These hold for every day that can be entered or read. The claims are in site/src
   Both members of a pair get a slip for its votes, and nobody is recalled or counted on for a vote
   that their slip permits. A vote's recall list has just those who asked to miss it and are being
   counted on. (papers.stet, board.stet)
+- **Naming votes by their times never gives one name to two that differ in time or title.** A vote
+  with its minute to itself is named by its time alone, and any other has its title too. That each
+  screen uses these names is only tested, and so are the names for a screen reader. (naming.stet)
 - **A day stays well formed.** No name or title is blank, no two members share a name, and no party
   has more named members than seats. A member's requests don't overlap or share an id, and nobody is
   a rebel on a vote that's just been added. Any day that's saved reads back the same. (sitting.stet,

@@ -74,7 +74,8 @@ main { padding: 0.75rem var(--gutter) 1rem; }
 
 .verdict.goes_unpaired { background: var(--alarm-tint); color: var(--alarm); }
 
-dialog h2 { overflow-wrap: anywhere; }
+/* These hold names and titles, which may be one long word. */
+dialog h2, .outlook, .misses, .beyond-recall { overflow-wrap: anywhere; }
 dialog.wide { width: 50rem; }
 
 dialog > footer {

@@ -3,10 +3,10 @@ import storage
 import extra/undo
 import widgets/toasts
 import ./rules/book { Agreement, Book, Pair, Pairing, gather }
-import ./rules/clock
 import ./rules/effects
 import ./rules/example
-import ./rules/house { MemberId, VoteId }
+import ./rules/house { MemberId, Vote, VoteId }
+import ./rules/naming
 import ./rules/propose
 import ./rules/sitting { Sitting }
 
@@ -51,8 +51,10 @@ pub fn short_name_of(id: MemberId) -> Text {
 
 pub fn names_of(pair: Pair) -> Text { "{name_of(pair.government)} and {name_of(pair.opposition)}" }
 
+pub fn time_of(vote: Vote) -> Text { naming.by_time(@book.sitting, vote) }
+
 pub fn times_of(votes: [VoteId]) -> Text {
-  @timetable.filter(vote => votes.has(vote.id)).map(vote => clock.show(vote.time)).join(", ")
+  @timetable.filter(vote => votes.has(vote.id)).map(vote => time_of(vote)).join(", ")
 }
 
 pub fn proposal_for(id: MemberId, vote: VoteId) -> Pair? {

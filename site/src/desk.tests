@@ -106,3 +106,18 @@ test "two votes with one title are told apart for a screen reader" {
   expect tab.value("Tobias Wren on 18:30 Night Trains Bill")
     != tab.value("Tobias Wren on Ferry Subsidies Bill")
 }
+
+test "a long title that's added to a time still fits a phone" {
+  tab = open_tab("/")
+  tab.resize(360, 740)
+  tab.click("Eel Fisheries Bill")
+  tab.type("Title", "Eel".repeat(30))
+  tab.type("Time", "16:00")
+  tab.click("Save")
+  expect not tab.overflows_horizontally(css("html"))
+  tab.click("Add request")
+  expect not tab.overflows_horizontally(css(".misses"))
+  tab.click("Cancel")
+  tab.click("Recall list")
+  expect not tab.overflows_horizontally(css(".beyond-recall"))
+}

@@ -18,9 +18,13 @@ pub fn open_saved(text: Str) -> BrowserTab {
 pub fn open_twenty_pairs() -> BrowserTab {
   var day = Sitting("Busy", Party { name: "Reds", seats: 330 }, Party { name: "Blues", seats: 320 })
   for (hour, title) in [(15, "Ferry Bill"), (22, "Amendment 4"), (22, "Third Reading")] {
-    _ = day.add_vote(
-      Vote { id: VoteId(0), title, time: hour * 60, government_line: :aye, opposition_line: :no }
-    )
+    _ = day.add_vote(Vote {
+      id: VoteId(0),
+      title,
+      time: hour * 60,
+      government_line: :aye,
+      opposition_line: :no,
+    })
   }
 
   var twenty = List<Pair>()
@@ -54,7 +58,9 @@ pub fn names_owed(book: Book, votes: [VoteId]) -> Text {
   for vote in book.sitting.timetable() {
     if not votes.has(vote.id) { continue }
     is_alone = book.sitting.votes.count(other => other.time == vote.time) == 1
-    names.push(if is_alone { clock.show(vote.time) } else { "{clock.show(vote.time)} {vote.title}" })
+    names.push(
+      if is_alone { clock.show(vote.time) } else { "{clock.show(vote.time)} {vote.title}" }
+    )
   }
 
   names.join(", ")

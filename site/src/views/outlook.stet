@@ -1,7 +1,6 @@
 // One line on whether the day's results stand.
 import icons { Icon }
 import ../desk
-import ../rules/clock
 import ../rules/count
 import ../rules/house { Vote }
 
@@ -24,5 +23,5 @@ fn describe_upsets(votes: [Vote]) -> Text {
   outcome = count.tally(desk.book, vote).outcome().name
   expected = count.full_house(desk.book.sitting, vote).outcome().name
   absent = count.unpaired_absentees(desk.book, vote).map(member => member.name).join(", ")
-  "The {clock.show(vote.time)} vote would be {outcome}, not {expected}. Away unpaired: {absent}."
+  "The {desk.time_of(vote)} vote would be {outcome}, not {expected}. Away unpaired: {absent}."
 }

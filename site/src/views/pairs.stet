@@ -2,7 +2,6 @@
 import icons { Icon }
 import ../desk
 import ../rules/book { Agreement, Pair }
-import ../rules/clock
 import ../rules/effects
 import ./dialogs
 
@@ -91,7 +90,7 @@ view PairCard(agreement: Agreement, children: view()) {
 // Which results would change if this were confirmed.
 pub view Consequences(agreement: Agreement) {
   for effect in effects.of_confirming(desk.book, agreement) key effect.vote.id {
-    time = clock.show(effect.vote.time)
+    time = desk.time_of(effect.vote)
     if effect.restores_result() {
       <p class="consequence good"><Icon name={icons.shield_check}/>"Restores the {time} result"</p>
     } else if effect.upsets_result() {

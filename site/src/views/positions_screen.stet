@@ -4,6 +4,7 @@ import extra/data_table
 import ../desk
 import ../rules/clock
 import ../rules/house { Member, MemberId, Position, Side, Vote }
+import ../rules/naming
 import ./dialogs
 import ./problems { ProblemNote, attempt, required }
 
@@ -17,6 +18,7 @@ pub view PositionsScreen() {
     party: desk.book.sitting.party(member.side).name,
   })
 
+  live vote_names = desk.timetable.map(vote => naming.by_title(desk.book.sitting, vote))
   live columns = [
     data_table.column("name", "Member"),
     data_table.column("party", "Party", filter: true),
@@ -57,8 +59,8 @@ pub view PositionsScreen() {
       >
         view cell(line, field) {
           member = desk.book.sitting.member(MemberId(line.id)) else return
-          if desk.timetable.first_where(vote => field_of(vote) == field) is some(vote) {
-            <PositionField member={member} vote={vote}/>
+          if desk.timetable.find_where(vote => field_of(vote) == field) is some(at) {
+            <PositionField member={member} vote={desk.timetable[at]} vote_name={@vote_names[at]}/>
           } else if field == "name" {
             <button class="link" on.click={dialogs.open(:member(member.id))}>{member.name}</button>
           } else {
@@ -76,7 +78,7 @@ fn describe_unnamed(side: Side) -> Text {
   "{desk.book.sitting.unnamed(side)} {desk.book.sitting.party(side).name}"
 }
 
-view PositionField(member: Member, vote: Vote) {
+view PositionField(member: Member, vote: Vote, vote_name: Str) {
   fn set(position: Position) {
     var sitting = desk.book.sitting
     sitting.set_position(member.id, vote, position)
@@ -84,7 +86,7 @@ view PositionField(member: Member, vote: Vote) {
   }
 
   <select
-    aria-label="{member.name} on {vote.title}"
+    aria-label="{member.name} on {vote_name}"
     class="position"
     class.rebel={member.rebels(vote)}
     value={member.position(vote)}

@@ -5,11 +5,13 @@ import ../rules/chamber
 import ../rules/clock
 import ../rules/count
 import ../rules/house { Vote }
+import ../rules/naming
 import ./dialogs
 
 pub view VoteCard(vote: Vote) {
   live tally = count.tally(desk.book, vote)
   live expected = count.full_house(desk.book.sitting, vote)
+  live name = naming.by_title(desk.book.sitting, vote)
 
   <div class="vote-card" class.upset={count.is_upset(desk.book, vote)}>
     <div class="when">
@@ -18,7 +20,12 @@ pub view VoteCard(vote: Vote) {
         <span class="barred"><Icon name={icons.lock}/>"No pairs"</span>
       }
     </div>
-    <button class="plain title" data-tip="Edit “{vote.title}”" on.click={dialogs.open(:vote(vote))}>
+    <button
+      class="plain title"
+      aria-label={@name}
+      data-tip="Edit “{@name}”"
+      on.click={dialogs.open(:vote(vote))}
+    >
       {vote.title}
     </button>
     <Chamber vote={vote}/>
