@@ -1,0 +1,42 @@
+import json
+import test_tabs { BrowserTab, css, open_tab }
+import ../helpers { open_saved, pairs }
+import ../rules/example
+
+with test_tabs
+
+const is_example = "The saved day couldn't be read, so this is the example."
+
+fn cut_day() -> Text {
+  saved = json.encode(example.day())
+  saved.first_bytes(saved.size - 20)
+}
+
+// Takes up the offer, if there is one, and returns what was downloaded.
+fn offered(tab: BrowserTab) -> Text? {
+  if not tab.is_visible("Download its text") { return none }
+  earlier = tab.downloads().size
+  tab.click("Download its text")
+  expect test_tabs.becomes_true(5s, () => tab.downloads().size > earlier)
+  tab.downloads()[earlier].text()
+}
+
+fn discard(tab: BrowserTab) {
+  tab.click("Discard…")
+  tab.click("Discard")
+}
+
+test "a day that can't be read is offered through changes and reloads, until it's discarded" {
+  tab = open_saved(cut_day())
+  expect tab.is_visible(is_example) and pairs(tab, "confirmed").size == 2
+  expect offered(tab) == cut_day()
+
+  tab.click("Confirm all 4")
+  tab.reload()
+  expect not tab.has_text(css("main"), "example")
+  expect offered(tab) == cut_day()
+
+  discard(tab)
+  tab.reload()
+  expect offered(tab) is none and pairs(tab, "confirmed").size == 6
+}
