@@ -1,6 +1,6 @@
 import json
 import test_tabs { BrowserTab, css, open_tab }
-import ../helpers { open_saved, pairs }
+import ../helpers { bar_vote, open_saved, pairs }
 import ../rules/example
 
 with test_tabs
@@ -39,4 +39,34 @@ test "a day that can't be read is offered through changes and reloads, until it'
   discard(tab)
   tab.reload()
   expect offered(tab) is none and pairs(tab, "confirmed").size == 6
+}
+
+// The first two are writes to the browser's storage, from outside the page.
+type Step = damage(Text) | store_good_day | change | reload | discard
+
+test "every tab offers the last day that couldn't be read, unless it was discarded" (
+  steps: [(Bool, Step); 6],
+) {
+  set_time_limit(120s)
+  tabs = [open_tab("/"), open_tab("/")]
+  var owed: Text? = none
+  for (is_first, step) in steps {
+    tab = tabs[if is_first { 0 } else { 1 }]
+    match step {
+      :damage(text) => {
+        tab.store(:local, "book", text)
+        owed = text
+      }
+      :store_good_day => tab.store(:local, "book", json.encode(example.day()))
+      :change => bar_vote(tab, "The Salt Budget")
+      :reload => tab.reload()
+      :discard => if owed.take() is not none {
+        board = tab.texts(css(".pairing"))
+        discard(tab)
+        expect tab.texts(css(".pairing")) == board
+      }
+    }
+
+    for each_tab in tabs { expect offered(each_tab) == owed }
+  }
 }
