@@ -31,6 +31,10 @@ The last 200 changes can be undone, until the page is reloaded or another tab ch
 can be downloaded, and opened again. The form for a vote, a request or the day isn't saved if another
 tab has changed its entries since it was opened.
 
+If the saved day can't be read, the page warns, and offers its text to download, so that it can be
+repaired and opened. The offer stays in every tab until it's discarded, which the page asks about
+first. If another day becomes unreadable, it takes the earlier one's place.
+
 ## What was decided where the brief is silent
 
 The owner has decided all of these.

@@ -12,6 +12,7 @@ import ./views/pairing_screen { PairingScreen }
 import ./views/positions_screen { PositionsScreen }
 import ./views/recall_screen { RecallScreen }
 import ./views/slips_screen { SlipsScreen }
+import ./views/unread_day { UnreadDay }
 
 type Command = undo | redo
 
@@ -36,11 +37,7 @@ view Page() {
     <Bar screen={edit @screen}/>
     <Notices id="page-notices" notices={desk.notices}/>
     <main>
-      if desk.is_unreadable {
-        <p class="alert warning" role="alert">
-          "The saved day couldn't be read, so this is the example."
-        </p>
-      }
+      <UnreadDay/>
       <tabs.Panel id="screens" class="screen">
         match @screen {
           :pairing => <PairingScreen/>

@@ -1,4 +1,5 @@
 // The page's state: the book that's open, what follows from it, and the ways to change it.
+import json
 import storage
 import extra/undo
 import widgets/toasts
@@ -25,13 +26,31 @@ var last_change = Change.quiet
 pub var notices: List<Notice> = []
 pub var last_notice_id = 0
 
+const book_key = "book"
+
+// The slot copies text that it can't read to this key, before it saves over that.
+const unread_key = "book.unread"
+
 // If the history outlived another tab's change, Undo would erase that tab's work.
-live store = storage.slot("book", example.day(), on.outside_change: @history.clear())
+live store = storage.slot(book_key, example.day(), on.outside_change: @history.clear())
 
 pub live book = @store.value
-pub live is_unreadable = @store.is_unreadable
 pub live can_undo = @history.can_undo()
 pub live can_redo = @history.can_redo()
+
+// The text of the last saved day that couldn't be read, until it's discarded.
+pub var unread: Text? = none
+
+// A tab that has a day open keeps it, even if what's saved becomes unreadable.
+pub live is_example_standing_in = @store.is_unreadable and @store.found is none
+
+live other_tabs = storage.watch(book_key, on.outside_change: keep_unread())
+
+task notice_unreadable {
+  restart on @store.is_unreadable
+
+  keep_unread()
+}
 
 // The pair that the pointer or the focus is on, which the board picks out.
 pub var spotlight: Pair? = none
@@ -100,9 +119,33 @@ pub fn dismiss(id: Int) { @notices.retain(notice => notice.id != id) }
 fn save(next: Version) {
   @store.set(next.book)
   @last_change = next.change
+  keep_unread()
 
   // What the pointer was on may be gone, and then it never says that it has left.
   @spotlight = none
+}
+
+// Unreadable text is copied at once, since whatever replaces it may not be the slot. If there's no
+// room for a copy, the slot refuses to save over it.
+fn keep_unread() {
+  @unread = Storage.get(:local, unread_key)
+  if not @store.is_unreadable { return }
+  saved = Storage.get(:local, book_key) else return
+  if saved == @unread or json.try_decode<Book>(saved) is not none { return }
+  _ = Storage.set(:local, unread_key, saved)
+  @unread = saved
+}
+
+// Erases just the text that the whip was asked about, since another may have come meanwhile.
+pub fn discard_unread(text: Str) {
+  if Storage.get(:local, book_key) == text {
+    open = copy @book
+    _ = Storage.set(:local, book_key, none)
+    @store.set(open)
+  }
+
+  if Storage.get(:local, unread_key) == text { _ = Storage.set(:local, unread_key, none) }
+  keep_unread()
 }
 
 pub fn open_book(take other: Book) { commit(other, change: :replaces_day) }

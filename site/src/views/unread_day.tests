@@ -41,6 +41,77 @@ test "a day that can't be read is offered through changes and reloads, until it'
   expect offered(tab) is none and pairs(tab, "confirmed").size == 6
 }
 
+test "the text is downloaded exactly as it was stored" {
+  text = each("", " \u{feff}\{\"title\": \"Åse 🗳\"\r\n\t", "\u{feff}null\u{0}")
+  expect offered(open_saved(text)) == text
+}
+
+test "a day that an earlier release set aside is offered, but not on paper" {
+  tab = open_saved(json.encode(example.day()))
+  tab.store(:local, "book.unread", cut_day())
+  tab.reload()
+  expect offered(tab) == cut_day() and tab.count(css(".unread")) == 1
+  tab.set_printing(true)
+  expect tab.texts(css(".unread")).is_empty()
+}
+
+test "the offer stays if the whip thinks better of discarding it, or replaces the day" {
+  tab = open_saved(cut_day())
+  tab.click("Discard…")
+  tab.click("Cancel")
+  tab.click("Day")
+  tab.click("Start a new day…")
+  tab.type("Title", "Friday")
+  tab.click("Start")
+  expect offered(tab) == cut_day()
+}
+
+test "a day that turns unreadable while she's asked about another isn't discarded" {
+  tab = open_saved("first")
+  tab.click("Discard…")
+  tab.store(:local, "book", "second", is_heard: each(true, false))
+  tab.click("Discard")
+  expect offered(tab) == "second"
+}
+
+test "discarding doesn't erase a good day that this tab hasn't heard of" {
+  tab = open_saved(cut_day())
+  good = json.encode(example.day()).replace("day 41", "day 42")
+  tab.store(:local, "book", good, is_heard: false)
+  discard(tab)
+  expect tab.stored(:local, "book") == good and offered(tab) is none
+}
+
+test "damage that this tab hadn't heard of is offered once it saves" {
+  tab = open_tab("/")
+  tab.store(:local, "book", cut_day(), is_heard: false)
+  tab.click("Confirm all 4")
+  expect offered(tab) == cut_day()
+}
+
+test "a day that's still open when its saved text is damaged isn't called the example" {
+  tab = open_tab("/")
+  tab.click("Confirm all 4")
+  tab.store(:local, "book", cut_day())
+  expect not tab.is_visible(is_example) and offered(tab) == cut_day()
+  discard(tab)
+  tab.reload()
+  expect pairs(tab, "confirmed").size == 6
+}
+
+test "with no room for a copy, the text is still offered, and can still be discarded" {
+  tab = open_tab("/")
+  tab.store(:local, "book", cut_day(), is_heard: false)
+  tab.set_storage_full(true)
+  tab.reload()
+  tab.click("Confirm all 4")
+  tab.reload()
+  expect offered(tab) == cut_day() and tab.stored(:local, "book.unread") is none
+  discard(tab)
+  tab.reload()
+  expect offered(tab) is none
+}
+
 // The first two are writes to the browser's storage, from outside the page.
 type Step = damage(Text) | store_good_day | change | reload | discard
 
