@@ -1,5 +1,5 @@
 import test_tabs { css, open_tab }
-import ../helpers { cells, with_verdict }
+import ../helpers { cells, open_twenty_pairs, with_verdict }
 
 with test_tabs
 
@@ -57,4 +57,22 @@ test "the Ayes sit on the left of a vote's picture, and the Noes on the right" {
   middle = chamber.x + chamber.width / 2.0
   expect tab.bounding_box(css(".upset circle.aye:first-of-type")).x < middle
   expect tab.bounding_box(css(".upset circle.no:last-of-type")).x > middle
+}
+
+test "a name that's reached by Shift+Tab is in view, clear of the votes' headings" {
+  set_time_limit(120s)
+  tab = open_twenty_pairs()
+  tab.resize(1366, 680)
+  tab.focus("Red 1")
+  for key in ["tab", "shift+tab"] {
+    for _ in 0..39 {
+      tab.press(key)
+      name = tab.bounding_box(css(".name:focus"))
+      (headings, frame) = (tab.bounding_box(css(".corner")), tab.bounding_box(css(".board")))
+      expect name.y >= headings.y + headings.height
+      expect name.y + name.height <= frame.y + frame.height
+    }
+
+    expect tab.is_focused(if key == "tab" { "Blue 20" } else { "Red 1" })
+  }
 }
