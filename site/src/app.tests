@@ -1,6 +1,6 @@
 import json
-import test_tabs { css, open_tab }
-import ./helpers { results }
+import test_tabs { BoundingBox, BrowserTab, css, open_tab }
+import ./helpers { bar_vote, open_twenty_pairs, results }
 import ./rules/book { Book }
 import ./rules/clock { Span }
 import ./rules/house { Request, RequestId, Side, Vote, VoteId }
@@ -37,6 +37,70 @@ test "every screen fits a phone" {
     tab.click(screen)
     expect not tab.overflows_horizontally(css("html"))
   }
+}
+
+// The browser scrolls by whole pixels, so a fraction of one doesn't count.
+fn without_rim(box: BoundingBox) -> BoundingBox {
+  BoundingBox { x: box.x + 1.0, y: box.y + 1.0, width: box.width - 2.0, height: box.height - 2.0 }
+}
+
+fn holds(outer: BoundingBox, inner: BoundingBox) -> Bool {
+  outer.x <= inner.x
+    and outer.y <= inner.y
+    and inner.x + inner.width <= outer.x + outer.width
+    and inner.y + inner.height <= outer.y + outer.height
+}
+
+// All of the focused control shows. It's inside whatever scrolls, and clear of whatever stays put.
+fn expect_focus_in_view(tab: BrowserTab, width: Int, height: Int) {
+  focus = without_rim(tab.bounding_box(css(":focus")))
+  expect holds(BoundingBox { x: 0.0, y: 0.0, width: F64(width), height: F64(height) }, focus)
+  frames = tab.bounding_boxes(css(":is(main, .board, .pairs, .sheet):focus-within"))
+  expect frames.all(frame => holds(frame, focus))
+  covers = tab.bounding_boxes(
+    css(":is(.bar, .notices, .board thead tr > *, .positions tr > :first-child):not(:focus-within)")
+  )
+  expect not covers.any(cover => cover.overlaps(focus))
+}
+
+test "the focus is in view at every step, on any size of window and under a notice" {
+  set_time_limit(120s)
+  (width, height) = each((1366, 680), (1000, 800), (1000, 480), (390, 500))
+  (screen, first) =
+    each(("Pairing", "Ferry Subsidies Bill"), ("Positions", "Gideon Pike on Ferry Subsidies Bill"))
+  tab = open_tab("/")
+  tab.resize(width, height)
+  for title in ["Ferry Subsidies Bill", "Night Trains Bill", "Bell-Ringing Hours Order"] {
+    bar_vote(tab, title)
+  }
+
+  tab.click(screen)
+  tab.focus(first)
+  for key in ["tab", "shift+tab"] {
+    for _ in 0..16 {
+      tab.press(key)
+      expect_focus_in_view(tab, width, height)
+    }
+  }
+}
+
+test "the focus stays in view when its edit's notice takes some of the window" {
+  set_time_limit(120s)
+  tab = open_twenty_pairs()
+  tab.resize(1366, 680)
+  if each(true, false) {
+    tab.press_in("Blue 20", "enter")
+    tab.press_in("Edit all day", "enter")
+    tab.type("Back at", "16:00")
+    tab.press_in("Save", "enter")
+  } else {
+    tab.click("Positions")
+    tab.press_in("Red 20 on Amendment 4", "tab")
+    tab.press("down")
+  }
+
+  expect tab.is_visible("1 pair ended")
+  expect_focus_in_view(tab, 1366, 680)
 }
 
 test "random clicking and typing breaks nothing" {
