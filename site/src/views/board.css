@@ -32,6 +32,13 @@ thead tr > * {
 tbody th { position: sticky; left: 0; z-index: 2; background: var(--card); text-align: start; }
 thead .corner { left: 0; z-index: 4; width: var(--names); vertical-align: bottom; }
 
+/* So the focus has to stop short of them. The headings are at most 13.1rem high. */
+thead :global(button) { scroll-margin-left: var(--names); }
+
+@media screen and (min-width: 60rem) {
+  .name { scroll-margin-block: 13.5rem 1.25rem; }
+}
+
 /* Every row is exactly this high, since the threads are drawn to match. */
 .line { position: relative; display: flex; align-items: center; height: 2.5rem; }
 th .line { justify-content: space-between; gap: 0.5rem; padding: 0 0.75rem; }

@@ -9,6 +9,7 @@
 @media screen and (min-width: 60rem) {
   .pairing {
     height: 100%;
+    min-height: 22rem; /* A shorter board would be all headings. */
     grid-template: auto minmax(0, 1fr) / minmax(0, 1fr) clamp(17rem, 21vw, 22rem);
     align-items: start;
   }

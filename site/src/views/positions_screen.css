@@ -20,6 +20,7 @@
   border-color: transparent;
   background-color: transparent;
   box-shadow: none;
+  scroll-margin-left: 9.5rem; /* The names stay in place, and would cover it. */
 }
 
 .position:hover { border-color: var(--input); }
