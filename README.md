@@ -69,7 +69,8 @@ The owner has decided all of these.
 
 ## What's proved
 
-These hold for every day that can be entered or read. The claims are in site/src/rules.
+These hold for every day that can be entered or read. The claims are in site/src/rules, but for the
+last.
 
 - **A pair only counts for a vote on which its members would take opposite sides,** which both have
   asked to miss, and on which pairing isn't barred. No edit leaves any other pair in the book, and an
@@ -86,6 +87,8 @@ These hold for every day that can be entered or read. The claims are in site/src
 - **Breaking a pair shows every vote that it affects.** The votes that are listed are just those that
   the pair counts for, with their counts before and after. On any other vote, neither the count nor
   anyone's attendance changes. (effects.stet)
+- **The pairs that an edit ends are each listed once, with just the votes that they lost.** Turning
+  that list into a notice, and how long the notice stays, are only tested. (effects.stet)
 - **Confirming a pair changes no result unannounced.** Its preview marks a vote as restored or upset
   just when confirming would give it a new result that is, or isn't, the expected one. (effects.stet)
 - **The proposals can all be confirmed together, and doing so upsets no result.** A vote that has its
@@ -105,10 +108,13 @@ These hold for every day that can be entered or read. The claims are in site/src
   has more named members than seats. A member's requests don't overlap or share an id, and nobody is
   a rebel on a vote that's just been added. Any day that's saved reads back the same. (sitting.stet,
   book.stet)
+- **Discarding a day that couldn't be read always follows a yes to a question.** This rests on Stet's
+  experimental model of a page. That nothing else loses the day is only tested. (site/src/app.stet)
 
 ### Where the proofs stop
 
-- They're about the rules' functions, and not about what the page passes to them or draws from them.
+- All but the last are about the rules' functions, and not about what the page passes to them or
+  draws from them.
 - They cover the calls that return. It isn't proved that none panics, or runs out of memory.
 - They compare names by Stet's unicode library, which ignores capitals and the space at either end.
   That a name is refused if it only looks like another, or looks blank, is only tested. A saved day
@@ -135,6 +141,10 @@ These hold for every day that can be entered or read. The claims are in site/src
   Otherwise that's a rule of thumb.
 - The order of the board's rows and of the pairs, the threads between partners, and where each dot
   sits in a vote's picture.
+- The notices, on generated runs of edits, Undo, Redo, dismissing and replacing the day. The offer of
+  an unreadable day, on generated runs of damage, changes, reloads and discards in two tabs, and with
+  storage full.
+- That the keyboard's focus is in view on the board and among the positions, in four sizes of window.
 - All that the page draws and does: the board, the forms, the slips, the recall list, saving, Undo and
   two tabs at once. On generated days, the counts, verdicts, warnings, slips, recall list and break
   dialog are read back and compared with the rules. The largest day that's tested has 650 seats, 12

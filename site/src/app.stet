@@ -15,6 +15,9 @@ import ./views/recall_screen { RecallScreen }
 import ./views/slips_screen { SlipsScreen }
 import ./views/unread_day { UnreadDay }
 
+// Nothing brings back a day that couldn't be read, so it's discarded only on the whip's word.
+claim before desk.discard_unread(_) { dialog.confirm returned true }
+
 type Command = undo | redo
 
 const commands: List<shortcuts.Command<Command>> = [

@@ -1,7 +1,8 @@
 // What confirming or breaking a pair would do to each vote, before it's done.
-import ./book { Agreement, Book, Pair, Pairing }
+import ./book { Agreement, Book, Pair, Pairing, gather }
 import ./count { Tally, attendance, full_house, tally }
 import ./house { Vote }
+import ./sitting { Sitting }
 
 // One vote's count before and after a change, and what's expected of it in a full House.
 pub data Effect { vote: Vote, before: Tally, after: Tally, expected: Tally }
@@ -121,5 +122,23 @@ pub proof fn confirming_hides_nothing(book: Book, agreement: Agreement, after: B
     prove shown.any(it => it.vote == vote)
   } else {
     count.same_pairs_same_tally(book, after, vote)
+  }
+}
+
+// The book after an edit, and the pairings that the edit ended.
+spec fn revised(book: Book, edited: Sitting) -> (Book, List<Pairing>) {
+  var after = copy book
+  lapsed = after.revise(edited)
+  (after, lapsed)
+}
+
+// An edit's notice has a line for each pair in `ended`, with that pair's votes.
+pub proof fn an_edit_hides_no_ended_pair(book: Book, edited: Sitting) {
+  spec after = revised(book, edited).0
+  spec ended = gather(book.sitting, revised(book, edited).1)
+  claim ended.all_distinct(it => it.pair) and ended.all(it => not it.votes.is_empty())
+  claim every pairing: Pairing {
+    ended.any(it => it.has(pairing))
+      == (book.pairings.has(pairing) and not after.pairings.has(pairing))
   }
 }
