@@ -33,7 +33,7 @@ main { padding: 0.75rem var(--gutter) 1rem; }
 }
 
 /* The notices stay at the top of a page that scrolls, so the focus has to stop short of them. */
-:root:has(.app > .notices) { scroll-padding-top: var(--notices-height); }
+html { scroll-padding-top: var(--notices-height); }
 
 /* Each screen begins with a heading and a line under it, and then its buttons. */
 .screen-head {
