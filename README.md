@@ -21,6 +21,10 @@ It opens on an example day. The menu under the day's title starts a new one.
 - **Positions** is where you mark who will rebel or abstain.
 - **Slips** and **Recall list** are for printing.
 
+Where a vote is named by its time, its title is added if another vote has that time. Where a screen
+reader is given only its title, its time is added if another vote has that title. Titles that differ
+only in spacing or invisible characters read the same.
+
 An edit that ends pairs leaves a notice above every screen, with a line for each pair and the votes
 that it lost. The newest comes first, and a member's sheet repeats those of the edits made in it. A
 notice stays until it's dismissed, its edit is undone, the day is replaced or the page is reloaded.
@@ -54,9 +58,6 @@ The owner has decided all of these.
 - The expected result is that of a full House. A tie is a result of its own, with no casting vote.
 - A party has 1 to 999 seats. Members who aren't named attend every vote, and follow the line.
 - Two names are one member's if they differ only in capitals, spacing or invisible characters.
-- Where a vote is named by its time, its title is added if another vote has that time. Where a screen
-  reader is given only its title, its time is added if another vote has that title. Titles that
-  differ only in spacing or invisible characters read the same.
 - If an edit stops a pair from counting for a vote, the pair ends for that vote and the whip is told.
   Undo brings it back. Reversing the edit by hand doesn't, so it has to be confirmed again.
 - A pair that was broken or declined isn't proposed again until it's allowed.
