@@ -39,6 +39,30 @@ If the saved day can't be read, the page warns, and offers its text to download,
 repaired and opened. The offer stays in every tab until it's discarded, which the page asks about
 first. If another day becomes unreadable, it takes the earlier one's place.
 
+## Leave without a pair
+
+- **The safety margin** is a whole number from 1 to 999. The day can have one, and any vote its own
+  instead. A vote with neither allows no leave. The example, new days and older saved days have none.
+- **A vote's spare** is its full-House margin, less its safety margin, less everyone in the full
+  House's winning lobby who is on leave, or goes regardless with no pair. Absences from the losing
+  lobby add nothing. Each unbarred vote with a safety margin shows its spare, or how far short it is.
+- **Leave** is for one member, of either lobby, and one vote. It's allowed just when they'd otherwise
+  be recalled, the vote isn't barred, and its spare afterwards is 0 or more. They're then away in the
+  count and off the recall list. For verdicts and slips, it's as good as a pair.
+- **Pairs come first,** and are proposed as if nobody had leave. Confirming one replaces its members'
+  leave for its votes, with no notice. Breaking it doesn't bring that back.
+- **Leave is proposed** only for members with no proposed pair. They're taken with the fewest recalls
+  first, and then in the board's order. First comes each whose recalls can all be lifted, alongside
+  those before, and then the rest, for whichever votes still fit. Once someone's leave is declined or
+  withdrawn, none is proposed for them until it's allowed.
+- **Leave ends** if its vote is barred, removed or left with no safety margin, or if its member
+  wouldn't otherwise be recalled. Then, while a vote's spare is below 0, the winning lobby's leave
+  ends, latest granted first. If that isn't enough, all leave for the vote ends. The notice has a line
+  for each member, and the question before a break says whose leave would end. Undo brings it back,
+  but reversing the change by hand doesn't.
+- Leave, its order and the safety margins are saved, downloaded and undone with the day. A file with
+  leave that these rules don't allow is refused.
+
 ## What was decided where the brief is silent
 
 The owner has decided all of these.
@@ -46,13 +70,13 @@ The owner has decided all of these.
 - A pair needs one member from each party. So a rebel can pair with a rebel across the floor, but not
   with a loyal colleague.
 - A pair that only brings a lost vote up to a tie is wanted. It's proposed, with a warning beside it.
-- A member with no pair for a vote is recalled, however large the margin, and the count assumes that
-  they come. There are two exceptions. Someone who would abstain needs no pair, even on a barred
-  vote. And a request can say that its member goes even without a pair, as to hospital. The whip
-  can't grant any other leave without a pair, and that stays as it is for now.
-- Those last absences are the only ones that move a margin. Two of them can cancel by luck, and then
-  pairing just one can change a result. The page warns of that beside the pair, and lets the whip
-  decide.
+- A member with no pair for a vote is recalled, and the count assumes that they come. There are three
+  exceptions. Someone who would abstain needs no pair, even on a barred vote. The whip can grant
+  leave, within a safety margin. And a request can say that its member goes even without a pair, as
+  to hospital.
+- The last two are the only absences that move a margin, and only going regardless can change a
+  result. Two who go regardless can cancel by luck, and then pairing just one can change it. The page
+  warns of that beside the pair, and lets the whip decide.
 - A member misses a vote at the minute that they leave, but not at the minute that they're back. A
   day runs from 00:00 to 23:59.
 - The expected result is that of a full House. A tie is a result of its own, with no casting vote.
