@@ -18,7 +18,8 @@ test "each vote shows its head count and its result" {
   ]
   expect tab.texts(css(".vote-card .result"))
     == ["Carried by 2", "Defeated by 2", "Tied", "Carried by 2", "Carried by 1", "Carried by 2"]
-  expect tab.texts(css(".upset .expected")) == ["Expected 31–30"]
+  expect tab.texts(css(".upset .expected")) == ["Full House 31–30"]
+  expect tab.texts(css(".vote-card .expected"))[0] == "Full House 32–29"
 }
 
 test "the picture of a vote has a dot for each head" {

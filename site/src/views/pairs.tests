@@ -32,7 +32,7 @@ test "with everything confirmed, only the barred vote's margin is short" {
     "Aye 30 27 No", "Aye 26 29 No", "Aye 29 28 No", "Aye 31 29 No", "Aye 29 27 No", "Aye 30 27 No",
   ]
   expect tab.texts(css(".vote-card .expected")).filter(it => it != "Margin holds")
-    == ["Expected 32–29"]
+    == ["Full House 32–29"]
   expect with_verdict(tab, "in_part") == ["Cecily Vane", "Ivo Castell"]
   expect with_verdict(tab, "must_stay") == ["Felix Marsh"]
   expect tab.is_visible("There's no pair to propose.")

@@ -11,7 +11,7 @@ test "a rebel moves the margin by two, and loses their pair for that vote" {
   expect tab.is_visible("Bram Okafor and Hana Ruiz are no longer paired at 10:30.")
   tab.click("Pairing")
   expect tab.texts(css(".vote-card .tally"))[0] == "Aye 30 30 No"
-  expect tab.texts(css(".vote-card .expected"))[0] == "Expected 31–30"
+  expect tab.texts(css(".vote-card .expected"))[0] == "Full House 31–30"
   expect cells(tab, "Bram Okafor") == ["Recalled Rebel No", "with Ruiz No"]
   expect tab.is_visible("Unpaired absences change 2 results, at 10:30, 14:30.")
 }

@@ -39,7 +39,7 @@ pub view VoteCard(vote: Vote) {
       if @tally.margin() == @expected.margin() {
         "Margin holds"
       } else {
-        "Expected {@expected.ayes}–{@expected.noes}"
+        "Full House {@expected.ayes}–{@expected.noes}"
       }
     </div>
   </div>
