@@ -31,3 +31,10 @@ ul { margin: 0; padding: 0; list-style: none; }
     border: 1px solid;
   }
 }
+
+/* On screen, the warning is in the heading above the sheet, which isn't printed. */
+.printed-warning { margin-bottom: 0.5rem; font-weight: 700; }
+
+@media screen {
+  .printed-warning { display: none; }
+}

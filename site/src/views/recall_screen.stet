@@ -6,6 +6,7 @@ import ../rules/clock
 import ../rules/count
 import ../rules/house { Member, Vote }
 import ../rules/papers
+import ./outlook { Outlook }
 import ./printing { PrintHead }
 
 data Line {
@@ -40,6 +41,9 @@ pub view RecallScreen() {
   />
   <article class="recall sheet">
     <hgroup><h3>"Recall list"</h3><p>{desk.book.sitting.title}</p></hgroup>
+    if desk.timetable.any(vote => count.is_upset(desk.book, vote)) {
+      <div class="printed-warning"><Outlook/></div>
+    }
     <data_table.Table table={@table} label="Recalls" empty="Nobody needs to be recalled.">
       view cell(line, field) {
         if field == "member" { <span class="tick-box"></span> }

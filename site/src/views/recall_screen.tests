@@ -56,3 +56,18 @@ test "a recalled rebel is listed with their own position" {
   expect lines(tab)
     .has("18:30 Night Trains Bill | Tobias Wren | Lantern Party | No | No pair | Carried by 1")
 }
+
+test "the printed list warns of an upset result, for as long as there is one" {
+  warning = "The 14:30 vote would be tied, not carried. Away unpaired: Ada Thorne."
+  tab = open_tab("/")
+  tab.click("Recall list")
+  expect tab.texts(css(".outlook")) == [warning]
+  tab.set_printing(true)
+  expect tab.texts(css(".outlook")) == [warning]
+  tab.set_printing(false)
+  tab.click("Pairing")
+  tab.click("Confirm all 4")
+  tab.click("Recall list")
+  tab.set_printing(true)
+  expect tab.texts(css(".outlook")).is_empty()
+}
