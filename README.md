@@ -21,6 +21,9 @@ It opens on an example day. The menu under the day's title starts a new one.
 - **Positions** is where you mark who will rebel or abstain.
 - **Slips** and **Recall list** are for printing.
 
+A thread joins the two members of each pair. A vote with more than five pairs gives both members the
+pair's number instead. Point at a pair, on the board or in the list, to pick out its thread.
+
 Where a vote is named by its time, its title is added if another vote has that time. Where a screen
 reader is given only its title, its time is added if another vote has that title. Titles that differ
 only in spacing or invisible characters read the same.

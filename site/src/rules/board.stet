@@ -31,10 +31,30 @@ pub fn rows(book: Book) -> List<Row> {
 }
 
 // `from` and `to` are rows. Each thread of a column has its own `lane`, counting out from the dots.
-pub data Thread { key pair: Pair, from: Size, to: Size, lane: Size = 0, is_confirmed: Bool }
+// A pair has the same `number` in every column.
+pub data Thread {
+  key pair: Pair,
+  number: Int,
+  from: Size,
+  to: Size,
+  lane: Size = 0,
+  is_confirmed: Bool,
+}
+
+// Numbers the pairs down the board, so that confirming one leaves every number as it was.
+pub fn numbers(rows: [Row], agreements: [Agreement]) -> Map<Pair, Int> {
+  places = Map.of(
+    agreements,
+    it => (it.pair, Side.all.map(side => row_of(rows, it.pair.on(side)) else rows.size)),
+  )
+  var numbered = Map<Pair, Int>()
+  for i, pair in places.keys().sorted_by(pair => places[pair]) { numbered[pair] = i + 1 }
+  numbered
+}
 
 pub fn threads(
   rows: [Row],
+  numbered: Map<Pair, Int>,
   vote: VoteId,
   confirmed: [Agreement],
   proposed: [Agreement],
@@ -44,6 +64,7 @@ pub fn threads(
     if not agreement.votes.has(vote) { continue }
     found.push(Thread {
       pair: agreement.pair,
+      number: numbered.get(agreement.pair) else continue,
       from: row_of(rows, agreement.pair.government) else continue,
       to: row_of(rows, agreement.pair.opposition) else continue,
       is_confirmed: i < confirmed.size,

@@ -80,16 +80,26 @@ small { font-size: 0.75rem; font-weight: 400; color: var(--muted-foreground); }
   pointer-events: none;
 }
 
-path { fill: none; stroke: var(--good); stroke-width: 2; transition: opacity 0.15s; }
-path.proposed { stroke: var(--muted-foreground); stroke-width: 1.5; stroke-dasharray: 3 3; }
-path.lit { stroke: var(--foreground); stroke-width: 2.5; }
-path.dim { opacity: 0.25; }
+g { color: var(--good); stroke-width: 2; transition: opacity 0.15s; }
+g.proposed { color: var(--muted-foreground); stroke-width: 1.5; stroke-dasharray: 3 3; }
+g.lit { color: var(--foreground); stroke-width: 2.5; }
+g.dim { opacity: 0.25; }
+
+path { fill: none; stroke: currentColor; }
+rect { fill: var(--card); stroke: currentColor; stroke-width: 1.25; }
+
+text {
+  fill: currentColor;
+  font-size: 10.5px;
+  font-weight: 700;
+  text-anchor: middle;
+  dominant-baseline: central;
+}
 
 .hint { margin: 0; padding: 0.75rem 0.75rem 0; font: italic 0.9375rem/1.25 var(--font-heading); }
 
 .legend {
   display: grid;
-  gap: 0.25rem;
   margin: 0;
   padding: 0.75rem;
   list-style: none;
@@ -100,6 +110,16 @@ path.dim { opacity: 0.25; }
 .legend li { display: flex; align-items: center; gap: 0.5rem; margin: 0; }
 .solid { width: 1.25rem; border-top: 2px solid var(--good); }
 .dashed { width: 1.25rem; border-top: 2px dashed var(--muted-foreground); }
+
+.tag {
+  flex: none;
+  width: 1.25rem;
+  border: 1px solid;
+  border-radius: 1rem;
+  font: 700 0.625rem/1.25 var(--font-sans);
+  text-align: center;
+  color: var(--good);
+}
 
 .seat {
   width: 0.75rem;

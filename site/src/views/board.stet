@@ -1,6 +1,7 @@
 // The board has the votes across the top, and the members who want to be away down the side.
 import ../desk
 import ../rules/board { Row, Thread }
+import ../rules/book { Pair }
 import ../rules/house { Side, Vote }
 import ../rules/papers { Leave }
 import ./cell { Cell }
@@ -39,6 +40,7 @@ pub view Board() {
 // The threads all hang from the first row, and reach down over the others.
 view PartyRow(side: Side, rows: [Row]) {
   live party = desk.book.sitting.party(side)
+  live numbers = board.numbers(rows, desk.confirmed + desk.proposed)
 
   <tr class="party {side.name}">
     <th scope="row">
@@ -53,7 +55,7 @@ view PartyRow(side: Side, rows: [Row]) {
       <td class.barred={vote.is_barred}>
         <div class="line party-line">
           "Line: {vote.line(side).label}"
-          if side == :government { <Threads vote={vote} rows={rows}/> }
+          if side == :government { <Threads vote={vote} rows={rows} numbers={@numbers}/> }
         </div>
       </td>
     }
@@ -88,26 +90,47 @@ view MemberRow(leave: Leave) {
 const row_height = 40
 const dot_x = 36
 
-view Threads(vote: Vote, rows: [Row]) {
-  live threads = board.threads(rows, vote.id, desk.confirmed, desk.proposed)
+// Any more threads than this would run together. So a busier column gives both members of each pair
+// its number instead, and draws only the thread of the pair that's picked out.
+const max_lanes = 5
+
+view Threads(vote: Vote, rows: [Row], numbers: Map<Pair, Int>) {
+  live threads = board.threads(rows, numbers, vote.id, desk.confirmed, desk.proposed)
+  live is_busy = @threads.size > max_lanes
 
   <svg class="threads" viewBox="0 0 {dot_x} {row_height}" aria-hidden="true">
     for thread in @threads {
-      <path
+      <g
         class.proposed={not thread.is_confirmed}
         class.lit={desk.spotlight == thread.pair}
         class.dim={desk.spotlight is some(pair) and pair != thread.pair}
-        d={outline(thread, @threads.size)}
-      />
+      >
+        if not @is_busy or desk.spotlight == thread.pair {
+          <path class.proposed={not thread.is_confirmed} d={outline(thread, @threads.size)}/>
+        }
+        if @is_busy {
+          <Tag number={thread.number} row={thread.from}/>
+          <Tag number={thread.number} row={thread.to}/>
+        }
+      </g>
     }
   </svg>
+}
+
+// A pair's number, beside a member's dot.
+view Tag(number: Int, row: Size) {
+  middle = row * row_height + row_height / 2
+
+  <rect x="4" y={middle - 8} width="23" height="16" rx="8"/>
+  <text x="15.5" y={middle}>"{number}"</text>
 }
 
 // A bracket with round corners, from one member's dot to the other's.
 fn outline(thread: Thread, lanes: Size) -> Text {
   top = thread.from * row_height + row_height / 2
   bottom = thread.to * row_height + row_height / 2
-  x = dot_x - 14 - min(thread.lane * 7, thread.lane * 20 / max(1, lanes - 1))
+  lane = if lanes > max_lanes { 0 } else { thread.lane }
+  x = dot_x - 14 - min(lane * 7, lane * 20 / max(1, lanes - 1))
   "M{dot_x} {top} H{x + 8} Q{x} {top} {x} {top + 8} V{bottom - 8} Q{x} {bottom} {x + 8} {bottom} H{dot_x}"
 }
 
@@ -118,6 +141,7 @@ view Legend() {
   <ul class="legend">
     <li><i class="solid"></i>"Confirmed pair"</li>
     <li><i class="dashed"></i>"Proposed pair"</li>
+    <li><i class="tag">"7"</i>"Pair number"</li>
     <li><i class="seat"></i>"In the House"</li>
     <li><i class="seat hollow"></i>"Away"</li>
   </ul>

@@ -1,4 +1,4 @@
-import test_tabs { css, open_tab }
+import test_tabs { BrowserTab, css, open_tab }
 import ../helpers { cells, open_twenty_pairs, with_verdict }
 
 with test_tabs
@@ -75,4 +75,36 @@ test "a name that's reached by Shift+Tab is in view, clear of the votes' heading
 
     expect tab.is_focused(if key == "tab" { "Blue 20" } else { "Red 1" })
   }
+}
+
+// The numbers beside the dots in one vote's column, from the top of the board to the bottom.
+fn numbers_down(tab: BrowserTab, column: Int) -> List<Text> {
+  tags = css("td:nth-child({column}) .threads text")
+  (texts, boxes) = (tab.texts(tags), tab.bounding_boxes(tags))
+  var places = List.filled_by(texts.size, i => i)
+  places.sort_with((a, b) => boxes[a].y < boxes[b].y)
+  places.map(i => texts[i])
+}
+
+test "twenty pairs are numbered instead of threaded, and any one can be picked out" {
+  set_time_limit(120s)
+  tab = open_twenty_pairs()
+  tab.resize(1366, 680)
+  expect tab.count(css(".threads path")) == 0
+  twenty = List.filled_by(20, i => "{i + 1}")
+  for column in 2..=4 { expect numbers_down(tab, column) == twenty + twenty }
+
+  for i in [1, 13, 20] {
+    tab.hover(css("tr[data-member='Blue {i}'] td:nth-child(2) .cell"))
+    expect tab.count(css(".threads path")) == 3
+    expect tab.texts(css(".threads .lit text")) == List.filled(6, "{i}")
+    thread = tab.bounding_box(css("td:nth-child(2) path"))
+    red = tab.bounding_box(css("tr[data-member='Red {i}'] td:nth-child(2) .cell"))
+    blue = tab.bounding_box(css("tr[data-member='Blue {i}'] td:nth-child(2) .cell"))
+    expect (thread.y - (red.y + red.height / 2.0)).abs() < 2.0
+    expect (thread.y + thread.height - (blue.y + blue.height / 2.0)).abs() < 2.0
+  }
+
+  tab.focus("Break Red 7 and Blue 7")
+  expect tab.texts(css(".threads .lit text")) == List.filled(6, "7")
 }
