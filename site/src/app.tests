@@ -1,6 +1,6 @@
 import json
 import test_tabs { BoundingBox, BrowserTab, css, open_tab }
-import ./helpers { bar_vote, open_twenty_pairs, results }
+import ./helpers { bar_vote, open_twenty_pairs, results, set_safety_margin }
 import ./rules/book { Book }
 import ./rules/clock { Span }
 import ./rules/house { Request, RequestId, Side, Vote, VoteId }
@@ -71,6 +71,9 @@ test "the focus is in view at every step, on any size of window and under a noti
     each(("Pairing", "Ferry Subsidies Bill"), ("Positions", "Gideon Pike on Ferry Subsidies Bill"))
   tab = open_tab("/")
   tab.resize(width, height)
+
+  // A spare makes the votes' headings as high as they can be.
+  set_safety_margin(tab, "2")
   for title in ["Ferry Subsidies Bill", "Night Trains Bill", "Bell-Ringing Hours Order"] {
     bar_vote(tab, title)
   }

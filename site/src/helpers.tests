@@ -52,6 +52,26 @@ pub fn bar_vote(tab: BrowserTab, title: Str) {
   tab.click("Save")
 }
 
+pub fn set_safety_margin(tab: BrowserTab, text: Str) {
+  tab.click("Day")
+  tab.click("Safety margin…")
+  tab.type("Safety margin", text)
+  tab.click("Save")
+}
+
+pub fn set_own_margin(tab: BrowserTab, title: Str, text: Str) {
+  tab.click(title)
+  tab.type("Own safety margin", text)
+  tab.click("Save")
+}
+
+// The time and the spare of each vote that shows one.
+pub fn spares(tab: BrowserTab) -> List<Text> {
+  times = tab.texts(css(".vote-card:has(.spare) time"))
+  shown = tab.texts(css(".vote-card .spare"))
+  List.filled_by(shown.size, i => "{times[i]} {shown[i]}")
+}
+
 // What the page should call these votes, in order of time.
 pub fn names_owed(book: Book, votes: [VoteId]) -> Text {
   var names = List<Text>()

@@ -1,6 +1,7 @@
 // The pairing book: a sitting, and the pairs that the whip has confirmed for it.
 import json { Json }
-import ./house { Member, MemberId, Side, VoteId }
+import ./house { Member, MemberId, Side, Vote, VoteId }
+import ./safety
 import ./sitting { Sitting }
 
 pub data Pair { government: MemberId, opposition: MemberId }
@@ -90,6 +91,8 @@ pub fn Book.partner(self, id: MemberId, vote: VoteId) -> MemberId? {
   found = try @pairings.first_where(pairing => pairing.vote == vote and pairing.pair.has(id))
   found.pair.other_than(id)
 }
+
+pub fn Book.spare(self, vote: Vote) -> Int? { safety.spare(@sitting, @pairings, vote) }
 
 pub fn Book.can_add(self, pairing: Pairing) -> Bool {
   // Nothing but the book's two rules stands in a pairing's way.

@@ -18,7 +18,13 @@ pub table Position | label: Str | swing: Int {
   abstain          | "Abstain"  | 0
 }
 
-// Each party has a line, which its members follow unless they're expected to do otherwise.
+pub const max_safety_margin = 999
+
+// The least that a vote has to be won by, if anyone is to have leave for it.
+pub type SafetyMargin = Int where 1 <= it <= max_safety_margin
+
+// Each party has a line, which its members follow unless they're expected to do otherwise. A vote's
+// own `safety_margin` takes the place of the day's.
 pub data Vote {
   key id: VoteId,
   title: Text,
@@ -26,6 +32,7 @@ pub data Vote {
   government_line: Position,
   opposition_line: Position,
   is_barred: Bool = false,
+  safety_margin: SafetyMargin? = none,
 }
 
 pub fn Vote.line(self, side: Side) -> Position {

@@ -1,7 +1,7 @@
 // All that the whip enters about a day: the parties, their members, the votes and the requests.
 import json { Json }
 import unicode
-import ./house { Member, MemberId, Position, Request, RequestId, Side, Vote, VoteId }
+import ./house { Member, MemberId, Position, Request, RequestId, SafetyMargin, Side, Vote, VoteId }
 
 // Every seat is drawn, so there has to be a limit. This one is above any real party's size.
 pub const max_seats = 999
@@ -24,6 +24,7 @@ pub type Sitting {
   pub readonly opposition: Party,
   pub readonly members: List<Member> = [],
   pub readonly votes: List<Vote> = [],
+  pub readonly safety_margin: SafetyMargin? = none,
   last_id: Int = 0,
 }
   // allow(slow-guard): the members are limited by the seats.
@@ -140,6 +141,12 @@ pub fn Sitting.set_title(edit self, title: Str) {
   require is_filled(title)
 
   @title = title
+}
+
+pub fn Sitting.set_safety_margin(edit self, margin: SafetyMargin?) { @safety_margin = margin }
+
+pub fn Sitting.safety_margin_of(self, vote: Vote) -> SafetyMargin? {
+  if vote.safety_margin is some(own) { own } else { @safety_margin }
 }
 
 pub fn Sitting.set_party(edit self, side: Side, take party: Party) {

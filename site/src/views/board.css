@@ -32,11 +32,11 @@ thead tr > * {
 tbody th { position: sticky; left: 0; z-index: 2; background: var(--card); text-align: start; }
 thead .corner { left: 0; z-index: 4; width: var(--names); vertical-align: bottom; }
 
-/* So the focus has to stop short of them. The headings are at most 13.1rem high. */
+/* So the focus has to stop short of them. The headings are at most 14.4rem high. */
 thead :global(button) { scroll-margin-left: var(--names); }
 
 @media screen and (min-width: 60rem) {
-  .name { scroll-margin-block: 13.5rem 1.25rem; }
+  .name { scroll-margin-block: 14.75rem 1.25rem; }
 }
 
 /* Every row is exactly this high, since the threads are drawn to match. */

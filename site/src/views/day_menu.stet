@@ -17,6 +17,7 @@ pub view DayMenu() {
       <span>{desk.book.sitting.title}</span><Icon name={icons.chevron_down}/>
     }
     <menus.MenuItem on.click={dialogs.open(:day)}>"Title and parties…"</menus.MenuItem>
+    <menus.MenuItem on.click={dialogs.open(:safety_margin)}>"Safety margin…"</menus.MenuItem>
     <menus.MenuItem on.click={dialogs.open(:new_day)}>"Start a new day…"</menus.MenuItem>
     <menus.MenuItem on.click={offer(example.day())}>"Load the example…"</menus.MenuItem>
   </menus.Menu>

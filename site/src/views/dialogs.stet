@@ -5,12 +5,14 @@ import ./break_dialog { BreakDialog }
 import ./day_dialog { DayDialog }
 import ./member_sheet { MemberSheet }
 import ./request_dialog { RequestDialog }
+import ./safety_dialog { SafetyDialog }
 import ./vote_dialog { VoteDialog }
 
 // A form that's given none adds something new.
 pub type Subject =
   | day
   | new_day
+  | safety_margin
   | breaking(Pair)
   | member(MemberId)
   | vote(Vote?)
@@ -27,6 +29,7 @@ pub view Dialogs() {
 
   match shown {
     :day | :new_day => <DayDialog key={shown == :new_day} is_new={shown == :new_day}/>
+    :safety_margin => <SafetyDialog/>
     :breaking(pair) => <BreakDialog pair={pair}/>
     :member(id) => <MemberSheet id={id}/>
     :vote(vote) => <VoteDialog key={vote?.id} existing={vote}/>

@@ -1,6 +1,7 @@
 // Why a form can't be saved, in the whip's words.
 import unicode
 import ../desk
+import ../rules/house { SafetyMargin, max_safety_margin }
 import ../rules/sitting { Refusal, as_shown, is_filled }
 
 // Something that's wrong with what was typed, before the rules see it.
@@ -11,6 +12,14 @@ pub fn required(typed: Str, message: Str) -> Text {
   text = unicode.trim(typed)
   if not is_filled(as_shown(text)) { fail Problem { message } }
   text
+}
+
+// A field that's left blank gives none.
+pub fn read_safety_margin(typed: Str) -> SafetyMargin? {
+  text = unicode.trim(typed)
+  if text.is_empty() { return none }
+  if text.to_int() is some(number) and SafetyMargin.of(number) is some(margin) { return margin }
+  fail Problem { message: "A safety margin is a whole number from 1 to {max_safety_margin}." }
 }
 
 // A form holds a copy of what it edits. Another tab may have changed that since, or opened a day in

@@ -61,6 +61,19 @@ circle.away { fill: transparent; }
 .result { font-size: 0.8125rem; font-weight: 700; color: var(--foreground); }
 .expected { font-size: 0.6875rem; color: var(--muted-foreground); }
 
+.spare {
+  justify-self: center;
+  padding: 0 0.5rem;
+  border-radius: 1rem;
+  background: color-mix(in srgb, var(--good) 14%, var(--card));
+  font-size: 0.75rem;
+  font-weight: 600;
+  line-height: 1.125rem;
+  color: var(--good);
+}
+
+.spare.short { background: color-mix(in srgb, var(--alarm) 14%, var(--card)); color: var(--alarm); }
+
 .upset { background: var(--alarm-tint); box-shadow: inset 0 3px var(--alarm); }
 .upset .result, .upset .expected { color: var(--alarm); }
 

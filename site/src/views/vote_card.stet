@@ -11,6 +11,7 @@ import ./dialogs
 pub view VoteCard(vote: Vote) {
   live tally = count.tally(desk.book, vote)
   live expected = count.full_house(desk.book.sitting, vote)
+  live spare = desk.book.spare(vote)
   live name = naming.by_title(desk.book.sitting, vote)
 
   <div class="vote-card" class.upset={count.is_upset(desk.book, vote)}>
@@ -42,6 +43,11 @@ pub view VoteCard(vote: Vote) {
         "Full House {@expected.ayes}–{@expected.noes}"
       }
     </div>
+    if @spare is some(spare) {
+      <div class="spare" class.short={spare < 0}>
+        if spare < 0 { "{-spare} short" } else { "Spare {spare}" }
+      </div>
+    }
   </div>
 }
 

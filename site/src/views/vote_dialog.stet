@@ -4,7 +4,7 @@ import ../desk
 import ../rules/clock
 import ../rules/house { Position, Side, Vote, VoteId }
 import ./dialogs
-import ./problems { Problem, ProblemNote, attempt, check_unchanged, required }
+import ./problems { Problem, ProblemNote, attempt, check_unchanged, read_safety_margin, required }
 
 pub view VoteDialog(existing: Vote?) {
   var title = existing?.title else ""
@@ -12,6 +12,7 @@ pub view VoteDialog(existing: Vote?) {
   var government_line = existing?.government_line else Position.aye
   var opposition_line = existing?.opposition_line else Position.no
   var is_barred = existing?.is_barred else false
+  var safety_margin = existing?.safety_margin.map(margin => "{margin}") else ""
   var problem: Text? = none
 
   live heading = if existing is none { "Add a vote" } else { "Edit the vote" }
@@ -24,6 +25,7 @@ pub view VoteDialog(existing: Vote?) {
       government_line: @government_line,
       opposition_line: @opposition_line,
       is_barred: @is_barred,
+      safety_margin: read_safety_margin(@safety_margin),
     }
   }
 
@@ -60,6 +62,17 @@ pub view VoteDialog(existing: Vote?) {
         <LineField side={:government} line={edit @government_line}/>
         <LineField side={:opposition} line={edit @opposition_line}/>
       </div>
+      <label>
+        "Own safety margin"
+        <input inputmode="numeric" aria-label="Own safety margin" value={edit @safety_margin}/>
+        <small>
+          if desk.book.sitting.safety_margin is some(margin) {
+            "Blank to use the day's, which is {margin}"
+          } else {
+            "Blank for no leave, while the day has no safety margin"
+          }
+        </small>
+      </label>
       <label><input type="checkbox" checked={edit @is_barred}/>"Pairing is barred"</label>
       <ProblemNote problem={@problem}/>
       <footer>
