@@ -1,7 +1,7 @@
-// The pairing book: a sitting, and the pairs that the whip has confirmed for it.
+// The pairing book: a sitting, and the pairs and the leave that the whip has agreed to for it.
 import json { Json }
 import ./house { Member, MemberId, Side, Vote, VoteId }
-import ./safety
+import ./safety { Obstacle }
 import ./sitting { Sitting }
 
 pub data Pair { government: MemberId, opposition: MemberId }
@@ -52,6 +52,10 @@ fn Pairing.clashes_with(self, other: Pairing) -> Bool {
   @vote == other.vote and (other.pair.has(@pair.government) or other.pair.has(@pair.opposition))
 }
 
+pub fn Pairing.covers(self, grant: Grant) -> Bool {
+  @vote == grant.vote and @pair.has(grant.member)
+}
+
 // A pair, and the votes that its members miss together.
 pub data Agreement { key pair: Pair, votes: List<VoteId> }
 
@@ -59,11 +63,17 @@ pub spec fn Agreement.has(self, pairing: Pairing) -> Bool {
   @pair == pairing.pair and @votes.has(pairing.vote)
 }
 
-// The pairs in `kept_apart` have been broken or declined, and aren't to be proposed again.
+// A member's leave to miss one vote without a pair.
+pub data Grant { member: MemberId, vote: VoteId }
+
+// The pairs in `kept_apart` have been broken or declined, and aren't to be proposed again. Nor is
+// leave for the members in `passed_over`. The `grants` are in the order that they were made.
 pub type Book {
   pub readonly sitting: Sitting,
   pub readonly pairings: List<Pairing> = [],
   pub readonly kept_apart: List<Pair> = [],
+  pub readonly grants: List<Grant> = [],
+  pub readonly passed_over: List<MemberId> = [],
 }
   // A pair only counts for a vote on which its members would take opposite sides.
   claim every pairing in @pairings { pairing.counts(@sitting) }
@@ -75,6 +85,19 @@ pub type Book {
   // The page lists these by pair, so none is there twice.
   // allow(slow-guard): the whip keeps pairs apart one at a time.
   claim every i, pair in @kept_apart { not @kept_apart[..i].has(pair) }
+  // Leave is only for someone who would otherwise be recalled, so never for one who's paired.
+  // allow(slow-guard): one day has at most a few thousand grants.
+  claim every grant in @grants { safety.lifts_a_recall(@sitting, @pairings, grant) }
+  // allow(slow-guard): as above.
+  claim every i, grant in @grants { not @grants[..i].has(grant) }
+  // A vote with anyone on leave isn't barred, has a safety margin, and isn't short of it.
+  // allow(slow-guard): one day has at most a few dozen votes.
+  claim every vote in @sitting.votes { safety.is_safe(@sitting, @pairings, @grants, vote) }
+  // The page lists these by name.
+  // allow(slow-guard): the members are limited by the seats.
+  claim every i, id in @passed_over {
+    @sitting.member(id) is not none and not @passed_over[..i].has(id)
+  }
 
 // Reading one tests the claims above, so a saved book that breaks them isn't loaded.
 pub Book is Json
@@ -92,8 +115,6 @@ pub fn Book.partner(self, id: MemberId, vote: VoteId) -> MemberId? {
   found.pair.other_than(id)
 }
 
-pub fn Book.spare(self, vote: Vote) -> Int? { safety.spare(@sitting, @pairings, vote) }
-
 pub fn Book.can_add(self, pairing: Pairing) -> Bool {
   // Nothing but the book's two rules stands in a pairing's way.
   claim result
@@ -104,7 +125,8 @@ pub fn Book.can_add(self, pairing: Pairing) -> Bool {
     and not @is_paired(pairing.pair.opposition, pairing.vote)
 }
 
-// Pairs two members for one vote, and returns false if the rules don't allow that.
+// Pairs two members for one vote, and returns false if the rules don't allow that. The pair takes
+// the place of any leave that they had for it.
 pub fn Book.add(edit self, pairing: Pairing) -> Bool {
   claim result == old @can_add(pairing)
   claim @pairings == if result { old @pairings + [pairing] } else { old @pairings }
@@ -112,6 +134,7 @@ pub fn Book.add(edit self, pairing: Pairing) -> Bool {
 
   if not @can_add(pairing) { return false }
   @pairings.push(pairing)
+  @grants.retain(grant => not pairing.covers(grant))
   @allow(pairing.pair)
   true
 }
@@ -186,6 +209,7 @@ pub fn Book.break_pair(edit self, pair: Pair) {
   claim if pair.is_in(@sitting) { @kept_apart.has(pair) }
 
   @pairings.retain(pairing => pairing.pair != pair)
+  @grants = safety.lasting(@sitting, @pairings, @grants)
   @keep_apart(pair)
 }
 
@@ -196,8 +220,46 @@ pub fn Book.keep_apart(edit self, pair: Pair) {
 
 pub fn Book.allow(edit self, pair: Pair) { @kept_apart.retain(other => other != pair) }
 
+pub fn Book.spare(self, vote: Vote) -> Int? { safety.spare(@sitting, @pairings, @grants, vote) }
+
+pub fn Book.is_on_leave(self, id: MemberId, vote: VoteId) -> Bool {
+  @grants.has(Grant { member: id, vote })
+}
+
+pub fn Book.obstacle(self, grant: Grant) -> Obstacle? {
+  safety.obstacle(@sitting, @pairings, @grants, grant)
+}
+
+// Returns false if the rules don't allow it.
+pub fn Book.grant(edit self, grant: Grant) -> Bool {
+  claim result == (old @obstacle(grant) is none)
+  claim @grants == if result { old @grants + [grant] } else { old @grants }
+  claim identical(@sitting, old @sitting) and @pairings == old @pairings
+
+  if @obstacle(grant) is not none { return false }
+  @grants.push(grant)
+  true
+}
+
+pub fn Book.withdraw(edit self, grant: Grant) {
+  claim @grants == (old @grants).filter(other => other != grant)
+  claim identical(@sitting, old @sitting) and @pairings == old @pairings
+  claim if (old @grants).has(grant) { @passed_over.has(grant.member) }
+
+  if not @grants.has(grant) { return }
+  @grants.retain(other => other != grant)
+  @pass_over(grant.member)
+}
+
+// Another tab may have removed the member, and then there's nothing to remember.
+pub fn Book.pass_over(edit self, id: MemberId) {
+  if @sitting.member(id) is not none and not @passed_over.has(id) { @passed_over.push(id) }
+}
+
+pub fn Book.allow_leave(edit self, id: MemberId) { @passed_over.retain(other => other != id) }
+
 // Replaces the sitting with an edited one. An edit can stop a pair from counting for a vote, as
-// when a member turns rebel, so those pairings are dropped and returned.
+// when a member turns rebel, so those pairings are dropped and returned. It can end leave too.
 pub fn Book.revise(edit self, take sitting: Sitting) -> List<Pairing> {
   claim identical(@sitting, old sitting)
   claim @pairings == (old @pairings).filter(pairing => pairing.counts(@sitting))
@@ -206,6 +268,8 @@ pub fn Book.revise(edit self, take sitting: Sitting) -> List<Pairing> {
   lapsed = @pairings.filter(pairing => not pairing.counts(sitting))
   @pairings.retain(pairing => pairing.counts(sitting))
   @kept_apart.retain(pair => pair.is_in(sitting))
+  @grants = safety.lasting(sitting, @pairings, @grants)
+  @passed_over.retain(id => sitting.member(id) is not none)
   @sitting = sitting
   lapsed
 }

@@ -8,10 +8,11 @@ pub type Attendance =
   | present           // They haven't asked to miss the vote.
   | paired(MemberId)  // They're away, and so is this partner.
   | excused           // They're away, and would have abstained anyway.
+  | on_leave          // They're away with no pair, by the whip's leave.
   | recalled          // They asked to be away, but have no pair and must come.
   | unpaired          // They're away with no pair, since they go regardless.
 
-pub fn Attendance.is_away(self) -> Bool { self is :paired(_) | :excused | :unpaired }
+pub fn Attendance.is_away(self) -> Bool { self is :paired(_) | :excused | :on_leave | :unpaired }
 
 pub fn attendance(book: Book, member: Member, vote: Vote) -> Attendance {
   claim (result is :paired(_)) == book.is_paired(member.id, vote.id)
@@ -27,7 +28,10 @@ pub fn attendance(book: Book, member: Member, vote: Vote) -> Attendance {
   spec would_vote = member.position(vote) != :abstain
   claim (result == :excused) == (has_no_pair and not would_vote)
   claim (result == :unpaired) == (has_no_pair and would_vote and member.goes_regardless(vote))
-  claim (result == :recalled) == (has_no_pair and would_vote and not member.goes_regardless(vote))
+
+  spec can_be_fetched = has_no_pair and would_vote and not member.goes_regardless(vote)
+  claim (result == :on_leave) == (can_be_fetched and book.is_on_leave(member.id, vote.id))
+  claim (result == :recalled) == (can_be_fetched and not book.is_on_leave(member.id, vote.id))
 
   // Nobody is counted on for a vote that they can't come to.
   claim if member.goes_regardless(vote) { result.is_away() }
@@ -35,7 +39,8 @@ pub fn attendance(book: Book, member: Member, vote: Vote) -> Attendance {
   if book.partner(member.id, vote.id) is some(partner) { return :paired(partner) }
   if not member.asks_to_miss(vote) { return :present }
   if member.position(vote) == :abstain { return :excused }
-  if member.goes_regardless(vote) { :unpaired } else { :recalled }
+  if member.goes_regardless(vote) { return :unpaired }
+  if book.is_on_leave(member.id, vote.id) { :on_leave } else { :recalled }
 }
 
 pub table Outcome | label: Str {
@@ -85,7 +90,7 @@ pub fn is_upset(book: Book, vote: Vote) -> Bool {
   tally(book, vote).outcome() != full_house(book.sitting, vote).outcome()
 }
 
-// The members whose absence isn't canceled by anyone's.
+// The members who go regardless, and whose absence isn't canceled by anyone's.
 pub fn unpaired_absentees(book: Book, vote: Vote) -> List<Member> {
   claim result == book.sitting.members.filter(
     it => it.goes_regardless(vote)

@@ -79,7 +79,9 @@ pub fn leave_of(book: Book, member: Member) -> Leave {
   votes = book.sitting.timetable()
   Leave {
     member,
-    permitted: votes.filter(vote => attendance(book, member, vote) is :paired(_) | :excused),
+    permitted: votes.filter(
+      vote => attendance(book, member, vote) is :paired(_) | :excused | :on_leave
+    ),
     recalled: votes.filter(vote => attendance(book, member, vote) == :recalled),
     unpaired: votes.filter(vote => attendance(book, member, vote) == :unpaired),
   }

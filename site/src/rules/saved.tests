@@ -14,7 +14,8 @@ fn read_with(piece: Str, replacement: Str) -> Book? {
 }
 
 test "a day that the first release saved is read whole" {
-  expect json.encode(json.decode<Book>(first_release)) == first_release.trim()
+  expect json.encode(json.decode<Book>(first_release))
+    == first_release.trim().replace("}]}", `}],"grants":[],"passed_over":[]}`)
 }
 
 test "two members can't have one name" {

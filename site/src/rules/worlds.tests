@@ -1,8 +1,8 @@
 // Small generated days, in which members often want the same votes.
-import ./book { Book, Pair, Pairing }
+import ./book { Book, Grant, Pair, Pairing }
 import ./clock { Span }
 import ./house { MemberId, Position, Request, RequestId, Side, Vote, VoteId }
-import ./sitting { Party, Sitting }
+import ./sitting { Party, Seats, Sitting }
 
 pub type Hour = Int where 0 <= it < 4
 
@@ -110,4 +110,43 @@ fn Tangle.apply(self, edit sitting: Sitting) {
       })
     }
   }
+}
+
+// One of the eight named members.
+pub type Who = Int where 0 <= it < 8
+
+pub type Lead = Int where 2 <= it <= 7
+pub type Cushion = Int where 1 <= it <= 3
+
+// A world in which one party has a lead, the day has a safety margin, and the whip has granted what
+// she could of some leave.
+pub data RoomyWorld {
+  world: World,
+  leader: Side,
+  lead: Lead,
+  safety_margin: Cushion,
+  own_margin: (Hour, Cushion)?,
+  asked: [(Who, Hour); 12],
+}
+
+pub fn grant_of(book: Book, who: Who, hour: Hour) -> Grant {
+  Grant { member: book.sitting.members[who].id, vote: book.sitting.votes[hour].id }
+}
+
+pub fn RoomyWorld.book(self) -> Book {
+  var book = @world.book()
+  var sitting = copy book.sitting
+  for side in Side.all {
+    seats: Seats = if side == @leader { 5 + @lead } else { 5 }
+    sitting.set_party(side, Party { ..sitting.party(side), seats })
+  }
+
+  sitting.set_safety_margin(@safety_margin)
+  if @own_margin is some((hour, own)) {
+    sitting.replace_vote(Vote { ..sitting.votes[hour], safety_margin: own })
+  }
+
+  _ = book.revise(sitting)
+  for (who, hour) in @asked { _ = book.grant(grant_of(book, who, hour)) }
+  book
 }

@@ -37,7 +37,7 @@
 .away::before { background: var(--card); }
 
 .state { font-size: 0.78125rem; }
-.paired .state, .excused .state { font-weight: 600; color: var(--good); }
+:is(.paired, .excused, .on-leave) .state { font-weight: 600; color: var(--good); }
 .unpaired .state { font-weight: 700; color: var(--alarm); }
 
 small { font-size: 0.6875rem; color: var(--muted-foreground); }

@@ -53,6 +53,7 @@ fn describe(attendance: Attendance) -> Text {
     :present => "In the House"
     :paired(partner) => "with {desk.short_name_of(partner)}"
     :excused => "Excused"
+    :on_leave => "On leave"
     :recalled => "Recalled"
     :unpaired => "Unpaired"
   }
@@ -62,6 +63,7 @@ table kind(attendance: Attendance) -> Literal {
   :present   => "present"
   :paired(_) => "paired"
   :excused   => "excused"
+  :on_leave  => "on-leave"
   :recalled  => "recalled"
   :unpaired  => "unpaired"
 }

@@ -61,6 +61,7 @@ fn terms(leave: Leave, vote: Vote) -> Text {
   match count.attendance(desk.book, leave.member, vote) {
     :paired(partner) => "Paired with {desk.name_of(partner)}"
     :excused => "Excused, since you would abstain"
+    :on_leave => "Leave without a pair"
     :unpaired => "Away without a pair"
     :recalled | :present => "You must attend"
   }
