@@ -3,7 +3,7 @@ import json
 import storage
 import extra/undo
 import widgets/toasts
-import ./rules/book { Agreement, Book, Pair, Pairing, gather }
+import ./rules/book { Agreement, Book, Grant, Pair, Pairing, gather }
 import ./rules/effects
 import ./rules/example
 import ./rules/house { MemberId, Vote, VoteId }
@@ -186,5 +186,21 @@ pub fn decline(pair: Pair) {
 pub fn allow(pair: Pair) {
   var next = @book
   next.allow(pair)
+  commit(next)
+}
+
+pub fn grant(grant: Grant) {
+  var next = @book
+  if not next.grant(grant) {
+    toasts.show("{name_of(grant.member)} can no longer have that leave.", kind: :error)
+    return
+  }
+
+  commit(next)
+}
+
+pub fn withdraw(grant: Grant) {
+  var next = @book
+  next.withdraw(grant)
   commit(next)
 }

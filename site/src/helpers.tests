@@ -46,6 +46,61 @@ fn add_absentee(edit day: Sitting, name: Str, side: Side) -> MemberId {
   id
 }
 
+// The Reds have 20 seats and the Blues 15, and the day's safety margin is 3.
+fn roomy_day() -> Sitting {
+  var day = Sitting("Roomy", Party { name: "Reds", seats: 20 }, Party { name: "Blues", seats: 15 })
+  day.set_safety_margin(3)
+  for (hour, title) in [(14, "Roads Bill"), (19, "Canals Bill")] {
+    _ = day.add_vote(Vote {
+      id: VoteId(0),
+      title,
+      time: hour * 60,
+      government_line: :aye,
+      opposition_line: :no,
+    })
+  }
+
+  for (name, leaves) in [("Ann", 0), ("Bob", 17 * 60), ("Cy", 18 * 60), ("Di", 18 * 60 + 30)] {
+    id = day.add_member(name, :government)
+    day.add_request(id, Request { id: RequestId(0), span: Span { leaves } })
+  }
+
+  day
+}
+
+pub fn open_roomy_day() -> BrowserTab { open_saved(json.encode(Book(roomy_day()))) }
+
+pub fn add_eve(tab: BrowserTab) {
+  tab.click("Add request")
+  tab.type("Member", "Eve")
+  tab.type("Party", "Blues")
+  tab.type("Leaves at", "18:00")
+  tab.click("Save")
+}
+
+// Presses one button on a member's sheet.
+pub fn on_sheet(tab: BrowserTab, name: Str, button: Str) {
+  tab.click(name)
+  tab.click(button)
+  tab.click("Close")
+}
+
+// The roomy day, with Eve, Bob and Cy on leave at 19:00, in that order.
+pub fn open_full_day() -> BrowserTab {
+  tab = open_roomy_day()
+  add_eve(tab)
+  for name in ["Eve", "Bob", "Cy"] { on_sheet(tab, name, "Grant leave for 19:00") }
+  tab
+}
+
+// Each vote's count, as "20–15".
+pub fn counts(tab: BrowserTab) -> List<Text> {
+  tab.texts(css(".vote-card .tally"))
+    .map(it => it.replace("Aye ", "").replace(" No", "").replace(" ", "–"))
+}
+
+pub fn on_leave(tab: BrowserTab) -> List<Text> { tab.texts(css("tr.member:has(.on-leave) b")) }
+
 pub fn bar_vote(tab: BrowserTab, title: Str) {
   tab.click(title)
   tab.click("Pairing is barred")

@@ -251,6 +251,8 @@ pub fn Book.withdraw(edit self, grant: Grant) {
   @pass_over(grant.member)
 }
 
+pub fn Book.without_leave(self) -> Book { Book { ..self, grants: [] } }
+
 // Another tab may have removed the member, and then there's nothing to remember.
 pub fn Book.pass_over(edit self, id: MemberId) {
   if @sitting.member(id) is not none and not @passed_over.has(id) { @passed_over.push(id) }

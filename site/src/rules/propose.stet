@@ -32,8 +32,10 @@ pub fn proposals(book: Book) -> List<Agreement> {
   // A pair that was broken or declined isn't proposed.
   claim every agreement in result { not book.kept_apart.has(agreement.pair) }
 
-  trial = with_best_pairs(book)
-  found = added_to(book, trial)
+  // Pairs come first, so they're proposed as if nobody had leave.
+  bare = book.without_leave()
+  trial = with_best_pairs(bare)
+  found = added_to(bare, trial)
   prove every after: Book {
     if after.is_result_of(book, found) {
       every vote in book.sitting.votes { not upsets(book, after, vote) }

@@ -1,4 +1,4 @@
-import ./worlds { Plan, World, pair_of, sitting_of, votes_at }
+import ./worlds { Plan, RoomyWorld, World, pair_of, sitting_of, votes_at }
 
 const all_day = Plan { hours: (0, 3) }
 
@@ -196,4 +196,14 @@ test "confirming all the proposals never upsets a result" (world: World) {
   book = world.book()
   after = with_proposals(book)
   expect not book.sitting.votes.any(vote => upsets(book, after, vote))
+}
+
+test "pairs are proposed as if nobody had leave" (world: RoomyWorld) {
+  var book = world.book()
+  proposed = proposals(book)
+  expect not book.sitting.votes.any(
+    vote => count.is_upset(with_proposals(book), vote) and book.grants.any(it => it.vote == vote.id)
+  )
+  for grant in copy book.grants { book.withdraw(grant) }
+  expect proposals(book) == proposed
 }

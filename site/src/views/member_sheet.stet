@@ -1,9 +1,11 @@
-// All about one member: their requests, their pairs, and who else they could be paired with.
+// All about one member: their requests, their pairs, who else they could pair with, and any leave.
 import icons { Icon }
 import widgets/dialog
 import ../desk
-import ../rules/book { Agreement }
-import ../rules/house { Member, MemberId, Request }
+import ../rules/book { Agreement, Grant }
+import ../rules/clock
+import ../rules/count
+import ../rules/house { Member, MemberId, Request, Vote }
 import ./dialogs
 import ./notices { Notices }
 import ./pairs { Consequences }
@@ -35,6 +37,7 @@ pub view MemberSheet(id: MemberId) {
     if @member is some(member) {
       <Requests member={member}/>
       <Partners member={member}/>
+      <Leave member={member}/>
       <Details key={member.id} member={member}/>
     }
   </dialog.Sheet>
@@ -122,6 +125,59 @@ view Partners(member: Member) {
       }
     </ul>
   </section>
+}
+
+view Leave(member: Member) {
+  live asked = desk.timetable.filter(vote => member.asks_to_miss(vote))
+
+  <section class="leave" tabindex="-1">
+    <h3>"Leave without a pair"</h3>
+    if @asked.is_empty() { <p class="muted">"They haven't asked to miss any vote."</p> }
+    <ul class="list">
+      for vote in @asked {
+        grant = Grant { member: member.id, vote: vote.id }
+        <li>
+          <div>
+            <b>"{clock.show(vote.time)} {vote.title}"</b>
+            <small>{describe_leave(member, vote)}</small>
+          </div>
+          if desk.book.is_on_leave(member.id, vote.id) {
+            <button
+              class="ghost small"
+              aria-label="Withdraw leave for {desk.time_of(vote)}"
+              on.click={desk.withdraw(grant)}
+            >
+              "Withdraw"
+            </button>
+          } else if desk.book.obstacle(grant) is none {
+            <button
+              class="small"
+              aria-label="Grant leave for {desk.time_of(vote)}"
+              on.click={desk.grant(grant)}
+            >
+              "Grant"
+            </button>
+          }
+        </li>
+      }
+    </ul>
+  </section>
+}
+
+fn describe_leave(member: Member, vote: Vote) -> Text {
+  match desk.book.obstacle(Grant { member: member.id, vote: vote.id }) {
+    none => "Recalled, but can have leave."
+    some(:barred) => "No leave: this vote is barred."
+    some(:no_safety_margin) => "No leave: this vote has no safety margin."
+    some(:short(by)) => "No leave: this vote would be {by} short of its safety margin."
+    some(:not_recalled) => match count.attendance(desk.book, member, vote) {
+      :on_leave => "On leave."
+      :paired(_) => "Needs no leave: they're paired."
+      :excused => "Needs no leave: they would abstain."
+      :unpaired => "No leave: they go regardless."
+      :present | :recalled => "Needs no leave."
+    }
+  }
 }
 
 view Details(member: Member) {

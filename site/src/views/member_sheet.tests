@@ -1,5 +1,8 @@
-import test_tabs { css, open_tab }
-import ../helpers { cells, pairs, with_verdict }
+import test_tabs { BrowserTab, css, open_tab }
+import ../helpers {
+  add_eve, cells, counts, notices, on_leave, on_sheet, open_full_day, open_roomy_day, pairs,
+  set_safety_margin, spares, with_verdict,
+}
 
 with test_tabs
 
@@ -57,4 +60,73 @@ test "a request's form opens with all that was entered" {
   tab.click("Edit 12:00–17:00")
   expect tab.value("Leaves at") == "12:00" and tab.value("Back at") == "17:00"
   expect not tab.is_checked("Goes even without a pair, and can't be recalled")
+}
+
+// What a member's sheet says of leave, for each vote that they asked to miss.
+fn leave_of(tab: BrowserTab, name: Str) -> List<Text> {
+  tab.click(name)
+  lines = tab.texts(css("dialog .leave :is(small, button)"))
+  tab.click("Close")
+  lines
+}
+
+test "leave is granted by hand until the spare runs out, and the losers' takes none of it" {
+  tab = open_roomy_day()
+  expect spares(tab) == ["14:00 Spare 2", "19:00 Spare 2"]
+  add_eve(tab)
+  on_sheet(tab, "Eve", "Grant leave for 19:00")
+  expect counts(tab)[1] == "20–14" and spares(tab)[1] == "19:00 Spare 2"
+  for name in ["Bob", "Cy"] { on_sheet(tab, name, "Grant leave for 19:00") }
+  expect counts(tab) == ["20–15", "18–14"] and spares(tab)[1] == "19:00 Spare 0"
+  expect tab.count(css("th:nth-child(3) circle.away")) == 3
+  expect cells(tab, "Cy") == ["On leave Aye"]
+    and with_verdict(tab, "may_leave") == ["Bob", "Cy", "Eve"]
+  expect leave_of(tab, "Cy") == ["On leave.", "Withdraw"]
+  expect leave_of(tab, "Di") == ["No leave: this vote would be 1 short of its safety margin."]
+  expect leave_of(tab, "Ann")[..2] == ["Recalled, but can have leave.", "Grant"]
+
+  on_sheet(tab, "Cy", "Withdraw leave for 19:00")
+  expect counts(tab)[1] == "19–14" and on_leave(tab) == ["Bob", "Eve"] and notices(tab).is_empty()
+}
+
+test "a pair takes the place of its members' leave, and breaking it doesn't bring that back" {
+  tab = open_full_day()
+  on_sheet(tab, "Bob", "Pair with Eve")
+  expect notices(tab).is_empty() and on_leave(tab) == ["Cy"]
+  expect counts(tab)[1] == "18–14" and spares(tab)[1] == "19:00 Spare 1"
+  tab.click("Break Bob and Eve")
+  tab.click("Break the pair")
+  expect with_verdict(tab, "must_stay") == ["Ann", "Bob", "Di", "Eve"] and on_leave(tab) == ["Cy"]
+  expect counts(tab)[1] == "19–15" and notices(tab).is_empty()
+}
+
+test "a member's sheet says why they can't have leave" {
+  tab = open_tab("/")
+  tab.click("Confirm all 4")
+  expect leave_of(tab, "Felix Marsh") == ["No leave: this vote has no safety margin."]
+  set_safety_margin(tab, "2")
+  paired = "Needs no leave: they're paired."
+  expect leave_of(tab, "Cecily Vane") == [paired, paired, "No leave: this vote is barred."]
+  expect leave_of(tab, "Edda Lind") == ["Needs no leave: they would abstain."]
+  expect leave_of(tab, "Ada Thorne")[3] == "No leave: they go regardless."
+}
+
+test "a double click grants leave, and doesn't withdraw it again" {
+  tab = open_roomy_day()
+  tab.resize(1366, 680)
+  tab.click("Bob")
+  tab.double_click("Grant leave for 19:00")
+  expect tab.is_visible("Withdraw leave for 19:00")
+}
+
+test "two tabs can't both use the last of a spare" {
+  first = open_roomy_day()
+  on_sheet(first, "Bob", "Grant leave for 19:00")
+  second = open_tab("/")
+  first.click("Cy")
+  expect first.is_visible("Grant leave for 19:00")
+  on_sheet(second, "Di", "Grant leave for 19:00")
+  expect not first.is_visible("Grant leave for 19:00")
+  first.click("Close")
+  expect on_leave(first) == ["Bob", "Di"] and first.is_disabled("Undo")
 }
