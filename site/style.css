@@ -78,7 +78,7 @@ html { scroll-padding-top: var(--notices-height); }
 .verdict.goes_unpaired { background: var(--alarm-tint); color: var(--alarm); }
 
 /* These hold names and titles, which may be one long word. */
-dialog h2, .outlook, .misses, .beyond-recall { overflow-wrap: anywhere; }
+dialog h2, .outlook, .misses, .beyond-recall, .ended { overflow-wrap: anywhere; }
 dialog.wide { width: 50rem; }
 
 dialog > footer {

@@ -11,10 +11,11 @@ import ./rules/naming
 import ./rules/propose
 import ./rules/sitting { Sitting }
 
-// A line for each pair that one edit ended. A later notice has a higher id.
-pub data Notice { key id: Int, lines: List<Text> }
+// A line for each pair that one change ended, and for each member whose leave it ended. A later
+// notice has a higher id.
+pub data Notice { key id: Int, pairs: List<Text>, leave: List<Text> }
 
-type Change = quiet | ends_pairs(Notice) | replaces_day
+type Change = quiet | ends(Notice) | replaces_day
 
 // A book, and the change that led to it, so that Undo and Redo keep the notices true.
 data Version { book: Book, change: Change }
@@ -93,7 +94,7 @@ fn commit(take next: Book, change: Change = :quiet) {
 pub fn undo_change() {
   var restored = current_version()
   if not @history.undo(edit restored) { return }
-  if @last_change is :ends_pairs(notice) { dismiss(notice.id) }
+  if @last_change is :ends(notice) { dismiss(notice.id) }
   save(restored)
 }
 
@@ -109,7 +110,7 @@ fn current_version() -> Version { Version { book: @book, change: @last_change } 
 fn announce(change: Change) {
   match change {
     :quiet => {}
-    :ends_pairs(notice) => @notices.insert(0, notice)
+    :ends(notice) => @notices.insert(0, notice)
     :replaces_day => @notices.clear()
   }
 }
@@ -150,19 +151,23 @@ pub fn discard_unread(text: Str) {
 
 pub fn open_book(take other: Book) { commit(other, change: :replaces_day) }
 
-// Takes an edited sitting, and tells the whip of any pairs that the edit has ended.
+// Takes an edited sitting, and tells the whip of any pairs or leave that the edit has ended.
 pub fn revise(take sitting: Sitting) {
   var next = @book
   lapsed = next.revise(sitting)
-  commit(next, change: if lapsed.is_empty() { :quiet } else { :ends_pairs(new_notice(lapsed)) })
+  commit_with_notice(next, lapsed)
 }
 
-// It's written before the edit is saved, so it names the members and the votes as they stood.
-fn new_notice(lapsed: [Pairing]) -> Notice {
-  @last_notice_id += 1
-  lines = gather(@book.sitting, lapsed)
+// The notice is written before the change is saved, so it names the members and the votes as they
+// stood.
+fn commit_with_notice(take next: Book, lapsed: [Pairing]) {
+  pairs = gather(@book.sitting, lapsed)
     .map(it => "{names_of(it.pair)} are no longer paired at {times_of(it.votes)}.")
-  Notice { id: @last_notice_id, lines }
+  leave = effects.ended_leave(@book, next)
+    .map(it => "{name_of(it.member)} is no longer on leave at {times_of(it.votes)}.")
+  if pairs.is_empty() and leave.is_empty() { return commit(next) }
+  @last_notice_id += 1
+  commit(next, change: :ends(Notice { id: @last_notice_id, pairs, leave }))
 }
 
 pub fn confirm(agreements: [Agreement]) {
@@ -175,7 +180,7 @@ pub fn confirm(agreements: [Agreement]) {
   commit(next)
 }
 
-pub fn break_pair(pair: Pair) { commit(effects.after_breaking(@book, pair)) }
+pub fn break_pair(pair: Pair) { commit_with_notice(effects.after_breaking(@book, pair), []) }
 
 pub fn decline(pair: Pair) {
   var next = @book

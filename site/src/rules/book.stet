@@ -66,6 +66,13 @@ pub spec fn Agreement.has(self, pairing: Pairing) -> Bool {
 // A member's leave to miss one vote without a pair.
 pub data Grant { member: MemberId, vote: VoteId }
 
+// A member, and some votes that they miss, or would miss, by leave.
+pub data Absence { key member: MemberId, votes: List<VoteId> }
+
+pub spec fn Absence.has(self, grant: Grant) -> Bool {
+  @member == grant.member and @votes.has(grant.vote)
+}
+
 // The pairs in `kept_apart` have been broken or declined, and aren't to be proposed again. Nor is
 // leave for the members in `passed_over`. The `grants` are in the order that they were made.
 pub type Book {
@@ -319,6 +326,17 @@ pub fn gather(sitting: Sitting, pairings: [Pairing]) -> List<Agreement> {
   in_order_of_time(sitting, pairings)
     .group_by(pairing => pairing.pair)
     .map((pair, group) => Agreement { pair, votes: group.map(pairing => pairing.vote) })
+}
+
+// Groups grants by their member. The members and their votes both stay in the order given.
+pub fn by_member(grants: [Grant]) -> List<Absence> {
+  // Each member is listed once, with all of their votes and no others.
+  claim result.all_distinct(it => it.member) and result.all(it => not it.votes.is_empty())
+  claim every grant: Grant { result.any(it => it.has(grant)) == grants.has(grant) }
+
+  grants
+    .group_by(grant => grant.member)
+    .map((member, group) => Absence { member, votes: group.map(grant => grant.vote) })
 }
 
 fn in_order_of_time(sitting: Sitting, pairings: [Pairing]) -> List<Pairing> {

@@ -1,5 +1,5 @@
 // What confirming or breaking a pair would do to each vote, before it's done.
-import ./book { Agreement, Book, Pair, Pairing, gather }
+import ./book { Absence, Agreement, Book, Grant, Pair, Pairing, by_member, gather }
 import ./count { Tally, attendance, full_house, tally }
 import ./house { Vote }
 import ./sitting { Sitting }
@@ -54,6 +54,17 @@ pub fn of_breaking(book: Book, pair: Pair) -> List<Effect> {
   votes =
     book.sitting.timetable().filter(vote => book.pairings.has(Pairing { pair, vote: vote.id }))
   compare(book, after_breaking(book, pair), votes)
+}
+
+// The leave that an edit or a break ends, in the order that it was granted.
+pub fn ended_leave(before: Book, after: Book) -> List<Absence> {
+  // Each member who loses any is listed once, with just the votes that they lose.
+  claim result.all_distinct(it => it.member) and result.all(it => not it.votes.is_empty())
+  claim every grant: Grant {
+    result.any(it => it.has(grant)) == (before.grants.has(grant) and not after.grants.has(grant))
+  }
+
+  by_member(before.grants.filter(grant => not after.grants.has(grant)))
 }
 
 // It's none if the agreement is refused.

@@ -3,7 +3,7 @@ import fields
 import extra/data_table
 import widgets/dialog
 import ../desk
-import ../rules/book { Pair }
+import ../rules/book { Absence, Book, Pair }
 import ../rules/clock
 import ../rules/count { Tally }
 import ../rules/effects { Effect }
@@ -16,7 +16,9 @@ Line is fields.Fields
 pub view BreakDialog(pair: Pair) {
   live affected = effects.of_breaking(desk.book, pair)
   live changed = @affected.count(effect => effect.changes_result())
-  live lines = @affected.map(effect => line_for(effect, pair))
+  live broken = effects.after_breaking(desk.book, pair)
+  live ended = effects.ended_leave(desk.book, @broken)
+  live lines = @affected.map(effect => line_for(effect, fates(@broken, pair, @ended, effect.vote)))
   live columns = [
     data_table.column("vote", "Vote", sortable: false, cell_class: "wrap"),
     data_table.column("before", "Now", sortable: false),
@@ -36,6 +38,11 @@ pub view BreakDialog(pair: Pair) {
       "This affects {@affected.size.with_noun("vote", "votes")}, and changes "
       if @changed == 0 { "no result." } else { "{@changed.with_noun("result", "results")}." }
     </p>
+    if not @ended.is_empty() {
+      <p class="ended changed">
+        "Leave would end for {@ended.map(it => desk.name_of(it.member)).join(", ")}."
+      </p>
+    }
     <data_table.Table table={@table} label="Votes affected">
       view cell(line, field) {
         <span class="effect" class.changed={line.is_changed and field == "after"}>
@@ -50,26 +57,28 @@ pub view BreakDialog(pair: Pair) {
   </dialog.Dialog>
 }
 
-fn line_for(effect: Effect, pair: Pair) -> Line {
+fn line_for(effect: Effect, members: Str) -> Line {
   Line {
     id: "{Int(effect.vote.id)}",
     vote: "{clock.show(effect.vote.time)} {effect.vote.title}",
     before: score(effect.before),
     after: score(effect.after),
-    members: fates(pair, effect.vote),
+    members,
     is_changed: effect.changes_result(),
   }
 }
 
 fn score(tally: Tally) -> Text { "{tally.describe()} ({tally.ayes}–{tally.noes})" }
 
-fn fates(pair: Pair, vote: Vote) -> Text {
-  broken = effects.after_breaking(desk.book, pair)
+fn fates(broken: Book, pair: Pair, ended: [Absence], vote: Vote) -> Text {
   members = Side.all.filter_map(side => copy broken.sitting.member(pair.on(side)))
-  members
-    .map(member => {
-      is_away = count.attendance(broken, member, vote).is_away()
-      "{desk.short_name_of(member.id)} {if is_away { "stays away" } else { "is recalled" }}."
-    })
-    .join(" ")
+  of_partners = members.map(member => {
+    is_away = count.attendance(broken, member, vote).is_away()
+    "{desk.short_name_of(member.id)} {if is_away { "stays away" } else { "is recalled" }}."
+  })
+
+  of_others = ended
+    .filter(it => it.votes.has(vote.id))
+    .map(it => "{desk.short_name_of(it.member)}'s leave ends.")
+  (of_partners + of_others).join(" ")
 }

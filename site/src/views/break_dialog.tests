@@ -1,5 +1,5 @@
 import test_tabs { css, open_tab }
-import ../helpers { cells, pairs, results }
+import ../helpers { cells, counts, notices, on_leave, on_sheet, pairs, results, set_safety_margin }
 
 with test_tabs
 
@@ -41,4 +41,34 @@ test "a pair whose member another tab has removed isn't kept apart" {
   expect first.texts(css(".impact")) == ["This affects 0 votes, and changes no result."]
   first.click("Break the pair")
   expect first.count(css(".kept-apart")) == 0
+}
+
+test "a break that would end leave says whose, allows for it in the counts, and leaves a notice" {
+  tab = open_tab("/")
+  tab.click("Confirm all 4")
+  set_safety_margin(tab, "2")
+  on_sheet(tab, "Felix Marsh", "Grant leave for 21:00")
+  tab.click("Break Ada Thorne and Ivo Castell")
+  expect tab.texts(css("dialog .ended")) == ["Leave would end for Felix Marsh."]
+  fates = "Thorne stays away. Castell is recalled."
+  expect tab.texts(css("dialog .effect")) == [
+    "18:30 Night Trains Bill",
+    "Carried by 2 (29–27)",
+    "Carried by 1 (29–28)",
+    fates,
+    "21:00 Bell-Ringing Hours Order",
+    "Carried by 2 (29–27)",
+    "Carried by 2 (30–28)",
+    "{fates} Marsh's leave ends.",
+  ]
+
+  tab.click("Break the pair")
+  expect counts(tab)[4..] == ["29–28", "30–28"]
+    and cells(tab, "Felix Marsh")[0].starts_with("Recalled")
+  expect notices(tab) == ["Leave ended for 1 member", "Felix Marsh is no longer on leave at 21:00."]
+  tab.click("Undo")
+  expect pairs(tab, "confirmed").has("Ada Thorne & Ivo Castell: 18:30, 21:00")
+  expect on_leave(tab) == ["Felix Marsh"] and notices(tab).is_empty()
+  tab.click("Redo")
+  expect notices(tab).size == 2
 }

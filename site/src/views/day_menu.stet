@@ -51,7 +51,10 @@ action open_file(file: File) {
   if await Files.read_text(file) is some(text) and json.try_decode<Book>(text) is some(opened) {
     offer(opened)
   } else {
-    toasts.show("That file isn't a saved day, or it breaks the rules of pairing.", kind: :error)
+    toasts.show(
+      "That file isn't a saved day, or it breaks the rules of pairing or leave.",
+      kind: :error,
+    )
   }
 }
 

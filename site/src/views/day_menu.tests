@@ -1,5 +1,7 @@
 import test_tabs { BrowserTab, css, open_tab }
-import ../helpers { pairs, results, with_verdict }
+import ../helpers {
+  counts, notices, on_leave, open_full_day, pairs, results, set_safety_margin, with_verdict,
+}
 
 with test_tabs
 
@@ -87,6 +89,28 @@ test "a file that isn't a day is turned away" {
   tab = open_tab("/")
   tab.add_file("notes.json", "application/json", "[1, 2]".bytes)
   tab.type(css("input[type=file]"), "notes.json")
-  expect tab.is_visible("That file isn't a saved day, or it breaks the rules of pairing.")
+  expect tab.is_visible("That file isn't a saved day, or it breaks the rules of pairing or leave.")
   expect tab.is_disabled("Undo")
+}
+
+test "a day's file keeps its leave in order, and is refused if that leave isn't safe" {
+  tab = open_full_day()
+  tab.click("Download this day")
+  [saved] = tab.downloads() else panic("one file should have been downloaded")
+  choose(tab, "Start a new day…")
+  tab.type("Title", "Friday")
+  tab.click("Start")
+  tab.add_file("day.json", "application/json", saved.body)
+  tab.type(css("input[type=file]"), "day.json")
+  tab.click("Replace")
+  expect counts(tab)[1] == "18–14" and notices(tab).is_empty()
+  set_safety_margin(tab, "4")
+  expect notices(tab) == ["Leave ended for 1 member", "Cy is no longer on leave at 19:00."]
+
+  open = tab.stored(:local, "book")
+  unsafe = saved.body.replace(`"safety_margin":3`, `"safety_margin":4`)
+  tab.add_file("unsafe.json", "application/json", unsafe)
+  tab.type(css("input[type=file]"), "unsafe.json")
+  expect tab.is_visible("That file isn't a saved day, or it breaks the rules of pairing or leave.")
+  expect tab.stored(:local, "book") == open and on_leave(tab) == ["Bob", "Eve"]
 }

@@ -1,4 +1,4 @@
-// The notices of the pairs that edits have ended.
+// The notices of the pairs and the leave that changes have ended.
 import icons { Icon }
 import ../desk { Notice }
 
@@ -12,18 +12,26 @@ pub view Notices(id: HtmlName, notices: [Notice]) {
   }
 
   if notices.is_empty() { return }
-  <section id={id} class="notices screen-only" aria-label="Ended pairs" tabindex="0">
+  <section id={id} class="notices screen-only" aria-label="Ended pairs and leave" tabindex="0">
     for notice in notices {
       <div class="notice" role="alert">
         <header>
           <Icon name={icons.triangle_alert}/>
-          <h2>"{notice.lines.size.with_noun("pair", "pairs")} ended"</h2>
+          <h2>{heading(notice)}</h2>
           <button class="small" on.click={desk.dismiss(notice.id)}>"Dismiss"</button>
         </header>
         <ul>
-          for i, line in notice.lines key i { <li>{line}</li> }
+          for i, line in notice.pairs + notice.leave key i { <li>{line}</li> }
         </ul>
       </div>
     }
   </section>
+}
+
+fn heading(notice: Notice) -> Text {
+  pairs = notice.pairs.size.with_noun("pair", "pairs")
+  members = notice.leave.size.with_noun("member", "members")
+  if notice.leave.is_empty() { return "{pairs} ended" }
+  if notice.pairs.is_empty() { return "Leave ended for {members}" }
+  "{pairs} ended, and leave for {members}"
 }

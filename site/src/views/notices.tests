@@ -1,6 +1,9 @@
 import json
 import test_tabs { BrowserTab, css, open_tab, wait }
-import ../helpers { bar_vote, names_owed, notices, open_saved, open_twenty_pairs }
+import ../helpers {
+  bar_vote, counts, names_owed, notices, on_leave, on_sheet, open_full_day, open_saved,
+  open_twenty_pairs, set_safety_margin, spares,
+}
 import ../rules/book { Book, Pair }
 import ../rules/clock
 import ../rules/house { VoteId }
@@ -135,6 +138,94 @@ test "starting a new day clears the notices, and so does redoing that" {
   expect notices(tab) == okafor_and_ruiz
   tab.click("Redo")
   expect notices(tab).is_empty()
+}
+
+// Who loses their leave when the full day is changed, and how 19:00 then stands.
+table Change | losers: Str  | count: Str | spare: Str? {
+  margin_4   | "Cy"         | "19–14"    | "Spare 0"
+  margin_5   | "Bob Cy"     | "20–14"    | "Spare 0"
+  margin_6   | "Eve Bob Cy" | "20–15"    | "1 short"
+  no_margin  | "Eve Bob Cy" | "20–15"    | none
+  bar        | "Eve Bob Cy" | "20–15"    | none
+  di_goes    | "Cy"         | "18–14"    | "Spare 0"
+  di_rebels  | "Bob Cy"     | "19–15"    | "Spare 0"
+  eve_rebels | ""           | "18–14"    | "Spare 1"
+  move       | "Eve Cy"     | "19–15"    | "Spare 1"
+  remove_bob | "Bob"        | "19–14"    | "Spare 1"
+}
+
+fn make(tab: BrowserTab, change: Change) {
+  match change {
+    :margin_4 => set_safety_margin(tab, "4")
+    :margin_5 => set_safety_margin(tab, "5")
+    :margin_6 => set_safety_margin(tab, "6")
+    :no_margin => set_safety_margin(tab, "")
+    :bar => bar_vote(tab, "Canals Bill")
+    :di_goes => {
+      tab.click("Di")
+      tab.click("Edit from 18:30")
+      tab.click("Goes even without a pair, and can't be recalled")
+      tab.click("Save")
+    }
+    :di_rebels => mark_on_canals(tab, "Di", "Rebel No")
+    :eve_rebels => mark_on_canals(tab, "Eve", "Rebel Aye")
+    :move => {
+      tab.click("Canals Bill")
+      tab.type("Time", "17:30")
+      tab.click("Save")
+    }
+    :remove_bob => {
+      tab.click("Bob")
+      tab.click("Remove member")
+    }
+  }
+}
+
+fn mark_on_canals(tab: BrowserTab, name: Str, position: Str) {
+  tab.click("Positions")
+  tab.type("{name} on Canals Bill", position)
+  tab.click("Pairing")
+}
+
+test "a change ends the leave that it must, says whose, and can be undone" {
+  set_time_limit(120s)
+  tab = open_full_day()
+  for change in Change.all {
+    make(tab, change)
+    losers = change.losers.words().list()
+    expect tab.texts(css(".notice li")) == losers.map(it => "{it} is no longer on leave at 19:00.")
+    expect on_leave(tab)
+      == ["Bob", "Cy", "Eve"].filter(name => not losers.has(name)).map(it => copy it)
+    expect counts(tab)[1] == change.count
+    expect tab.texts(css("th:nth-child(3) .spare")).first() == change.spare
+    tab.click("Undo")
+    expect on_leave(tab) == ["Bob", "Cy", "Eve"] and notices(tab).is_empty()
+    expect counts(tab)[1] == "18–14" and spares(tab)[1] == "19:00 Spare 0"
+  }
+}
+
+test "one notice has the pairs and the leave that an edit ended" {
+  tab = open_full_day()
+  on_sheet(tab, "Di", "Pair with Eve")
+  tab.click("Canals Bill")
+  tab.click("Remove vote")
+  expect notices(tab) == [
+    "1 pair ended, and leave for 2 members",
+    "Di and Eve are no longer paired at 19:00.",
+    "Bob is no longer on leave at 19:00.",
+    "Cy is no longer on leave at 19:00.",
+  ]
+}
+
+test "a member who loses leave for several votes has one line, which their sheet repeats" {
+  tab = open_full_day()
+  on_sheet(tab, "Cy", "Withdraw leave for 19:00")
+  tab.click("Ann")
+  for button in ["Grant leave for 19:00", "Grant leave for 14:00", "Withdraw all day"] {
+    tab.click(button)
+  }
+
+  expect tab.texts(css("dialog .notice li")) == ["Ann is no longer on leave at 14:00, 19:00."]
 }
 
 // What the whip does next. A number picks one of the day's votes, or of the members on the board.
