@@ -3,12 +3,13 @@ import json
 import storage
 import extra/undo
 import widgets/toasts
-import ./rules/book { Agreement, Book, Grant, Pair, Pairing, gather }
+import ./rules/book { Agreement, Book, Grant, Pair, Pairing, by_member, gather }
 import ./rules/effects
 import ./rules/example
 import ./rules/house { MemberId, Vote, VoteId }
 import ./rules/naming
 import ./rules/propose
+import ./rules/propose_leave
 import ./rules/sitting { Sitting }
 
 // A line for each pair that one change ended, and for each member whose leave it ended. A later
@@ -59,6 +60,8 @@ pub var spotlight: Pair? = none
 pub live timetable = @book.sitting.timetable()
 pub live confirmed = @book.agreements()
 pub live proposed = propose.proposals(@book)
+pub live proposed_grants = propose_leave.proposals(@book, @proposed)
+pub live proposed_leave = by_member(@proposed_grants)
 
 // A saved day may still remember a pair whose member has been removed.
 pub live kept_apart = @book.kept_apart.filter(pair => pair.is_in(@book.sitting))
@@ -194,10 +197,10 @@ pub fn allow(pair: Pair) {
   commit(next)
 }
 
-pub fn grant(grant: Grant) {
+pub fn grant(grants: [Grant]) {
   var next = @book
-  if not next.grant(grant) {
-    toasts.show("{name_of(grant.member)} can no longer have that leave.", kind: :error)
+  if next.grant_all(grants) is some(refused) {
+    toasts.show("{name_of(refused.member)} can no longer have that leave.", kind: :error)
     return
   }
 
@@ -207,5 +210,17 @@ pub fn grant(grant: Grant) {
 pub fn withdraw(grant: Grant) {
   var next = @book
   next.withdraw(grant)
+  commit(next)
+}
+
+pub fn decline_leave(id: MemberId) {
+  var next = @book
+  next.pass_over(id)
+  commit(next)
+}
+
+pub fn allow_leave(id: MemberId) {
+  var next = @book
+  next.allow_leave(id)
   commit(next)
 }

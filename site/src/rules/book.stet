@@ -248,6 +248,20 @@ pub fn Book.grant(edit self, grant: Grant) -> Bool {
   true
 }
 
+// Makes all of these grants, in order. If one is refused, it makes none and returns that one.
+pub fn Book.grant_all(edit self, grants: [Grant]) -> Grant? {
+  claim if result is none { @grants == old @grants + grants } else { identical(self, old self) }
+  claim identical(@sitting, old @sitting) and @pairings == old @pairings
+
+  var trial = copy self
+  for grant in grants {
+    if not trial.grant(grant) { return grant }
+  }
+
+  self = trial
+  none
+}
+
 pub fn Book.withdraw(edit self, grant: Grant) {
   claim @grants == (old @grants).filter(other => other != grant)
   claim identical(@sitting, old @sitting) and @pairings == old @pairings

@@ -3,6 +3,8 @@ import json
 import ./book { Book, Pair }
 import ./count { Tally }
 import ./house { Member, Side }
+import ./propose
+import ./propose_leave
 import ./sitting { Party }
 import ./worlds { Cushion, Hour, Lead, Plan, RoomyWorld, Who, grant_of, pair_of, sitting_of }
 
@@ -202,6 +204,60 @@ test "a day that's full of leave loses just what the model says" (world: RoomyWo
     book.break_pair(agreement.pair)
     expect book.grants == model_of(book, full.grants).settled()
     expect_sound(book)
+  }
+}
+
+fn proposed_by_model(book: Book) -> List<Grant> {
+  pairs = propose.proposals(book)
+  var queue = List<(Int, Int, Int, List<Grant>)>()
+  for member in book.sitting.members {
+    if book.passed_over.has(member.id) or pairs.any(it => it.pair.has(member.id)) { continue }
+    recalls = book.sitting.timetable()
+      .filter(vote => count.attendance(book, member, vote) == :recalled)
+      .map(vote => Grant { member: member.id, vote: vote.id })
+    leaves = member.requests.first()?.span.leaves else continue
+    queue.push((recalls.size, Int(member.side), leaves, recalls))
+  }
+
+  queue.sort_by(it => (it.0, it.1, it.2))
+  var all = copy book.grants, rest = List<Grant>()
+  for (_, _, _, recalls) in queue {
+    if model_of(book, all + recalls).is_allowed() {
+      all.extend(recalls)
+    } else {
+      rest.extend(recalls)
+    }
+  }
+
+  for grant in rest {
+    if model_of(book, all + [grant]).is_allowed() { all.push(grant) }
+  }
+
+  all[book.grants.size..]
+}
+
+test "leave is proposed as the model says, and any one proposal or all can be granted" (
+  world: RoomyWorld,
+  passed_over: Who?,
+) {
+  var book = world.book()
+  if passed_over is some(who) { book.pass_over(book.sitting.members[who].id) }
+
+  // Each pair that's declined leaves more members with no pair in sight.
+  loop {
+    pairs = propose.proposals(book)
+    proposed = propose_leave.proposals(book, pairs)
+    expect proposed == proposed_by_model(book)
+    for member in book.sitting.members {
+      var one = copy book
+      expect one.grant_all(proposed.filter(it => it.member == member.id)) is none
+    }
+
+    var all = copy book
+    expect all.grant_all(proposed) is none and all.confirm_all(pairs) is none
+    expect proposed.all(grant => all.grants.has(grant))
+    expect_sound(all)
+    book.keep_apart(pairs.first()?.pair else break)
   }
 }
 

@@ -153,7 +153,7 @@ view Leave(member: Member) {
             <button
               class="small"
               aria-label="Grant leave for {desk.time_of(vote)}"
-              on.click={desk.grant(grant)}
+              on.click={desk.grant([grant])}
             >
               "Grant"
             </button>

@@ -12,8 +12,9 @@ h2 { margin: 0; font-size: 1.125rem; }
 ul { display: grid; gap: 0.375rem; margin: 0; padding: 0; list-style: none; }
 li { margin: 0; min-width: 0; overflow-wrap: anywhere; }
 .none { margin: 0; font-size: 0.8125rem; color: var(--muted-foreground); }
+.proposed-leave li:first-child { margin-top: 0.375rem; }
 
-.pair {
+.pair, .absence {
   display: flex;
   flex-wrap: wrap;
   align-items: center;
@@ -25,7 +26,7 @@ li { margin: 0; min-width: 0; overflow-wrap: anywhere; }
   font-size: 0.875rem;
 }
 
-.proposed .pair { border: 1px dashed var(--muted-foreground); }
+.proposed .pair, .absence { border: 1px dashed var(--muted-foreground); }
 .confirmed .pair { box-shadow: inset 3px 0 var(--good); }
 .pairs .pair.lit { border-color: var(--foreground); }
 
@@ -55,11 +56,11 @@ li { margin: 0; min-width: 0; overflow-wrap: anywhere; }
 .good { color: var(--good); }
 .bad { color: var(--alarm); }
 
-.kept-apart li {
+:is(.kept-apart, .passed-over) li {
   display: flex;
   align-items: center;
   justify-content: space-between;
   font-size: 0.8125rem;
 }
 
-.kept-apart button { flex: none; }
+:is(.kept-apart, .passed-over) button { flex: none; }

@@ -1,12 +1,13 @@
-// The list of pairs beside the board: proposed, confirmed and kept apart.
+// The lists beside the board: the pairs that are proposed, confirmed and kept apart, and the leave
+// that's proposed.
 import icons { Icon }
 import ../desk
-import ../rules/book { Agreement, Pair }
+import ../rules/book { Absence, Agreement, Grant, Pair }
 import ../rules/effects
 import ./dialogs
 
 pub view Pairs() {
-  <aside class="pairs" aria-label="Pairs" tabindex="-1">
+  <aside class="pairs" aria-label="Pairs and leave" tabindex="-1">
     <section class="proposed">
       <header>
         <h2>"Proposed"</h2>
@@ -21,6 +22,7 @@ pub view Pairs() {
         for agreement in desk.proposed { <Proposal agreement={agreement}/> }
       </ul>
     </section>
+    <ProposedLeave/>
     <section class="confirmed">
       <header><h2>"Confirmed"</h2></header>
       if desk.confirmed.is_empty() { <p class="none">"No pair has been confirmed."</p> }
@@ -29,6 +31,7 @@ pub view Pairs() {
       </ul>
     </section>
     if not desk.kept_apart.is_empty() { <KeptApart/> }
+    if not desk.book.passed_over.is_empty() { <PassedOver/> }
   </aside>
 }
 
@@ -114,6 +117,75 @@ view KeptApart() {
             class="ghost small"
             aria-label="Allow {desk.names_of(pair)}"
             on.click={desk.allow(pair)}
+          >
+            "Allow"
+          </button>
+        </li>
+      }
+    </ul>
+  </section>
+}
+
+view ProposedLeave() {
+  <section class="proposed-leave">
+    <header>
+      <h2>"Proposed leave"</h2>
+      if desk.proposed_leave.size > 1 {
+        <button class="primary small" on.click={desk.grant(desk.proposed_grants)}>
+          "Grant all {desk.proposed_leave.size}"
+        </button>
+      }
+    </header>
+    <p class="none">
+      if desk.proposed_leave.is_empty() { "There's none to propose. " }
+      <button class="link" on.click={dialogs.open(:safety_margin)}>
+        if desk.book.sitting.safety_margin is some(margin) {
+          "The day's safety margin is {margin}"
+        } else {
+          "Set a safety margin"
+        }
+      </button>
+    </p>
+    <ul>
+      for absence in desk.proposed_leave { <LeaveCard absence={absence}/> }
+    </ul>
+  </section>
+}
+
+view LeaveCard(absence: Absence) {
+  member = desk.book.sitting.member(absence.member) else return
+  grants = absence.votes.map(vote => Grant { member: member.id, vote })
+
+  <li class="absence">
+    <div class="names"><b class={member.side.name}>{member.name}</b></div>
+    <div class="times">{desk.times_of(absence.votes)}</div>
+    <div class="buttons">
+      <button
+        class="ghost small"
+        aria-label="Decline leave for {member.name}"
+        on.click={desk.decline_leave(member.id)}
+      >
+        "Decline"
+      </button>
+      <button class="small" aria-label="Grant leave to {member.name}" on.click={desk.grant(grants)}>
+        "Grant"
+      </button>
+    </div>
+  </li>
+}
+
+view PassedOver() {
+  <section class="passed-over">
+    <header><h2>"Passed over"</h2></header>
+    <p class="none">"Their leave was declined or withdrawn, and none will be proposed."</p>
+    <ul>
+      for id in desk.book.passed_over key id {
+        <li>
+          <span>{desk.name_of(id)}</span>
+          <button
+            class="ghost small"
+            aria-label="Allow leave for {desk.name_of(id)}"
+            on.click={desk.allow_leave(id)}
           >
             "Allow"
           </button>

@@ -1,5 +1,8 @@
-import test_tabs { css, open_tab }
-import ../helpers { pairs, results, with_verdict }
+import test_tabs { BrowserTab, css, open_tab }
+import ../helpers {
+  cells, counts, notices, on_leave, on_sheet, open_full_day, open_roomy_day, pairs, results,
+  set_own_margin, set_safety_margin, spares, with_verdict,
+}
 
 with test_tabs
 
@@ -65,4 +68,89 @@ test "a pair that was kept apart isn't listed once one of its members has gone" 
   expect tab.count(css(".kept-apart")) == 0
   tab.click("Decline Ada Thorne and Gideon Pike")
   expect tab.texts(css(".kept-apart li span")) == ["Ada Thorne and Gideon Pike"]
+}
+
+fn leave(tab: BrowserTab) -> List<Text> { pairs(tab, "proposed-leave") }
+
+test "on the example day, a safety margin of 2 lets one more member leave" {
+  tab = open_tab("/")
+  tab.click("Confirm all 4")
+  expect leave(tab).is_empty()
+  tab.click("Set a safety margin")
+  tab.type("Safety margin", "2")
+  tab.click("Save")
+  expect leave(tab) == ["Felix Marsh: 21:00"] and counts(tab)[5] == "30–27"
+  tab.click("Slips")
+  expect tab.is_visible(
+    "Only confirmed pairs and granted leave count here. 1 proposal is still waiting."
+  )
+  tab.click("Pairing")
+  tab.click("Grant leave to Felix Marsh")
+  expect counts(tab)[5] == "29–27" and spares(tab).last() == "21:00 Spare 0"
+  expect tab.is_visible("8 of 11 members may leave") and leave(tab).is_empty()
+  tab.click("Slips")
+  expect tab.texts(css(".slip[data-member='Felix Marsh'] :is(.stamp, li)"))
+    == ["Granted", "21:00 Bell-Ringing Hours Order Leave without a pair"]
+  tab.click("Recall list")
+  var recalled = List<Text>()
+  for line in tab.texts(css(".recall .entry")).chunks(6) { recalled.push(line[..2].join(": ")) }
+  expect recalled == ["16:00 The Salt Budget: Cecily Vane", "16:00 The Salt Budget: Ivo Castell"]
+}
+
+test "leave is proposed in order, and not for anyone whose leave was declined or withdrawn" {
+  tab = open_roomy_day()
+  expect leave(tab) == ["Bob: 19:00", "Cy: 19:00", "Ann: 14:00"]
+  tab.click("Decline leave for Bob")
+  expect leave(tab) == ["Cy: 19:00", "Di: 19:00", "Ann: 14:00"]
+  tab.click("Grant all 3")
+  expect counts(tab) == ["19–15", "18–15"] and spares(tab) == ["14:00 Spare 1", "19:00 Spare 0"]
+  expect with_verdict(tab, "in_part") == ["Ann"] and with_verdict(tab, "must_stay") == ["Bob"]
+  on_sheet(tab, "Cy", "Withdraw leave for 19:00")
+  expect counts(tab)[1] == "19–15" and notices(tab).is_empty() and leave(tab) == ["Ann: 19:00"]
+  tab.reload()
+  expect tab.texts(css(".passed-over li span")) == ["Bob", "Cy"]
+  tab.click("Allow leave for Bob")
+  expect leave(tab) == ["Ann: 19:00"]
+  tab.click("Decline leave for Ann")
+  expect cells(tab, "Ann") == ["On leave Aye", "Recalled Aye"] and leave(tab) == ["Bob: 19:00"]
+}
+
+test "granting all goes in the order listed, and leave that ends is only proposed again" {
+  tab = open_roomy_day()
+  set_own_margin(tab, "Canals Bill", "1")
+  expect leave(tab) == ["Bob: 19:00", "Cy: 19:00", "Di: 19:00", "Ann: 14:00, 19:00"]
+  tab.click("Grant all 4")
+  expect counts(tab) == ["19–15", "16–15"] and tab.is_visible("4 of 4 members may leave")
+  tab.reload()
+  set_own_margin(tab, "Canals Bill", "")
+  expect notices(tab) == [
+    "Leave ended for 2 members",
+    "Di is no longer on leave at 19:00.",
+    "Ann is no longer on leave at 19:00.",
+  ]
+  expect counts(tab) == ["19–15", "18–15"]
+  set_own_margin(tab, "Canals Bill", "1")
+  expect leave(tab) == ["Ann: 19:00", "Di: 19:00"]
+  expect cells(tab, "Ann") == ["On leave Aye", "Recalled Aye"] and counts(tab)[1] == "18–15"
+}
+
+test "nobody with a proposed pair is proposed for leave, on any vote" {
+  tab = open_full_day()
+  for name in ["Bob", "Cy", "Di"] {
+    tab.click(name)
+    tab.click("Remove member")
+  }
+
+  expect pairs(tab, "proposed") == ["Ann & Eve: 19:00"] and leave(tab).is_empty()
+  tab.click("Confirm Ann and Eve")
+  expect leave(tab) == ["Ann: 14:00"] and on_leave(tab).is_empty()
+}
+
+test "a member who was passed over is forgotten once they're removed" {
+  tab = open_roomy_day()
+  tab.click("Decline leave for Bob")
+  expect tab.count(css(".passed-over")) == 1
+  tab.click(css(".name", text: "Bob"))
+  tab.click("Remove member")
+  expect tab.count(css(".passed-over")) == 0
 }

@@ -4,14 +4,18 @@ import ../desk
 import ./outlook { Outlook }
 
 pub view PrintHead(title: Str, button: Str, is_empty: Bool) {
+  live waiting = desk.proposed.size + desk.proposed_leave.size
+
   <header class="screen-head screen-only">
     <div>
       <h2>{title}</h2>
       <p class="muted">
-        "Only confirmed pairs count here."
-        if not desk.proposed.is_empty() {
-          " {desk.proposed.size.with_noun("proposal is", "proposals are")} still waiting."
+        if desk.book.grants.is_empty() and desk.proposed_leave.is_empty() {
+          "Only confirmed pairs count here."
+        } else {
+          "Only confirmed pairs and granted leave count here."
         }
+        if @waiting > 0 { " {@waiting.with_noun("proposal is", "proposals are")} still waiting." }
       </p>
       <Outlook/>
     </div>
