@@ -1,6 +1,8 @@
 import json
 import test_tabs { BoundingBox, BrowserTab, css, open_tab }
-import ./helpers { bar_vote, open_twenty_pairs, results, set_safety_margin }
+import ./helpers {
+  bar_vote, counts, on_leave, open_full_day, open_twenty_pairs, results, set_safety_margin,
+}
 import ./rules/book { Book }
 import ./rules/clock { Span }
 import ./rules/house { Request, RequestId, Side, Vote, VoteId }
@@ -105,6 +107,37 @@ test "the focus stays in view when its edit's notice takes some of the window" {
 
   expect tab.is_visible("1 pair ended")
   expect_focus_in_view(tab, 1366, 680)
+}
+
+test "the spares, the proposals and a member's leave can be read and used on a laptop or a phone" {
+  set_time_limit(120s)
+  (width, height) = each((1366, 680), (390, 800))
+  window = BoundingBox { x: 0.0, y: 0.0, width: F64(width), height: F64(height) }
+  tab = open_full_day()
+  tab.resize(width, height)
+  expect not tab.overflows_horizontally(css("html"))
+  shown = tab.bounding_boxes(css(".spare"))
+  expect shown.size == 2 and shown.all(box => holds(window, box))
+
+  tab.press_in("Decline leave for Ann", "tab")
+  expect_focus_in_view(tab, width, height)
+  tab.click("Grant leave to Ann")
+  tab.click(css(".name", text: "Ann"))
+  sheet = tab.bounding_box(css("dialog .requests"))
+  for part in tab.bounding_boxes(css("dialog .leave :is(b, small, button)")) {
+    expect holds(window, part) and part.x + part.width <= sheet.x + sheet.width + 1.0
+  }
+
+  expect counts(tab) == ["19–15", "18–14"]
+  tab.click("Withdraw leave for 14:00")
+  expect on_leave(tab) == ["Bob", "Cy", "Eve"]
+}
+
+test "random clicking and typing breaks nothing on a day with leave" {
+  set_time_limit(120s)
+  tab = open_full_day()
+  tab.click(each("Pairing", "Bob", "Canals Bill"))
+  tab.run_random_steps(30)
 }
 
 test "random clicking and typing breaks nothing" {

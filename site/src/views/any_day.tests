@@ -2,14 +2,15 @@
 // rules, which are proved.
 import json
 import test_tabs { BrowserTab, css, open_tab }
-import ../helpers { names_owed, with_verdict }
-import ../rules/book { Agreement, Book }
+import ../helpers { names_owed, pairs, set_safety_margin, with_verdict }
+import ../rules/book { Agreement, Book, Grant }
 import ../rules/clock
 import ../rules/count { Tally }
 import ../rules/effects
 import ../rules/papers { Verdict }
 import ../rules/propose
-import ../rules/worlds { World }
+import ../rules/propose_leave
+import ../rules/worlds { RoomyWorld, World }
 
 with test_tabs
 
@@ -154,4 +155,39 @@ test "breaking any pair shows each of its votes, and then the board has those co
     == affected.filter(it => it.changes_result()).map(it => score(it.after))
   tab.click("Break the pair")
   expect_board(tab, effects.after_breaking(book, pair))
+}
+
+// Each member's name and votes, in the order of their first grant.
+fn lines_owed(book: Book, grants: [Grant], between: Str, end: Str) -> List<Text> {
+  grants.group_by(grant => grant.member).map((id, group) => {
+    name = book.sitting.member(id)?.name else ""
+    "{name}{between}{names_owed(book, group.map(grant => grant.vote))}{end}"
+  })
+}
+
+test "the page shows a day's spares and proposed leave, and all the leave that then ends" (
+  world: RoomyWorld,
+) {
+  set_time_limit(120s)
+  var book = world.book()
+  expect book.confirm_all(propose.proposals(book)) is none
+  tab = open_day(book)
+  proposed = propose_leave.proposals(book, propose.proposals(book))
+  listed = lines_owed(book, proposed, ": ", "")
+  expect pairs(tab, "proposed-leave") == listed
+  if listed.size == 1 { tab.click(css(".absence button", text: "Grant")) }
+  if listed.size > 1 { tab.click("Grant all {listed.size}") }
+  expect book.grant_all(proposed) is none
+  expect_board(tab, book)
+  expect tab.count(css(".cell.on-leave")) == book.grants.size
+  expect tab.texts(css(".spare"))
+    == book.sitting.timetable()
+      .filter_map(vote => book.spare(vote))
+      .map(spare => if spare < 0 { "{-spare} short" } else { "Spare {spare}" })
+
+  set_safety_margin(tab, "{world.safety_margin + 2}")
+  after = json.decode<Book>(tab.stored(:local, "book") else "")
+  ended = book.grants.filter(grant => not after.grants.has(grant))
+  expect tab.texts(css(".notice li")) == lines_owed(book, ended, " is no longer on leave at ", ".")
+  expect_board(tab, after)
 }

@@ -11,7 +11,7 @@ p { margin: 0; }
 li { gap: 0.25rem; }
 li > div { flex: 1; min-width: 0; overflow-wrap: anywhere; }
 li b { font-weight: 600; }
-li small { display: block; }
+li small { display: block; white-space: normal; }
 
 .rename { display: flex; flex-direction: row; gap: 0.5rem; }
 .rename input { flex: 1; min-width: 0; }
