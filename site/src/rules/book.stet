@@ -30,8 +30,8 @@ pub fn Pair.is_in(self, sitting: Sitting) -> Bool {
 // A pair's agreement to miss one vote.
 pub data Pairing { pair: Pair, vote: VoteId }
 
-pub fn Pairing.counts(self, sitting: Sitting) -> Bool {
-  claim result == any first in sitting.members {
+spec fn Pairing.stands(self, sitting: Sitting) -> Bool {
+  any first in sitting.members {
     any second in sitting.members {
       any held in sitting.votes {
         first.id == @pair.government
@@ -41,6 +41,10 @@ pub fn Pairing.counts(self, sitting: Sitting) -> Bool {
       }
     }
   }
+}
+
+pub fn Pairing.counts(self, sitting: Sitting) -> Bool {
+  claim result == @stands(sitting)
 
   government = sitting.member(@pair.government) else return false
   opposition = sitting.member(@pair.opposition) else return false
@@ -103,7 +107,7 @@ pub type Book {
   // The page lists these by name.
   // allow(slow-guard): the members are limited by the seats.
   claim every i, id in @passed_over {
-    @sitting.member(id) is not none and not @passed_over[..i].has(id)
+    @sitting.members.any(it => it.id == id) and not @passed_over[..i].has(id)
   }
 
 // Reading one tests the claims above, so a saved book that breaks them isn't loaded.
@@ -138,10 +142,23 @@ pub fn Book.add(edit self, pairing: Pairing) -> Bool {
   claim result == old @can_add(pairing)
   claim @pairings == if result { old @pairings + [pairing] } else { old @pairings }
   claim identical(@sitting, old @sitting)
+  claim @grants == (old @grants).filter(grant => not (result and pairing.covers(grant)))
 
   if not @can_add(pairing) { return false }
+  spec before = self
   @pairings.push(pairing)
   @grants.retain(grant => not pairing.covers(grant))
+  prove every vote in @sitting.votes { safety.is_safe(@sitting, @pairings, @grants, vote) } by {
+    safety.stays_safe(
+      @sitting,
+      before.pairings,
+      @pairings,
+      before.grants,
+      it => not pairing.covers(it),
+      vote,
+    )
+  }
+
   @allow(pairing.pair)
   true
 }
@@ -161,16 +178,28 @@ pub fn Book.confirm(edit self, agreement: Agreement) -> Bool {
     @pairings == old @pairings + agreement.votes.map(vote => Pairing { pair: agreement.pair, vote })
   }
 
+  // It replaces its members' leave for its votes, and no other.
+  claim if result {
+    @grants == (old @grants).filter(grant => not covers(agreement.pair, agreement.votes, grant))
+  }
+
   var trial = copy self
   for at, vote in agreement.votes {
     invariant trial.pairings
       == @pairings + agreement.votes[..at].map(it => Pairing { pair: agreement.pair, vote: it })
+    invariant trial.grants
+      == @grants.filter(grant => not covers(agreement.pair, agreement.votes[..at], grant))
 
     if not trial.add(Pairing { pair: agreement.pair, vote }) { return false }
+    proof covers_one_more(@grants, agreement.pair, agreement.votes, at)
   }
 
   self = trial
   true
+}
+
+spec fn covers(pair: Pair, votes: [VoteId], grant: Grant) -> Bool {
+  pair.has(grant.member) and votes.has(grant.vote)
 }
 
 // Each agreement is fair, and no two of them want the same member for the same vote.
@@ -213,6 +242,7 @@ pub fn Book.confirm_all(edit self, agreements: [Agreement]) -> Pair? {
 pub fn Book.break_pair(edit self, pair: Pair) {
   claim @pairings == (old @pairings).filter(pairing => pairing.pair != pair)
   claim identical(@sitting, old @sitting)
+  claim @grants == safety.lasting(@sitting, @pairings, old @grants)
   claim if pair.is_in(@sitting) { @kept_apart.has(pair) }
 
   @pairings.retain(pairing => pairing.pair != pair)
@@ -254,7 +284,9 @@ pub fn Book.grant_all(edit self, grants: [Grant]) -> Grant? {
   claim identical(@sitting, old @sitting) and @pairings == old @pairings
 
   var trial = copy self
-  for grant in grants {
+  for at, grant in grants {
+    invariant trial.grants == @grants + grants[..at]
+
     if not trial.grant(grant) { return grant }
   }
 
@@ -286,6 +318,7 @@ pub fn Book.allow_leave(edit self, id: MemberId) { @passed_over.retain(other => 
 pub fn Book.revise(edit self, take sitting: Sitting) -> List<Pairing> {
   claim identical(@sitting, old sitting)
   claim @pairings == (old @pairings).filter(pairing => pairing.counts(@sitting))
+  claim @grants == safety.lasting(@sitting, @pairings, old @grants)
   claim result == (old @pairings).filter(pairing => not pairing.counts(@sitting))
 
   lapsed = @pairings.filter(pairing => not pairing.counts(sitting))
@@ -403,4 +436,18 @@ proof fn fair_after_others(book: Book, others: [Agreement], after: Book, agreeme
   prove every pairing in after.pairings {
     book.pairings.has(pairing) or others.any(it => it.has(pairing))
   }
+}
+
+proof fn covers_one_more(grants: [Grant], pair: Pair, votes: [VoteId], at: Int) {
+  require 0 <= at < votes.size
+  claim grants
+      .filter(it => not covers(pair, votes[..at], it))
+      .filter(it => not Pairing { pair, vote: votes[at] }.covers(it))
+    == grants.filter(it => not covers(pair, votes[..at + 1], it))
+}
+
+// Reading a saved day makes a copy of its sitting, which has to pass the book's claims again.
+proof fn a_copy_counts_alike(pairing: Pairing, a: Sitting, b: Sitting) {
+  about pairing.stands(a), pairing.stands(b)
+  claim if a == b { pairing.stands(a) == pairing.stands(b) }
 }

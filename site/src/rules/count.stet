@@ -2,7 +2,7 @@
 import ./book { Book, Pair }
 import ./house { Member, MemberId, Position, Side, Vote }
 import ./sitting { Sitting }
-import ./tellers { full_lobby, missing_from }
+import ./tellers { full_lobby, missing_from, stays_away }
 
 pub type Attendance =
   | present           // They haven't asked to miss the vote.
@@ -58,6 +58,11 @@ pub fn Tally.outcome(self) -> Outcome {
   claim (result == :carried) == (@ayes > @noes) and (result == :defeated) == (@ayes < @noes)
 
   if @margin() > 0 { :carried } else if @margin() < 0 { :defeated } else { :tied }
+}
+
+// Neither lobby wins a tie.
+pub fn Tally.winner(self) -> Position? {
+  if @ayes > @noes { Position.aye } else if @ayes < @noes { Position.no } else { none }
 }
 
 pub fn Tally.describe(self) -> Text {
@@ -135,10 +140,16 @@ pub proof fn same_attendance_same_tally(a: Book, b: Book, vote: Vote) {
   claim tally(a, vote) == tally(b, vote)
 }
 
-// Nor does it depend on the pairs' order, or on those for other votes.
+// Nor does it depend on the order of the pairs and the leave, or on those for other votes.
 pub proof fn same_pairs_same_tally(a: Book, b: Book, vote: Vote) {
   require identical(a.sitting, b.sitting)
   require every pairing in a.pairings { pairing.vote != vote.id or b.pairings.has(pairing) }
   require every pairing in b.pairings { pairing.vote != vote.id or a.pairings.has(pairing) }
+  require every grant in a.grants { grant.vote != vote.id or b.grants.has(grant) }
+  require every grant in b.grants { grant.vote != vote.id or a.grants.has(grant) }
   claim tally(a, vote) == tally(b, vote)
+
+  // These only make the proof quicker.
+  prove every it in a.sitting.members { stays_away(a, it, vote) == stays_away(b, it, vote) }
+  prove every lobby: Position { missing_from(a, vote, lobby) == missing_from(b, vote, lobby) }
 }

@@ -2,6 +2,7 @@
 import ./book { Absence, Agreement, Book, Grant, Pair, Pairing, by_member, gather }
 import ./count { Tally, attendance, full_house, tally }
 import ./house { Vote }
+import ./safety
 import ./sitting { Sitting }
 
 // One vote's count before and after a change, and what's expected of it in a full House.
@@ -111,6 +112,8 @@ pub proof fn breaking_hides_nothing(book: Book, pair: Pair, vote: Vote) {
 
   claim tally(broken, vote) == tally(book, vote)
 
+  safety.stays_safe(book.sitting, book.pairings, broken.pairings, book.grants, _ => true, vote)
+  safety.safe_leave_lasts(book.sitting, broken.pairings, book.grants, vote)
   count.same_attendance_same_tally(broken, book, vote)
 }
 

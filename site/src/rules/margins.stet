@@ -1,27 +1,151 @@
-// The proof that pairing is safe. Nothing in this file runs.
-import ./book { Book, Pairing }
+// The proof that pairing and leave are safe. Nothing in this file runs.
+import ./book { Book, Grant, Pairing }
 import ./count { attendance, full_house, is_upset, tally, unpaired_absentees }
-import ./house { Member, Vote }
-import ./tellers { lobby_of, stays_away }
+import ./house { Member, MemberId, Position, Vote }
+import ./safety
+import ./sitting { Sitting }
+import ./tellers {
+  full_lobby, has_leave, has_pair, lobby_of, loose_from, missing_from, safety_margin_for,
+  stays_away,
+}
 
 // However many pairs there are, a margin moves only by the members who are away without one.
 pub proof fn only_unpaired_absences_move_a_margin(book: Book, vote: Vote) {
   require book.sitting.vote(vote.id) == vote
 
-  spec lost = unpaired_absentees(book, vote).sum(member => member.position(vote).swing)
+  spec lost = loose_from(book, vote, :aye) - loose_from(book, vote, :no)
   claim tally(book, vote).margin() == full_house(book.sitting, vote).margin() - lost
+
+  // Where nobody has leave, those are just the members whom a warning names.
+  claim if not book.grants.any(grant => grant.vote == vote.id) {
+    lost == unpaired_absentees(book, vote).sum(member => member.position(vote).swing)
+  }
 
   pairs_cancel(book, vote, book.pairings.size)
   absences_add_up(book, vote, book.sitting.members.size)
 }
 
-// So on a vote that nobody misses regardless, no choice of pairs can change the result.
+// So on a vote that nobody misses regardless, no choice of pairs or leave can change the result.
 pub proof fn pairs_change_no_result(book: Book, vote: Vote) {
   require book.sitting.vote(vote.id) == vote
   require every member in book.sitting.members { not member.goes_regardless(vote) }
   claim not is_upset(book, vote)
 
   only_unpaired_absences_move_a_margin(book, vote)
+  if book.grants.any(grant => grant.vote == vote.id) {
+    leave_upsets_nothing(book, vote)
+  } else {
+    prove every member in book.sitting.members {
+      has_pair(book, member, vote) or not stays_away(book, member, vote)
+    }
+
+    prove loose_from(book, vote, :aye) == 0 and loose_from(book, vote, :no) == 0
+  }
+}
+
+// A vote's spare is its full-House margin, less its safety margin, less the winners who are away
+// without a pair.
+pub proof fn the_spare_is_exact(book: Book, vote: Vote) {
+  require book.sitting.vote(vote.id) == vote
+
+  spec lead = full_lobby(book.sitting, vote, :aye) - full_lobby(book.sitting, vote, :no)
+  spec lost = if lead > 0 {
+    loose_from(book, vote, :aye)
+  } else if lead < 0 {
+    loose_from(book, vote, :no)
+  } else {
+    0
+  }
+
+  claim if safety_margin_for(book.sitting, vote) is some(margin) and not vote.is_barred {
+    book.spare(vote) is some(spare) and spare == lead.abs() - margin - lost
+  } else {
+    book.spare(vote) is none
+  }
+
+  if lead != 0 {
+    loose_heads(book, vote, if lead > 0 { :aye } else { :no })
+  }
+}
+
+// The heads in a lobby, if these members turn up though they're away without a pair.
+spec fn heads_with(turn_up: [MemberId], book: Book, vote: Vote, lobby: Position) -> Int {
+  full_lobby(book.sitting, vote, lobby) - book.sitting.members.count(
+    it => lobby_of(it, vote) == lobby
+      and stays_away(book, it, vote)
+      and (has_pair(book, it, vote) or not turn_up.has(it.id))
+  )
+}
+
+// A vote with anyone on leave keeps its expected result by at least its safety margin, whichever of
+// those away without a pair turn up.
+pub proof fn leave_keeps_the_safety_margin(book: Book, vote: Vote, turn_up: [MemberId]) {
+  require book.sitting.vote(vote.id) == vote and book.grants.any(grant => grant.vote == vote.id)
+
+  spec expected = full_lobby(book.sitting, vote, :aye) - full_lobby(book.sitting, vote, :no)
+  spec lead = heads_with(turn_up, book, vote, :aye) - heads_with(turn_up, book, vote, :no)
+  claim not vote.is_barred and expected != 0
+  claim safety_margin_for(book.sitting, vote) is some(margin)
+    and if expected > 0 { lead >= margin } else { -lead >= margin }
+
+  turning_up_adds_heads(turn_up, book, vote, :aye)
+  turning_up_adds_heads(turn_up, book, vote, :no)
+  the_spare_is_exact(book, vote)
+  only_unpaired_absences_move_a_margin(book, vote)
+}
+
+proof fn turning_up_adds_heads(turn_up: [MemberId], book: Book, vote: Vote, lobby: Position) {
+  spec counted = full_lobby(book.sitting, vote, lobby) - missing_from(book, vote, lobby)
+  claim counted <= heads_with(turn_up, book, vote, lobby) <= counted + loose_from(book, vote, lobby)
+}
+
+// So the count that the page shows has the expected result.
+pub proof fn leave_upsets_nothing(book: Book, vote: Vote) {
+  require book.sitting.vote(vote.id) == vote and book.grants.any(grant => grant.vote == vote.id)
+  claim not is_upset(book, vote)
+
+  the_spare_is_exact(book, vote)
+  only_unpaired_absences_move_a_margin(book, vote)
+}
+
+// Nobody is both paired and on leave for a vote, and everyone on leave is shown as that.
+pub proof fn leave_is_instead_of_a_pair(book: Book, member: Member, vote: Vote) {
+  require book.sitting.members.has(member) and book.sitting.votes.has(vote)
+  claim not (has_pair(book, member, vote) and has_leave(book, member, vote))
+  claim has_leave(book, member, vote) == (attendance(book, member, vote) == :on_leave)
+}
+
+// A lobby's members who are away without a pair either go regardless, or have one grant each.
+proof fn loose_heads(book: Book, vote: Vote, lobby: Position) {
+  require book.sitting.vote(vote.id) == vote
+  claim loose_from(book, vote, lobby)
+    == safety.gone_from(lobby, book.sitting, book.pairings, vote)
+      + safety.on_leave_from(lobby, book.sitting, book.grants, vote)
+
+  one_head_each(book, vote, lobby, book.grants.size)
+}
+
+// Each of the first `n` grants is to a member of its own.
+proof fn one_head_each(book: Book, vote: Vote, lobby: Position, n: Int) {
+  require 0 <= n <= book.grants.size
+  claim book.sitting.members.count(it => is_among(book.grants[..n], it, vote, lobby))
+    == book.grants[..n].count(grant => safety.takes_from(lobby, book.sitting, vote, grant))
+
+  if n == 0 { return }
+  one_head_each(book, vote, lobby, n - 1)
+  members = book.sitting.members
+  (earlier, latest, all) = (book.grants[..n - 1], book.grants[n - 1], book.grants[..n])
+  at = members.find_where(member => member.id == latest.member) else return
+  count_differs_at(
+    members,
+    at,
+    it => is_among(all, it, vote, lobby),
+    it => is_among(earlier, it, vote, lobby),
+  )
+}
+
+spec fn is_among(grants: [Grant], member: Member, vote: Vote, lobby: Position) -> Bool {
+  member.position(vote) == lobby and grants.has(Grant { member: member.id, vote: vote.id })
 }
 
 // What a member would have added to the Ayes' lead, if one of these pairings keeps them away.
@@ -77,10 +201,65 @@ proof fn absences_add_up(book: Book, vote: Vote, n: Int) {
   spec members = book.sitting.members[..n]
   spec ayes = members.count(it => lobby_of(it, vote) == :aye and stays_away(book, it, vote))
   spec noes = members.count(it => lobby_of(it, vote) == :no and stays_away(book, it, vote))
-  spec unpaired = members.filter(it => attendance(book, it, vote) == :unpaired)
+  spec loose_ayes = members.count(
+    it => lobby_of(it, vote) == :aye and stays_away(book, it, vote) and not has_pair(book, it, vote)
+  )
+  spec loose_noes = members.count(
+    it => lobby_of(it, vote) == :no and stays_away(book, it, vote) and not has_pair(book, it, vote)
+  )
   claim ayes - noes
-    == members.sum(it => paired_swing(book.pairings, vote, it))
-      + unpaired.sum(it => it.position(vote).swing)
+    == members.sum(it => paired_swing(book.pairings, vote, it)) + loose_ayes - loose_noes
+
+  spec unpaired = members.filter(it => attendance(book, it, vote) == :unpaired)
+  claim if not book.grants.any(grant => grant.vote == vote.id) {
+    loose_ayes - loose_noes == unpaired.sum(it => it.position(vote).swing)
+  }
 
   if n > 0 { absences_add_up(book, vote, n - 1) }
+}
+
+// Leave has no say in a vote's result, which depends only on that vote's pairs.
+pub proof fn same_pairs_same_outcome(a: Book, b: Book, vote: Vote) {
+  require identical(a.sitting, b.sitting) and a.sitting.votes.has(vote)
+  require every pairing in a.pairings { pairing.vote != vote.id or b.pairings.has(pairing) }
+  require every pairing in b.pairings { pairing.vote != vote.id or a.pairings.has(pairing) }
+  claim tally(a, vote).outcome() == tally(b, vote).outcome()
+
+  lobby = full_house(a.sitting, vote).winner()
+  if a.grants.any(it => it.vote == vote.id) and b.grants.any(it => it.vote == vote.id) {
+    leave_upsets_nothing(a, vote)
+    leave_upsets_nothing(b, vote)
+  } else if a.grants.any(it => it.vote == vote.id) {
+    safety.pairs_cost_no_spare(lobby, a.sitting, a.pairings, b.pairings, vote)
+    leave_upsets_nothing(a, vote)
+    room_upsets_nothing(b, vote)
+  } else if b.grants.any(it => it.vote == vote.id) {
+    safety.pairs_cost_no_spare(lobby, a.sitting, b.pairings, a.pairings, vote)
+    room_upsets_nothing(a, vote)
+    leave_upsets_nothing(b, vote)
+  } else {
+    count.same_pairs_same_tally(a, b, vote)
+  }
+}
+
+proof fn room_upsets_nothing(book: Book, vote: Vote) {
+  require book.sitting.vote(vote.id) == vote and book.spare(vote) is some(spare) and spare >= 0
+  claim not is_upset(book, vote)
+
+  the_spare_is_exact(book, vote)
+  only_unpaired_absences_move_a_margin(book, vote)
+}
+
+// Leave is allowed just when its member would otherwise be recalled, and the vote's spare
+// afterwards is 0 or more. A vote that's barred, or has no safety margin, has no spare.
+pub proof fn leave_is_refused_only_for_cause(book: Book, member: Member, vote: Vote) {
+  require book.sitting.members.has(member) and book.sitting.votes.has(vote)
+
+  spec lead = full_lobby(book.sitting, vote, :aye) - full_lobby(book.sitting, vote, :no)
+  spec is_winner =
+    (lead > 0 and lobby_of(member, vote) == :aye) or (lead < 0 and lobby_of(member, vote) == :no)
+  claim (book.obstacle(Grant { member: member.id, vote: vote.id }) is none)
+    == (attendance(book, member, vote) == :recalled
+      and book.spare(vote) is some(spare)
+      and spare - Int(is_winner) >= 0)
 }

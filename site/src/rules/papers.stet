@@ -31,9 +31,17 @@ pub fn Leave.has_slip(self) -> Bool {
   @verdict() == :may_leave or not @permitted.is_empty()
 }
 
+// They have leave, and would be recalled without it.
+spec fn is_let_off(book: Book, member: Member, vote: Vote) -> Bool {
+  book.is_on_leave(member.id, vote.id)
+    and member.asks_to_miss(vote)
+    and not member.goes_regardless(vote)
+}
+
 pub spec fn may_miss(book: Book, member: Member, vote: Vote) -> Bool {
   book.is_paired(member.id, vote.id)
     or (member.asks_to_miss(vote) and member.position(vote) == :abstain)
+    or is_let_off(book, member, vote)
 }
 
 pub spec fn is_denied(book: Book, member: Member, vote: Vote) -> Bool {
@@ -49,15 +57,18 @@ pub spec fn is_owed_slip(book: Book, member: Member) -> Bool {
 pub fn leave_of(book: Book, member: Member) -> Leave {
   claim identical(result.member, member)
 
-  // Nobody is permitted to miss a vote unless they have a pair for it, or would abstain.
+  // Nobody is permitted to miss a vote unless they have a pair or leave for it, or would abstain.
   claim every vote in result.permitted {
-    book.is_paired(member.id, vote.id) or member.position(vote) == :abstain
+    book.is_paired(member.id, vote.id)
+      or book.is_on_leave(member.id, vote.id)
+      or member.position(vote) == :abstain
   }
 
   // Someone may leave just when that's true of every vote that they asked to miss.
   claim (result.verdict() == :may_leave) == every vote in book.sitting.votes {
     not member.asks_to_miss(vote)
       or book.is_paired(member.id, vote.id)
+      or is_let_off(book, member, vote)
       or member.position(vote) == :abstain
   }
 
@@ -176,5 +187,12 @@ pub proof fn a_slip_is_safe_to_use(book: Book, member: Member, vote: Vote) {
 pub proof fn both_partners_get_slips(book: Book, member: Member, vote: Vote) {
   require book.sitting.members.has(member) and book.sitting.votes.has(vote)
   require book.is_paired(member.id, vote.id)
+  claim slips(book).any(leave => leave.member.id == member.id and leave.permitted.has(vote))
+}
+
+// Leave is as good as a pair: it earns a slip for its vote.
+pub proof fn leave_gets_a_slip(book: Book, member: Member, vote: Vote) {
+  require book.sitting.members.has(member) and book.sitting.votes.has(vote)
+  require book.is_on_leave(member.id, vote.id)
   claim slips(book).any(leave => leave.member.id == member.id and leave.permitted.has(vote))
 }

@@ -8,6 +8,7 @@
 import ./book { Agreement, Book, Pair, Pairing, gather }
 import ./count { Outcome }
 import ./house { Side, Vote, VoteId }
+import ./margins
 import ./matching { Candidate, cheapest_matching }
 import ./needs { Needs, Options }
 
@@ -41,6 +42,7 @@ pub fn proposals(book: Book) -> List<Agreement> {
       every vote in book.sitting.votes { not upsets(book, after, vote) }
     }
   } by {
+    order_is_ignored(book, [], book, bare)
     order_is_ignored(book, found, trial, after)
   }
 
@@ -231,12 +233,16 @@ fn best_pairs(book: Book, vote: VoteId, options: Options, needs: Needs) -> List<
   }))
 }
 
-// Two books that hold the same agreements have the same counts.
+// Two books that hold the same agreements have the same results, whoever has leave.
 proof fn order_is_ignored(book: Book, agreements: [Agreement], a: Book, b: Book) {
   require a.is_result_of(book, agreements) and b.is_result_of(book, agreements)
-  claim every vote in book.sitting.votes { count.tally(a, vote) == count.tally(b, vote) }
+  claim every vote in book.sitting.votes {
+    count.tally(a, vote).outcome() == count.tally(b, vote).outcome()
+  }
 
-  prove every vote in book.sitting.votes { count.tally(a, vote) == count.tally(b, vote) } by {
-    count.same_pairs_same_tally(a, b, vote)
+  prove every vote in book.sitting.votes {
+    count.tally(a, vote).outcome() == count.tally(b, vote).outcome()
+  } by {
+    margins.same_pairs_same_outcome(a, b, vote)
   }
 }

@@ -1,27 +1,61 @@
-// Proposes leave without a pair. As with the pairs, each grant has to be accepted by a trial copy of
-// the book, which keeps the rules.
+// Proposes leave without a pair. As with the pairs, each grant has to be accepted by a trial copy
+// of the book, which keeps the rules.
 import ./book { Agreement, Book, Grant }
+import ./house { MemberId }
 import ./papers { Leave }
+import ./safety
 
 // Each member's grants are together, in the order that they're to be made.
 pub fn proposals(book: Book, proposed_pairs: [Agreement]) -> List<Grant> {
+  // They can all be granted together.
+  claim safety.are_allowed(book.sitting, book.pairings, book.grants + result)
+
+  // None is for someone who has a proposed pair, or was passed over.
+  claim every grant in result { is_open_to(book, proposed_pairs, grant.member) }
+
   if book.sitting.votes.all(vote => book.spare(vote) is none) { return [] }
   waiting = papers.all_leave(book)
-    .filter(
-      leave => not book.passed_over.has(leave.member.id)
-        and not proposed_pairs.any(it => it.pair.has(leave.member.id))
-    )
+    .filter(leave => is_open_to(book, proposed_pairs, leave.member.id))
     .sorted_by(leave => leave.recalled.size)
     .map(leave => grants_for(leave))
 
   // First come those whose recalls can all be lifted, and then whatever still fits.
+  prove every wanted in waiting {
+    wanted.all(grant => is_open_to(book, proposed_pairs, grant.member))
+  }
+
   var trial = copy book
   for wanted in waiting {
+    invariant adds_leave(book, trial, proposed_pairs)
+
     if wanted.all(grant => trial.obstacle(grant) is none) { grant_what_fits(edit trial, wanted) }
   }
 
-  for wanted in waiting { grant_what_fits(edit trial, wanted) }
+  for wanted in waiting {
+    invariant adds_leave(book, trial, proposed_pairs)
+
+    grant_what_fits(edit trial, wanted)
+  }
+
   trial.grants[book.grants.size..]
+}
+
+// The trial copy is the book with some more leave, all of it for members who are open to it.
+spec fn adds_leave(book: Book, trial: Book, proposed_pairs: [Agreement]) -> Bool {
+  identical(trial.sitting, book.sitting)
+    and trial.pairings == book.pairings
+    and trial.grants.starts_with(book.grants)
+    and every grant in trial.grants[book.grants.size..] {
+      is_open_to(book, proposed_pairs, grant.member)
+    }
+}
+
+fn is_open_to(book: Book, proposed_pairs: [Agreement], id: MemberId) -> Bool {
+  claim result
+    == (not book.passed_over.has(id)
+      and every it in proposed_pairs { it.pair.government != id and it.pair.opposition != id })
+
+  not book.passed_over.has(id) and not proposed_pairs.any(it => it.pair.has(id))
 }
 
 fn grants_for(leave: Leave) -> List<Grant> {
@@ -29,5 +63,9 @@ fn grants_for(leave: Leave) -> List<Grant> {
 }
 
 fn grant_what_fits(edit trial: Book, wanted: [Grant]) {
+  claim identical(trial.sitting, (old trial).sitting) and trial.pairings == (old trial).pairings
+  claim trial.grants.starts_with((old trial).grants)
+  claim every grant in trial.grants[(old trial).grants.size..] { wanted.has(grant) }
+
   for grant in wanted { _ = trial.grant(grant) }
 }

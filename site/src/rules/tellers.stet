@@ -1,8 +1,8 @@
 // What "an exact head count" means: each seat is walked into one lobby, or is empty. This is
 // written from the entries alone, and calls none of the code that it judges. Nothing in this file
 // runs.
-import ./book { Book }
-import ./house { Member, Position, Request, Side, Vote }
+import ./book { Book, Grant }
+import ./house { Member, Position, Request, SafetyMargin, Side, Vote }
 import ./sitting { Sitting }
 
 pub spec fn line_of(side: Side, vote: Vote) -> Position {
@@ -23,12 +23,22 @@ pub spec fn falls_in(vote: Vote, request: Request) -> Bool {
     and not (request.span.returns is some(back) and back <= vote.time)
 }
 
-// Only a confirmed pair, or going regardless, keeps a member out of their lobby.
-pub spec fn stays_away(book: Book, member: Member, vote: Vote) -> Bool {
+pub spec fn has_pair(book: Book, member: Member, vote: Vote) -> Bool {
   book.pairings.any(
     it => it.vote == vote.id
       and (it.pair.government == member.id or it.pair.opposition == member.id)
-  ) or member.requests.any(request => request.is_firm and falls_in(vote, request))
+  )
+}
+
+pub spec fn has_leave(book: Book, member: Member, vote: Vote) -> Bool {
+  book.grants.has(Grant { member: member.id, vote: vote.id })
+}
+
+// Only a confirmed pair, leave, or going regardless keeps a member out of their lobby.
+pub spec fn stays_away(book: Book, member: Member, vote: Vote) -> Bool {
+  has_pair(book, member, vote)
+    or member.requests.any(request => request.is_firm and falls_in(vote, request))
+    or (has_leave(book, member, vote) and member.requests.any(request => falls_in(vote, request)))
 }
 
 // The heads that go through one lobby when every seat is filled.
@@ -43,6 +53,20 @@ pub spec fn missing_from(book: Book, vote: Vote, lobby: Position) -> Int {
   book.sitting.members.count(
     member => lobby_of(member, vote) == lobby and stays_away(book, member, vote)
   )
+}
+
+// Those of them who are away without a pair.
+pub spec fn loose_from(book: Book, vote: Vote, lobby: Position) -> Int {
+  book.sitting.members.count(
+    member => lobby_of(member, vote) == lobby
+      and stays_away(book, member, vote)
+      and not has_pair(book, member, vote)
+  )
+}
+
+// The vote's own, or else the day's.
+pub spec fn safety_margin_for(sitting: Sitting, vote: Vote) -> SafetyMargin? {
+  if vote.safety_margin is none { sitting.safety_margin } else { vote.safety_margin }
 }
 
 // Each of a party's seats that no named member holds follows the line.

@@ -15,7 +15,9 @@ pub view PrintHead(title: Str, button: Str, is_empty: Bool) {
         } else {
           "Only confirmed pairs and granted leave count here."
         }
-        if @waiting > 0 { " {@waiting.with_noun("proposal is", "proposals are")} still waiting." }
+        if @waiting > 0 {
+          " {@waiting.with_noun("proposal is", "proposals are")} still waiting."
+        }
       </p>
       <Outlook/>
     </div>
