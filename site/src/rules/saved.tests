@@ -77,3 +77,16 @@ test "a day that has used up its ids refuses more, without a panic" {
   sitting.withdraw_request(member.id, member.requests[0].id)
   expect sitting.add_request(member.id, member.requests[0]) fails :out_of_ids
 }
+
+test "a safety margin has to be from 1 to 999, for the day or a vote" {
+  place = each(`"last_id":28`, `"is_barred":true`)
+  expect read_with(place, `"safety_margin":` + each("1", "999") + ",{place}") is not none
+  expect read_with(place, `"safety_margin":` + each("0", "1000", "2.5") + ",{place}") is none
+}
+
+// Ada Thorne has the id 7, and nobody has 29.
+test "only a member of the day can be passed over, and only once" {
+  expect read_with(`"kept_apart"`, `"passed_over":[7],"kept_apart"`) is not none
+  expect read_with(`"kept_apart"`, `"passed_over":` + each("[7,7]", "[29]") + `,"kept_apart"`)
+    is none
+}

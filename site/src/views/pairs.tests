@@ -154,3 +154,29 @@ test "a member who was passed over is forgotten once they're removed" {
   tab.click("Remove member")
   expect tab.count(css(".passed-over")) == 0
 }
+
+// These are the answers that the release before leave gave for this day.
+test "an older saved day has no safety margin, and its counts, proposals and recalls are as before" {
+  tab = open_tab("/")
+  tab.store(:local, "book", first_release)
+  expect tab.is_visible("Set a safety margin") and spares(tab).is_empty() and leave(tab).is_empty()
+  expect counts(tab) == ["31–29", "29–31", "30–30", "31–29", "30–28"]
+  expect pairs(tab, "proposed") == [
+    "Ada Thorne & Gideon Pike: 10:30, 12:15, 14:30",
+    "Bram Okafor & Noor Haddad: 12:15",
+    "Cecily Vane & Ivo Castell: 14:30",
+    "Ada Thorne & Ivo Castell: 21:00",
+  ]
+  tab.click("Recall list")
+  var recalled = List<Text>()
+  for line in tab.texts(css(".recall .entry")).chunks(6) {
+    recalled.push("{line[0][..5]} {line[1]}")
+  }
+
+  expect recalled == [
+    "10:30 Bram Okafor", "10:30 Gideon Pike", "12:15 Bram Okafor", "12:15 Cecily Vane",
+    "12:15 Gideon Pike", "12:15 Noor Haddad", "14:30 Cecily Vane", "14:30 Gideon Pike",
+    "14:30 Ivo Castell", "16:00 Cecily Vane", "16:00 Ivo Castell", "21:00 Felix Marsh",
+    "21:00 Ivo Castell",
+  ]
+}
