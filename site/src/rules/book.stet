@@ -187,6 +187,8 @@ pub fn Book.confirm(edit self, agreement: Agreement) -> Bool {
   for at, vote in agreement.votes {
     invariant trial.pairings
       == @pairings + agreement.votes[..at].map(it => Pairing { pair: agreement.pair, vote: it })
+
+    // Each pairing has replaced the leave for its own vote.
     invariant trial.grants
       == @grants.filter(grant => not covers(agreement.pair, agreement.votes[..at], grant))
 
@@ -284,9 +286,7 @@ pub fn Book.grant_all(edit self, grants: [Grant]) -> Grant? {
   claim identical(@sitting, old @sitting) and @pairings == old @pairings
 
   var trial = copy self
-  for at, grant in grants {
-    invariant trial.grants == @grants + grants[..at]
-
+  for grant in grants {
     if not trial.grant(grant) { return grant }
   }
 

@@ -262,4 +262,10 @@ pub proof fn leave_is_refused_only_for_cause(book: Book, member: Member, vote: V
     == (attendance(book, member, vote) == :recalled
       and book.spare(vote) is some(spare)
       and spare - Int(is_winner) >= 0)
+
+  // These only make the proof quicker.
+  grant = Grant { member: member.id, vote: vote.id }
+  prove book.sitting.member(member.id) == member and book.sitting.vote(vote.id) == vote
+  prove safety.takes_from(full_house(book.sitting, vote).winner(), book.sitting, vote, grant)
+    == is_winner
 }

@@ -19,35 +19,19 @@ pub fn proposals(book: Book, proposed_pairs: [Agreement]) -> List<Grant> {
     .sorted_by(leave => leave.recalled.size)
     .map(leave => grants_for(leave))
 
-  // First come those whose recalls can all be lifted, and then whatever still fits.
   prove every wanted in waiting {
     wanted.all(grant => is_open_to(book, proposed_pairs, grant.member))
   }
 
+  // First come those whose recalls can all be lifted, and then whatever still fits.
   var trial = copy book
   for wanted in waiting {
-    invariant adds_leave(book, trial, proposed_pairs)
-
     if wanted.all(grant => trial.obstacle(grant) is none) { grant_what_fits(edit trial, wanted) }
   }
 
-  for wanted in waiting {
-    invariant adds_leave(book, trial, proposed_pairs)
-
-    grant_what_fits(edit trial, wanted)
-  }
+  for wanted in waiting { grant_what_fits(edit trial, wanted) }
 
   trial.grants[book.grants.size..]
-}
-
-// The trial copy is the book with some more leave, all of it for members who are open to it.
-spec fn adds_leave(book: Book, trial: Book, proposed_pairs: [Agreement]) -> Bool {
-  identical(trial.sitting, book.sitting)
-    and trial.pairings == book.pairings
-    and trial.grants.starts_with(book.grants)
-    and every grant in trial.grants[book.grants.size..] {
-      is_open_to(book, proposed_pairs, grant.member)
-    }
 }
 
 fn is_open_to(book: Book, proposed_pairs: [Agreement], id: MemberId) -> Bool {

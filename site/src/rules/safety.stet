@@ -149,6 +149,13 @@ pub fn lasting(sitting: Sitting, pairings: [Pairing], grants: [Grant]) -> List<G
     prove (obstacle(sitting, pairings, kept, grant) is none)
       == outlasts(sitting, pairings, grants[..at], grant)
     if obstacle(sitting, pairings, kept, grant) is none { kept.push(grant) }
+
+    // Leave for one vote takes nothing from another's spare.
+    prove every vote in sitting.votes {
+      vote.id == grant.vote
+        or spare(sitting, pairings, kept, vote) == spare(sitting, pairings, before, vote)
+    }
+
     proof filter_same(grants[..at], it => kept.has(it), it => before.has(it))
   }
 
@@ -201,8 +208,6 @@ pub proof fn stays_safe(
 
   lobby = full_house(sitting, vote).winner()
   pairs_cost_no_spare(lobby, sitting, before, after, vote)
-  prove on_leave_from(lobby, sitting, grants.filter(keeps), vote)
-    <= on_leave_from(lobby, sitting, grants, vote)
 }
 
 proof fn rivals_are_on_leave(
