@@ -2,7 +2,8 @@
 
 A pairing book for the whip of an invented parliament. Two members who would vote opposite ways can
 both miss a vote without moving its margin. This page takes both parties' requests to be away,
-proposes such pairs across a day of votes, and shows who may leave.
+proposes such pairs across a day of votes, and shows who may leave. Where a vote is safe enough, the
+whip can also grant leave without a pair.
 
 It runs in the browser with no server, and keeps the day in the browser's storage. It's written in
 Stet, whose pages are experimental, and it has been tried only in Chromium.
@@ -13,13 +14,15 @@ Stet, whose pages are experimental, and it has been tried only in Chromium.
 
 ## Using it
 
-It opens on an example day. The menu under the day's title starts a new one.
+It opens on an example day. The menu under the day's title starts a new one, or sets the day's safety
+margin.
 
 - **Pairing** has the votes across the top, each with its head count, and the members who want to be
-  away down the side. Confirm or decline the proposals beside it, or break a pair. Click a vote to
-  edit or bar it. Click a member to change their requests, or to choose their partner by hand.
+  away down the side. Accept or decline the pairs and the leave that are proposed beside it, or break
+  a pair. Click a vote to edit it, bar it or give it its own safety margin. Click a member to change
+  their requests, to choose their partner by hand, or to grant or withdraw their leave.
 - **Positions** is where you mark who will rebel or abstain.
-- **Slips** and **Recall list** are for printing.
+- **Slips** and **Recall list** are for printing. The list carries any warning of an upset result.
 
 A thread joins the two members of each pair. A vote with more than five pairs gives both members the
 pair's number instead. Point at a pair, on the board or in the list, to pick out its thread.
@@ -29,14 +32,15 @@ reader is given only its title, its time is added if another vote has that title
 only in spacing or invisible characters read the same.
 
 An edit that ends pairs leaves a notice above every screen, with a line for each pair and the votes
-that it lost. The newest comes first, and a member's sheet repeats those of the edits made in it. A
-notice stays until it's dismissed, its edit is undone, the day is replaced or the page is reloaded.
-Redo brings it back. It belongs to the tab that made the edit, so nothing that another tab does
-removes it. It's never printed.
+that it lost. So does an edit or a break that ends leave, with a line for each member. The newest
+comes first, and a member's sheet repeats those of the edits made in it. A notice stays until it's
+dismissed, its edit is undone, the day is replaced or the page is reloaded. Redo brings it back. It
+belongs to the tab that made the edit, so nothing that another tab does removes it. It's never
+printed.
 
 The last 200 changes can be undone, until the page is reloaded or another tab changes the day. A day
-can be downloaded, and opened again. The form for a vote, a request or the day isn't saved if another
-tab has changed its entries since it was opened.
+can be downloaded, and opened again. The form for a vote, a request, the day or its safety margin
+isn't saved if another tab has changed its entries since it was opened.
 
 If the saved day can't be read, the page warns, and offers its text to download, so that it can be
 repaired and opened. The offer stays in every tab until it's discarded, which the page asks about
@@ -65,6 +69,15 @@ first. If another day becomes unreadable, it takes the earlier one's place.
   but reversing the change by hand doesn't.
 - Leave, its order and the safety margins are saved, downloaded and undone with the day. A file with
   leave that these rules don't allow is refused.
+
+The owner gave those rules. These details are the programmer's reading of them.
+
+- Someone whose leave was declined or withdrawn is listed as passed over. They can still be granted
+  leave by hand, and that doesn't take them off the list. Only Allow does.
+- A vote that a full House would tie has no winning lobby. It's short by its whole safety margin, so
+  it allows no leave.
+- A recall on a barred vote counts among a member's recalls, and can't be lifted.
+- A notice lists members in the order that their leave was granted.
 
 ## What was decided where the brief is silent
 
@@ -108,13 +121,27 @@ last.
   refused, nothing is confirmed. (book.stet)
 - **Margins are exact head counts.** Each seat is counted in the lobby of its party's line, unless
   its member is marked otherwise on that vote. It's left out just when that member is paired for the
-  vote, or goes regardless at its time. tellers.stet says that from the entries alone, and both the
-  counts and the dots in each vote's picture add up to what it says. A margin differs from a full
-  House's by exactly the votes of those who are away unpaired. So where nobody goes regardless, no
-  choice of pairs changes the result. (count.stet, margins.stet, chamber.stet)
+  vote, is on leave for it, or goes regardless at its time. tellers.stet says that from the entries
+  alone, and both the counts and the dots in each vote's picture add up to what it says. A margin
+  differs from a full House's by exactly the votes of those who are away without a pair. So where
+  nobody goes regardless, no choice of pairs or leave changes the result. (count.stet, margins.stet,
+  chamber.stet)
+- **A vote with anyone on leave keeps its expected result by at least its safety margin,** whichever
+  of those away without a pair turn up. It isn't barred. (book.stet, margins.stet)
+- **Nobody is both paired and on leave for a vote.** Confirming a pair replaces its members' leave for
+  its votes, and no other. (book.stet, margins.stet)
+- **Each spare is exact, and a grant is refused only for cause.** It's allowed just when its member
+  is recalled, and the vote has a spare that would still be 0 or more. Several grants at once are all
+  made, in order, or none is. That they're refused only for cause, and the reason that a sheet gives,
+  are only tested. (margins.stet, book.stet)
+- **An edit or a break ends just the leave that it must,** the winning lobby's latest first, and the
+  rest keeps its order. Each member who loses any is listed once, with just the votes that they lose.
+  Turning that list into a notice or a warning is only tested. (safety.stet, effects.stet)
+- **The rules allow all of the proposed leave together.** None is for someone who has a proposed pair,
+  or is passed over. Who is proposed, and in what order, is only tested. (propose_leave.stet)
 - **Breaking a pair shows every vote that it affects.** The votes that are listed are just those that
-  the pair counts for, with their counts before and after. On any other vote, neither the count nor
-  anyone's attendance changes. (effects.stet)
+  the pair counts for, with their counts before and after, allowing for any leave that would end. On
+  any other vote, neither the count nor anyone's attendance changes. (effects.stet)
 - **The pairs that an edit ends are each listed once, with just the votes that they lost.** Turning
   that list into a notice, and how long the notice stays, are only tested. (effects.stet)
 - **Confirming a pair changes no result unannounced.** Its preview marks a vote as restored or upset
@@ -123,12 +150,12 @@ last.
   expected result keeps it. One that has lost it stays as it is, gets it back, or gets as far as a
   tie. None is for a pair that's kept apart. This says nothing of confirming only some of them.
   (propose.stet)
-- **Everyone who asks for leave gets one row on the board, and the right answer for each vote.** They
-  may miss it if they're paired or would abstain. Otherwise they're away unpaired if they go
-  regardless, and recalled if not. They get one slip, unless they're denied a vote and may miss none.
-  Both members of a pair get a slip for its votes, and nobody is recalled or counted on for a vote
-  that their slip permits. A vote's recall list has just those who asked to miss it and are being
-  counted on. (papers.stet, board.stet)
+- **Everyone who asks to be away gets one row on the board, and the right answer for each vote.** They
+  may miss it if they're paired, are on leave or would abstain. Otherwise they're away unpaired if
+  they go regardless, and recalled if not. They get one slip, unless they're denied a vote and may
+  miss none. Both members of a pair get a slip for its votes, and so does anyone on leave. Nobody is
+  recalled or counted on for a vote that their slip permits. A vote's recall list has just those who
+  asked to miss it and are being counted on. (papers.stet, board.stet)
 - **Naming votes by their times never gives one name to two that differ in time or title.** A vote
   with its minute to itself is named by its time alone, and any other has its title too. That each
   screen uses these names is only tested, and so are the names for a screen reader. (naming.stet)
@@ -152,9 +179,9 @@ last.
 ## What's checked as it runs
 
 - A saved day or a file is checked each time that it's read, and is refused if it breaks either of
-  the first two rules or isn't well formed. That includes a position on a vote that's yet to be
-  added. A position on a vote that was removed, or a pair kept apart whose member was, is let
-  through, since the page has saved such days and no count depends on them.
+  the first two rules, has leave that isn't allowed, or isn't well formed. That includes a position
+  on a vote that's yet to be added. A position on a vote that was removed, or a pair kept apart whose
+  member was, is let through, since the page has saved such days and no count depends on them.
 - The forms refuse a blank name or title. The rules require that of them, and check it on each call
   where it isn't proved.
 
@@ -167,16 +194,20 @@ last.
   several requests and dissents, and votes at the same minute. On days with no rebels, bars or other
   constraints, the proposals let as many of the government's members leave as any choice could.
   Otherwise that's a rule of thumb.
-- The order of the board's rows and of the pairs, the threads between partners, and where each dot
-  sits in a vote's picture.
+- Which leave is proposed. On such days, it's compared with a slow model that follows the owner's
+  words, and so are granting, ending and reading leave. That pairs are proposed as if nobody had leave
+  is tested on them too.
+- The order of the board's rows and of the pairs, the threads and numbers that join partners, and
+  where each dot sits in a vote's picture.
 - The notices, on generated runs of edits, Undo, Redo, dismissing and replacing the day. The offer of
   an unreadable day, on generated runs of damage, changes, reloads and discards in two tabs, and with
   storage full.
 - That the keyboard's focus is in view on the board and among the positions, in four sizes of window.
 - All that the page draws and does: the board, the forms, the slips, the recall list, saving, Undo and
-  two tabs at once. On generated days, the counts, verdicts, warnings, slips, recall list and break
-  dialog are read back and compared with the rules. The largest day that's tested has 650 seats, 12
-  votes and 80 requests. Printing is tested with the browser's print styles, and not on paper.
+  two tabs at once. On generated days, the counts, spares, verdicts, warnings, proposed leave, slips,
+  recall list and break dialog are read back and compared with the rules. Leave on the last three is
+  only tried on fixed days. The largest day that's tested has 650 seats, 12 votes and 80 requests.
+  Printing is tested with the browser's print styles, and not on paper.
 
 ## The code
 
@@ -188,7 +219,7 @@ combobox, file button and undo. It leaves these parts:
 
 - **extra/data_table, for the board alone.** The threads between partners need every row drawn, at
   one height and in one order, so the board can't be sorted, windowed or turned into cards.
-- **Toasts, for the notices of ended pairs.** A toast is one run of text, with no lines to scroll
+- **Toasts, for the notices of what ended.** A toast is one run of text, with no lines to scroll
   through, and it would cover the controls for as long as it stayed.
 - **extra/panes.** The list of pairs has no use for more width, and goes under the board on a phone.
 - **extra/sortable.** Votes are ordered by their times, so there's nothing to drag.
