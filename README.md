@@ -20,23 +20,27 @@ margin.
 - **Pairing** has the votes across the top, each with its head count, and the members who want to be
   away down the side. Accept or decline the pairs and the leave that are proposed beside it, or break
   a pair. Click a vote to edit it, bar it or give it its own safety margin. Click a member to change
-  their requests, to choose their partner by hand, or to grant or withdraw their leave.
+  their requests, to choose their partner by hand, to hand their place in a pair to a colleague, or
+  to grant or withdraw their leave.
 - **Positions** is where you mark who will rebel or abstain.
 - **Slips** and **Recall list** are for printing. The list carries any warning of an upset result.
 
 A thread joins the two members of each pair. A vote with more than five pairs gives both members the
 pair's number instead. Point at a pair, on the board or in the list, to pick out its thread.
 
+A title that doesn't fit the two lines of its heading on the board shows its start on the first, and
+an ellipsis and its end on the second. Point at it to read it whole.
+
 Where a vote is named by its time, its title is added if another vote has that time. Where a screen
 reader is given only its title, its time is added if another vote has that title. Titles that differ
 only in spacing or invisible characters read the same.
 
 An edit that ends pairs leaves a notice above every screen, with a line for each pair and the votes
-that it lost. So does an edit or a break that ends leave, with a line for each member. The newest
-comes first, and a member's sheet repeats those of the edits made in it. A notice stays until it's
-dismissed, its edit is undone, the day is replaced or the page is reloaded. Redo brings it back. It
-belongs to the tab that made the edit, so nothing that another tab does removes it. It's never
-printed.
+that it lost. So does an edit, a break or a handover that ends leave, with a line for each member.
+The newest comes first, and a member's sheet repeats those of the edits made in it. A notice stays
+until it's dismissed, its edit is undone, the day is replaced or the page is reloaded. Redo brings it
+back. It belongs to the tab that made the edit, so nothing that another tab does removes it. It's
+never printed.
 
 The last 200 changes can be undone, until the page is reloaded or another tab changes the day. A day
 can be downloaded, and opened again. The form for a vote, a request, the day or its safety margin
@@ -70,7 +74,7 @@ first. If another day becomes unreadable, it takes the earlier one's place.
 - Leave, its order and the safety margins are saved, downloaded and undone with the day. A file with
   leave that these rules don't allow is refused.
 
-The owner gave those rules. These details are the programmer's reading of them.
+The owner gave those rules, and has agreed to these readings of them.
 
 - Someone whose leave was declined or withdrawn is listed as passed over. They can still be granted
   leave by hand, and that doesn't take them off the list. Only Allow does.
@@ -78,6 +82,30 @@ The owner gave those rules. These details are the programmer's reading of them.
   it allows no leave.
 - A recall on a barred vote counts among a member's recalls, and can't be lifted.
 - A notice lists members in the order that their leave was granted.
+
+## Handing over a place in a pair
+
+- **Hand over…** is beside each confirmed pair on a member's sheet, in either party. It offers the
+  members of their party who asked to miss any of the pair's votes, in the board's order, each with
+  the votes that they'd take over. If there's nobody, it says so.
+- **The colleague takes over those votes,** with the same partner, and the first member keeps the pair
+  for any others. So the partner stays paired for every vote. Nobody's requests change.
+- **The new pair is confirmed at once,** even if it was kept apart, and joins any that those two
+  have. The old pair isn't kept apart, or listed in a notice.
+- A handover happens whole or not at all, and one Undo reverses it.
+
+The owner gave those rules. These details are the programmer's reading of them, and are open.
+
+- **The brief's two rules come first.** A colleague doesn't take over a vote for which they're already
+  paired, or on which they'd abstain or vote with the partner. The first member keeps it. A colleague
+  who is left with no vote isn't offered.
+- The new pair replaces the colleague's leave for its votes, with no notice, as any pair does. The
+  first member isn't given that leave.
+- A first member who goes regardless is then away unpaired, which can end others' leave or change a
+  result. So can pairing a colleague who goes regardless change a result. Choosing a colleague shows
+  any such warning, and the whip decides. Leave that ends gets its usual notice.
+- If the old pair was kept apart already, since a proposal of more votes for it was declined, it stays
+  so until it's allowed.
 
 ## What was decided where the brief is silent
 
