@@ -37,6 +37,32 @@ time { font-weight: 700; font-variant-numeric: tabular-nums; }
   color: var(--foreground);
 }
 
+[data-title]::before { content: attr(data-title); }
+
+/* An unseen copy of the title makes .fitted as high as all of its lines. */
+.measure { position: relative; }
+.measure::before { visibility: hidden; }
+.fitted { position: absolute; inset: 0; container-type: size; }
+
+/* If those are more than two, the start gives up its second line, and the end comes into view. */
+.title-start { display: block; height: 2lh; overflow: hidden; }
+
+@container (height > 2.5em) {
+  .title-start { height: 1lh; }
+}
+
+/* This line runs the other way from its text, so that it's cut at the start. */
+.title-end {
+  display: block;
+  direction: rtl;
+  overflow: hidden;
+  white-space: nowrap;
+  text-overflow: ellipsis;
+}
+
+.title-end:dir(rtl) { direction: ltr; }
+.title-end > span { unicode-bidi: plaintext; }
+
 /* The title's button covers the whole card. */
 .title::after { content: ""; position: absolute; inset: 0; }
 .title:hover { text-decoration: underline; }

@@ -27,7 +27,7 @@ pub view VoteCard(vote: Vote) {
       data-tip="Edit “{@name}”"
       on.click={dialogs.open(:vote(vote))}
     >
-      {vote.title}
+      <FittedTitle title={vote.title}/>
     </button>
     <Chamber vote={vote}/>
     <div class="tally">
@@ -49,6 +49,17 @@ pub view VoteCard(vote: Vote) {
       </div>
     }
   </div>
+}
+
+// Votes on one bill often differ only at the end of their titles, so a long one loses its middle.
+// Only the browser knows what fits, so vote_card.css decides whether the end is shown.
+view FittedTitle(title: Str) {
+  <span class="measure" dir="auto" data-title={title}>
+    <span class="fitted">
+      <span class="title-start">{title}</span>
+      <span class="title-end"><span data-title={title}></span></span>
+    </span>
+  </span>
 }
 
 view Chamber(vote: Vote) {
