@@ -23,6 +23,16 @@ pub fn Pair.other_than(self, id: MemberId) -> MemberId {
   if @government == id { @opposition } else { @government }
 }
 
+// The pair with this member on that side.
+pub fn Pair.replacing(self, side: Side, id: MemberId) -> Pair {
+  claim every it: Side { result.on(it) == if it == side { id } else { @on(it) } }
+
+  match side {
+    :government => Pair { ..self, government: id }
+    :opposition => Pair { ..self, opposition: id }
+  }
+}
+
 pub fn Pair.is_in(self, sitting: Sitting) -> Bool {
   sitting.member(@government) is not none and sitting.member(@opposition) is not none
 }
@@ -65,6 +75,16 @@ pub data Agreement { key pair: Pair, votes: List<VoteId> }
 
 pub spec fn Agreement.has(self, pairing: Pairing) -> Bool {
   @pair == pairing.pair and @votes.has(pairing.vote)
+}
+
+// A colleague takes the place on one side of a pair, for these of its votes.
+pub data Handover { pair: Pair, side: Side, key colleague: MemberId, votes: List<VoteId> }
+
+pub fn Handover.new_pair(self) -> Pair { @pair.replacing(@side, @colleague) }
+
+fn Handover.applied_to(self, pairing: Pairing) -> Pairing {
+  is_taken = pairing.pair == @pair and @votes.has(pairing.vote)
+  if is_taken { Pairing { ..pairing, pair: @new_pair() } } else { pairing }
 }
 
 // A member's leave to miss one vote without a pair.
@@ -250,6 +270,38 @@ pub fn Book.break_pair(edit self, pair: Pair) {
   @pairings.retain(pairing => pairing.pair != pair)
   @grants = safety.lasting(@sitting, @pairings, @grants)
   @keep_apart(pair)
+}
+
+// Asking to miss the vote isn't enough, since the book's two rules hold for the new pair too.
+pub fn Book.can_take_over(self, pairing: Pairing, side: Side, colleague: MemberId) -> Bool {
+  Pairing { ..pairing, pair: pairing.pair.replacing(side, colleague) }.counts(@sitting)
+    and @pairings.has(pairing)
+    and not @is_paired(colleague, pairing.vote)
+}
+
+pub fn Book.can_hand_over(self, handover: Handover) -> Bool {
+  not handover.votes.is_empty() and handover.votes.all(
+    vote => @can_take_over(Pairing { pair: handover.pair, vote }, handover.side, handover.colleague)
+  )
+}
+
+// Hands over all of the votes. If one isn't allowed, it changes nothing and returns false. It isn't
+// a break and then a new pair, since leave could end in between for a gap that never opens.
+pub fn Book.hand_over(edit self, handover: Handover) -> Bool {
+  claim result == old @can_hand_over(handover)
+  claim if not result { identical(self, old self) }
+  claim identical(@sitting, old @sitting) and @passed_over == old @passed_over
+  claim if result {
+    @pairings == (old @pairings).map(pairing => handover.applied_to(pairing))
+      and @grants == safety.lasting(@sitting, @pairings, old @grants)
+      and @kept_apart == (old @kept_apart).filter(pair => pair != handover.new_pair())
+  }
+
+  if not @can_hand_over(handover) { return false }
+  @pairings = @pairings.map(pairing => handover.applied_to(pairing))
+  @grants = safety.lasting(@sitting, @pairings, @grants)
+  @allow(handover.new_pair())
+  true
 }
 
 // Another tab may have removed one of the two, and then there's nothing to remember.

@@ -2,6 +2,7 @@
 import json
 import ./book { Book, Pair }
 import ./count { Tally }
+import ./handover
 import ./house { Member, Side }
 import ./propose
 import ./propose_leave
@@ -204,6 +205,26 @@ test "a day that's full of leave loses just what the model says" (world: RoomyWo
     book.break_pair(agreement.pair)
     expect book.grants == model_of(book, full.grants).settled()
     expect_sound(book)
+  }
+}
+
+test "a handover on a day that's full of leave ends just what the model says" (world: RoomyWorld) {
+  var full = world.book()
+  for agreement in propose.proposals(full).chunks(2).map(it => it[0]) {
+    expect full.confirm(agreement)
+  }
+
+  for who in [5, 2, 7, 0, 3, 6, 1, 4] {
+    for hour in 0..4 { _ = full.grant(grant_of(full, who, hour)) }
+  }
+
+  for agreement in full.agreements() {
+    for offer in Side.all.flat_map(side => handover.offers(full, agreement.pair, side)) {
+      var book = copy full
+      expect book.hand_over(offer)
+      expect book.grants == model_of(book, full.grants).settled()
+      expect_sound(book)
+    }
   }
 }
 
