@@ -3,7 +3,7 @@ import json
 import storage
 import extra/undo
 import widgets/toasts
-import ./rules/book { Agreement, Book, Grant, Pair, Pairing, by_member, gather }
+import ./rules/book { Agreement, Book, Grant, Handover, Pair, Pairing, by_member, gather }
 import ./rules/effects
 import ./rules/example
 import ./rules/house { MemberId, Vote, VoteId }
@@ -184,6 +184,15 @@ pub fn confirm(agreements: [Agreement]) {
 }
 
 pub fn break_pair(pair: Pair) { commit_with_notice(effects.after_breaking(@book, pair), []) }
+
+pub fn hand_over(handover: Handover) {
+  next = effects.after_handing_over(@book, handover) else {
+    toasts.show("{name_of(handover.colleague)} can no longer take over those votes.", kind: :error)
+    return
+  }
+
+  commit_with_notice(next, [])
+}
 
 pub fn decline(pair: Pair) {
   var next = @book

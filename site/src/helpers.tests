@@ -46,10 +46,9 @@ fn add_absentee(edit day: Sitting, name: Str, side: Side) -> MemberId {
   id
 }
 
-// The Reds have 20 seats and the Blues 15, and the day's safety margin is 3.
-fn roomy_day() -> Sitting {
-  var day = Sitting("Roomy", Party { name: "Reds", seats: 20 }, Party { name: "Blues", seats: 15 })
-  day.set_safety_margin(3)
+// The Reds have 20 seats and vote Aye, and the Blues have 15 and vote No.
+pub fn roads_and_canals(name: Str) -> Sitting {
+  var day = Sitting(name, Party { name: "Reds", seats: 20 }, Party { name: "Blues", seats: 15 })
   for (hour, title) in [(14, "Roads Bill"), (19, "Canals Bill")] {
     _ = day.add_vote(Vote {
       id: VoteId(0),
@@ -60,6 +59,12 @@ fn roomy_day() -> Sitting {
     })
   }
 
+  day
+}
+
+fn roomy_day() -> Sitting {
+  var day = roads_and_canals("Roomy")
+  day.set_safety_margin(3)
   for (name, leaves) in [("Ann", 0), ("Bob", 17 * 60), ("Cy", 18 * 60), ("Di", 18 * 60 + 30)] {
     id = day.add_member(name, :government)
     day.add_request(id, Request { id: RequestId(0), span: Span { leaves } })

@@ -1,5 +1,5 @@
 // What confirming or breaking a pair would do to each vote, before it's done.
-import ./book { Absence, Agreement, Book, Grant, Pair, Pairing, by_member, gather }
+import ./book { Absence, Agreement, Book, Grant, Handover, Pair, Pairing, by_member, gather }
 import ./count { Tally, attendance, full_house, tally }
 import ./house { Vote }
 import ./safety
@@ -57,15 +57,28 @@ pub fn of_breaking(book: Book, pair: Pair) -> List<Effect> {
   compare(book, after_breaking(book, pair), votes)
 }
 
-// The leave that an edit or a break ends, in the order that it was granted.
+// The leave that an edit, a break or a handover ends, in the order that it was granted. Leave that a
+// pair has replaced is left out, since its member may still go.
 pub fn ended_leave(before: Book, after: Book) -> List<Absence> {
   // Each member who loses any is listed once, with just the votes that they lose.
   claim result.all_distinct(it => it.member) and result.all(it => not it.votes.is_empty())
   claim every grant: Grant {
-    result.any(it => it.has(grant)) == (before.grants.has(grant) and not after.grants.has(grant))
+    result.any(it => it.has(grant))
+      == (before.grants.has(grant)
+        and not after.grants.has(grant)
+        and not after.is_paired(grant.member, grant.vote))
   }
 
-  by_member(before.grants.filter(grant => not after.grants.has(grant)))
+  // An edit or a break makes no pair, so then none is left out.
+  claim if after.pairings.all(pairing => before.pairings.has(pairing)) {
+    every grant in before.grants { after.grants.has(grant) or result.any(it => it.has(grant)) }
+  }
+
+  by_member(
+    before.grants.filter(
+      grant => not after.grants.has(grant) and not after.is_paired(grant.member, grant.vote)
+    )
+  )
 }
 
 // It's none if the agreement is refused.
@@ -88,6 +101,12 @@ pub fn of_confirming(book: Book, agreement: Agreement) -> List<Effect> {
 
   confirmed = after_confirming(book, agreement) else return []
   compare(book, confirmed, book.sitting.timetable().filter(vote => agreement.votes.has(vote.id)))
+}
+
+// It's none if the handover is refused.
+pub fn after_handing_over(book: Book, handover: Handover) -> Book? {
+  var handed = copy book
+  if handed.hand_over(handover) { handed } else { none }
 }
 
 fn compare(before: Book, after: Book, votes: [Vote]) -> List<Effect> {

@@ -1,8 +1,9 @@
 // Which dialog is open. There's only ever one.
 import ../rules/book { Pair }
-import ../rules/house { Member, MemberId, Request, Vote }
+import ../rules/house { Member, MemberId, Request, Side, Vote }
 import ./break_dialog { BreakDialog }
 import ./day_dialog { DayDialog }
+import ./handover_dialog { HandoverDialog }
 import ./member_sheet { MemberSheet }
 import ./request_dialog { RequestDialog }
 import ./safety_dialog { SafetyDialog }
@@ -14,6 +15,7 @@ pub type Subject =
   | new_day
   | safety_margin
   | breaking(Pair)
+  | handing_over(Pair, Side)
   | member(MemberId)
   | vote(Vote?)
   | request(Member?, Request?)
@@ -31,6 +33,7 @@ pub view Dialogs() {
     :day | :new_day => <DayDialog key={shown == :new_day} is_new={shown == :new_day}/>
     :safety_margin => <SafetyDialog/>
     :breaking(pair) => <BreakDialog pair={pair}/>
+    :handing_over(pair, side) => <HandoverDialog pair={pair} side={side}/>
     :member(id) => <MemberSheet id={id}/>
     :vote(vote) => <VoteDialog key={vote?.id} existing={vote}/>
     :request(member, request) => <RequestDialog

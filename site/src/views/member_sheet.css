@@ -13,6 +13,11 @@ li > div { flex: 1; min-width: 0; overflow-wrap: anywhere; }
 li b { font-weight: 600; }
 li small { display: block; white-space: normal; }
 
+/* A pair's two buttons go under its name and votes, if they would squeeze those. */
+li.paired { flex-wrap: wrap; }
+li.paired > div { flex-basis: auto; }
+.buttons { display: flex; gap: 0.25rem; margin-inline-start: auto; }
+
 .rename { display: flex; flex-direction: row; gap: 0.5rem; }
 .rename input { flex: 1; min-width: 0; }
 .remove { margin-top: 0.5rem; color: var(--alarm); }

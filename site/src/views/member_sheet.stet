@@ -94,17 +94,26 @@ view Partners(member: Member) {
     }
     <ul class="list">
       for agreement in @confirmed {
-        <li>
+        <li class="paired">
           <div>
             <b>"Paired with {partner(agreement)}"</b><small>{desk.times_of(agreement.votes)}</small>
           </div>
-          <button
-            class="ghost small"
-            aria-label="Break with {partner(agreement)}"
-            on.click={dialogs.open(:breaking(agreement.pair))}
-          >
-            "Break…"
-          </button>
+          <span class="buttons">
+            <button
+              class="ghost small"
+              aria-label="Hand over the pair with {partner(agreement)}"
+              on.click={dialogs.open(:handing_over(agreement.pair, member.side))}
+            >
+              "Hand over…"
+            </button>
+            <button
+              class="ghost small"
+              aria-label="Break with {partner(agreement)}"
+              on.click={dialogs.open(:breaking(agreement.pair))}
+            >
+              "Break…"
+            </button>
+          </span>
         </li>
       }
       for agreement in @possible {

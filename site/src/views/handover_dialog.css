@@ -1,0 +1,17 @@
+p { margin: 0; overflow-wrap: anywhere; }
+
+/* A long list scrolls by itself, so that the buttons stay in view. */
+.offers {
+  max-height: 40dvh;
+  overflow-y: auto;
+  border: 1px solid var(--border);
+  border-radius: var(--radius);
+}
+
+label { display: flex; align-items: center; gap: 0.75rem; padding: 0.5rem 0.75rem; cursor: pointer; }
+label + label { border-top: 1px solid var(--border); }
+label:has(:checked) { background: var(--muted); }
+label > span { min-width: 0; overflow-wrap: anywhere; }
+input { flex: none; scroll-margin-block: 1.5rem; }
+b { font-weight: 600; }
+small { display: block; color: var(--muted-foreground); }

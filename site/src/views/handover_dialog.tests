@@ -1,0 +1,246 @@
+import json
+import test_tabs { BrowserTab, css, open_blank_tab, open_tab }
+import ../helpers { counts, notices, on_sheet, open_saved, pairs, roads_and_canals, with_verdict }
+import ../rules/book { Book }
+import ../rules/clock { Span }
+import ../rules/house { Request, RequestId }
+import ../rules/worlds { id_of }
+
+with test_tabs
+
+// Ann and Eve are paired for both votes.
+fn plain_day() -> Book {
+  var day = roads_and_canals("Plain")
+  for (name, side, span) in [
+    ("Ann", Side.government, Span {}),
+    ("Bob", Side.government, Span { leaves: 17 * 60 }),
+    ("Cy", Side.government, Span {}),
+    ("Di", Side.government, Span { returns: 12 * 60 }),
+    ("Eve", Side.opposition, Span {}),
+    ("Flo", Side.opposition, Span { leaves: 18 * 60 }),
+  ] {
+    day.add_request(day.add_member(name, side), Request { id: RequestId(0), span })
+  }
+
+  var book = Book(day)
+  pair = Pair { government: id_of(book, "Ann"), opposition: id_of(book, "Eve") }
+  expect book.confirm(book.possible_agreement(pair))
+  book
+}
+
+fn open_plain_day() -> BrowserTab { open_saved(json.encode(plain_day())) }
+
+fn begin(tab: BrowserTab, name: Str, partner: Str) {
+  tab.click(name)
+  tab.click("Hand over the pair with {partner}")
+}
+
+fn choose(tab: BrowserTab, colleague: Str) { tab.click(css(".offers b", text: colleague)) }
+
+fn hand(tab: BrowserTab, name: Str, partner: Str, colleague: Str) {
+  begin(tab, name, partner)
+  choose(tab, colleague)
+  tab.click("Hand over")
+}
+
+fn offered(tab: BrowserTab) -> List<Text> { tab.texts(css(".offers label")) }
+
+// The time and the member of each line of the recall list.
+fn recalls(tab: BrowserTab) -> List<Text> {
+  tab.click("Recall list")
+  tab.set_printing(true)
+  lines = tab.texts(css(".recall .entry")).chunks(6).map(it => "{it[0].cut(' ').0} {it[1]}")
+  tab.set_printing(false)
+  tab.click("Pairing")
+  lines
+}
+
+fn expect_quiet(tab: BrowserTab) {
+  expect notices(tab).is_empty() and tab.count(css("dialog, .kept-apart, .toast")) == 0
+}
+
+test "Wren hands Marsh the one vote that he asked to miss, and the papers follow" {
+  tab = open_tab("/")
+  tab.click("Confirm all 4")
+  begin(tab, "Tobias Wren", "Marisol Quill")
+
+  // Ada Thorne is paired for both votes, and Edda Lind would abstain.
+  expect offered(tab) == ["Felix Marsh 21:00"]
+  choose(tab, "Felix Marsh")
+  tab.click("Hand over")
+  expect pairs(tab, "confirmed").filter(it => it.contains("Quill"))
+    == ["Tobias Wren & Marisol Quill: 18:30", "Felix Marsh & Marisol Quill: 21:00"]
+  expect with_verdict(tab, "may_leave").has("Felix Marsh")
+  expect with_verdict(tab, "in_part").has("Tobias Wren") and counts(tab)[5] == "30–27"
+  expect_quiet(tab)
+  expect recalls(tab).filter(it => it.starts_with("21:00")) == ["21:00 Tobias Wren"]
+  tab.click("Slips")
+  expect tab.texts(css(".slip[data-member='Marisol Quill'] li")) == [
+    "18:30 Night Trains Bill Paired with Tobias Wren",
+    "21:00 Bell-Ringing Hours Order Paired with Felix Marsh",
+  ]
+}
+
+test "colleagues are offered in the board's order, and canceling changes nothing" {
+  tab = open_plain_day()
+  begin(tab, "Ann", "Eve")
+  expect offered(tab) == ["Cy 14:00, 19:00", "Bob 19:00"] and tab.is_disabled("Hand over")
+  expect not tab.has_text(css("dialog"), "There's nobody to offer.")
+  choose(tab, "Cy")
+  if each(true, false) { tab.click("Cancel") } else { tab.press("escape") }
+  expect tab.stored(:local, "book") == json.encode(plain_day()) and tab.is_disabled("Undo")
+  expect_quiet(tab)
+
+  for name in ["Bob", "Cy"] {
+    tab.click(name)
+    tab.click("Remove member")
+  }
+
+  begin(tab, "Ann", "Eve")
+  expect tab.has_text(css("dialog"), "There's nobody to offer.")
+  expect tab.texts(css("dialog :is(label, button)")) == ["Cancel"]
+}
+
+test "a whole pair is handed over, as one step for Undo, and is saved" {
+  tab = open_plain_day()
+  hand(tab, "Ann", "Eve", "Cy")
+  expect pairs(tab, "confirmed") == ["Cy & Eve: 14:00, 19:00"] and counts(tab) == ["19–14", "19–14"]
+  expect with_verdict(tab, "must_stay") == ["Ann", "Bob", "Flo"]
+  expect_quiet(tab)
+  expect recalls(tab).filter(it => it.ends_with("Ann")) == ["14:00 Ann", "19:00 Ann"]
+  tab.click("Slips")
+  expect tab.texts(css(".slip h3")) == ["Cy", "Di", "Eve"]
+  tab.click("Pairing")
+
+  tab.click("Undo")
+  expect pairs(tab, "confirmed") == ["Ann & Eve: 14:00, 19:00"] and tab.is_disabled("Undo")
+  expect tab.stored(:local, "book") == json.encode(plain_day())
+  tab.click("Redo")
+  tab.reload()
+  expect pairs(tab, "confirmed") == ["Cy & Eve: 14:00, 19:00"]
+}
+
+fn expect_split_with_bob(tab: BrowserTab) {
+  expect pairs(tab, "confirmed") == ["Ann & Eve: 14:00", "Bob & Eve: 19:00"]
+  expect with_verdict(tab, "in_part") == ["Ann"]
+  expect with_verdict(tab, "may_leave") == ["Di", "Bob", "Eve"]
+}
+
+test "votes that are handed back join the pair that those two still have" {
+  tab = open_plain_day()
+  expect pairs(tab, "proposed") == ["Bob & Flo: 19:00"]
+  hand(tab, "Ann", "Eve", "Bob")
+  expect_split_with_bob(tab)
+  expect pairs(tab, "proposed") == ["Ann & Flo: 19:00"]
+  hand(tab, "Bob", "Eve", "Ann")
+  expect pairs(tab, "confirmed") == ["Ann & Eve: 14:00, 19:00"]
+  expect_quiet(tab)
+}
+
+test "a member of the opposition can hand over too" {
+  tab = open_plain_day()
+  begin(tab, "Eve", "Ann")
+  expect tab.is_visible("Hand over Eve's place with Ann") and offered(tab) == ["Flo 19:00"]
+  choose(tab, "Flo")
+  tab.click("Hand over")
+  expect pairs(tab, "confirmed") == ["Ann & Eve: 14:00", "Ann & Flo: 19:00"]
+  expect with_verdict(tab, "may_leave").has("Ann") and with_verdict(tab, "in_part") == ["Eve"]
+  expect recalls(tab).filter(it => it.ends_with("Eve")) == ["19:00 Eve"]
+}
+
+test "the new pair is confirmed even if it was kept apart" {
+  tab = open_plain_day()
+  tab.click("Break Ann and Eve")
+  tab.click("Break the pair")
+  on_sheet(tab, "Cy", "Pair with Eve")
+  expect tab.texts(css(".kept-apart span")) == ["Ann and Eve"]
+  hand(tab, "Cy", "Eve", "Ann")
+  expect pairs(tab, "confirmed") == ["Ann & Eve: 14:00, 19:00"]
+  expect_quiet(tab)
+}
+
+test "the offers follow another tab's pairs, and only what's shown is handed over" {
+  first = open_plain_day()
+  second = open_tab("/")
+  begin(first, "Ann", "Eve")
+  choose(first, "Bob")
+  on_sheet(second, "Bob", "Pair with Flo")
+  expect offered(first) == ["Cy 14:00, 19:00"] and first.is_disabled("Hand over")
+  choose(first, "Cy")
+  hand(second, "Bob", "Flo", "Cy")
+  expect offered(first) == ["Cy 14:00", "Bob 19:00"]
+  first.click("Hand over")
+  expect pairs(second, "confirmed") == ["Cy & Eve: 14:00", "Ann & Eve: 19:00", "Cy & Flo: 19:00"]
+}
+
+test "two tabs can't both hand over one place" {
+  first = open_plain_day()
+  second = open_tab("/")
+  begin(first, "Ann", "Eve")
+  choose(first, "Bob")
+  hand(second, "Ann", "Eve", "Cy")
+  expect first.is_visible("This pair has ended")
+  expect first.texts(css("dialog :is(label, button)")) == ["Cancel"]
+  first.click("Cancel")
+  expect pairs(first, "confirmed") == ["Cy & Eve: 14:00, 19:00"]
+}
+
+// Presses Tab until the control has the focus.
+fn reach(tab: BrowserTab, control: Str) {
+  for _ in 0..30 {
+    if tab.is_focused(control) { return }
+    tab.press("tab")
+  }
+
+  expect tab.is_focused(control)
+}
+
+fn expect_dialog_fits(tab: BrowserTab, width: Int, height: Int) {
+  expect not tab.overflows_horizontally(css("dialog"))
+  for box in tab.bounding_boxes(css("dialog :is(h2, .offers, footer), dialog :focus")) {
+    expect box.x >= 0.0 and box.x + box.width <= F64(width)
+    expect box.y >= 0.0 and box.y + box.height <= F64(height)
+  }
+}
+
+test "a place can be handed over and back by keyboard alone" {
+  set_time_limit(120s)
+  tab = open_plain_day()
+  tab.resize(1366, 680)
+  for (name, key, colleague) in [("Ann", "down", "Bob 19:00"), ("Bob", "space", "Ann 19:00")] {
+    for control in [name, "Hand over the pair with Eve"] {
+      reach(tab, control)
+      tab.press("enter")
+    }
+
+    tab.press(key)
+    expect tab.is_focused(colleague) and tab.is_checked(colleague)
+    expect_dialog_fits(tab, 1366, 680)
+    reach(tab, "Hand over")
+    tab.press("enter")
+    expect tab.is_focused(name)
+    if name == "Ann" { expect_split_with_bob(tab) }
+  }
+
+  expect pairs(tab, "confirmed") == ["Ann & Eve: 14:00, 19:00"]
+}
+
+test "a place can be handed over and back by touch, on a phone" {
+  set_time_limit(120s)
+  tab = open_blank_tab()
+  tab.add_touch_screen()
+  tab.resize(390, 800)
+  tab.store(:local, "book", json.encode(plain_day()))
+  tab.visit("/")
+  for (name, colleague) in [("Ann", "Bob"), ("Bob", "Ann")] {
+    tab.tap(name)
+    expect not tab.overflows_horizontally(css("dialog"))
+    tab.tap("Hand over the pair with Eve")
+    tab.tap(css(".offers b", text: colleague))
+    expect_dialog_fits(tab, 390, 800)
+    tab.tap("Hand over")
+    if name == "Ann" { expect_split_with_bob(tab) }
+  }
+
+  expect pairs(tab, "confirmed") == ["Ann & Eve: 14:00, 19:00"]
+}
