@@ -1,4 +1,4 @@
-// What confirming or breaking a pair would do to each vote, before it's done.
+// What confirming, breaking or handing over a pair would do to each vote, before it's done.
 import ./book { Absence, Agreement, Book, Grant, Handover, Pair, Pairing, by_member, gather }
 import ./count { Tally, attendance, full_house, tally }
 import ./house { Vote }
@@ -107,6 +107,11 @@ pub fn of_confirming(book: Book, agreement: Agreement) -> List<Effect> {
 pub fn after_handing_over(book: Book, handover: Handover) -> Book? {
   var handed = copy book
   if handed.hand_over(handover) { handed } else { none }
+}
+
+pub fn of_handing_over(book: Book, handover: Handover) -> List<Effect> {
+  handed = after_handing_over(book, handover) else return []
+  compare(book, handed, book.sitting.timetable().filter(vote => handover.votes.has(vote.id)))
 }
 
 fn compare(before: Book, after: Book, votes: [Vote]) -> List<Effect> {

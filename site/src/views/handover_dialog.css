@@ -15,3 +15,6 @@ label > span { min-width: 0; overflow-wrap: anywhere; }
 input { flex: none; scroll-margin-block: 1.5rem; }
 b { font-weight: 600; }
 small { display: block; color: var(--muted-foreground); }
+
+.warnings { display: grid; gap: 0.25rem; }
+.ended { font-size: 0.75rem; font-weight: 600; color: var(--alarm); }

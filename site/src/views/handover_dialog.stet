@@ -1,10 +1,12 @@
 // Offers the colleagues who could take over one member's place in a pair.
 import widgets/dialog
 import ../desk
-import ../rules/book { Pair }
+import ../rules/book { Handover, Pair }
+import ../rules/effects
 import ../rules/handover
 import ../rules/house { MemberId, Side }
 import ./dialogs
+import ./pairs { ChangedResults }
 
 pub view HandoverDialog(pair: Pair, side: Side) {
   var colleague: MemberId? = none
@@ -52,6 +54,9 @@ pub view HandoverDialog(pair: Pair, side: Side) {
               </label>
             }
           </div>
+          <div class="warnings" role="status">
+            if @chosen is some(offer) { <Warnings offer={offer}/> }
+          </div>
         }
       }
       <footer>
@@ -62,4 +67,18 @@ pub view HandoverDialog(pair: Pair, side: Side) {
       </footer>
     </form>
   </dialog.Dialog>
+}
+
+// A handover can change a result, or end others' leave, if one of the two members goes regardless.
+view Warnings(offer: Handover) {
+  live ended = effects.after_handing_over(desk.book, offer)
+      .map(after => effects.ended_leave(desk.book, after))
+    else []
+
+  <ChangedResults affected={effects.of_handing_over(desk.book, offer)}/>
+  if not @ended.is_empty() {
+    <p class="ended">
+      "Leave would end for {@ended.map(it => desk.name_of(it.member)).join(", ")}."
+    </p>
+  }
 }

@@ -1,6 +1,9 @@
 import json
 import test_tabs { BrowserTab, css, open_blank_tab, open_tab }
-import ../helpers { counts, notices, on_sheet, open_saved, pairs, roads_and_canals, with_verdict }
+import ../helpers {
+  on_leave, set_safety_margin, spares, results, counts, notices, on_sheet, open_saved, pairs,
+  roads_and_canals, with_verdict,
+}
 import ../rules/book { Book }
 import ../rules/clock { Span }
 import ../rules/house { Request, RequestId }
@@ -159,6 +162,80 @@ test "the new pair is confirmed even if it was kept apart" {
   expect_quiet(tab)
 }
 
+fn warnings(tab: BrowserTab) -> List<Text> { tab.texts(css(".warnings p")) }
+
+fn go_regardless(tab: BrowserTab, name: Str) {
+  tab.click(name)
+  tab.click("Edit all day")
+  tab.click("Goes even without a pair, and can't be recalled")
+  tab.click("Save")
+}
+
+test "a handover says first which result it would upset or restore" {
+  tab = open_tab("/")
+  tab.click("Confirm all 4")
+  tab.click("Break Cecily Vane and Ivo Castell")
+  tab.click("Break the pair")
+  begin(tab, "Ada Thorne", "Gideon Pike")
+  expect offered(tab) == ["Cecily Vane 14:30"] and warnings(tab).is_empty()
+  choose(tab, "Cecily Vane")
+  expect warnings(tab) == ["Leaves the 14:30 vote tied"]
+  tab.click("Hand over")
+  expect results(tab)[2] == "Tied"
+
+  begin(tab, "Cecily Vane", "Gideon Pike")
+  choose(tab, "Ada Thorne")
+  expect warnings(tab) == ["Restores the 14:30 result"]
+  tab.click("Hand over")
+  expect results(tab)[2] == "Carried by 1"
+}
+
+// Bob's leave has used up the spare at 19:00.
+fn open_with_bob_on_leave() -> BrowserTab {
+  tab = open_plain_day()
+  set_safety_margin(tab, "4")
+  on_sheet(tab, "Bob", "Grant leave for 19:00")
+  expect spares(tab) == ["14:00 Spare 1", "19:00 Spare 0"]
+  tab
+}
+
+test "the new pair replaces the colleague's leave, with no warning or notice" {
+  tab = open_with_bob_on_leave()
+  begin(tab, "Ann", "Eve")
+  choose(tab, "Bob")
+  expect warnings(tab).is_empty()
+  tab.click("Hand over")
+  expect_split_with_bob(tab)
+  expect on_leave(tab).is_empty() and spares(tab)[1] == "19:00 Spare 1"
+  expect_quiet(tab)
+}
+
+test "a member who goes regardless may end others' leave, with a warning and then a notice" {
+  tab = open_with_bob_on_leave()
+  go_regardless(tab, "Ann")
+  begin(tab, "Ann", "Eve")
+  choose(tab, "Cy")
+  expect warnings(tab) == ["Leave would end for Bob."]
+  choose(tab, "Bob")
+  expect warnings(tab).is_empty()
+  choose(tab, "Cy")
+  tab.click("Hand over")
+  expect notices(tab) == ["Leave ended for 1 member", "Bob is no longer on leave at 19:00."]
+  expect on_leave(tab).is_empty() and counts(tab) == ["18–14", "18–14"]
+
+  tab.click("Undo")
+  expect pairs(tab, "confirmed") == ["Ann & Eve: 14:00, 19:00"] and on_leave(tab) == ["Bob"]
+  expect_quiet(tab)
+}
+
+test "no leave ends for a partner who goes regardless, since they're never without a pair" {
+  tab = open_with_bob_on_leave()
+  go_regardless(tab, "Ann")
+  hand(tab, "Eve", "Ann", "Flo")
+  expect on_leave(tab) == ["Bob"] and spares(tab)[1] == "19:00 Spare 0"
+  expect_quiet(tab)
+}
+
 test "the offers follow another tab's pairs, and only what's shown is handed over" {
   first = open_plain_day()
   second = open_tab("/")
@@ -243,4 +320,26 @@ test "a place can be handed over and back by touch, on a phone" {
   }
 
   expect pairs(tab, "confirmed") == ["Ann & Eve: 14:00, 19:00"]
+}
+
+test "a long list of colleagues scrolls, and its buttons stay in view" {
+  set_time_limit(120s)
+  (width, height) = each((1366, 680), (390, 800))
+  var book = plain_day()
+  var day = copy book.sitting
+  for i in 1..=16 {
+    id = day.add_member("The Honourable Member for District {i}", :government)
+    day.add_request(id, Request { id: RequestId(0), span: Span { leaves: 18 * 60 } })
+  }
+
+  _ = book.revise(day)
+  tab = open_saved(json.encode(book))
+  tab.resize(width, height)
+  begin(tab, "Ann", "Eve")
+  for _ in 0..17 { tab.press("down") }
+  expect_dialog_fits(tab, width, height)
+  (list, row) = (tab.bounding_box(css(".offers")), tab.bounding_box(css("label:has(:checked)")))
+  expect row.y >= list.y and row.y + row.height <= list.y + list.height + 1.0
+  tab.press("enter")
+  expect pairs(tab, "confirmed")[1] == "The Honourable Member for District 16 & Eve: 19:00"
 }

@@ -3,7 +3,7 @@
 import icons { Icon }
 import ../desk
 import ../rules/book { Absence, Agreement, Grant, Pair }
-import ../rules/effects
+import ../rules/effects { Effect }
 import ./dialogs
 
 pub view Pairs() {
@@ -92,7 +92,11 @@ view PairCard(agreement: Agreement, children: view()) {
 
 // Which results would change if this were confirmed.
 pub view Consequences(agreement: Agreement) {
-  for effect in effects.of_confirming(desk.book, agreement) key effect.vote.id {
+  <ChangedResults affected={effects.of_confirming(desk.book, agreement)}/>
+}
+
+pub view ChangedResults(affected: [Effect]) {
+  for effect in affected key effect.vote.id {
     time = desk.time_of(effect.vote)
     if effect.restores_result() {
       <p class="consequence good"><Icon name={icons.shield_check}/>"Restores the {time} result"</p>
