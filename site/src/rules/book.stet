@@ -25,7 +25,9 @@ pub fn Pair.other_than(self, id: MemberId) -> MemberId {
 
 // The pair with this member on that side.
 pub fn Pair.replacing(self, side: Side, id: MemberId) -> Pair {
-  claim every it: Side { result.on(it) == if it == side { id } else { @on(it) } }
+  claim every it: Side {
+    result.on(it) == if it == side { id } else { @on(it) }
+  }
 
   match side {
     :government => Pair { ..self, government: id }
@@ -280,9 +282,14 @@ pub fn Book.can_take_over(self, pairing: Pairing, side: Side, colleague: MemberI
 }
 
 pub fn Book.can_hand_over(self, handover: Handover) -> Bool {
-  not handover.votes.is_empty() and handover.votes.all(
-    vote => @can_take_over(Pairing { pair: handover.pair, vote }, handover.side, handover.colleague)
-  )
+  not handover.votes.is_empty()
+    and handover.votes.all(
+      vote => @can_take_over(
+        Pairing { pair: handover.pair, vote },
+        handover.side,
+        handover.colleague,
+      )
+    )
 }
 
 // Hands over all of the votes. If one isn't allowed, it changes nothing and returns false. It isn't

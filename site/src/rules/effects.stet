@@ -57,8 +57,8 @@ pub fn of_breaking(book: Book, pair: Pair) -> List<Effect> {
   compare(book, after_breaking(book, pair), votes)
 }
 
-// The leave that an edit, a break or a handover ends, in the order that it was granted. Leave that a
-// pair has replaced is left out, since its member may still go.
+// The leave that an edit, a break or a handover ends, in the order that it was granted. Leave that
+// a pair has replaced is left out, since its member may still go.
 pub fn ended_leave(before: Book, after: Book) -> List<Absence> {
   // Each member who loses any is listed once, with just the votes that they lose.
   claim result.all_distinct(it => it.member) and result.all(it => not it.votes.is_empty())
@@ -110,6 +110,17 @@ pub fn after_handing_over(book: Book, handover: Handover) -> Book? {
 }
 
 pub fn of_handing_over(book: Book, handover: Handover) -> List<Effect> {
+  // Just the votes that are handed over are listed, unless it would be refused.
+  claim result.map(effect => effect.vote) == book.sitting.timetable()
+    .filter(vote => book.can_hand_over(handover) and handover.votes.has(vote.id))
+
+  claim every effect in result {
+    after_handing_over(book, handover) is some(after)
+      and effect.before == tally(book, effect.vote)
+      and effect.after == tally(after, effect.vote)
+      and effect.expected == full_house(book.sitting, effect.vote)
+  }
+
   handed = after_handing_over(book, handover) else return []
   compare(book, handed, book.sitting.timetable().filter(vote => handover.votes.has(vote.id)))
 }
@@ -159,6 +170,31 @@ pub proof fn confirming_hides_nothing(book: Book, agreement: Agreement, after: B
     prove shown.map(it => it.vote).has(vote)
     prove shown.any(it => it.vote == vote)
   } else {
+    count.same_pairs_same_tally(book, after, vote)
+  }
+}
+
+// Nor does a handover, and on any other vote it changes no count.
+pub proof fn handing_over_hides_nothing(book: Book, handover: Handover, after: Book, vote: Vote) {
+  require book.sitting.votes.has(vote)
+  require after_handing_over(book, handover) is some(handed) and identical(after, handed)
+
+  spec shown = of_handing_over(book, handover)
+  spec is_changed = not have_same_result(tally(book, vote), tally(after, vote))
+  claim shown.any(it => it.vote == vote and it.upsets_result())
+    == (is_changed and count.is_upset(after, vote))
+  claim shown.any(it => it.vote == vote and it.restores_result())
+    == (is_changed and not count.is_upset(after, vote))
+  claim handover.votes.has(vote.id) or tally(after, vote) == tally(book, vote)
+
+  if handover.votes.has(vote.id) {
+    prove book.can_hand_over(handover) and identical(after.sitting, book.sitting)
+    prove book.sitting.timetable().has(vote)
+    prove shown.map(it => it.vote).has(vote)
+    prove shown.any(it => it.vote == vote)
+  } else {
+    safety.stays_safe(book.sitting, book.pairings, after.pairings, book.grants, _ => true, vote)
+    safety.safe_leave_lasts(book.sitting, after.pairings, book.grants, vote)
     count.same_pairs_same_tally(book, after, vote)
   }
 }
