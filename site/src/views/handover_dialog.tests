@@ -343,3 +343,12 @@ test "a long list of colleagues scrolls, and its buttons stay in view" {
   tab.press("enter")
   expect pairs(tab, "confirmed")[1] == "The Honourable Member for District 16 & Eve: 19:00"
 }
+
+test "random clicking and typing breaks nothing, from the offer of a handover" {
+  set_time_limit(120s)
+  tab = open_with_bob_on_leave()
+  go_regardless(tab, "Ann")
+  begin(tab, "Ann", "Eve")
+  choose(tab, each("Bob", "Cy"))
+  tab.run_random_steps(30)
+}
