@@ -101,9 +101,9 @@ The owner gave those rules. These details are the programmer's reading of them, 
   who is left with no vote isn't offered.
 - The new pair replaces the colleague's leave for its votes, with no notice, as any pair does. The
   first member isn't given that leave.
-- A first member who goes regardless is then away unpaired, which can end others' leave or change a
-  result. So can pairing a colleague who goes regardless change a result. Choosing a colleague shows
-  any such warning, and the whip decides. Leave that ends gets its usual notice.
+- A handover can change a result if either member goes regardless, and can end others' leave if the
+  first one does. Choosing a colleague shows those warnings, and the whip decides. Leave that ends gets
+  its usual notice.
 - If the old pair was kept apart already, since a proposal of more votes for it was declined, it stays
   so until it's allowed.
 
@@ -162,9 +162,10 @@ last.
   is recalled, and the vote has a spare that would still be 0 or more. Several grants at once are all
   made, in order, or none is. That they're refused only for cause, and the reason that a sheet gives,
   are only tested. (margins.stet, book.stet)
-- **An edit or a break ends just the leave that it must,** the winning lobby's latest first, and the
-  rest keeps its order. Each member who loses any is listed once, with just the votes that they lose.
-  Turning that list into a notice or a warning is only tested. (safety.stet, effects.stet)
+- **An edit, a break or a handover ends just the leave that it must,** the winning lobby's latest
+  first, and the rest keeps its order. Each member who loses any is listed once, with just the votes
+  that they lose and aren't paired for instead. Turning that list into a notice or a warning is only
+  tested. (safety.stet, book.stet, effects.stet)
 - **The rules allow all of the proposed leave together.** None is for someone who has a proposed pair,
   or is passed over. Who is proposed, and in what order, is only tested. (propose_leave.stet)
 - **Breaking a pair shows every vote that it affects.** The votes that are listed are just those that
@@ -174,6 +175,16 @@ last.
   that list into a notice, and how long the notice stays, are only tested. (effects.stet)
 - **Confirming a pair changes no result unannounced.** Its preview marks a vote as restored or upset
   just when confirming would give it a new result that is, or isn't, the expected one. (effects.stet)
+- **A handover leaves the partner across the floor paired for every vote that they were paired for.**
+  Just the votes that it names go to the new pair, and no other pair gains or loses one. No request
+  changes. The new pair is no longer kept apart, and nothing else on that list changes. If any vote
+  can't be taken over, nothing changes at all. That one Undo reverses it is only tested. (book.stet,
+  handover.stet)
+- **Every colleague who could take over a vote is offered, once, with just those votes.** That's
+  anyone in the member's party who asked to miss it, would vote as the member would, and has no pair
+  for it. No offer is then refused. Their order is only tested. (handover.stet)
+- **A handover changes no result unannounced,** in the same way as confirming a pair, and changes no
+  count on any vote that it doesn't name. (effects.stet)
 - **The proposals can all be confirmed together, and doing so upsets no result.** A vote that has its
   expected result keeps it. One that has lost it stays as it is, gets it back, or gets as far as a
   tie. None is for a pair that's kept apart. This says nothing of confirming only some of them.
@@ -224,9 +235,11 @@ last.
   Otherwise that's a rule of thumb.
 - Which leave is proposed. On such days, it's compared with a slow model that follows the owner's
   words, and so are granting, ending and reading leave. That pairs are proposed as if nobody had leave
-  is tested on them too.
+  is tested on them too, and so are the offers of a handover, and the leave that it ends.
 - The order of the board's rows and of the pairs, the threads and numbers that join partners, and
   where each dot sits in a vote's picture.
+- That a long title is cut in the middle, by where its two lines lie. The browser draws the ellipsis,
+  so that was only looked at in pictures.
 - The notices, on generated runs of edits, Undo, Redo, dismissing and replacing the day. The offer of
   an unreadable day, on generated runs of damage, changes, reloads and discards in two tabs, and with
   storage full.
@@ -234,8 +247,9 @@ last.
 - All that the page draws and does: the board, the forms, the slips, the recall list, saving, Undo and
   two tabs at once. On generated days, the counts, spares, verdicts, warnings, proposed leave, slips,
   recall list and break dialog are read back and compared with the rules. Leave on the last three is
-  only tried on fixed days. The largest day that's tested has 650 seats, 12 votes and 80 requests.
-  Printing is tested with the browser's print styles, and not on paper.
+  only tried on fixed days, and so is the dialog for a handover. The largest day that's tested has 650
+  seats, 12 votes and 80 requests. Printing is tested with the browser's print styles, and not on
+  paper.
 
 ## The code
 
@@ -251,5 +265,7 @@ combobox, file button and undo. It leaves these parts:
   through, and it would cover the controls for as long as it stayed.
 - **extra/panes.** The list of pairs has no use for more width, and goes under the board on a phone.
 - **extra/sortable.** Votes are ordered by their times, so there's nothing to drag.
+- **The combobox, for choosing who takes over a place.** A pick has to stay chosen while its warnings
+  are read, with the others' votes still in view, and radio buttons do that without a phone's keyboard.
 - **MultiSelect, for a vote's rebels.** Each member has three possible positions, which a table shows
   for the whole day at once.
