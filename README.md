@@ -138,82 +138,97 @@ The owner has decided all of these.
 
 ## What's proved
 
-These hold for every day that can be entered or read. The claims are in site/src/rules, but for the
-last.
+These hold for every day that can be entered or read. All but the last are about the answers that the
+rules work out. That the page asks for the right answer, and shows it, is only tested. The claims are
+in the files named, which are in site/src/rules unless a folder is given.
 
-- **A pair only counts for a vote on which its members would take opposite sides,** which both have
-  asked to miss, and on which pairing isn't barred. No edit leaves any other pair in the book, and an
-  edit drops only the pairings that no longer count. (house.stet, book.stet)
-- **Nobody is paired twice for the same vote.** A pairing that keeps these two rules is never
-  refused, and nor is an agreement for several votes, or several agreements at once. If any part is
-  refused, nothing is confirmed. (book.stet)
-- **Margins are exact head counts.** Each seat is counted in the lobby of its party's line, unless
-  its member is marked otherwise on that vote. It's left out just when that member is paired for the
-  vote, is on leave for it, or goes regardless at its time. tellers.stet says that from the entries
-  alone, and both the counts and the dots in each vote's picture add up to what it says. A margin
-  differs from a full House's by exactly the votes of those who are away without a pair. So where
-  nobody goes regardless, no choice of pairs or leave changes the result. (count.stet, margins.stet,
-  chamber.stet)
+### Pairs and counts
+
+- **A pair only counts for a vote on which its members would take opposite sides.** Both must have
+  asked to miss it, and it mustn't be barred. An edit ends a pair for just the votes where that's no
+  longer so. (house.stet, book.stet)
+- **Nobody is paired twice for the same vote.** A pair that keeps these first two rules is never
+  refused. If several votes or pairs are confirmed at once, all of them are, or none. (book.stet)
+- **Margins are exact head counts.** Each seat follows its party's line, unless its member is marked
+  otherwise. It's left out just when that member is paired, is on leave or goes regardless. The seats
+  in a vote's picture add up to the same count. (tellers.stet, count.stet, chamber.stet)
+- **Only absences without a pair move a margin.** Where nobody goes regardless, no choice of pairs or
+  leave changes a result. (margins.stet)
+- **Breaking a pair lists every vote that it affects,** with the count before and after, allowing for
+  any leave that would end. On any other vote, neither the count nor anyone's attendance changes.
+  (effects.stet)
+- **Confirming a pair, or handing one over, changes no result unannounced.** A vote is marked as
+  restored just when it would get its expected result back, and as upset just when it would get any
+  other new result. (effects.stet)
+- **The proposed pairs can all be confirmed together, and doing so upsets no result.** A vote that has
+  its expected result keeps it. One that has lost it stays as it is, gets it back, or gets as far as a
+  tie. No pair that's kept apart is proposed. Confirming only some of them isn't covered.
+  (propose.stet)
+
+### Leave
+
 - **A vote with anyone on leave keeps its expected result by at least its safety margin,** whichever
-  of those away without a pair turn up. It isn't barred. (book.stet, margins.stet)
-- **Nobody is both paired and on leave for a vote.** Confirming a pair replaces its members' leave for
-  its votes, and no other. (book.stet, margins.stet)
-- **Each spare is exact, and a grant is refused only for cause.** It's allowed just when its member
-  is recalled, and the vote has a spare that would still be 0 or more. Several grants at once are all
-  made, in order, or none is. That they're refused only for cause, and the reason that a sheet gives,
-  are only tested. (margins.stet, book.stet)
+  of those away without a pair turn up. Nobody has leave for a barred vote. (book.stet, margins.stet)
+- **Nobody is both paired and on leave for a vote.** That confirming a pair keeps all other leave is
+  only tested. (book.stet, margins.stet)
+- **Each spare is exact, and leave is allowed just when the rules say:** its member is recalled, and
+  the vote's spare would still be 0 or more. Several grants at once are all made, in order, or none
+  is. That such a batch is never wrongly refused is only tested, and so is the reason that a sheet
+  gives for a refusal. (margins.stet, book.stet)
 - **An edit, a break or a handover ends just the leave that it must,** the winning lobby's latest
-  first, and the rest keeps its order. Each member who loses any is listed once, with just the votes
-  that they lose and aren't paired for instead. Turning that list into a notice or a warning is only
-  tested. (safety.stet, book.stet, effects.stet)
+  first. The rest keeps its order. (safety.stet, book.stet)
 - **The rules allow all of the proposed leave together.** None is for someone who has a proposed pair,
-  or is passed over. Who is proposed, and in what order, is only tested. (propose_leave.stet)
-- **Breaking a pair shows every vote that it affects.** The votes that are listed are just those that
-  the pair counts for, with their counts before and after, allowing for any leave that would end. On
-  any other vote, neither the count nor anyone's attendance changes. (effects.stet)
-- **The pairs that an edit ends are each listed once, with just the votes that they lost.** Turning
-  that list into a notice, and how long the notice stays, are only tested. (effects.stet)
-- **Confirming a pair changes no result unannounced.** Its preview marks a vote as restored or upset
-  just when confirming would give it a new result that is, or isn't, the expected one. (effects.stet)
-- **A handover leaves the partner across the floor paired for every vote that they were paired for.**
-  Just the votes that it names go to the new pair, and no other pair gains or loses one. No request
-  changes. The new pair is no longer kept apart, and nothing else on that list changes. If any vote
-  can't be taken over, nothing changes at all. That one Undo reverses it is only tested. (book.stet,
-  handover.stet)
+  or is passed over. (propose_leave.stet)
+
+### Handing over
+
+- **The partner across the floor stays paired for every vote that they were paired for.** Just the
+  votes that are handed over go to the new pair, and no other pair gains or loses one. No request
+  changes, and nor does any other vote's count. (book.stet, handover.stet, effects.stet)
+- **A handover happens whole or not at all.** It takes the new pair off the list of those kept apart,
+  and leaves the rest of that list alone. That one Undo reverses it is only tested. (book.stet)
 - **Every colleague who could take over a vote is offered, once, with just those votes.** That's
   anyone in the member's party who asked to miss it, would vote as the member would, and has no pair
   for it. No offer is then refused. Their order is only tested. (handover.stet)
-- **A handover changes no result unannounced,** in the same way as confirming a pair, and changes no
-  count on any vote that it doesn't name. (effects.stet)
-- **The proposals can all be confirmed together, and doing so upsets no result.** A vote that has its
-  expected result keeps it. One that has lost it stays as it is, gets it back, or gets as far as a
-  tie. None is for a pair that's kept apart. This says nothing of confirming only some of them.
-  (propose.stet)
+
+### What the whip and the members are told
+
 - **Everyone who asks to be away gets one row on the board, and the right answer for each vote.** They
   may miss it if they're paired, are on leave or would abstain. Otherwise they're away unpaired if
-  they go regardless, and recalled if not. They get one slip, unless they're denied a vote and may
-  miss none. Both members of a pair get a slip for its votes, and so does anyone on leave. Nobody is
-  recalled or counted on for a vote that their slip permits. A vote's recall list has just those who
-  asked to miss it and are being counted on. (papers.stet, board.stet)
-- **Naming votes by their times never gives one name to two that differ in time or title.** A vote
-  with its minute to itself is named by its time alone, and any other has its title too. That each
-  screen uses these names is only tested, and so are the names for a screen reader. (naming.stet)
+  they go regardless, and recalled if not. A vote's recall list has just those who are recalled.
+  (papers.stet, board.stet)
+- **Each of them gets one slip,** unless they asked to miss some votes and may miss none. So both
+  members of a pair get one, and so does anyone on leave. Nobody is recalled or counted on for a vote
+  that their slip permits. (papers.stet)
+- **The list behind a notice is exact.** It has each pair that an edit ended, and each member whose
+  leave ended, once, with just the votes that they lost. Leave that a pair replaced isn't listed.
+  (effects.stet)
+- **Where votes are named by their times, two that differ in time or title never get the same name.**
+  That doesn't cover the board's headings, where two long titles can be cut to read alike, or the
+  names for a screen reader. (naming.stet)
+
+### The saved day
+
 - **A day stays well formed.** No name or title is blank, no two members share a name, and no party
-  has more named members than seats. A member's requests don't overlap or share an id, and nobody is
-  a rebel on a vote that's just been added. Any day that's saved reads back the same. (sitting.stet,
-  book.stet)
-- **Discarding a day that couldn't be read always follows a yes to a question.** This rests on Stet's
-  experimental model of a page. That nothing else loses the day is only tested. (site/src/app.stet)
+  has more named members than seats. A member's requests don't overlap, and nobody is a rebel on a
+  vote that's just been added. (sitting.stet)
+- **The text of a saved day reads back as the same day.** That the browser keeps it isn't proved.
+  (book.stet)
+- **A day that couldn't be read is never discarded without a yes to a question.** But a later
+  unreadable day takes its place, with no question. That nothing else loses it is only tested. This
+  proof rests on Stet's experimental model of a page. (site/src/app.stet)
 
 ### Where the proofs stop
 
-- All but the last are about the rules' functions, and not about what the page passes to them or
-  draws from them.
-- They cover the calls that return. It isn't proved that none panics, or runs out of memory.
-- They compare names by Stet's unicode library, which ignores capitals and the space at either end.
-  That a name is refused if it only looks like another, or looks blank, is only tested. A saved day
-  that holds such a name is still read.
-- A proposer that proposed nothing would meet its claims. How good the proposals are is only tested.
+- The counts assume that both members of each pair stay away, and that everyone who is recalled comes.
+- A slip is right for the day as it stands. A later change can make a printed one wrong, and there's
+  only a notice if an edit ended a pair, or if leave ended.
+- Proposing nothing would meet the claims about proposals. Which pairs and leave are proposed, and in
+  what order, is only tested.
+- The proofs compare names ignoring capitals and the space at either end. That a name is refused if it
+  only looks like another, or looks blank, is only tested. A saved day that holds such a name is still
+  read.
+- It isn't proved that the page never panics, or runs out of memory.
 
 ## What's checked as it runs
 
