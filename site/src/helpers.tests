@@ -4,7 +4,7 @@ import test_tabs { BrowserTab, css, open_blank_tab }
 import ./rules/book { Book, Pair }
 import ./rules/clock { Span }
 import ./rules/house { MemberId, Request, RequestId, Side, Vote, VoteId }
-import ./rules/sitting { Party, Sitting }
+import ./rules/sitting { Party, Seats, Sitting }
 
 pub fn open_saved(text: Str) -> BrowserTab {
   tab = open_blank_tab()
@@ -40,10 +40,33 @@ pub fn open_twenty_pairs() -> BrowserTab {
   open_saved(json.encode(book))
 }
 
-fn add_absentee(edit day: Sitting, name: Str, side: Side) -> MemberId {
+pub fn add_absentee(
+  edit day: Sitting,
+  name: Str,
+  side: Side,
+  span: Span = Span {},
+  is_firm: Bool = false,
+) -> MemberId {
   id = day.add_member(name, side)
-  day.add_request(id, Request { id: RequestId(0), span: Span {} })
+  day.add_request(id, Request { id: RequestId(0), span, is_firm })
   id
+}
+
+// The Reds vote Aye and the Blues No, on Bill 1, Bill 2 and so on, at these minutes.
+pub fn day_of_bills(reds: Seats, blues: Seats, times: [Int]) -> Sitting {
+  var day =
+    Sitting("Bills", Party { name: "Reds", seats: reds }, Party { name: "Blues", seats: blues })
+  for i, time in times {
+    _ = day.add_vote(Vote {
+      id: VoteId(0),
+      title: "Bill {i + 1}",
+      time,
+      government_line: :aye,
+      opposition_line: :no,
+    })
+  }
+
+  day
 }
 
 // The Reds have 20 seats and vote Aye, and the Blues have 15 and vote No.

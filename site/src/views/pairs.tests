@@ -1,8 +1,12 @@
-import test_tabs { BrowserTab, css, open_tab }
+import json
+import test_tabs { BrowserTab, css, open_tab, wait }
 import ../helpers {
-  cells, counts, notices, on_leave, on_sheet, open_full_day, open_roomy_day, pairs, results,
-  set_own_margin, set_safety_margin, spares, with_verdict,
+  add_absentee, cells, counts, day_of_bills, notices, on_leave, on_sheet, open_full_day,
+  open_roomy_day, open_saved, pairs, results, set_own_margin, set_safety_margin, spares,
+  with_verdict,
 }
+import ../rules/book { Book, Pair }
+import ../rules/clock { Span }
 
 with test_tabs
 
@@ -179,4 +183,59 @@ test "an older saved day has no safety margin, and its counts, proposals and rec
     "14:30 Ivo Castell", "16:00 Cecily Vane", "16:00 Ivo Castell", "21:00 Felix Marsh",
     "21:00 Ivo Castell",
   ]
+}
+
+// Ann, Eve and the rebel Gus go regardless, which ties 14:00. A full House would carry it.
+fn open_close_day() -> BrowserTab {
+  var day = day_of_bills(15, 16, [10 * 60, 14 * 60, 19 * 60])
+  _ = add_absentee(edit day, "Ann", :government, is_firm: true)
+  _ = add_absentee(edit day, "Bob", :government, Span { returns: 15 * 60 })
+  _ = add_absentee(edit day, "Eve", :opposition, Span { leaves: 13 * 60 }, is_firm: true)
+  _ = add_absentee(edit day, "Flo", :opposition, Span { returns: 15 * 60 })
+  lunch = Span { leaves: 13 * 60, returns: 15 * 60 }
+  gus = add_absentee(edit day, "Gus", :opposition, lunch, is_firm: true)
+  day.set_position(gus, copy day.votes[1], :aye)
+  open_saved(json.encode(Book(day)))
+}
+
+test "the pair that saves a vote is still proposed once a pair for another is confirmed" {
+  tab = open_close_day()
+  expect counts(tab)[1] == "14–14"
+  if each(true, false) {
+    tab.click("Confirm Ann and Eve")
+    expect pairs(tab, "confirmed") == ["Ann & Eve: 19:00"]
+    expect pairs(tab, "proposed") == ["Ann & Flo: 10:00, 14:00"]
+    expect tab.texts(css(".consequence")) == ["Restores the 14:00 result"]
+    wait(1s)
+    tab.click("Confirm Ann and Flo")
+  } else {
+    tab.click("Confirm all 2")
+  }
+
+  expect counts(tab) == ["14–15", "14–13", "14–15"]
+}
+
+test "a pair that saves a vote comes before a pair of two who go regardless" {
+  tab = open_close_day()
+  for button in ["Bill 1", "Remove vote", "Bill 3", "Remove vote", "Bob", "Remove member"] {
+    tab.click(button)
+  }
+
+  expect pairs(tab, "proposed") == ["Ann & Flo: 14:00"]
+  tab.click("Confirm Ann and Flo")
+  expect counts(tab) == ["14–13"]
+}
+
+test "a vote is saved though one who goes regardless is kept apart from everyone" {
+  var day = day_of_bills(16, 15, [14 * 60])
+  _ = add_absentee(edit day, "Ann", :government, is_firm: true)
+  bob = add_absentee(edit day, "Bob", :government, is_firm: true)
+  eve = add_absentee(edit day, "Eve", :opposition, is_firm: true)
+  flo = add_absentee(edit day, "Flo", :opposition)
+  var book = Book(day)
+  for opposition in [eve, flo] { book.keep_apart(Pair { government: bob, opposition }) }
+  tab = open_saved(json.encode(book))
+  expect pairs(tab, "proposed") == ["Ann & Flo: 14:00"] and counts(tab) == ["14–14"]
+  tab.click("Confirm Ann and Flo")
+  expect counts(tab) == ["14–13"]
 }
