@@ -1,3 +1,6 @@
+import random
+import ./house { Position }
+import ./sitting { Party }
 import ./worlds { Plan, RoomyWorld, World, pair_of, sitting_of, votes_at }
 
 const all_day = Plan { hours: (0, 3) }
@@ -77,9 +80,10 @@ test "a result that one proposal restores isn't lost again by another" {
   expect count.tally(with_proposals(book), vote).outcome() == :carried
 }
 
-// More pairs on the vote are better, and then fewer members away unpaired.
-fn score(book: Book, vote: Vote) -> (Int, Int) {
-  (book.pairings.count(it => it.vote == vote.id), -count.unpaired_absentees(book, vote).size)
+// A result nearer to the expected one is better, then more pairs, and then fewer away unpaired.
+fn score(book: Book, vote: Vote) -> (Int, Int, Int) {
+  pairs = book.pairings.count(it => it.vote == vote.id)
+  (-distance(book, vote), pairs, -count.unpaired_absentees(book, vote).size)
 }
 
 // Tries every way to pair the government's members from `first` on, and returns the best.
@@ -110,18 +114,48 @@ fn upsets(before: Book, after: Book, vote: Vote) -> Bool {
     and distance(after, vote) >= distance(before, vote)
 }
 
-test "a vote gets the best choice of pairs, unless fewer give a better result" (
-  world: World,
-  hour: worlds.Hour,
-) {
+test "a vote gets the best choice of pairs" (world: World, hour: worlds.Hour) {
   book = world.book()
   vote = book.sitting.votes[hour]
-  best = best_possible(book, vote, 0)
-  after = with_proposals(book)
-  if score(after, vote) == score(best, vote) {
-    expect not upsets(book, best, vote)
-  } else {
-    expect distance(after, vote) < distance(best, vote)
+  expect score(with_proposals(book), vote) == score(best_possible(book, vote, 0), vote)
+}
+
+// A day whose first vote is close, and which half of the members miss regardless. Few generated
+// worlds have a result that hangs on the choice of pairs.
+fn close_day(edit rng: random.Rng) -> Book {
+  plans = [Position.no, :aye].map(rebellion => List.filled_by(4, _ => Plan {
+    hours: (0, rng.below(2)),
+    is_firm: rng.below(2) == 0,
+    dissent: if rng.below(4) == 0 { (0, rebellion) } else { none },
+  }))
+
+  var sitting = sitting_of(plans[0], plans[1])
+  sitting.set_party(:government, Party { name: "Reds", seats: 4 + rng.below(3) })
+  var book = Book(sitting)
+  for _ in 0..rng.below(2) {
+    pair = pair_of(book, rng.below(4), rng.below(4))
+    _ = book.add(Pairing { pair, vote: book.sitting.votes[0].id })
+  }
+
+  for _ in 0..rng.below(16) { book.keep_apart(pair_of(book, rng.below(4), rng.below(4))) }
+  book
+}
+
+test "a close vote gets the best choice of pairs, whichever proposal is confirmed first" (
+  seed: u64,
+) {
+  set_time_limit(120s)
+  var rng = random.new(seed)
+  for _ in 0..25 {
+    book = close_day(edit rng)
+    vote = book.sitting.votes[0]
+    best = score(best_possible(book, vote, 0), vote)
+    expect score(with_proposals(book), vote) == best
+    for proposal in proposals(book) {
+      var begun = copy book
+      expect begun.confirm(proposal)
+      expect score(with_proposals(begun), vote) == best
+    }
   }
 }
 
