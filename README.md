@@ -129,9 +129,11 @@ The owner has decided all of these.
 - If an edit stops a pair from counting for a vote, the pair ends for that vote and the whip is told.
   Undo brings it back. Reversing the edit by hand doesn't, so it has to be confirmed again.
 - A pair that was broken or declined isn't proposed again until it's allowed.
-- When partners are scarce, they go first to those who leave regardless, unless that would take a
-  vote further from its expected result. Next, as a rule of thumb, come those whose whole request
-  can be met.
+- A result comes first. If any choice of further pairs, none of them kept apart, would give a vote its
+  expected result, the proposals do. Failing that, they bring it to a tie if any choice would. This
+  outranks pairing two members who both go regardless, and every other preference.
+- Within that, a vote gets as many pairs as it can. When partners are scarce, they go first to those
+  who leave regardless. Next, as a rule of thumb, come those whose whole request can be met.
 - Letting the most members leave is only a rule of thumb. With bars or declined pairs, a partner can
   go to someone who must come back anyway, while a colleague stays. No result suffers, and the whip
   can pair them by hand.
@@ -241,11 +243,11 @@ in the files named, which are in site/src/rules unless a folder is given.
 
 ## What's only tested
 
-- How good the proposals are. On small generated days, each vote gets as many pairs as trying every
-  choice finds, unless fewer keep it nearer to its expected result. Nobody who goes regardless is
-  passed over without need, and confirming only some of the proposals gives no better result than
-  confirming all. Those days have eight named members and four votes, and include members with
-  several requests and dissents, and votes at the same minute. On days with no rebels, bars or other
+- How good the proposals are, and so that they save every vote that can be saved. On small generated
+  days, each vote comes as near to its expected result as trying every choice of pairs finds. Within
+  that, it gets as many pairs, and leaves as few away unpaired. On close votes, that holds whichever
+  proposal is confirmed first. Those days have eight named members and four votes, and some have
+  members with several requests and dissents, or votes at the same minute. With no rebels, bars or other
   constraints, the proposals let as many of the government's members leave as any choice could.
   Otherwise that's a rule of thumb.
 - Which leave is proposed. On such days, it's compared with a slow model that follows the owner's

@@ -1,15 +1,15 @@
 // Proposes pairs. Nothing here is trusted: each pairing has to be accepted by a trial copy of the
 // book, which keeps the rules.
 //
-// Each vote gets as many pairs as it can have, unless fewer would keep it nearer to its expected
-// result. When there aren't enough partners to go round, they go first to those who leave
-// regardless, and then to those whose whole request can be met. After that, the same two members
-// are kept together.
+// A vote's result comes first: it's brought as near to the expected one as any pairs could bring
+// it. Within that, it gets as many pairs as it can have. When there aren't enough partners to go
+// round, they go first to those who leave regardless, and then to those whose whole request can be
+// met. After that, the same two members are kept together.
 import ./book { Agreement, Book, Pair, Pairing, gather }
 import ./count { Outcome }
-import ./house { Side, Vote, VoteId }
+import ./house { Position, Side, Vote, VoteId }
 import ./margins
-import ./matching { Candidate, cheapest_matching }
+import ./matching { Candidate, Quota, cheapest_matching }
 import ./needs { Needs, Options }
 
 pub fn proposals(book: Book) -> List<Agreement> {
@@ -104,67 +104,42 @@ fn with_best_pairs(book: Book) -> Book {
 
     open = needs.options.filter((_, votes) => votes.has(vote.id))
     prove every pair, _ in open { needs.options.has(pair) }
-    pair_off(edit trial, vote, open, needs)
+    add_if_safe(edit trial, vote, pairs_for(trial, vote, open, needs))
   }
 
   trial
 }
 
-// The later book adds only pairs from among these, and upsets no result.
-spec fn adds_safely(earlier: Book, later: Book, options: Options) -> Bool {
-  extends(earlier, later)
-    and (every vote in earlier.sitting.votes { not upsets(earlier, later, vote) })
-    and every pairing in later.pairings {
-      earlier.pairings.has(pairing) or options.has(pairing.pair)
-    }
-}
+// The best pairs that give the vote its expected result, or else a tie. If none do, no choice
+// changes its result.
+fn pairs_for(book: Book, vote: Vote, options: Options, needs: Needs) -> List<Pair> {
+  claim every pair in result { options.has(pair) }
 
-// Adds pairs for one vote, until no more are safe.
-fn pair_off(edit trial: Book, vote: Vote, options: Options, needs: Needs) {
-  proved require trial.sitting.votes.has(vote)
-  claim adds_safely(old trial, trial, options)
+  preferred = best_pairs(book, vote.id, options, needs, none)
+  with_preferred = with_pairs(book, vote, preferred)
+  if not count.is_upset(with_preferred, vote) { return preferred }
 
-  loop {
-    invariant adds_safely(old trial, trial, options)
-
-    size = trial.pairings.size
-    best = best_pairs(trial, vote.id, options, needs)
-    with_best = with_pairs(trial, vote, best)
-    if not count.is_upset(with_best, vote) {
-      trial = with_best
-      return
-    }
-
-    // Two unpaired absences can cancel by luck, and pairing only one of them spoils that. So take
-    // the pairs that move the margin one at a time, starting with those that win back lost votes,
-    // and share out the other partners after that.
-    shortfall = count.full_house(trial.sitting, vote).margin() - count.tally(trial, vote).margin()
-    moving = best
-      .filter(pair => not is_steady(pair, vote.id, needs))
-      .sorted_by(pair => -shortfall * swing_of(pair, trial, vote))
-    for pair in moving {
-      invariant adds_safely(old trial, trial, options)
-
-      add_if_safe(edit trial, vote, [pair])
-    }
-
-    if trial.pairings.size > size { continue }
-    steady = options.filter((pair, _) => is_steady(pair, vote.id, needs))
-    add_if_safe(edit trial, vote, best_pairs(trial, vote.id, steady, needs))
-    if trial.pairings.size == size { return }
+  margin = count.tally(with_preferred, vote).margin()
+  narrowest = count.full_house(book.sitting, vote).margin().clamp(-1, 1)
+  for wanted in [narrowest, 0] {
+    quota = quota_to_move(wanted - margin, book, vote, preferred) else continue
+    pairs = best_pairs(book, vote.id, options, needs, quota)
+    if count.tally(with_pairs(book, vote, pairs), vote).margin() == wanted { return pairs }
   }
+
+  preferred
 }
 
-// Either both members are away already, or neither is.
-fn is_steady(pair: Pair, vote: VoteId, needs: Needs) -> Bool {
-  Side.all.count(side => needs.priority(pair.on(side), vote) == :goes_regardless) != 1
-}
-
-// What pairing these two adds to the Ayes' lead, by canceling the absence of one who goes anyway.
-fn swing_of(pair: Pair, book: Book, vote: Vote) -> Int {
-  book.sitting.members
-    .filter(member => pair.has(member.id) and member.goes_regardless(vote))
-    .sum(member => member.position(vote).swing)
+// What it takes to add `swing` to the Ayes' lead. A lobby gains one for each of its members who
+// goes regardless and is paired, and the preferred pairs already have as many of those as can be,
+// in both lobbies. So the only way is to pair that many fewer in the lobby that's too far ahead.
+fn quota_to_move(swing: Int, book: Book, vote: Vote, preferred: [Pair]) -> Quota? {
+  ahead = if swing > 0 { Position.no } else { Position.aye }
+  lobby = book.sitting.members.filter(member => member.position(vote) == ahead)
+  rationed = lobby.filter(member => member.goes_regardless(vote)).map(member => member.id)
+  limit = rationed.count(id => preferred.any(pair => pair.has(id))) - swing.abs()
+  if limit < 0 { return none }
+  Quota { lobby: Set.of(lobby.map(member => member.id)), rationed: Set.of(rationed), limit }
 }
 
 // Adds these pairs, unless that would upset the vote's result.
@@ -212,7 +187,13 @@ fn is_between(outcome: Outcome, a: Outcome, b: Outcome) -> Bool {
   outcome == a or outcome == b or (outcome == :tied and a != b)
 }
 
-fn best_pairs(book: Book, vote: VoteId, options: Options, needs: Needs) -> List<Pair> {
+fn best_pairs(
+  book: Book,
+  vote: VoteId,
+  options: Options,
+  needs: Needs,
+  quota: Quota?,
+) -> List<Pair> {
   claim every pair in result { options.has(pair) }
 
   partners = Set.of(book.pairings.map(pairing => pairing.pair))
@@ -226,11 +207,13 @@ fn best_pairs(book: Book, vote: VoteId, options: Options, needs: Needs) -> List<
   // Being partners already outweighs having more votes in common, and priority outweighs both.
   new_partner_cost = longest
   priority_cost = 2 * longest * open.size
-  cheapest_matching(open.map((pair, votes) => {
+  candidates = open.map((pair, votes) => {
     ranks = Side.all.sum(side => Int(needs.priority(pair.on(side), vote)))
     strangeness = if partners.has(pair) { 0 } else { new_partner_cost }
     Candidate { pair, cost: (longest - votes.size) + strangeness + ranks * priority_cost }
-  }))
+  })
+
+  cheapest_matching(candidates, quota)
 }
 
 // Two books that hold the same agreements have the same results, whoever has leave.
