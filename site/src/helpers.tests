@@ -2,7 +2,7 @@
 import json
 import test_tabs { BrowserTab, css, open_blank_tab }
 import ./rules/book { Book, Pair }
-import ./rules/clock { Span }
+import ./rules/clock { Minute, Span }
 import ./rules/house { MemberId, Request, RequestId, Side, Vote, VoteId }
 import ./rules/sitting { Party, Seats, Sitting }
 
@@ -67,6 +67,29 @@ pub fn day_of_bills(reds: Seats, blues: Seats, times: [Int]) -> Sitting {
   }
 
   day
+}
+
+// Ann goes regardless, and is paired with Eve for every vote. Cy goes regardless too, until
+// `cy_returns`, and without that pair the votes that he misses would be tied.
+pub fn long_pair_day(times: [Int], cy_returns: Minute?) -> Book {
+  var day = day_of_bills(17, 15, times)
+  government = add_absentee(edit day, "Ann", :government, is_firm: true)
+  _ = add_absentee(edit day, "Cy", :government, Span { returns: cy_returns }, is_firm: true)
+  opposition = add_absentee(edit day, "Eve", :opposition)
+  var book = Book(day)
+  expect book.confirm(book.possible_agreement(Pair { government, opposition }))
+  book
+}
+
+pub fn hourly_from_ten(votes: Int) -> List<Int> { List.filled_by(votes, i => (10 + i) * 60) }
+
+// Whether all of each match shows in the dialog, clear of its buttons. The browser scrolls by whole
+// pixels, so a fraction of one doesn't count.
+pub fn shows_in_dialog(tab: BrowserTab, target: Str) -> Bool {
+  (frame, footer) = (tab.bounding_box(css("dialog")), tab.bounding_box(css("dialog footer")))
+  foot = min(frame.y + frame.height, footer.y)
+  boxes = tab.bounding_boxes(target)
+  not boxes.is_empty() and boxes.all(box => box.y > frame.y - 1.0 and box.y + box.height < foot + 1.0)
 }
 
 // The Reds have 20 seats and vote Aye, and the Blues have 15 and vote No.

@@ -1,5 +1,9 @@
-import test_tabs { css, open_tab }
-import ../helpers { cells, counts, notices, on_leave, on_sheet, pairs, results, set_safety_margin }
+import json
+import test_tabs { css, open_blank_tab, open_tab, wait }
+import ../helpers {
+  cells, counts, hourly_from_ten, long_pair_day, notices, on_leave, on_sheet, pairs, results,
+  set_safety_margin, shows_in_dialog,
+}
 
 with test_tabs
 
@@ -71,4 +75,31 @@ test "a break that would end leave says whose, allows for it in the counts, and 
   expect on_leave(tab) == ["Felix Marsh"] and notices(tab).is_empty()
   tab.click("Redo")
   expect notices(tab).size == 2
+}
+
+test "the question opens at its warning, and the rest can be reached by touch" {
+  set_time_limit(120s)
+  (width, height, votes) = each((390, 800, 6), (1366, 680, 14))
+  tab = open_blank_tab()
+  tab.add_touch_screen()
+  tab.resize(width, height)
+  tab.store(:local, "book", json.encode(long_pair_day(hourly_from_ten(votes), 10 * 60 + 30)))
+  tab.visit("/")
+  for button in ["Keep the pair", "Break the pair"] {
+    expect counts(tab)[0] == "15–14"
+    tab.tap("Break Ann and Eve")
+    wait(1s)
+    expect tab.texts(css(".impact")) == ["This affects {votes} votes, and changes 1 result."]
+    expect tab.texts(css("dialog .effect"))[..3]
+      == ["10:00 Bill 1", "Carried by 1 (15–14)", "Tied (15–15)"]
+    expect shows_in_dialog(tab, css("dialog :is(.impact, tr:has(.changed))"))
+
+    tab.scroll_by(css("dialog"), 0.0, 5000.0)
+    wait(1s)
+    expect shows_in_dialog(tab, css("dialog .effect", text: "{9 + votes}:00 Bill {votes}"))
+    tab.tap(button)
+    wait(1s)
+  }
+
+  expect counts(tab)[0] == "15–15"
 }
