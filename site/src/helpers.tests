@@ -1,6 +1,6 @@
 // The days that the page tests open, and what they read back.
 import json
-import test_tabs { BrowserTab, css, open_blank_tab }
+import test_tabs { BrowserTab, css, open_blank_tab, wait }
 import ./rules/book { Book, Pair }
 import ./rules/clock { Minute, Span }
 import ./rules/house { MemberId, Request, RequestId, Side, Vote, VoteId }
@@ -90,6 +90,20 @@ pub fn shows_in_dialog(tab: BrowserTab, target: Str) -> Bool {
   foot = min(frame.y + frame.height, footer.y)
   boxes = tab.bounding_boxes(target)
   not boxes.is_empty() and boxes.all(box => box.y > frame.y - 1.0 and box.y + box.height < foot + 1.0)
+}
+
+// Presses Down until each vote's row has shown in the dialog, in turn.
+pub fn read_down_the_votes(tab: BrowserTab, book: Book) {
+  for vote in book.sitting.timetable() {
+    row = css("dialog .effect", text: "{clock.show(vote.time)} {vote.title}")
+    for _ in 0..20 {
+      if shows_in_dialog(tab, row) { break }
+      tab.press("down")
+      wait(300ms)
+    }
+
+    expect shows_in_dialog(tab, row)
+  }
 }
 
 // The Reds have 20 seats and vote Aye, and the Blues have 15 and vote No.

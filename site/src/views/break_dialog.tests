@@ -1,8 +1,8 @@
 import json
 import test_tabs { css, open_blank_tab, open_tab, wait }
 import ../helpers {
-  cells, counts, hourly_from_ten, long_pair_day, notices, on_leave, on_sheet, pairs, results,
-  set_safety_margin, shows_in_dialog,
+  cells, counts, hourly_from_ten, long_pair_day, notices, on_leave, on_sheet, open_saved, pairs,
+  read_down_the_votes, results, set_safety_margin, shows_in_dialog,
 }
 
 with test_tabs
@@ -102,4 +102,27 @@ test "the question opens at its warning, and the rest can be reached by touch" {
   }
 
   expect counts(tab)[0] == "15–15"
+}
+
+test "in any window, and however many votes follow, the question is read from its top" {
+  set_time_limit(120s)
+  (width, height) = each((1366, 680), (800, 360), (390, 800), (320, 568))
+  book = long_pair_day(hourly_from_ten(each(1, 6, 14)), none)
+  tab = open_saved(json.encode(book))
+  tab.resize(width, height)
+  tab.press_in("Break Ann and Eve", "enter")
+  wait(1s)
+  tab.press("enter")
+  expect tab.count(css("dialog")) == 0 and tab.is_disabled("Undo")
+
+  wait(1s)
+  tab.press_in("Break Ann and Eve", "enter")
+  wait(1s)
+  expect shows_in_dialog(tab, css("dialog :is(h2, .impact)"))
+  read_down_the_votes(tab, book)
+  tab.press("tab")
+  button = tab.bounding_box(css(":focus"))
+  expect button.y >= 0.0 and button.y + button.height <= F64(height)
+  tab.press("enter")
+  expect pairs(tab, "confirmed").is_empty()
 }
