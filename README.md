@@ -35,6 +35,9 @@ Where a vote is named by its time, its title is added if another vote has that t
 reader is given only its title, its time is added if another vote has that title. Titles that differ
 only in spacing or invisible characters read the same.
 
+The question before a break opens with its warnings in view, and its votes scroll above its buttons.
+The focus starts on Keep the pair, so Enter alone breaks nothing.
+
 An edit that ends pairs leaves a notice above every screen, with a line for each pair and the votes
 that it lost. So does an edit, a break or a handover that ends leave, with a line for each member.
 The newest comes first, and a member's sheet repeats those of the edits made in it. A notice stays

@@ -89,6 +89,22 @@ dialog > footer {
   margin-top: 1rem;
 }
 
+/*
+ * A question that may be higher than the window. Its buttons stay put, so the focus can start on
+ * one without scrolling past the warnings. Their shadow shows that the rest runs under them.
+ */
+dialog.question { padding: 1.5rem 1.5rem 0; }
+
+dialog.question footer {
+  position: sticky;
+  bottom: 0;
+  z-index: 10;
+  margin-inline: -1.5rem;
+  padding: 1rem 1.5rem;
+  background: var(--card);
+  box-shadow: 0 -0.125rem 0.5rem color-mix(in srgb, var(--foreground) 20%, transparent);
+}
+
 /* Fields that share a line of a form, and the button that sits apart from its Save and Cancel. */
 .fields { display: flex; flex-wrap: wrap; align-items: start; gap: 0.75rem; }
 .fields > * { flex: 1 1 8rem; min-width: 0; }

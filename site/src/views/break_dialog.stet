@@ -32,7 +32,7 @@ pub view BreakDialog(pair: Pair) {
     dialogs.close()
   }
 
-  <dialog.Dialog class="wide" aria-label="Break a pair" on.close={dialogs.close()}>
+  <dialog.Dialog class="wide question" aria-label="Break a pair" on.close={dialogs.close()}>
     <h2>"Break the pair of {desk.names_of(pair)}?"</h2>
     <p class="impact" class.changed={@changed > 0}>
       "This affects {@affected.size.with_noun("vote", "votes")}, and changes "
