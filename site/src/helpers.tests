@@ -5,6 +5,7 @@ import ./rules/book { Book, Pair }
 import ./rules/clock { Minute, Span }
 import ./rules/house { MemberId, Request, RequestId, Side, Vote, VoteId }
 import ./rules/sitting { Party, Seats, Sitting }
+import ./rules/worlds { id_of }
 
 pub fn open_saved(text: Str) -> BrowserTab {
   tab = open_blank_tab()
@@ -107,7 +108,7 @@ pub fn read_down_the_votes(tab: BrowserTab, book: Book) {
 }
 
 // The Reds have 20 seats and vote Aye, and the Blues have 15 and vote No.
-pub fn roads_and_canals(name: Str) -> Sitting {
+fn roads_and_canals(name: Str) -> Sitting {
   var day = Sitting(name, Party { name: "Reds", seats: 20 }, Party { name: "Blues", seats: 15 })
   for (hour, title) in [(14, "Roads Bill"), (19, "Canals Bill")] {
     _ = day.add_vote(Vote {
@@ -121,6 +122,28 @@ pub fn roads_and_canals(name: Str) -> Sitting {
 
   day
 }
+
+// Ann and Eve are paired for both votes.
+pub fn plain_day() -> Book {
+  var day = roads_and_canals("Plain")
+  for (name, side, span) in [
+    ("Ann", Side.government, Span {}),
+    ("Bob", Side.government, Span { leaves: 17 * 60 }),
+    ("Cy", Side.government, Span {}),
+    ("Di", Side.government, Span { returns: 12 * 60 }),
+    ("Eve", Side.opposition, Span {}),
+    ("Flo", Side.opposition, Span { leaves: 18 * 60 }),
+  ] {
+    day.add_request(day.add_member(name, side), Request { id: RequestId(0), span })
+  }
+
+  var book = Book(day)
+  pair = Pair { government: id_of(book, "Ann"), opposition: id_of(book, "Eve") }
+  expect book.confirm(book.possible_agreement(pair))
+  book
+}
+
+pub fn open_plain_day() -> BrowserTab { open_saved(json.encode(plain_day())) }
 
 fn roomy_day() -> Sitting {
   var day = roads_and_canals("Roomy")

@@ -2,36 +2,12 @@ import json
 import test_tabs { BrowserTab, css, open_blank_tab, open_tab }
 import ../helpers {
   on_leave, set_safety_margin, spares, results, counts, notices, on_sheet, open_saved, pairs,
-  roads_and_canals, with_verdict,
+  open_plain_day, plain_day, with_verdict,
 }
-import ../rules/book { Book }
 import ../rules/clock { Span }
 import ../rules/house { Request, RequestId }
-import ../rules/worlds { id_of }
 
 with test_tabs
-
-// Ann and Eve are paired for both votes.
-fn plain_day() -> Book {
-  var day = roads_and_canals("Plain")
-  for (name, side, span) in [
-    ("Ann", Side.government, Span {}),
-    ("Bob", Side.government, Span { leaves: 17 * 60 }),
-    ("Cy", Side.government, Span {}),
-    ("Di", Side.government, Span { returns: 12 * 60 }),
-    ("Eve", Side.opposition, Span {}),
-    ("Flo", Side.opposition, Span { leaves: 18 * 60 }),
-  ] {
-    day.add_request(day.add_member(name, side), Request { id: RequestId(0), span })
-  }
-
-  var book = Book(day)
-  pair = Pair { government: id_of(book, "Ann"), opposition: id_of(book, "Eve") }
-  expect book.confirm(book.possible_agreement(pair))
-  book
-}
-
-fn open_plain_day() -> BrowserTab { open_saved(json.encode(plain_day())) }
 
 fn begin(tab: BrowserTab, name: Str, partner: Str) {
   tab.click(name)

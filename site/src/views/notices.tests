@@ -1,8 +1,8 @@
 import json
 import test_tabs { BrowserTab, css, open_tab, wait }
 import ../helpers {
-  bar_vote, counts, names_owed, notices, on_leave, on_sheet, open_full_day, open_saved,
-  open_twenty_pairs, set_safety_margin, spares,
+  bar_vote, counts, names_owed, notices, on_leave, on_sheet, open_full_day, open_plain_day,
+  open_saved, open_twenty_pairs, set_safety_margin, spares, with_verdict,
 }
 import ../rules/book { Book, Pair }
 import ../rules/clock
@@ -169,11 +169,7 @@ fn make(tab: BrowserTab, change: Change) {
     }
     :di_rebels => mark_on_canals(tab, "Di", "Rebel No")
     :eve_rebels => mark_on_canals(tab, "Eve", "Rebel Aye")
-    :move => {
-      tab.click("Canals Bill")
-      tab.type("Time", "17:30")
-      tab.click("Save")
-    }
+    :move => move_vote(tab, "Canals Bill", "17:30")
     :remove_bob => {
       tab.click("Bob")
       tab.click("Remove member")
@@ -228,6 +224,69 @@ test "a member who loses leave for several votes has one line, which their sheet
   expect tab.texts(css("dialog .notice li")) == ["Ann is no longer on leave at 14:00, 19:00."]
 }
 
+fn move_vote(tab: BrowserTab, title: Str, time: Str) {
+  tab.click(title)
+  tab.type("Time", time)
+  tab.click("Save")
+}
+
+fn add_vote(tab: BrowserTab, title: Str, time: Str) {
+  tab.click("Add vote")
+  tab.type("Title", title)
+  tab.type("Time", time)
+  tab.click("Save")
+}
+
+test "moving or adding a vote says whose slip is out of date" {
+  tab = open_plain_day()
+  move_vote(tab, "Roads Bill", "11:00")
+  expect notices(tab) == ["1 slip out of date", "Di's slip is out of date: now recalled for 11:00."]
+  tab.click("Undo")
+  expect notices(tab).is_empty()
+
+  // Bob, Cy and Flo are recalled for it too, but had no slip.
+  add_vote(tab, "Docks Bill", "20:00")
+  expect notices(tab) == [
+    "2 slips out of date",
+    "Ann's slip is out of date: now recalled for 20:00.",
+    "Eve's slip is out of date: now recalled for 20:00.",
+  ]
+  tab.click("Undo")
+  bar_vote(tab, "Roads Bill")
+  expect notices(tab) == ["1 pair ended", "Ann and Eve are no longer paired at 14:00."]
+}
+
+test "a slip is out of date once its member would no longer abstain" {
+  tab = open_tab("/")
+  tab.click("Positions")
+  tab.type("Edda Lind on Night Trains Bill", "Aye")
+  expect notices(tab)
+    == ["1 slip out of date", "Edda Lind's slip is out of date: now recalled for 18:30."]
+  tab.click("Dismiss")
+  tab.type("Edda Lind on Night Trains Bill", "Abstain")
+  expect notices(tab).is_empty()
+}
+
+test "one notice has a pair by its vote's old time, and a slip by the new one" {
+  tab = open_plain_day()
+  tab.click("Confirm Bob and Flo")
+  move_vote(tab, "Canals Bill", "11:00")
+  expect notices(tab) == [
+    "1 pair ended; 1 slip out of date",
+    "Bob and Flo are no longer paired at 19:00.",
+    "Di's slip is out of date: now recalled for 11:00.",
+  ]
+}
+
+test "a member's own longer request leaves no notice, though it recalls them" {
+  tab = open_plain_day()
+  tab.click("Di")
+  tab.click("Edit until 12:00")
+  tab.type("Back at", "15:00")
+  tab.click("Save")
+  expect with_verdict(tab, "must_stay").has("Di") and notices(tab).is_empty()
+}
+
 // What the whip does next. A number picks one of the day's votes, or of the members on the board.
 type Step =
   | bar(Hour)
@@ -244,11 +303,7 @@ fn take_step(tab: BrowserTab, day: Book, step: Step) -> Bool {
   titles = day.sitting.votes.map(vote => vote.title)
   match step {
     :bar(i) => bar_vote(tab, titles.get(i) else return false)
-    :move(i, hour) => {
-      tab.click(titles.get(i) else return false)
-      tab.type("Time", clock.show(hour * 60))
-      tab.click("Save")
-    }
+    :move(i, hour) => move_vote(tab, titles.get(i) else return false, clock.show(hour * 60))
     :remove_vote(i) => {
       tab.click(titles.get(i) else return false)
       tab.click("Remove vote")
