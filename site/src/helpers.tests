@@ -90,7 +90,8 @@ pub fn shows_in_dialog(tab: BrowserTab, target: Str) -> Bool {
   (frame, footer) = (tab.bounding_box(css("dialog")), tab.bounding_box(css("dialog footer")))
   foot = min(frame.y + frame.height, footer.y)
   boxes = tab.bounding_boxes(target)
-  not boxes.is_empty() and boxes.all(box => box.y > frame.y - 1.0 and box.y + box.height < foot + 1.0)
+  not boxes.is_empty()
+    and boxes.all(box => box.y > frame.y - 1.0 and box.y + box.height < foot + 1.0)
 }
 
 // Presses Down until each vote's row has shown in the dialog, in turn.

@@ -1,7 +1,8 @@
 // What confirming, breaking or handing over a pair would do to each vote, before it's done.
 import ./book { Absence, Agreement, Book, Grant, Handover, Pair, Pairing, by_member, gather }
 import ./count { Tally, attendance, full_house, tally }
-import ./house { Vote }
+import ./house { Member, Vote }
+import ./papers
 import ./safety
 import ./sitting { Sitting }
 
@@ -215,4 +216,31 @@ pub proof fn an_edit_hides_no_ended_pair(book: Book, edited: Sitting) {
     ended.any(it => it.has(pairing))
       == (book.pairings.has(pairing) and not after.pairings.has(pairing))
   }
+}
+
+// Someone had a slip, and an edit that leaves their requests alone newly recalls them for a vote.
+// Then just one of the notice's lists names them for it.
+pub proof fn an_edit_hides_no_recall(
+  book: Book,
+  edited: Sitting,
+  after: Book,
+  was: Member,
+  member: Member,
+  vote: Vote,
+) {
+  require identical(after, revised(book, edited).0)
+  require book.sitting.members.has(was) and papers.is_owed_slip(book, was)
+  require after.sitting.members.has(member)
+    and member.id == was.id
+    and member.requests == was.requests
+  require after.sitting.votes.has(vote) and attendance(after, member, vote) == :recalled
+  require every held in book.sitting.votes {
+    held.id != vote.id or attendance(book, was, held) != :recalled
+  }
+
+  spec recall = Grant { member: member.id, vote: vote.id }
+  spec by_pair = gather(book.sitting, revised(book, edited).1)
+    .any(it => it.pair.has(member.id) and it.votes.has(vote.id))
+  spec by_leave = ended_leave(book, after).any(it => it.has(recall))
+  claim Int(by_pair) + Int(by_leave) == 1
 }

@@ -44,7 +44,8 @@ pub fn cheapest_matching(candidates: [Candidate], quota: Quota?) -> List<Pair> {
   }
 
   costs = List.filled_by(edges.size, i => u32(candidates.get(i)?.cost else 0))
-  network = graph.Network.from_edges(first_member + nodes.size, edges) else panic("an edge has no node")
+  network =
+    graph.Network.from_edges(first_member + nodes.size, edges) else panic("an edge has no node")
   flow = network.min_cost_flow(source, sink, capacities, costs, nodes.size)
 
   var chosen = List<Pair>()

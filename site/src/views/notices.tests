@@ -7,6 +7,7 @@ import ../helpers {
 import ../rules/book { Book, Pair }
 import ../rules/clock
 import ../rules/house { VoteId }
+import ../rules/papers
 import ../rules/propose
 import ../rules/worlds { Hour, World }
 
@@ -291,6 +292,7 @@ test "a member's own longer request leaves no notice, though it recalls them" {
 type Step =
   | bar(Hour)
   | move(Hour, Hour)
+  | add(Hour)
   | remove_vote(Hour)
   | remove_member(Hour)
   | undo
@@ -299,11 +301,12 @@ type Step =
   | replace_day
 
 // Returns false if there's nothing to take the step on.
-fn take_step(tab: BrowserTab, day: Book, step: Step) -> Bool {
+fn take_step(tab: BrowserTab, day: Book, at: Int, step: Step) -> Bool {
   titles = day.sitting.votes.map(vote => vote.title)
   match step {
     :bar(i) => bar_vote(tab, titles.get(i) else return false)
     :move(i, hour) => move_vote(tab, titles.get(i) else return false, clock.show(hour * 60))
+    :add(hour) => add_vote(tab, "Added {at}", clock.show(hour * 60))
     :remove_vote(i) => {
       tab.click(titles.get(i) else return false)
       tab.click("Remove vote")
@@ -340,11 +343,38 @@ fn notice_owed(before: Book, after: Book) -> List<Text> {
     }
   }
 
-  if lost.is_empty() { return [] }
-  var lines: List<Text> = ["{lost.size.with_noun("pair", "pairs")} ended"]
+  slips = slip_lines_owed(before, after)
+  var headings = List<Text>()
+  if not lost.is_empty() {
+    headings.push("{lost.size.with_noun("pair", "pairs")} ended")
+  }
+
+  if not slips.is_empty() {
+    headings.push("{slips.size.with_noun("slip", "slips")} out of date")
+  }
+
+  if headings.is_empty() { return [] }
+  var lines: List<Text> = [headings.join("; ")]
   for pair, votes in lost {
     names = [pair.government, pair.opposition].map(id => before.sitting.member(id)?.name else "")
     lines.push("{names.join(" and ")} are no longer paired at {names_owed(before, votes)}.")
+  }
+
+  lines + slips
+}
+
+fn slip_lines_owed(before: Book, after: Book) -> List<Text> {
+  var lines = List<Text>()
+  for slip in papers.slips(before) {
+    id = slip.member.id
+    votes = papers.recalls(after)
+      .filter(recall => recall.members.any(it => it.id == id))
+      .map(recall => recall.vote.id)
+      .filter(vote => not slip.recalled.any(it => it.id == vote) and not before.is_paired(id, vote))
+    if votes.is_empty() { continue }
+    lines.push(
+      "{slip.member.name}'s slip is out of date: now recalled for {names_owed(after, votes)}."
+    )
   }
 
   lines
@@ -363,7 +393,7 @@ test "whatever the whip does, she can read just the notices that she's still owe
 
   var done = List<Done>(), undone = List<Done>(), owed = List<Done>()
   for at, step in steps {
-    if not take_step(tab, day, step) { continue }
+    if not take_step(tab, day, at, step) { continue }
     next = json.decode<Book>(tab.stored(:local, "book") else "")
     var made: Done? = none
     match step {
