@@ -45,6 +45,11 @@ until it's dismissed, its edit is undone, the day is replaced or the page is rel
 back. It belongs to the tab that made the edit, so nothing that another tab does removes it. It's
 never printed.
 
+Adding or editing a vote, or changing a position, also leaves a notice if it newly recalls someone who
+had a slip. Each has a line saying that their slip is out of date, with the votes at their new times.
+It leaves out any vote for which the notice says that their pair or leave ended. Moving a vote that
+they were already recalled for isn't a new recall, and a change to their own requests gets no such line.
+
 The last 200 changes can be undone, until the page is reloaded or another tab changes the day. A day
 can be downloaded, and opened again. The form for a vote, a request, the day or its safety margin
 isn't saved if another tab has changed its entries since it was opened.
@@ -208,6 +213,9 @@ in the files named, which are in site/src/rules unless a folder is given.
 - **The list behind a notice is exact.** It has each pair that an edit ended, and each member whose
   leave ended, once, with just the votes that they lost. Leave that a pair replaced isn't listed.
   (effects.stet)
+- **No change to a vote or a position newly recalls someone who had a slip, unannounced.** Just one of
+  the notice's lists has them for that vote: the ended pairs, the ended leave or the slips that are out
+  of date. That the last has nobody who isn't newly recalled is only tested. (effects.stet)
 - **Where votes are named by their times, two that differ in time or title never get the same name.**
   That doesn't cover the board's headings, where two long titles can be cut to read alike, or the
   names for a screen reader. (naming.stet)
@@ -227,7 +235,8 @@ in the files named, which are in site/src/rules unless a folder is given.
 
 - The counts assume that both members of each pair stay away, and that everyone who is recalled comes.
 - A slip is right for the day as it stands. A later change can make a printed one wrong, and there's
-  only a notice if an edit ended a pair, or if leave ended.
+  only a notice if an edit ended a pair, if leave ended, or if a vote or a position newly recalled
+  its member.
 - Proposing nothing would meet the claims about proposals. Which pairs and leave are proposed, and in
   what order, is only tested.
 - The proofs compare names ignoring capitals and the space at either end. That a name is refused if it

@@ -12,9 +12,9 @@ import ./rules/propose
 import ./rules/propose_leave
 import ./rules/sitting { Sitting }
 
-// A line for each pair that one change ended, and for each member whose leave it ended. A later
-// notice has a higher id.
-pub data Notice { key id: Int, pairs: List<Text>, leave: List<Text> }
+// A line for each pair that one change ended, and for each member whose leave it ended, or whose
+// slip it put out of date. A later notice has a higher id.
+pub data Notice { key id: Int, pairs: List<Text>, leave: List<Text>, slips: List<Text> }
 
 type Change = quiet | ends(Notice) | replaces_day
 
@@ -76,8 +76,10 @@ pub fn names_of(pair: Pair) -> Text { "{name_of(pair.government)} and {name_of(p
 
 pub fn time_of(vote: Vote) -> Text { naming.by_time(@book.sitting, vote) }
 
-pub fn times_of(votes: [VoteId]) -> Text {
-  @timetable.filter(vote => votes.has(vote.id)).map(vote => time_of(vote)).join(", ")
+pub fn times_of(votes: [VoteId]) -> Text { times_on(@book.sitting, votes) }
+
+fn times_on(day: Sitting, votes: [VoteId]) -> Text {
+  day.timetable().filter(it => votes.has(it.id)).map(it => naming.by_time(day, it)).join(", ")
 }
 
 pub fn proposal_for(id: MemberId, vote: VoteId) -> Pair? {
@@ -154,7 +156,7 @@ pub fn discard_unread(text: Str) {
 
 pub fn open_book(take other: Book) { commit(other, change: :replaces_day) }
 
-// Takes an edited sitting, and tells the whip of any pairs or leave that the edit has ended.
+// Takes an edited sitting, and tells the whip of any pairs, leave or slips that no longer stand.
 pub fn revise(take sitting: Sitting) {
   var next = @book
   lapsed = next.revise(sitting)
@@ -162,15 +164,20 @@ pub fn revise(take sitting: Sitting) {
 }
 
 // The notice is written before the change is saved, so it names the members and the votes as they
-// stood.
+// stood. But a recall is for a vote as it will stand.
 fn commit_with_notice(take next: Book, lapsed: [Pairing]) {
   pairs = gather(@book.sitting, lapsed)
     .map(it => "{names_of(it.pair)} are no longer paired at {times_of(it.votes)}.")
   leave = effects.ended_leave(@book, next)
     .map(it => "{name_of(it.member)} is no longer on leave at {times_of(it.votes)}.")
-  if pairs.is_empty() and leave.is_empty() { return commit(next) }
+  slips = effects.outdated_slips(@book, next).map(it => {
+    times = times_on(next.sitting, it.votes)
+    "{name_of(it.member)}'s slip is out of date: now recalled for {times}."
+  })
+
+  if pairs.is_empty() and leave.is_empty() and slips.is_empty() { return commit(next) }
   @last_notice_id += 1
-  commit(next, change: :ends(Notice { id: @last_notice_id, pairs, leave }))
+  commit(next, change: :ends(Notice { id: @last_notice_id, pairs, leave, slips }))
 }
 
 pub fn confirm(agreements: [Agreement]) {

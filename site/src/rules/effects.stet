@@ -1,7 +1,9 @@
-// What confirming, breaking or handing over a pair would do to each vote, before it's done.
+// What confirming, breaking or handing over a pair would do to each vote, before it's done, and
+// what the whip has to be told of an edit.
 import ./book { Absence, Agreement, Book, Grant, Handover, Pair, Pairing, by_member, gather }
 import ./count { Tally, attendance, full_house, tally }
-import ./house { Member, Vote }
+import ./house { Member, MemberId, Vote, VoteId }
+import ./margins
 import ./papers
 import ./safety
 import ./sitting { Sitting }
@@ -80,6 +82,59 @@ pub fn ended_leave(before: Book, after: Book) -> List<Absence> {
       grant => not after.grants.has(grant) and not after.is_paired(grant.member, grant.vote)
     )
   )
+}
+
+// A member who had a slip, and the votes that they're newly recalled for.
+pub data OutdatedSlip { member: MemberId, votes: List<VoteId> }
+
+// The slips that an edit puts out of date, in the board's order.
+pub fn outdated_slips(before: Book, after: Book) -> List<OutdatedSlip> {
+  // Each member who had a slip and has new recalls is listed once, with just those.
+  claim result.all_distinct(it => it.member) and result.all(it => not it.votes.is_empty())
+  claim every was in before.sitting.members {
+    every vote: VoteId {
+      result.any(it => it.member == was.id and it.votes.has(vote))
+        == (was.requests.size > 0
+          and papers.is_owed_slip(before, was)
+          and new_recalls(before, after, was.id).has(vote))
+    }
+  }
+
+  holders = papers.slips(before).map(slip => slip.member)
+  prove before.sitting.members.all_distinct(member => member.id)
+  prove holders.all_distinct(member => member.id)
+  prove every was in holders { before.sitting.members.has(was) }
+  prove every was in before.sitting.members {
+    holders.any(it => it.id == was.id)
+      == (was.requests.size > 0 and papers.is_owed_slip(before, was))
+  }
+
+  all = holders.map(was => OutdatedSlip {
+    member: was.id,
+    votes: new_recalls(before, after, was.id),
+  })
+
+  prove all.all_distinct(slip => slip.member)
+  all.filter(slip => not slip.votes.is_empty())
+}
+
+// This leaves out a member whose own requests were edited, and any vote for which their pair or
+// leave has ended, since that has a line of its own.
+fn new_recalls(before: Book, after: Book, id: MemberId) -> List<VoteId> {
+  was = before.sitting.member(id) else return []
+  member = after.sitting.member(id) else return []
+  if member.requests != was.requests { return [] }
+  after.sitting.votes
+    .filter(
+      vote => attendance(after, member, vote) == :recalled and was_let_be(before, was, vote.id)
+    )
+    .map(vote => vote.id)
+}
+
+// They had no recall, pair or leave for the vote, if it was there at all.
+fn was_let_be(before: Book, member: Member, id: VoteId) -> Bool {
+  vote = before.sitting.vote(id) else return true
+  attendance(before, member, vote) is :present | :excused | :unpaired
 }
 
 // It's none if the agreement is refused.
@@ -242,5 +297,45 @@ pub proof fn an_edit_hides_no_recall(
   spec by_pair = gather(book.sitting, revised(book, edited).1)
     .any(it => it.pair.has(member.id) and it.votes.has(vote.id))
   spec by_leave = ended_leave(book, after).any(it => it.has(recall))
-  claim Int(by_pair) + Int(by_leave) == 1
+  spec by_slip =
+    outdated_slips(book, after).any(it => it.member == member.id and it.votes.has(vote.id))
+  claim Int(by_pair) + Int(by_leave) + Int(by_slip) == 1
+
+  prove by_pair == book.is_paired(was.id, vote.id)
+  prove by_leave == book.is_on_leave(was.id, vote.id)
+  one_footing(book, was, vote.id)
+  a_new_recall_is_found(book, after, was, member, vote)
+  prove by_slip == was_let_be(book, was, vote.id)
+}
+
+// Someone who isn't recalled for a vote has a pair, has leave or is let be.
+proof fn one_footing(book: Book, member: Member, vote: VoteId) {
+  require book.sitting.members.has(member)
+  require every held in book.sitting.votes {
+    held.id != vote or attendance(book, member, held) != :recalled
+  }
+
+  claim Int(book.is_paired(member.id, vote))
+      + Int(book.is_on_leave(member.id, vote))
+      + Int(was_let_be(book, member, vote))
+    == 1
+
+  if book.sitting.vote(vote) is some(held) {
+    margins.leave_is_instead_of_a_pair(book, member, held)
+  }
+}
+
+proof fn a_new_recall_is_found(book: Book, after: Book, was: Member, member: Member, vote: Vote) {
+  require book.sitting.members.has(was) and after.sitting.members.has(member)
+  require member.id == was.id and member.requests == was.requests
+  require after.sitting.votes.has(vote) and attendance(after, member, vote) == :recalled
+  claim new_recalls(book, after, was.id).has(vote.id) == was_let_be(book, was, vote.id)
+
+  prove book.sitting.member(was.id) == was and after.sitting.member(was.id) == member
+
+  earlier = book.sitting.member(was.id) else return
+  later = after.sitting.member(was.id) else return
+  prove later.requests == earlier.requests
+  prove attendance(after, later, vote) == :recalled
+  prove was_let_be(book, earlier, vote.id) == was_let_be(book, was, vote.id)
 }

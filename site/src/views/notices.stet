@@ -1,4 +1,4 @@
-// The notices of the pairs and the leave that changes have ended.
+// The notices of ended pairs and leave, and of slips that are out of date.
 import icons { Icon }
 import ../desk { Notice }
 
@@ -12,7 +12,7 @@ pub view Notices(id: HtmlName, notices: [Notice]) {
   }
 
   if notices.is_empty() { return }
-  <section id={id} class="notices screen-only" aria-label="Ended pairs and leave" tabindex="0">
+  <section id={id} class="notices screen-only" aria-label="Notices" tabindex="0">
     for notice in notices {
       <div class="notice" role="alert">
         <header>
@@ -21,7 +21,7 @@ pub view Notices(id: HtmlName, notices: [Notice]) {
           <button class="small" on.click={desk.dismiss(notice.id)}>"Dismiss"</button>
         </header>
         <ul>
-          for i, line in notice.pairs + notice.leave key i { <li>{line}</li> }
+          for i, line in notice.pairs + notice.leave + notice.slips key i { <li>{line}</li> }
         </ul>
       </div>
     }
@@ -29,6 +29,13 @@ pub view Notices(id: HtmlName, notices: [Notice]) {
 }
 
 fn heading(notice: Notice) -> Text {
+  if notice.slips.is_empty() { return what_ended(notice) }
+  slips = "{notice.slips.size.with_noun("slip", "slips")} out of date"
+  if notice.pairs.is_empty() and notice.leave.is_empty() { return slips }
+  "{what_ended(notice)}; {slips}"
+}
+
+fn what_ended(notice: Notice) -> Text {
   pairs = notice.pairs.size.with_noun("pair", "pairs")
   members = notice.leave.size.with_noun("member", "members")
   if notice.leave.is_empty() { return "{pairs} ended" }
