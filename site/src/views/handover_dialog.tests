@@ -166,6 +166,44 @@ test "a handover says first which result it would upset or restore" {
   expect results(tab)[2] == "Carried by 1"
 }
 
+fn shown_votes(tab: BrowserTab) -> List<Text> { tab.texts(css("dialog .effect")) }
+
+test "a handover shows first the count that it would move, though the result stands" {
+  tab = open_tab("/")
+  tab.click("Confirm all 4")
+  set_safety_margin(tab, "3")
+  saved = tab.stored(:local, "book")
+  begin(tab, "Ada Thorne", "Ivo Castell")
+  expect shown_votes(tab).is_empty()
+  choose(tab, "Felix Marsh")
+  expect shown_votes(tab) == [
+    "21:00 Bell-Ringing Hours Order",
+    "Carried by 3 (30–27)",
+    "Carried by 2 (29–27)",
+    "Thorne stays away.",
+  ]
+  tab.click("Cancel")
+  expect tab.stored(:local, "book") == saved
+}
+
+test "a handover shows each vote that the chosen colleague would take over" {
+  tab = open_plain_day()
+  begin(tab, "Ann", "Eve")
+  choose(tab, "Cy")
+  steady = "Carried by 5 (19–14)"
+  expect shown_votes(tab) == [
+    "14:00 Roads Bill", steady, steady, "Ann is recalled.",
+    "19:00 Canals Bill", steady, steady, "Ann is recalled.",
+  ]
+  tab.click("Cancel")
+  set_safety_margin(tab, "3")
+  on_sheet(tab, "Bob", "Grant leave for 19:00")
+  begin(tab, "Ann", "Eve")
+  choose(tab, "Bob")
+  expect shown_votes(tab)
+    == ["19:00 Canals Bill", "Carried by 4 (18–14)", steady, "Ann is recalled."]
+}
+
 // Bob's leave has used up the spare at 19:00.
 fn open_with_bob_on_leave() -> BrowserTab {
   tab = open_plain_day()
