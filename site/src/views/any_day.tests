@@ -2,12 +2,14 @@
 // rules, which are proved.
 import json
 import test_tabs { BrowserTab, css, open_tab }
-import ../helpers { names_owed, pairs, set_safety_margin, with_verdict }
+import ../helpers { counts, names_owed, pairs, set_safety_margin, with_verdict }
 import ../rules/book { Agreement, Book, Grant }
 import ../rules/clock
 import ../rules/count { Tally }
 import ../rules/effects
-import ../rules/papers { Verdict }
+import ../rules/handover
+import ../rules/house { Side }
+import ../rules/papers { Recall, Verdict }
 import ../rules/propose
 import ../rules/propose_leave
 import ../rules/worlds { RoomyWorld, World }
@@ -155,6 +157,55 @@ test "breaking any pair shows each of its votes, and then the board has those co
     == affected.filter(it => it.changes_result()).map(it => score(it.after))
   tab.click("Break the pair")
   expect_board(tab, effects.after_breaking(book, pair))
+}
+
+test "any handover shows each of its votes, and the board then differs by just those counts" (
+  world: RoomyWorld,
+  side: Side,
+) {
+  set_time_limit(120s)
+  var book = world.book()
+  expect book.confirm(propose.proposals(book).first() else return)
+  offers = book.agreements().flat_map(it => handover.offers(book, it.pair, side))
+  offer = offers.first() else return
+  first = offer.pair.on(side)
+  names = [first, offer.pair.other_than(first), offer.colleague].map(
+    id => book.sitting.member(id)?.name else ""
+  )
+  tab = open_day(book)
+  counted = counts(tab)
+  tab.click(css(".name", text: names[0]))
+  tab.click("Hand over the pair with {names[1]}")
+  tab.click(css(".offers b", text: names[2]))
+  shown = tab.texts(css("dialog .effect"))
+  tab.click("Hand over")
+
+  after = json.decode<Book>(tab.stored(:local, "book") else "")
+  recounted = counts(tab)
+  var owed = List<Text>()
+  for i, Recall { vote, members } in papers.recalls(after) {
+    if not offer.votes.has(vote.id) {
+      expect recounted[i] == counted[i]
+      continue
+    }
+
+    tally = count.tally(after, vote)
+    expect recounted[i] == "{tally.ayes}–{tally.noes}"
+    var fates =
+      "{names[0]} {if members.any(it => it.id == first) { "is recalled" } else { "stays away" }}."
+    for ended in effects.ended_leave(book, after).filter(it => it.votes.has(vote.id)) {
+      fates.add(" {book.sitting.member(ended.member)?.name else ""}'s leave ends.")
+    }
+
+    owed.extend([
+      "{clock.show(vote.time)} {vote.title}",
+      score(count.tally(book, vote)),
+      score(tally),
+      fates,
+    ])
+  }
+
+  expect shown == owed
 }
 
 // Each member's name and votes, in the order of their first grant.
