@@ -100,9 +100,12 @@ The owner gave those rules, and has agreed to these readings of them.
   for any others. So the partner stays paired for every vote. Nobody's requests change.
 - **The new pair is confirmed at once,** even if it was kept apart, and joins any that those two
   have. The old pair isn't kept apart, or listed in a notice.
+- **Choosing a colleague shows each vote that they'd take over,** as a break does: its count now and
+  afterwards, and whether the first member is recalled or stays away. Any warnings are above those
+  votes, and are brought into view.
 - A handover happens whole or not at all, and one Undo reverses it.
 
-The owner gave those rules. These details are the programmer's reading of them, and are open.
+The owner gave those rules, and has agreed to these readings of them.
 
 - **The brief's two rules come first.** A colleague doesn't take over a vote for which they're already
   paired, or on which they'd abstain or vote with the partner. The first member keeps it. A colleague
@@ -273,12 +276,14 @@ in the files named, which are in site/src/rules unless a folder is given.
   an unreadable day, on generated runs of damage, changes, reloads and discards in two tabs, and with
   storage full.
 - That the keyboard's focus is in view on the board and among the positions, in four sizes of window.
+- That the warnings of a break or a handover are in view, and that the keyboard reaches each of its
+  votes, with up to 14 votes in four sizes of window.
 - All that the page draws and does: the board, the forms, the slips, the recall list, saving, Undo and
   two tabs at once. On generated days, the counts, spares, verdicts, warnings, proposed leave, slips,
   recall list and break dialog are read back and compared with the rules. Leave on the last three is
-  only tried on fixed days, and so is the dialog for a handover. The largest day that's tested has 650
-  seats, 12 votes and 80 requests. Printing is tested with the browser's print styles, and not on
-  paper.
+  only tried on fixed days. A handover's votes are read back on generated days with leave, and its
+  warnings on fixed ones. The largest day that's tested has 650 seats, 12 votes and 80 requests.
+  Printing is tested with the browser's print styles, and not on paper.
 
 ## The code
 

@@ -1,6 +1,6 @@
 p { margin: 0; overflow-wrap: anywhere; }
 
-/* A long list scrolls by itself, so that the buttons stay in view. */
+/* A long list scrolls by itself, to leave room for what the choice would do. */
 .offers {
   max-height: 40dvh;
   overflow-y: auto;
@@ -16,5 +16,6 @@ input { flex: none; scroll-margin-block: 1.5rem; }
 b { font-weight: 600; }
 small { display: block; color: var(--muted-foreground); }
 
-.warnings { display: grid; gap: 0.25rem; }
+/* They're scrolled clear of the buttons, with room for the first vote under them. */
+.warnings { display: grid; gap: 0.25rem; scroll-margin-block: 1rem 14rem; }
 .ended { font-size: 0.75rem; font-weight: 600; color: var(--alarm); }

@@ -1,10 +1,12 @@
-// Offers the colleagues who could take over one member's place in a pair.
+// Offers the colleagues who could take over one member's place in a pair, and shows what that
+// would do before it's done.
 import widgets/dialog
 import ../desk
-import ../rules/book { Handover, Pair }
-import ../rules/effects
+import ../rules/book { Book, Pair }
+import ../rules/effects { Effect }
 import ../rules/handover
 import ../rules/house { MemberId, Side }
+import ./affected_votes { AffectedVotes }
 import ./dialogs
 import ./pairs { ChangedResults }
 
@@ -14,15 +16,29 @@ pub view HandoverDialog(pair: Pair, side: Side) {
   // These follow the book, so what's handed over is what's shown, whatever another tab has done.
   live offers = handover.offers(desk.book, pair, side)
   live chosen = copy @offers.first_where(offer => offer.colleague == @colleague)
+  live handed = if @chosen is some(offer) {
+    effects.after_handing_over(desk.book, offer)
+  } else {
+    none
+  }
+
+  live affected = @chosen.map(offer => effects.of_handing_over(desk.book, offer)) else []
   live name = desk.name_of(pair.on(side))
   live partner = desk.name_of(pair.other_than(pair.on(side)))
+
+  task show_warnings {
+    restart on @colleague
+
+    await next_draw()
+    if @colleague is not none { Window.scroll_into_view("handover-warnings") }
+  }
 
   fn hand_over() {
     desk.hand_over(@chosen else return)
     dialogs.close()
   }
 
-  <dialog.Dialog aria-label="Hand over a place" on.close={dialogs.close()}>
+  <dialog.Dialog class="wide question" aria-label="Hand over a place" on.close={dialogs.close()}>
     <form on.submit={hand_over()}>
       if not desk.confirmed.any(agreement => agreement.pair == pair) {
         <h2>"This pair has ended"</h2>
@@ -54,9 +70,17 @@ pub view HandoverDialog(pair: Pair, side: Side) {
               </label>
             }
           </div>
-          <div class="warnings" role="status">
-            if @chosen is some(offer) { <Warnings offer={offer}/> }
+          <div id="handover-warnings" class="warnings" role="status">
+            if @handed is some(after) { <Warnings affected={@affected} after={after}/> }
           </div>
+          if @handed is some(after) {
+            <AffectedVotes
+              affected={@affected}
+              after={after}
+              unpaired={[pair.on(side)]}
+              after_label="If handed over"
+            />
+          }
         }
       }
       <footer>
@@ -70,12 +94,10 @@ pub view HandoverDialog(pair: Pair, side: Side) {
 }
 
 // A handover can change a result, or end others' leave, if one of the two members goes regardless.
-view Warnings(offer: Handover) {
-  live ended = effects.after_handing_over(desk.book, offer)
-      .map(after => effects.ended_leave(desk.book, after))
-    else []
+view Warnings(affected: [Effect], after: Book) {
+  live ended = effects.ended_leave(desk.book, after)
 
-  <ChangedResults affected={effects.of_handing_over(desk.book, offer)}/>
+  <ChangedResults affected={affected}/>
   if not @ended.is_empty() {
     <p class="ended">
       "Leave would end for {@ended.map(it => desk.name_of(it.member)).join(", ")}."

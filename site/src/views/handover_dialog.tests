@@ -1,8 +1,9 @@
 import json
-import test_tabs { BrowserTab, css, open_blank_tab, open_tab }
+import test_tabs { BrowserTab, css, open_blank_tab, open_tab, wait }
 import ../helpers {
-  on_leave, set_safety_margin, spares, results, counts, notices, on_sheet, open_saved, pairs,
-  open_plain_day, plain_day, with_verdict,
+  add_absentee, counts, hourly_from_ten, long_pair_day, notices, on_leave, on_sheet, open_plain_day,
+  open_saved, pairs, plain_day, read_down_the_votes, results, set_safety_margin, shows_in_dialog,
+  spares, with_verdict,
 }
 import ../rules/clock { Span }
 import ../rules/house { Request, RequestId }
@@ -356,6 +357,31 @@ test "a long list of colleagues scrolls, and its buttons stay in view" {
   expect row.y >= list.y and row.y + row.height <= list.y + list.height + 1.0
   tab.press("enter")
   expect pairs(tab, "confirmed")[1] == "The Honourable Member for District 16 & Eve: 19:00"
+}
+
+test "a choice's warnings are in view, however many colleagues and votes there are" {
+  set_time_limit(120s)
+  (width, height, votes) = each((1366, 680, 14), (390, 800, 14), (320, 568, 6), (800, 360, 6))
+  var book = long_pair_day(hourly_from_ten(votes), none)
+  var day = copy book.sitting
+  for i in 1..=each(2, 15) { _ = add_absentee(edit day, "Red {i}", :government) }
+  _ = book.revise(day)
+  tab = open_saved(json.encode(book))
+  tab.resize(width, height)
+  begin(tab, "Ann", "Eve")
+
+  // This chooses from the foot of the list. Cy is at its head, and would change no result.
+  for _ in 0..2 {
+    tab.press("up")
+    wait(1s)
+    expect warnings(tab).size == votes and shows_in_dialog(tab, css(".warnings p"))
+  }
+
+  expect not tab.overflows_horizontally(css("dialog"))
+  reach(tab, "Hand over")
+  read_down_the_votes(tab, book)
+  tab.press("enter")
+  expect results(tab) == List.filled(votes, "Tied")
 }
 
 test "random clicking and typing breaks nothing, from the offer of a handover" {

@@ -1,0 +1,1 @@
+.changed { font-weight: 700; color: var(--alarm); }
