@@ -1,5 +1,5 @@
-import test_tabs { css, open_tab }
-import ../helpers { cells, pairs, results, with_verdict }
+import test_tabs { BrowserTab, css, open_tab }
+import ../helpers { cells, open_plain_day, pairs, results, with_verdict }
 
 with test_tabs
 
@@ -70,4 +70,29 @@ test "a name that shows nothing is blank" {
   tab.type("Party", "Harbor League")
   tab.click("Save")
   expect tab.is_visible("Say who is asking.")
+}
+
+fn add_red(tab: BrowserTab, name: Str) {
+  tab.click("Add request")
+  tab.type("Member", name)
+  tab.type("Party", "Reds")
+  tab.click("Save")
+}
+
+test "a curly apostrophe or a Turkish capital doesn't make a second member" {
+  (first, again) = each(("Pat O'Neil", "Pat O’Neil"), ("Ali Yılmaz", "ALİ YILMAZ"))
+  tab = open_plain_day()
+  add_red(tab, first)
+  tab.click("Add request")
+  tab.type("Member", again)
+  tab.click("Save")
+  expect tab.is_visible("They've already asked to be away all day.")
+  tab.click("Cancel")
+  add_red(tab, "Pat O'Neill")
+  expect with_verdict(tab, "must_stay") == ["Cy", first, "Pat O'Neill", "Bob", "Flo"]
+
+  tab.click("Positions")
+  tab.type("New member", again)
+  tab.click("Add member")
+  expect tab.is_visible("Another member already has that name.")
 }
