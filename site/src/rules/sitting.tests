@@ -43,13 +43,36 @@ table Hidden       | text: Str {
   direction_mark   | "\u{200e}"
 }
 
+table Apostrophe | text: Str {
+  straight       | "'"
+  opening        | "‘"
+  closing        | "’"
+}
+
+table LetterI     | text: Str {
+  small           | "i"
+  capital         | "I"
+  dotless         | "ı"
+  dotted_capital  | "İ"
+  capital_and_dot | "I\u{307}"
+}
+
 type Surname = lee | leek | le
-data Spelling { surname: Surname, gap: Gap, hidden: [Hidden; 4] }
+
+data Spelling {
+  surname: Surname,
+  gap: Gap,
+  hidden: [Hidden; 4],
+  apostrophe: Apostrophe,
+  letters: [LetterI; 2],
+}
 
 fn Spelling.text(self) -> Text {
   marks = @hidden.map(it => it.text)
-  "{marks[0]}An{marks[1]}n{@gap.text}{marks[2]}{@surname.name}{marks[3]}"
+  "{marks[0]}An{marks[1]}n{@letters[0].text}{@gap.text}{marks[2]}{@last_word()}{marks[3]}"
 }
+
+fn Spelling.last_word(self) -> Text { "D{@apostrophe.text}{@letters[1].text}{@surname.name}" }
 
 test "two names are one member's just when they read the same" (first: Spelling, second: Spelling) {
   var sitting = small_house()
@@ -99,6 +122,14 @@ test "a surname is enough, until two members share it" {
   expect sitting.members.map(member => sitting.short_name(member)) == ["Lee", "Bea"]
   _ = sitting.add_member("Cy Lee", :opposition)
   expect sitting.members.map(member => sitting.short_name(member)) == ["Ann Lee", "Bea", "Cy Lee"]
+}
+
+test "a surname is shared just when it reads the same" (first: Spelling, second: Spelling) {
+  var sitting = small_house()
+  _ = sitting.add_member("Ann {first.last_word()}", :government)
+  _ = sitting.add_member("Cy {second.last_word()}", :opposition)
+  expect (sitting.short_name(sitting.members[0]) == first.last_word())
+    == (first.surname != second.surname)
 }
 
 test "a position can't be set on a vote that isn't there" {
