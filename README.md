@@ -47,8 +47,8 @@ never printed.
 
 Adding or editing a vote, or changing a position, also leaves a notice if it newly recalls someone who
 had a slip. Each has a line saying that their slip is out of date, with the votes at their new times.
-It leaves out any vote for which the notice says that their pair or leave ended. Moving a vote that
-they were already recalled for isn't a new recall, and a change to their own requests gets no such line.
+It leaves out any vote for which the notice says that their pair or leave ended. A change to their
+own requests gets no such line.
 
 The last 200 changes can be undone, until the page is reloaded or another tab changes the day. A day
 can be downloaded, and opened again. The form for a vote, a request, the day or its safety margin
@@ -136,7 +136,12 @@ The owner has decided all of these.
   day runs from 00:00 to 23:59.
 - The expected result is that of a full House. A tie is a result of its own, with no casting vote.
 - A party has 1 to 999 seats. Members who aren't named attend every vote, and follow the line.
-- Two names are one member's if they differ only in capitals, spacing or invisible characters.
+- Two names are one member's if they differ only in capitals, spacing or invisible characters. The
+  marks ' ‘ and ’ count as one, and so do the letters I, İ, ı and i. A name keeps the spelling that was
+  first entered.
+- That has limits. "Weiß" and "Weiss" are one name, so they can't both be members. Other look-alikes,
+  such as a Latin and a Cyrillic A, may make two members.
+- A saved day that already has two spellings of a name keeps both members, and can be changed.
 - If an edit stops a pair from counting for a vote, the pair ends for that vote and the whip is told.
   Undo brings it back. Reversing the edit by hand doesn't, so it has to be confirmed again.
 - A pair that was broken or declined isn't proposed again until it's allowed.
@@ -148,6 +153,15 @@ The owner has decided all of these.
 - Letting the most members leave is only a rule of thumb. With bars or declined pairs, a partner can
   go to someone who must come back anyway, while a colleague stays. No result suffers, and the whip
   can pair them by hand.
+
+## Open questions
+
+These are the programmer's readings, which the owner hasn't yet seen.
+
+- In a saved day with two spellings of a name, a request goes to the one that's typed. A new day that
+  keeps the members' names keeps only the first.
+- Moving a vote that someone was already recalled for isn't a new recall. So it leaves no notice,
+  though their printed slip has the old time.
 
 ## What's proved
 
@@ -198,6 +212,8 @@ in the files named, which are in site/src/rules unless a folder is given.
 - **The partner across the floor stays paired for every vote that they were paired for.** Just the
   votes that are handed over go to the new pair, and no other pair gains or loses one. No request
   changes, and nor does any other vote's count. (book.stet, handover.stet, effects.stet)
+- **Each vote that's handed over is listed first,** with its count before and after, allowing for any
+  leave that would end or be replaced. (effects.stet)
 - **A handover happens whole or not at all.** It takes the new pair off the list of those kept apart,
   and leaves the rest of that list alone. That one Undo reverses it is only tested. (book.stet)
 - **Every colleague who could take over a vote is offered, once, with just those votes.** That's
@@ -262,9 +278,9 @@ in the files named, which are in site/src/rules unless a folder is given.
   days, each vote comes as near to its expected result as trying every choice of pairs finds. Within
   that, it gets as many pairs, and leaves as few away unpaired. On close votes, that holds whichever
   proposal is confirmed first. Those days have eight named members and four votes, and some have
-  members with several requests and dissents, or votes at the same minute. With no rebels, bars or other
-  constraints, the proposals let as many of the government's members leave as any choice could.
-  Otherwise that's a rule of thumb.
+  members with several requests and dissents, or votes at the same minute. On days with no rebels,
+  bars or other constraints, the proposals let as many of the government's members leave as any choice
+  could. Otherwise that's a rule of thumb.
 - Which leave is proposed. On such days, it's compared with a slow model that follows the owner's
   words, and so are granting, ending and reading leave. That pairs are proposed as if nobody had leave
   is tested on them too, and so are the offers of a handover, and the leave that it ends.

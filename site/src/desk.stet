@@ -68,9 +68,9 @@ pub live kept_apart = @book.kept_apart.filter(pair => pair.is_in(@book.sitting))
 
 pub fn name_of(id: MemberId) -> Text { @book.sitting.member(id)?.name else "" }
 
-pub fn short_name_of(id: MemberId) -> Text {
-  @book.sitting.short_name(@book.sitting.member(id) else return "")
-}
+live short_names = @book.sitting.short_names()
+
+pub fn short_name_of(id: MemberId) -> Text { @short_names.get(id) else "" }
 
 pub fn names_of(pair: Pair) -> Text { "{name_of(pair.government)} and {name_of(pair.opposition)}" }
 

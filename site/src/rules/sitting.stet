@@ -68,8 +68,15 @@ pub fn is_filled(name: Str) -> Bool { not unicode.trim(name).is_empty() }
 // It's optional only so that a claim may call it, since name_key isn't proved to return.
 fn key_of(name: Str) -> Text? { unicode.name_key(name) }
 
-// Two names read the same on the page just when they have the same look.
-fn look_of(name: Str) -> Text? { as_shown(try key_of(name)) }
+// Two names are one member's just when they have the same look. Keyboards differ in their
+// apostrophes, and Turkish in its capital of i. In a key, İ is an i and then a combining dot.
+fn look_of(name: Str) -> Text? {
+  as_shown(try key_of(name))
+    .replace("‘", "'")
+    .replace("’", "'")
+    .replace("ı", "i")
+    .replace("i\u{307}", "i")
+}
 
 // A page draws any run of spaces as one, and some characters not at all.
 pub fn as_shown(text: Str) -> Text {
@@ -113,16 +120,24 @@ pub fn Sitting.member(self, id: MemberId) -> read Member? {
   @members.first_where(member => member.id == id)
 }
 
+// If a saved day has two spellings of the name, this finds the one that was typed.
 pub fn Sitting.member_called(self, name: Str) -> read Member? {
+  typed = key_of(name)
+  if @members.first_where(member => key_of(member.name) == typed) is some(exact) { return exact }
   wanted = look_of(name)
   @members.first_where(member => look_of(member.name) == wanted)
 }
 
-// The last word of a member's name, unless someone else's ends the same way.
-pub fn Sitting.short_name(self, member: Member) -> Text {
-  surname = last_word(member.name)
-  is_shared = @members.any(other => other.id != member.id and last_word(other.name) == surname)
-  if is_shared { member.name } else { surname }
+// The last word of each member's name, unless someone else's ends the same way.
+pub fn Sitting.short_names(self) -> Map<MemberId, Text> {
+  var names = Map<MemberId, Text>()
+  for _, namesakes in @members.group_by(member => look_of(last_word(member.name))) {
+    for member in namesakes {
+      names[member.id] = if namesakes.size > 1 { member.name } else { last_word(member.name) }
+    }
+  }
+
+  names
 }
 
 fn last_word(name: Str) -> Str { name.cut_last(' ').1 else name }

@@ -119,17 +119,17 @@ test "a surname is enough, until two members share it" {
   var sitting = small_house()
   _ = sitting.add_member("Ann Lee", :government)
   _ = sitting.add_member("Bea", :government)
-  expect sitting.members.map(member => sitting.short_name(member)) == ["Lee", "Bea"]
+  expect sitting.members.map(member => sitting.short_names()[member.id]) == ["Lee", "Bea"]
   _ = sitting.add_member("Cy Lee", :opposition)
-  expect sitting.members.map(member => sitting.short_name(member)) == ["Ann Lee", "Bea", "Cy Lee"]
+  expect sitting.members.map(member => sitting.short_names()[member.id])
+    == ["Ann Lee", "Bea", "Cy Lee"]
 }
 
 test "a surname is shared just when it reads the same" (first: Spelling, second: Spelling) {
   var sitting = small_house()
-  _ = sitting.add_member("Ann {first.last_word()}", :government)
+  ann = sitting.add_member("Ann {first.last_word()}", :government)
   _ = sitting.add_member("Cy {second.last_word()}", :opposition)
-  expect (sitting.short_name(sitting.members[0]) == first.last_word())
-    == (first.surname != second.surname)
+  expect (sitting.short_names()[ann] == first.last_word()) == (first.surname != second.surname)
 }
 
 test "a position can't be set on a vote that isn't there" {

@@ -37,7 +37,11 @@ pub view DayDialog(is_new: Bool) {
   fn start(named: Str) {
     var sitting = Sitting(named, @government.party(), @opposition.party())
     if @keeps_members {
-      for member in desk.book.sitting.members { _ = sitting.add_member(member.name, member.side) }
+      for member in desk.book.sitting.members {
+        // A saved day may have two spellings of one name, and the new day keeps the first.
+        if sitting.member_called(member.name) is not none { continue }
+        _ = sitting.add_member(member.name, member.side)
+      }
     }
 
     desk.open_book(Book(sitting))

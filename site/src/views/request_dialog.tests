@@ -1,5 +1,6 @@
+import json
 import test_tabs { BrowserTab, css, open_tab }
-import ../helpers { cells, open_plain_day, pairs, results, with_verdict }
+import ../helpers { cells, open_plain_day, open_saved, pairs, plain_day, results, with_verdict }
 
 with test_tabs
 
@@ -95,4 +96,23 @@ test "a curly apostrophe or a Turkish capital doesn't make a second member" {
   tab.type("New member", again)
   tab.click("Add member")
   expect tab.is_visible("Another member already has that name.")
+}
+
+test "a saved day that has both spellings opens, can be changed, and can start a new day" {
+  (first, second) = each(("Pat O'Neil", "Pat O’Neil"), ("Ali Yılmaz", "ALİ YILMAZ"))
+  tab = open_saved(json.encode(plain_day()).replace("Cy", first).replace("Di", second))
+  tab.click("Add request")
+  tab.type("Member", second)
+  tab.type("Leaves at", "18:00")
+  tab.click("Save")
+  expect with_verdict(tab, "must_stay") == [first, second, "Bob", "Flo"]
+
+  tab.click("Day")
+  tab.click("Start a new day…")
+  tab.type("Title", "Friday")
+  tab.click("Keep the members' names")
+  tab.click("Start")
+  tab.click("Positions")
+  expect Set.of(tab.texts(css(".positions button.link")))
+    == Set.of(["Ann", "Bob", first, "Eve", "Flo"].map(it => copy it))
 }
