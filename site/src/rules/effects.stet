@@ -101,9 +101,7 @@ pub fn outdated_slips(before: Book, after: Book) -> List<OutdatedSlip> {
   }
 
   holders = papers.slips(before).map(slip => slip.member)
-  prove before.sitting.members.all_distinct(member => member.id)
   prove holders.all_distinct(member => member.id)
-  prove every was in holders { before.sitting.members.has(was) }
   prove every was in before.sitting.members {
     holders.any(it => it.id == was.id)
       == (was.requests.size > 0 and papers.is_owed_slip(before, was))

@@ -73,10 +73,6 @@ fn added_to(book: Book, trial: Book) -> List<Agreement> {
   }
 
   added = trial.pairings[book.pairings.size..]
-  prove every pairing in added {
-    trial.pairings.has(pairing) and not book.pairings.has(pairing)
-  }
-
   prove added.all_distinct(it => it)
   found = gather(book.sitting, added)
   prove every agreement in found {
@@ -98,6 +94,8 @@ fn with_best_pairs(book: Book) -> Book {
   for vote in book.sitting.timetable() {
     invariant extends(book, trial)
     invariant every other in book.sitting.votes { not upsets(book, trial, other) }
+
+    // Every new pair is one of the options, and none of those is kept apart.
     invariant every pairing in trial.pairings {
       book.pairings.has(pairing) or needs.options.has(pairing.pair)
     }
@@ -142,7 +140,8 @@ fn quota_to_move(swing: Int, book: Book, vote: Vote, preferred: [Pair]) -> Quota
   Quota { lobby: Set.of(lobby.map(member => member.id)), rationed: Set.of(rationed), limit }
 }
 
-// Adds these pairs, unless that would upset the vote's result.
+// Adds these pairs, unless that would upset the vote's result. The search should never choose such
+// pairs, but it isn't proved, so the claims rest on this check.
 fn add_if_safe(edit trial: Book, vote: Vote, pairs: [Pair]) {
   proved require trial.sitting.votes.has(vote)
   claim extends(old trial, trial)
