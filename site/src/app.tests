@@ -1,8 +1,8 @@
 import json
 import test_tabs { BoundingBox, BrowserTab, css, open_tab }
-import ./helpers {
-  bar_vote, counts, on_leave, open_full_day, open_twenty_pairs, results, set_safety_margin,
-}
+import ./helpers/actions { bar_vote, set_safety_margin }
+import ./helpers/days { open_full_day, open_twenty_pairs }
+import ./helpers/readers { counts, on_leave, results }
 import ./rules/book { Book }
 import ./rules/clock { Span }
 import ./rules/house { Request, RequestId, Side, Vote, VoteId }

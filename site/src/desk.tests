@@ -1,6 +1,8 @@
 import json
 import test_tabs { css, open_tab }
-import ./helpers { bar_vote, notices, open_twenty_pairs, pairs }
+import ./helpers/actions { bar_vote }
+import ./helpers/days { open_twenty_pairs }
+import ./helpers/readers { notices, pairs }
 
 with test_tabs
 

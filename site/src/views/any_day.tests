@@ -2,7 +2,8 @@
 // rules, which are proved.
 import json
 import test_tabs { BrowserTab, css, open_tab }
-import ../helpers { counts, names_owed, pairs, set_safety_margin, with_verdict }
+import ../helpers/actions { set_safety_margin }
+import ../helpers/readers { counts, names_owed, pairs, with_verdict }
 import ../rules/book { Agreement, Book, Grant }
 import ../rules/clock
 import ../rules/count { Tally }

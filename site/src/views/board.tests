@@ -1,5 +1,6 @@
 import test_tabs { BrowserTab, css, open_tab }
-import ../helpers { cells, open_twenty_pairs, with_verdict }
+import ../helpers/days { open_twenty_pairs }
+import ../helpers/readers { cells, with_verdict }
 
 with test_tabs
 

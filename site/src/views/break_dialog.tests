@@ -1,9 +1,9 @@
 import json
 import test_tabs { css, open_blank_tab, open_tab, wait }
-import ../helpers {
-  cells, counts, hourly_from_ten, long_pair_day, notices, on_leave, on_sheet, open_saved, pairs,
-  read_down_the_votes, results, set_safety_margin, shows_in_dialog,
-}
+import ../helpers/actions { on_sheet, read_down_the_votes, set_safety_margin }
+import ../helpers/boxes { shows_in_dialog }
+import ../helpers/days { hourly_from_ten, long_pair_day, open_saved }
+import ../helpers/readers { cells, counts, notices, on_leave, pairs, results }
 
 with test_tabs
 

@@ -1,7 +1,7 @@
 import test_tabs { BrowserTab, css, open_tab }
-import ../helpers {
-  counts, notices, on_leave, open_full_day, pairs, results, set_safety_margin, with_verdict,
-}
+import ../helpers/actions { set_safety_margin }
+import ../helpers/days { open_full_day }
+import ../helpers/readers { counts, notices, on_leave, pairs, results, with_verdict }
 
 with test_tabs
 

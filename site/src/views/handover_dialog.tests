@@ -1,10 +1,11 @@
 import json
 import test_tabs { BrowserTab, css, open_blank_tab, open_tab, wait }
-import ../helpers {
-  add_absentee, counts, hourly_from_ten, long_pair_day, notices, on_leave, on_sheet, open_plain_day,
-  open_saved, pairs, plain_day, read_down_the_votes, results, set_safety_margin, shows_in_dialog,
-  spares, with_verdict,
+import ../helpers/actions { on_sheet, read_down_the_votes, set_safety_margin }
+import ../helpers/boxes { shows_in_dialog }
+import ../helpers/days {
+  add_absentee, hourly_from_ten, long_pair_day, open_plain_day, open_saved, plain_day,
 }
+import ../helpers/readers { counts, notices, on_leave, pairs, results, spares, with_verdict }
 import ../rules/clock { Span }
 import ../rules/house { Request, RequestId }
 

@@ -1,8 +1,7 @@
 import test_tabs { BrowserTab, css, open_tab }
-import ../helpers {
-  add_eve, cells, counts, notices, on_leave, on_sheet, open_full_day, open_roomy_day, pairs,
-  set_safety_margin, spares, with_verdict,
-}
+import ../helpers/actions { add_eve, on_sheet, set_safety_margin }
+import ../helpers/days { open_full_day, open_roomy_day }
+import ../helpers/readers { cells, counts, notices, on_leave, pairs, spares, with_verdict }
 
 with test_tabs
 

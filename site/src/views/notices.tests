@@ -1,9 +1,8 @@
 import json
 import test_tabs { BrowserTab, css, open_tab, wait }
-import ../helpers {
-  bar_vote, counts, names_owed, notices, on_leave, on_sheet, open_full_day, open_plain_day,
-  open_saved, open_twenty_pairs, set_safety_margin, spares, with_verdict,
-}
+import ../helpers/actions { bar_vote, on_sheet, set_safety_margin }
+import ../helpers/days { open_full_day, open_plain_day, open_saved, open_twenty_pairs }
+import ../helpers/readers { counts, names_owed, notices, on_leave, spares, with_verdict }
 import ../rules/book { Book, Pair }
 import ../rules/clock
 import ../rules/house { VoteId }

@@ -1,10 +1,8 @@
 import json
 import test_tabs { BrowserTab, css, open_tab, wait }
-import ../helpers {
-  add_absentee, cells, counts, day_of_bills, notices, on_leave, on_sheet, open_full_day,
-  open_roomy_day, open_saved, pairs, results, set_own_margin, set_safety_margin, spares,
-  with_verdict,
-}
+import ../helpers/actions { on_sheet, set_own_margin }
+import ../helpers/days { add_absentee, day_of_bills, open_full_day, open_roomy_day, open_saved }
+import ../helpers/readers { cells, counts, notices, on_leave, pairs, results, spares, with_verdict }
 import ../rules/book { Book, Pair }
 import ../rules/clock { Span }
 

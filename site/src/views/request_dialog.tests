@@ -1,6 +1,7 @@
 import json
 import test_tabs { BrowserTab, css, open_tab }
-import ../helpers { cells, open_plain_day, open_saved, pairs, plain_day, results, with_verdict }
+import ../helpers/days { open_plain_day, open_saved, plain_day }
+import ../helpers/readers { cells, pairs, results, with_verdict }
 
 with test_tabs
 

@@ -1,5 +1,6 @@
 import test_tabs { css, open_tab }
-import ../helpers { set_own_margin, set_safety_margin, spares }
+import ../helpers/actions { set_own_margin, set_safety_margin }
+import ../helpers/readers { spares }
 
 with test_tabs
 

@@ -1,6 +1,8 @@
 import json
 import test_tabs { BrowserTab, css, open_tab }
-import ../helpers { bar_vote, open_saved, pairs }
+import ../helpers/actions { bar_vote }
+import ../helpers/days { open_saved }
+import ../helpers/readers { pairs }
 import ../rules/example
 
 with test_tabs

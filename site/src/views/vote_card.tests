@@ -1,6 +1,6 @@
 import json
 import test_tabs { BrowserTab, css, open_tab }
-import ../helpers { open_saved }
+import ../helpers/days { open_saved }
 import ../rules/book { Book }
 import ../rules/house { VoteId }
 import ../rules/sitting { Party, Sitting }

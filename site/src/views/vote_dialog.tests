@@ -1,5 +1,5 @@
 import test_tabs { css, open_tab }
-import ../helpers { cells, pairs, results }
+import ../helpers/readers { cells, pairs, results }
 
 with test_tabs
 

@@ -1,0 +1,53 @@
+// What the page tests do, in the steps that a whip would take.
+import test_tabs { BrowserTab, css, wait }
+import ../rules/book { Book }
+import ../rules/clock
+import ./boxes { shows_in_dialog }
+
+pub fn set_safety_margin(tab: BrowserTab, text: Str) {
+  tab.click("Day")
+  tab.click("Safety margin…")
+  tab.type("Safety margin", text)
+  tab.click("Save")
+}
+
+pub fn set_own_margin(tab: BrowserTab, title: Str, text: Str) {
+  tab.click(title)
+  tab.type("Own safety margin", text)
+  tab.click("Save")
+}
+
+pub fn bar_vote(tab: BrowserTab, title: Str) {
+  tab.click(title)
+  tab.click("Pairing is barred")
+  tab.click("Save")
+}
+
+pub fn add_eve(tab: BrowserTab) {
+  tab.click("Add request")
+  tab.type("Member", "Eve")
+  tab.type("Party", "Blues")
+  tab.type("Leaves at", "18:00")
+  tab.click("Save")
+}
+
+// Presses one button on a member's sheet.
+pub fn on_sheet(tab: BrowserTab, name: Str, button: Str) {
+  tab.click(name)
+  tab.click(button)
+  tab.click("Close")
+}
+
+// Presses Down until each vote's row has shown in the dialog, in turn.
+pub fn read_down_the_votes(tab: BrowserTab, book: Book) {
+  for vote in book.sitting.timetable() {
+    row = css("dialog .effect", text: "{clock.show(vote.time)} {vote.title}")
+    for _ in 0..20 {
+      if shows_in_dialog(tab, row) { break }
+      tab.press("down")
+      wait(300ms)
+    }
+
+    expect shows_in_dialog(tab, row)
+  }
+}
