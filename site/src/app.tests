@@ -1,12 +1,7 @@
-import json
 import test_tabs { BoundingBox, BrowserTab, css, open_tab }
-import ./helpers/actions { bar_vote, set_safety_margin }
-import ./helpers/days { open_full_day, open_twenty_pairs }
+import ./helpers/actions { bar_vote, save_from_other_tab, set_safety_margin }
+import ./helpers/days { busy_day, open_full_day, open_twenty_pairs }
 import ./helpers/readers { counts, on_leave, results }
-import ./rules/book { Book }
-import ./rules/clock { Span }
-import ./rules/house { Request, RequestId, Side, Vote, VoteId }
-import ./rules/sitting { Party, Sitting }
 
 with test_tabs
 
@@ -147,36 +142,10 @@ test "random clicking and typing breaks nothing" {
   tab.run_random_steps(30)
 }
 
-// A House of 650, with twelve votes and forty requests from each side. Each member's twin across
-// the floor asks for the same hours, so everyone can be paired.
-fn busy_day() -> Book {
-  var day = Sitting("Busy", Party { name: "Reds", seats: 330 }, Party { name: "Blues", seats: 320 })
-  for hour in 9..21 {
-    _ = day.add_vote(Vote {
-      id: VoteId(0),
-      title: "Clause {hour}",
-      time: hour * 60,
-      government_line: :aye,
-      opposition_line: :no,
-    })
-  }
-
-  for side in Side.all {
-    for i in 0..40 {
-      leaves = (9 + i * 7 % 9) * 60
-      span = Span { leaves, returns: leaves + (1 + i % 6) * 60 }
-      id = day.add_member("Member {side.label[..1]}{i}", side)
-      day.add_request(id, Request { id: RequestId(0), span, is_firm: i % 10 == 0 })
-    }
-  }
-
-  Book(day)
-}
-
 test "a busy day in a large House is paired off" {
   set_time_limit(120s)
   tab = open_tab("/")
-  tab.store(:local, "book", json.encode(busy_day()))
+  save_from_other_tab(tab, busy_day())
   tab.click("Confirm Member G9 and Member O9")
   expect tab.is_visible("2 of 80 members may leave")
   tab.click("Confirm all 39")
@@ -187,7 +156,7 @@ test "a busy day in a large House is paired off" {
 test "a long recall list is printed whole, though only part of it is drawn on screen" {
   set_time_limit(120s)
   tab = open_tab("/")
-  tab.store(:local, "book", json.encode(busy_day()))
+  save_from_other_tab(tab, busy_day())
   tab.click("Recall list")
   tab.set_printing(true)
 

@@ -1,8 +1,14 @@
 // What the page tests do, in the steps that a whip would take.
+import json
 import test_tabs { BrowserTab, css, wait }
 import ../rules/book { Book }
 import ../rules/clock
 import ./boxes { shows_in_dialog }
+
+// The page hears this as another tab's change, and has to redraw what it had open.
+pub fn save_from_other_tab(tab: BrowserTab, book: Book) {
+  tab.store(:local, "book", json.encode(book))
+}
 
 pub fn set_safety_margin(tab: BrowserTab, text: Str) {
   tab.click("Day")

@@ -5,15 +5,41 @@ import ../rules/book { Book, Pair }
 import ../rules/clock { Minute, Span }
 import ../rules/house { MemberId, Request, RequestId, Side, Vote, VoteId }
 import ../rules/sitting { Party, Seats, Sitting }
-import ../rules/worlds { id_of }
 import ./actions { add_eve, on_sheet }
 
+// Opens the page with this text as its saved day, which needn't be one that can be read.
 pub fn open_saved(text: Str) -> BrowserTab {
   tab = open_blank_tab()
   tab.store(:local, "book", text)
   tab.visit("/")
   tab
 }
+
+pub fn open_day(book: Book) -> BrowserTab { open_saved(json.encode(book)) }
+
+// The Reds vote Aye and the Blues No, on votes with these minutes and titles.
+pub fn day_of_votes(reds: Seats, blues: Seats, votes: [(Int, Text)]) -> Sitting {
+  var day =
+    Sitting("Test", Party { name: "Reds", seats: reds }, Party { name: "Blues", seats: blues })
+  for (time, title) in votes {
+    _ = day.add_vote(Vote {
+      id: VoteId(0),
+      title,
+      time,
+      government_line: :aye,
+      opposition_line: :no,
+    })
+  }
+
+  day
+}
+
+// The votes are Bill 1, Bill 2 and so on, at these minutes.
+pub fn day_of_bills(reds: Seats, blues: Seats, times: [Int]) -> Sitting {
+  day_of_votes(reds, blues, List.filled_by(times.size, i => (times[i], "Bill {i + 1}")))
+}
+
+pub fn hourly_from_ten(votes: Int) -> List<Int> { List.filled_by(votes, i => (10 + i) * 60) }
 
 pub fn add_absentee(
   edit day: Sitting,
@@ -27,24 +53,49 @@ pub fn add_absentee(
   id
 }
 
-// The Reds vote Aye and the Blues No, on Bill 1, Bill 2 and so on, at these minutes.
-pub fn day_of_bills(reds: Seats, blues: Seats, times: [Int]) -> Sitting {
-  var day =
-    Sitting("Bills", Party { name: "Reds", seats: reds }, Party { name: "Blues", seats: blues })
-  for i, time in times {
-    _ = day.add_vote(Vote {
-      id: VoteId(0),
-      title: "Bill {i + 1}",
-      time,
-      government_line: :aye,
-      opposition_line: :no,
-    })
-  }
-
-  day
+// Each pair is confirmed for every vote that it could have.
+fn book_with_pairs(day: Sitting, pairs: [Pair]) -> Book {
+  var book = Book(day)
+  for pair in pairs { expect book.confirm(book.possible_agreement(pair)) }
+  book
 }
 
-pub fn hourly_from_ten(votes: Int) -> List<Int> { List.filled_by(votes, i => (10 + i) * 60) }
+fn roads_and_canals() -> Sitting {
+  day_of_votes(20, 15, [(14 * 60, "Roads Bill"), (19 * 60, "Canals Bill")])
+}
+
+// Ann and Eve are paired for both votes.
+pub fn plain_day() -> Book {
+  var day = roads_and_canals()
+  ann = add_absentee(edit day, "Ann", :government)
+  _ = add_absentee(edit day, "Bob", :government, Span { leaves: 17 * 60 })
+  _ = add_absentee(edit day, "Cy", :government)
+  _ = add_absentee(edit day, "Di", :government, Span { returns: 12 * 60 })
+  eve = add_absentee(edit day, "Eve", :opposition)
+  _ = add_absentee(edit day, "Flo", :opposition, Span { leaves: 18 * 60 })
+  book_with_pairs(day, [Pair { government: ann, opposition: eve }])
+}
+
+pub fn open_plain_day() -> BrowserTab { open_day(plain_day()) }
+
+// Four Reds ask to be away, with nobody to pair with. Each vote has a spare of 2.
+pub fn open_roomy_day() -> BrowserTab {
+  var day = roads_and_canals()
+  day.set_safety_margin(3)
+  for (name, leaves) in [("Ann", 0), ("Bob", 17 * 60), ("Cy", 18 * 60), ("Di", 18 * 60 + 30)] {
+    _ = add_absentee(edit day, name, :government, Span { leaves })
+  }
+
+  open_day(Book(day))
+}
+
+// The roomy day, with Eve, Bob and Cy on leave at 19:00, in that order.
+pub fn open_full_day() -> BrowserTab {
+  tab = open_roomy_day()
+  add_eve(tab)
+  for name in ["Eve", "Bob", "Cy"] { on_sheet(tab, name, "Grant leave for 19:00") }
+  tab
+}
 
 // Ann goes regardless, and is paired with Eve for every vote. Cy goes regardless too, until
 // `cy_returns`, and without that pair the votes that he misses would be tied.
@@ -53,25 +104,17 @@ pub fn long_pair_day(times: [Int], cy_returns: Minute?) -> Book {
   government = add_absentee(edit day, "Ann", :government, is_firm: true)
   _ = add_absentee(edit day, "Cy", :government, Span { returns: cy_returns }, is_firm: true)
   opposition = add_absentee(edit day, "Eve", :opposition)
-  var book = Book(day)
-  expect book.confirm(book.possible_agreement(Pair { government, opposition }))
-  book
+  book_with_pairs(day, [Pair { government, opposition }])
 }
 
 // Two of the three votes are at 22:00. "Red 1" is paired with "Blue 1" for all three, and so on up
 // to 20.
 pub fn open_twenty_pairs() -> BrowserTab {
-  var day = Sitting("Busy", Party { name: "Reds", seats: 330 }, Party { name: "Blues", seats: 320 })
-  for (hour, title) in [(15, "Ferry Bill"), (22, "Amendment 4"), (22, "Third Reading")] {
-    _ = day.add_vote(Vote {
-      id: VoteId(0),
-      title,
-      time: hour * 60,
-      government_line: :aye,
-      opposition_line: :no,
-    })
-  }
-
+  var day = day_of_votes(330, 320, [
+    (15 * 60, "Ferry Bill"),
+    (22 * 60, "Amendment 4"),
+    (22 * 60, "Third Reading"),
+  ])
   var twenty = List<Pair>()
   for i in 1..=20 {
     twenty.push(Pair {
@@ -80,66 +123,20 @@ pub fn open_twenty_pairs() -> BrowserTab {
     })
   }
 
-  var book = Book(day)
-  for pair in twenty { expect book.confirm(book.possible_agreement(pair)) }
-  open_saved(json.encode(book))
+  open_day(book_with_pairs(day, twenty))
 }
 
-// The Reds have 20 seats and vote Aye, and the Blues have 15 and vote No.
-fn roads_and_canals(name: Str) -> Sitting {
-  var day = Sitting(name, Party { name: "Reds", seats: 20 }, Party { name: "Blues", seats: 15 })
-  for (hour, title) in [(14, "Roads Bill"), (19, "Canals Bill")] {
-    _ = day.add_vote(Vote {
-      id: VoteId(0),
-      title,
-      time: hour * 60,
-      government_line: :aye,
-      opposition_line: :no,
-    })
+// A House of 650, with twelve votes and forty requests from each side. Each member's twin across
+// the floor asks for the same hours, so everyone can be paired.
+pub fn busy_day() -> Book {
+  var day = day_of_bills(330, 320, List.filled_by(12, i => (9 + i) * 60))
+  for side in Side.all {
+    for i in 0..40 {
+      leaves = (9 + i * 7 % 9) * 60
+      span = Span { leaves, returns: leaves + (1 + i % 6) * 60 }
+      _ = add_absentee(edit day, "Member {side.label[..1]}{i}", side, span, is_firm: i % 10 == 0)
+    }
   }
 
-  day
-}
-
-// Ann and Eve are paired for both votes.
-pub fn plain_day() -> Book {
-  var day = roads_and_canals("Plain")
-  for (name, side, span) in [
-    ("Ann", Side.government, Span {}),
-    ("Bob", Side.government, Span { leaves: 17 * 60 }),
-    ("Cy", Side.government, Span {}),
-    ("Di", Side.government, Span { returns: 12 * 60 }),
-    ("Eve", Side.opposition, Span {}),
-    ("Flo", Side.opposition, Span { leaves: 18 * 60 }),
-  ] {
-    day.add_request(day.add_member(name, side), Request { id: RequestId(0), span })
-  }
-
-  var book = Book(day)
-  pair = Pair { government: id_of(book, "Ann"), opposition: id_of(book, "Eve") }
-  expect book.confirm(book.possible_agreement(pair))
-  book
-}
-
-pub fn open_plain_day() -> BrowserTab { open_saved(json.encode(plain_day())) }
-
-fn roomy_day() -> Sitting {
-  var day = roads_and_canals("Roomy")
-  day.set_safety_margin(3)
-  for (name, leaves) in [("Ann", 0), ("Bob", 17 * 60), ("Cy", 18 * 60), ("Di", 18 * 60 + 30)] {
-    id = day.add_member(name, :government)
-    day.add_request(id, Request { id: RequestId(0), span: Span { leaves } })
-  }
-
-  day
-}
-
-pub fn open_roomy_day() -> BrowserTab { open_saved(json.encode(Book(roomy_day()))) }
-
-// The roomy day, with Eve, Bob and Cy on leave at 19:00, in that order.
-pub fn open_full_day() -> BrowserTab {
-  tab = open_roomy_day()
-  add_eve(tab)
-  for name in ["Eve", "Bob", "Cy"] { on_sheet(tab, name, "Grant leave for 19:00") }
-  tab
+  Book(day)
 }

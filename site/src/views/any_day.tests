@@ -2,7 +2,8 @@
 // rules, which are proved.
 import json
 import test_tabs { BrowserTab, css, open_tab }
-import ../helpers/actions { set_safety_margin }
+import ../helpers/actions { save_from_other_tab, set_safety_margin }
+import ../helpers/days { open_day }
 import ../helpers/readers { counts, names_owed, pairs, with_verdict }
 import ../rules/book { Agreement, Book, Grant }
 import ../rules/clock
@@ -16,12 +17,6 @@ import ../rules/propose_leave
 import ../rules/worlds { RoomyWorld, World }
 
 with test_tabs
-
-fn open_day(book: Book) -> BrowserTab {
-  tab = open_tab("/")
-  tab.store(:local, "book", json.encode(book))
-  tab
-}
 
 fn expect_board(tab: BrowserTab, book: Book) {
   timetable = book.sitting.timetable()
@@ -39,7 +34,8 @@ fn expect_board(tab: BrowserTab, book: Book) {
 test "the board shows a day's counts and verdicts, before and after its proposals" (world: World) {
   set_time_limit(120s)
   var book = world.book()
-  tab = open_day(book)
+  tab = open_tab("/")
+  save_from_other_tab(tab, book)
   expect_board(tab, book)
 
   proposed = propose.proposals(book)
@@ -74,7 +70,8 @@ fn warnings_owed(book: Book, agreements: [Agreement]) -> List<Text> {
 test "a vote is named by its time, and by its title too if it shares its minute" (world: World) {
   set_time_limit(120s)
   book = world.book()
-  tab = open_day(book)
+  tab = open_tab("/")
+  save_from_other_tab(tab, book)
   proposed = propose.proposals(book)
   expect tab.texts(css(".pair .times"))
     == (proposed + book.agreements()).map(it => names_owed(book, it.votes))
@@ -223,7 +220,8 @@ test "the page shows a day's spares and proposed leave, and all the leave that t
   set_time_limit(120s)
   var book = world.book()
   expect book.confirm_all(propose.proposals(book)) is none
-  tab = open_day(book)
+  tab = open_tab("/")
+  save_from_other_tab(tab, book)
   proposed = propose_leave.proposals(book, propose.proposals(book))
   listed = lines_owed(book, proposed, ": ", "")
   expect pairs(tab, "proposed-leave") == listed

@@ -2,7 +2,7 @@ import json
 import test_tabs { css, open_blank_tab, open_tab, wait }
 import ../helpers/actions { on_sheet, read_down_the_votes, set_safety_margin }
 import ../helpers/boxes { shows_in_dialog }
-import ../helpers/days { hourly_from_ten, long_pair_day, open_saved }
+import ../helpers/days { hourly_from_ten, long_pair_day, open_day }
 import ../helpers/readers { cells, counts, notices, on_leave, pairs, results }
 
 with test_tabs
@@ -108,7 +108,7 @@ test "in any window, and however many votes follow, the question is read from it
   set_time_limit(120s)
   (width, height) = each((1366, 680), (800, 360), (390, 800), (320, 568))
   book = long_pair_day(hourly_from_ten(each(1, 6, 14)), none)
-  tab = open_saved(json.encode(book))
+  tab = open_day(book)
   tab.resize(width, height)
   tab.press_in("Break Ann and Eve", "enter")
   wait(1s)

@@ -3,11 +3,10 @@ import test_tabs { BrowserTab, css, open_blank_tab, open_tab, wait }
 import ../helpers/actions { on_sheet, read_down_the_votes, set_safety_margin }
 import ../helpers/boxes { shows_in_dialog }
 import ../helpers/days {
-  add_absentee, hourly_from_ten, long_pair_day, open_plain_day, open_saved, plain_day,
+  add_absentee, hourly_from_ten, long_pair_day, open_day, open_plain_day, plain_day,
 }
 import ../helpers/readers { counts, notices, on_leave, pairs, results, spares, with_verdict }
 import ../rules/clock { Span }
-import ../rules/house { Request, RequestId }
 
 with test_tabs
 
@@ -344,12 +343,12 @@ test "a long list of colleagues scrolls, and its buttons stay in view" {
   var book = plain_day()
   var day = copy book.sitting
   for i in 1..=16 {
-    id = day.add_member("The Honourable Member for District {i}", :government)
-    day.add_request(id, Request { id: RequestId(0), span: Span { leaves: 18 * 60 } })
+    name = "The Honourable Member for District {i}"
+    _ = add_absentee(edit day, name, :government, Span { leaves: 18 * 60 })
   }
 
   _ = book.revise(day)
-  tab = open_saved(json.encode(book))
+  tab = open_day(book)
   tab.resize(width, height)
   begin(tab, "Ann", "Eve")
   for _ in 0..17 { tab.press("down") }
@@ -367,7 +366,7 @@ test "a choice's warnings are in view, however many colleagues and votes there a
   var day = copy book.sitting
   for i in 1..=each(2, 15) { _ = add_absentee(edit day, "Red {i}", :government) }
   _ = book.revise(day)
-  tab = open_saved(json.encode(book))
+  tab = open_day(book)
   tab.resize(width, height)
   begin(tab, "Ann", "Eve")
 

@@ -1,7 +1,7 @@
 import json
 import test_tabs { BrowserTab, css, open_tab, wait }
 import ../helpers/actions { bar_vote, on_sheet, set_safety_margin }
-import ../helpers/days { open_full_day, open_plain_day, open_saved, open_twenty_pairs }
+import ../helpers/days { open_day, open_full_day, open_plain_day, open_twenty_pairs }
 import ../helpers/readers { counts, names_owed, notices, on_leave, spares, with_verdict }
 import ../rules/book { Book, Pair }
 import ../rules/clock
@@ -388,7 +388,7 @@ test "whatever the whip does, she can read just the notices that she's still owe
   set_time_limit(120s)
   var day = world.book()
   expect day.confirm_all(propose.proposals(day)) is none
-  tab = open_saved(json.encode(day))
+  tab = open_day(day)
 
   var done = List<Done>(), undone = List<Done>(), owed = List<Done>()
   for at, step in steps {

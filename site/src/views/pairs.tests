@@ -1,7 +1,6 @@
-import json
 import test_tabs { BrowserTab, css, open_tab, wait }
 import ../helpers/actions { on_sheet, set_own_margin }
-import ../helpers/days { add_absentee, day_of_bills, open_full_day, open_roomy_day, open_saved }
+import ../helpers/days { add_absentee, day_of_bills, open_day, open_full_day, open_roomy_day }
 import ../helpers/readers { cells, counts, notices, on_leave, pairs, results, spares, with_verdict }
 import ../rules/book { Book, Pair }
 import ../rules/clock { Span }
@@ -193,7 +192,7 @@ fn open_close_day() -> BrowserTab {
   lunch = Span { leaves: 13 * 60, returns: 15 * 60 }
   gus = add_absentee(edit day, "Gus", :opposition, lunch, is_firm: true)
   day.set_position(gus, copy day.votes[1], :aye)
-  open_saved(json.encode(Book(day)))
+  open_day(Book(day))
 }
 
 test "the pair that saves a vote is still proposed once a pair for another is confirmed" {
@@ -232,7 +231,7 @@ test "a vote is saved though one who goes regardless is kept apart from everyone
   flo = add_absentee(edit day, "Flo", :opposition)
   var book = Book(day)
   for opposition in [eve, flo] { book.keep_apart(Pair { government: bob, opposition }) }
-  tab = open_saved(json.encode(book))
+  tab = open_day(book)
   expect pairs(tab, "proposed") == ["Ann & Flo: 14:00"] and counts(tab) == ["14–14"]
   tab.click("Confirm Ann and Flo")
   expect counts(tab) == ["14–13"]

@@ -1,7 +1,7 @@
 import json
 import test_tabs { BrowserTab, css, open_tab }
 import ../helpers/actions { bar_vote }
-import ../helpers/days { open_saved }
+import ../helpers/days { open_day, open_saved }
 import ../helpers/readers { pairs }
 import ../rules/example
 
@@ -49,7 +49,7 @@ test "the text is downloaded exactly as it was stored" {
 }
 
 test "a day that an earlier release set aside is offered, but not on paper" {
-  tab = open_saved(json.encode(example.day()))
+  tab = open_day(example.day())
   tab.store(:local, "book.unread", cut_day())
   tab.reload()
   expect offered(tab) == cut_day() and tab.count(css(".unread")) == 1

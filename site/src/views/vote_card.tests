@@ -1,25 +1,11 @@
-import json
 import test_tabs { BrowserTab, css, open_tab }
-import ../helpers/days { open_saved }
+import ../helpers/days { day_of_votes, open_day }
 import ../rules/book { Book }
-import ../rules/house { VoteId }
-import ../rules/sitting { Party, Sitting }
 
 with test_tabs
 
 fn open_votes(titles: [Text]) -> BrowserTab {
-  var day = Sitting("Long", Party { name: "Reds", seats: 20 }, Party { name: "Blues", seats: 15 })
-  for title in titles {
-    _ = day.add_vote(Vote {
-      id: VoteId(0),
-      title,
-      time: 19 * 60,
-      government_line: :aye,
-      opposition_line: :no,
-    })
-  }
-
-  open_saved(json.encode(Book(day)))
+  open_day(Book(day_of_votes(20, 15, titles.map(title => (19 * 60, copy title)))))
 }
 
 fn amendments() -> List<Text> {
