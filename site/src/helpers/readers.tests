@@ -6,8 +6,10 @@ import ../rules/house { VoteId }
 
 // Each vote's count, as "20–15".
 pub fn counts(tab: BrowserTab) -> List<Text> {
-  tab.texts(css(".vote-card .tally"))
-    .map(it => it.replace("Aye ", "").replace(" No", "").replace(" ", "–"))
+  tab.texts(css(".vote-card .tally")).map(tally => {
+    ["Aye", ayes, noes, "No"] = tally.split(' ').list() else panic("{tally} isn't a count")
+    "{ayes}–{noes}"
+  })
 }
 
 pub fn results(tab: BrowserTab) -> List<Text> { tab.texts(css(".vote-card .result")) }
@@ -37,8 +39,29 @@ pub fn pairs(tab: BrowserTab, section: Str) -> List<Text> {
   List.filled_by(names.size, i => "{names[i]}: {times[i]}")
 }
 
-// The heading and the lines of each notice of ended pairs.
+// The heading and the lines of each notice.
 pub fn notices(tab: BrowserTab) -> List<Text> { tab.texts(css(".notice :is(h2, li)")) }
+
+pub data RecallLine {
+  vote: Text,
+  member: Text,
+  party: Text,
+  position: Text,
+  why: Text,
+  margin: Text,
+}
+
+pub fn RecallLine.time(self) -> Str { @vote.cut(' ').0 }
+
+pub fn RecallLine.title(self) -> Str { @vote.cut(' ').1 else "" }
+
+// The lines that the Recall list screen has drawn. A long list is only drawn whole for printing.
+pub fn recall_lines(tab: BrowserTab) -> List<RecallLine> {
+  tab.texts(css(".recall .entry")).chunks(6).map(entries => {
+    [vote, member, party, position, why, margin] = entries else panic("a line has six columns")
+    RecallLine { vote, member, party, position, why, margin }
+  })
+}
 
 // What the page should call these votes, in order of time.
 pub fn names_owed(book: Book, votes: [VoteId]) -> Text {

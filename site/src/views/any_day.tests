@@ -4,7 +4,7 @@ import json
 import test_tabs { BrowserTab, css, open_tab }
 import ../helpers/actions { save_from_other_tab, set_safety_margin }
 import ../helpers/days { open_day }
-import ../helpers/readers { counts, names_owed, pairs, with_verdict }
+import ../helpers/readers { counts, names_owed, pairs, recall_lines, with_verdict }
 import ../rules/book { Agreement, Book, Grant }
 import ../rules/clock
 import ../rules/count { Tally }
@@ -120,12 +120,7 @@ test "the slips and the recall list show what a day's papers say" (world: World)
 
   tab.click("Recall list")
   tab.set_printing(true)
-  var listed = List<Text>()
-  for line in tab.texts(css(".recall .entry")).chunks(6) {
-    listed.push("{line[0].cut(' ').1 else ""}: {line[1]}")
-  }
-
-  expect listed == papers.recalls(book)
+  expect recall_lines(tab).map(it => "{it.title()}: {it.member}") == papers.recalls(book)
     .flat_map(it => it.members.map(member => "{it.vote.title}: {member.name}"))
   absent = papers.all_leave(book).filter(leave => leave.verdict() == :goes_unpaired)
   expect tab.texts(css(".beyond-recall li")) == absent.map(

@@ -5,7 +5,9 @@ import ../helpers/boxes { shows_in_dialog }
 import ../helpers/days {
   add_absentee, hourly_from_ten, long_pair_day, open_day, open_plain_day, plain_day,
 }
-import ../helpers/readers { counts, notices, on_leave, pairs, results, spares, with_verdict }
+import ../helpers/readers {
+  counts, notices, on_leave, pairs, recall_lines, results, spares, with_verdict,
+}
 import ../rules/clock { Span }
 
 with test_tabs
@@ -29,7 +31,7 @@ fn offered(tab: BrowserTab) -> List<Text> { tab.texts(css(".offers label")) }
 fn recalls(tab: BrowserTab) -> List<Text> {
   tab.click("Recall list")
   tab.set_printing(true)
-  lines = tab.texts(css(".recall .entry")).chunks(6).map(it => "{it[0].cut(' ').0} {it[1]}")
+  lines = recall_lines(tab).map(it => "{it.time()} {it.member}")
   tab.set_printing(false)
   tab.click("Pairing")
   lines

@@ -17,8 +17,6 @@ const okafor_and_ruiz: List<Text> = [
   "Bram Okafor and Hana Ruiz are no longer paired at 10:30.",
 ]
 
-fn tallies(tab: BrowserTab) -> List<Text> { tab.texts(css(".vote-card .tally")) }
-
 // Whether all of the target is in the window, and in the part of the notices that shows.
 fn is_in_reach(tab: BrowserTab, target: Str, width: Int, height: Int) -> Bool {
   (box, frame) = (tab.bounding_box(target), tab.bounding_box(css(".notices")))
@@ -35,7 +33,7 @@ test "twenty pairs that end get a line each, and all can be reached on a laptop 
   bar_vote(tab, "Third Reading")
   expect notices(tab).map(line => copy line.cut_text(" are no longer paired at 22:00").0)
     == ["20 pairs ended"] + List.filled_by(20, i => "Red {i + 1} and Blue {i + 1}")
-  expect tallies(tab) == ["Aye 310 300 No", "Aye 310 300 No", "Aye 330 320 No"]
+  expect counts(tab) == ["310–300", "310–300", "330–320"]
 
   expect is_in_reach(tab, css(".notice li:first-child"), width, height)
   tab.scroll_by(css(".notices"), 0.0, 5000.0)
@@ -58,7 +56,7 @@ test "a notice stays on any screen, isn't printed, and goes when its edit is und
   tab.click("Undo")
   expect notices(tab).is_empty()
   tab.click("Pairing")
-  expect tallies(tab) == List.filled(3, "Aye 310 300 No")
+  expect counts(tab) == List.filled(3, "310–300")
 }
 
 test "a later edit's notice leaves an earlier one, and dismissing changes nothing in the day" {

@@ -1,7 +1,9 @@
 import test_tabs { BrowserTab, css, open_tab, wait }
 import ../helpers/actions { on_sheet, set_own_margin }
 import ../helpers/days { add_absentee, day_of_bills, open_day, open_full_day, open_roomy_day }
-import ../helpers/readers { cells, counts, notices, on_leave, pairs, results, spares, with_verdict }
+import ../helpers/readers {
+  cells, counts, notices, on_leave, pairs, recall_lines, results, spares, with_verdict,
+}
 import ../rules/book { Book, Pair }
 import ../rules/clock { Span }
 
@@ -93,9 +95,8 @@ test "on the example day, a safety margin of 2 lets one more member leave" {
   expect tab.texts(css(".slip[data-member='Felix Marsh'] :is(.stamp, li)"))
     == ["Granted", "21:00 Bell-Ringing Hours Order Leave without a pair"]
   tab.click("Recall list")
-  var recalled = List<Text>()
-  for line in tab.texts(css(".recall .entry")).chunks(6) { recalled.push(line[..2].join(": ")) }
-  expect recalled == ["16:00 The Salt Budget: Cecily Vane", "16:00 The Salt Budget: Ivo Castell"]
+  expect recall_lines(tab).map(it => "{it.vote}: {it.member}")
+    == ["16:00 The Salt Budget: Cecily Vane", "16:00 The Salt Budget: Ivo Castell"]
 }
 
 test "leave is proposed in order, and not for anyone whose leave was declined or withdrawn" {
@@ -169,12 +170,7 @@ test "an older saved day has no safety margin, and its counts, proposals and rec
     "Ada Thorne & Ivo Castell: 21:00",
   ]
   tab.click("Recall list")
-  var recalled = List<Text>()
-  for line in tab.texts(css(".recall .entry")).chunks(6) {
-    recalled.push("{line[0][..5]} {line[1]}")
-  }
-
-  expect recalled == [
+  expect recall_lines(tab).map(it => "{it.time()} {it.member}") == [
     "10:30 Bram Okafor", "10:30 Gideon Pike", "12:15 Bram Okafor", "12:15 Cecily Vane",
     "12:15 Gideon Pike", "12:15 Noor Haddad", "14:30 Cecily Vane", "14:30 Gideon Pike",
     "14:30 Ivo Castell", "16:00 Cecily Vane", "16:00 Ivo Castell", "21:00 Felix Marsh",

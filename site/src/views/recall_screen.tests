@@ -1,11 +1,11 @@
 import test_tabs { BrowserTab, css, open_tab }
+import ../helpers/readers { recall_lines }
 
 with test_tabs
 
 fn lines(tab: BrowserTab) -> List<Text> {
-  var found = List<Text>()
-  for entries in tab.texts(css(".recall .entry")).chunks(6) { found.push(entries.join(" | ")) }
-  found
+  recall_lines(tab)
+    .map(it => [it.vote, it.member, it.party, it.position, it.why, it.margin].join(" | "))
 }
 
 test "the list has everyone who must come to a vote that they asked to miss" {
@@ -34,9 +34,7 @@ test "breaking a pair recalls both its members" {
   tab.click("Break Cecily Vane and Noor Haddad")
   tab.click("Break the pair")
   tab.click("Recall list")
-  expect lines(tab)
-      .filter(line => line.starts_with("12:15"))
-      .map(line => line.split('|').list()[1].trim()[..])
+  expect recall_lines(tab).filter(it => it.time() == "12:15").map(it => it.member)
     == ["Cecily Vane", "Noor Haddad"]
 }
 
