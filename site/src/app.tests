@@ -1,5 +1,6 @@
 import test_tabs { BoundingBox, BrowserTab, css, open_tab }
 import ./helpers/actions { bar_vote, save_from_other_tab, set_safety_margin }
+import ./helpers/boxes { holds, window_of }
 import ./helpers/days { busy_day, open_full_day, open_twenty_pairs }
 import ./helpers/readers { counts, on_leave, results }
 
@@ -42,17 +43,10 @@ fn without_rim(box: BoundingBox) -> BoundingBox {
   BoundingBox { x: box.x + 1.0, y: box.y + 1.0, width: box.width - 2.0, height: box.height - 2.0 }
 }
 
-fn holds(outer: BoundingBox, inner: BoundingBox) -> Bool {
-  outer.x <= inner.x
-    and outer.y <= inner.y
-    and inner.x + inner.width <= outer.x + outer.width
-    and inner.y + inner.height <= outer.y + outer.height
-}
-
 // All of the focused control shows. It's inside whatever scrolls, and clear of whatever stays put.
 fn expect_focus_in_view(tab: BrowserTab, width: Int, height: Int) {
   focus = without_rim(tab.bounding_box(css(":focus")))
-  expect holds(BoundingBox { x: 0.0, y: 0.0, width: F64(width), height: F64(height) }, focus)
+  expect holds(window_of(width, height), focus)
   frames = tab.bounding_boxes(css(":is(main, .board, .pairs, .sheet):focus-within"))
   expect frames.all(frame => holds(frame, focus))
   covers = tab.bounding_boxes(
@@ -107,7 +101,7 @@ test "the focus stays in view when its edit's notice takes some of the window" {
 test "the spares, the proposals and a member's leave can be read and used on a laptop or a phone" {
   set_time_limit(120s)
   (width, height) = each((1366, 680), (390, 800))
-  window = BoundingBox { x: 0.0, y: 0.0, width: F64(width), height: F64(height) }
+  window = window_of(width, height)
   tab = open_full_day()
   tab.resize(width, height)
   expect not tab.overflows_horizontally(css("html"))

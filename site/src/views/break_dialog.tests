@@ -1,7 +1,7 @@
 import json
 import test_tabs { css, open_blank_tab, open_tab, wait }
 import ../helpers/actions { on_sheet, read_down_the_votes, set_safety_margin }
-import ../helpers/boxes { shows_in_dialog }
+import ../helpers/boxes { holds, shows_in_dialog, window_of }
 import ../helpers/days { hourly_from_ten, long_pair_day, open_day }
 import ../helpers/readers { cells, counts, notices, on_leave, pairs, results }
 
@@ -121,8 +121,7 @@ test "in any window, and however many votes follow, the question is read from it
   expect shows_in_dialog(tab, css("dialog :is(h2, .impact)"))
   read_down_the_votes(tab, book)
   tab.press("tab")
-  button = tab.bounding_box(css(":focus"))
-  expect button.y >= 0.0 and button.y + button.height <= F64(height)
+  expect holds(window_of(width, height), tab.bounding_box(css(":focus")))
   tab.press("enter")
   expect pairs(tab, "confirmed").is_empty()
 }

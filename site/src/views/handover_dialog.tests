@@ -1,7 +1,7 @@
 import json
 import test_tabs { BrowserTab, css, open_blank_tab, open_tab, wait }
 import ../helpers/actions { on_sheet, read_down_the_votes, set_safety_margin }
-import ../helpers/boxes { shows_in_dialog }
+import ../helpers/boxes { holds, shows_in_dialog, window_of }
 import ../helpers/days {
   add_absentee, hourly_from_ten, long_pair_day, open_day, open_plain_day, plain_day,
 }
@@ -292,8 +292,7 @@ fn reach(tab: BrowserTab, control: Str) {
 fn expect_dialog_fits(tab: BrowserTab, width: Int, height: Int) {
   expect not tab.overflows_horizontally(css("dialog"))
   for box in tab.bounding_boxes(css("dialog :is(h2, .offers, footer), dialog :focus")) {
-    expect box.x >= 0.0 and box.x + box.width <= F64(width)
-    expect box.y >= 0.0 and box.y + box.height <= F64(height)
+    expect holds(window_of(width, height), box)
   }
 }
 

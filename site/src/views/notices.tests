@@ -1,6 +1,7 @@
 import json
 import test_tabs { BrowserTab, css, open_tab, wait }
 import ../helpers/actions { bar_vote, on_sheet, set_safety_margin }
+import ../helpers/boxes { holds, window_of }
 import ../helpers/days { open_day, open_full_day, open_plain_day, open_twenty_pairs }
 import ../helpers/readers { counts, names_owed, notices, on_leave, spares, with_verdict }
 import ../rules/book { Book, Pair }
@@ -19,11 +20,8 @@ const okafor_and_ruiz: List<Text> = [
 
 // Whether all of the target is in the window, and in the part of the notices that shows.
 fn is_in_reach(tab: BrowserTab, target: Str, width: Int, height: Int) -> Bool {
-  (box, frame) = (tab.bounding_box(target), tab.bounding_box(css(".notices")))
-  box.x >= 0.0
-    and box.x + box.width <= F64(width)
-    and box.y >= max(0.0, frame.y)
-    and box.y + box.height <= min(F64(height), frame.y + frame.height)
+  box = tab.bounding_box(target)
+  holds(window_of(width, height), box) and holds(tab.bounding_box(css(".notices")), box)
 }
 
 test "twenty pairs that end get a line each, and all can be reached on a laptop or a phone" {
