@@ -1,7 +1,7 @@
 import json
 import test_tabs { css, open_tab }
-import ./helpers/actions { bar_vote }
-import ./helpers/days { open_twenty_pairs }
+import ./helpers/actions { bar_vote, set_safety_margin }
+import ./helpers/days { open_plain_day, open_twenty_pairs }
 import ./helpers/readers { notices, pairs }
 
 with test_tabs
@@ -28,6 +28,45 @@ test "each change is one step for Undo and Redo" {
   expect pairs(tab, "confirmed").size == 2 and tab.is_disabled("Undo")
   tab.press("ctrl+shift+z")
   expect pairs(tab, "confirmed").size == 6
+}
+
+test "declining, allowing, granting and withdrawing are each one step for Undo" {
+  tab = open_plain_day()
+  set_safety_margin(tab, "3")
+  var screens = List<List<Text>>()
+  for buttons in [
+    "Decline Bob and Flo",
+    "Decline leave for Bob",
+    "Allow leave for Bob",
+    "Grant leave to Bob",
+    "Bob, Withdraw leave for 19:00, Close",
+    "Allow Bob and Flo",
+  ] {
+    screens.push(tab.texts(css("main")))
+    for button in buttons.split_text(", ") { tab.click(button) }
+    expect tab.texts(css("main")) != screens.last()
+  }
+
+  for screen in screens.reversed() {
+    tab.click("Undo")
+    expect tab.texts(css("main")) == screen
+  }
+}
+
+test "just the last 200 changes can be undone" {
+  set_time_limit(120s)
+  tab = open_plain_day()
+  tab.click("Positions")
+  for i in 0..201 {
+    tab.type("Di on Canals Bill", if i % 2 == 0 { "Abstain" } else { "Aye" })
+  }
+
+  for _ in 0..200 {
+    expect tab.is_enabled("Undo")
+    tab.click("Undo")
+  }
+
+  expect tab.is_disabled("Undo") and tab.value("Di on Canals Bill") == "abstain"
 }
 
 test "two tabs share the day, and neither can undo the other's work" {

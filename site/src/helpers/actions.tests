@@ -23,6 +23,19 @@ pub fn set_own_margin(tab: BrowserTab, title: Str, text: Str) {
   tab.click("Save")
 }
 
+pub fn add_vote(tab: BrowserTab, title: Str, time: Str) {
+  tab.click("Add vote")
+  tab.type("Title", title)
+  tab.type("Time", time)
+  tab.click("Save")
+}
+
+pub fn move_vote(tab: BrowserTab, title: Str, time: Str) {
+  tab.click(title)
+  tab.type("Time", time)
+  tab.click("Save")
+}
+
 pub fn bar_vote(tab: BrowserTab, title: Str) {
   tab.click(title)
   tab.click("Pairing is barred")
@@ -34,6 +47,14 @@ pub fn add_eve(tab: BrowserTab) {
   tab.type("Member", "Eve")
   tab.type("Party", "Blues")
   tab.type("Leaves at", "18:00")
+  tab.click("Save")
+}
+
+// This is for a member who has asked to be away all day.
+pub fn go_regardless(tab: BrowserTab, name: Str) {
+  tab.click(name)
+  tab.click("Edit all day")
+  tab.click("Goes even without a pair, and can't be recalled")
   tab.click("Save")
 }
 

@@ -39,6 +39,9 @@ pub fn pairs(tab: BrowserTab, section: Str) -> List<Text> {
   List.filled_by(names.size, i => "{names[i]}: {times[i]}")
 }
 
+// The four cells of each vote in the question before a break or a handover.
+pub fn shown_votes(tab: BrowserTab) -> List<Text> { tab.texts(css("dialog .effect")) }
+
 // The heading and the lines of each notice.
 pub fn notices(tab: BrowserTab) -> List<Text> { tab.texts(css(".notice :is(h2, li)")) }
 

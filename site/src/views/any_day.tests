@@ -4,7 +4,7 @@ import json
 import test_tabs { BrowserTab, css, open_tab }
 import ../helpers/actions { save_from_other_tab, set_safety_margin }
 import ../helpers/days { open_day }
-import ../helpers/readers { counts, names_owed, pairs, recall_lines, with_verdict }
+import ../helpers/readers { counts, names_owed, pairs, recall_lines, shown_votes, with_verdict }
 import ../rules/book { Agreement, Book, Grant }
 import ../rules/clock
 import ../rules/count { Tally }
@@ -140,7 +140,7 @@ test "breaking any pair shows each of its votes, and then the board has those co
   tab = open_day(book)
   tab.click("Break {names.join(" and ")}")
   var listed = List<Text>()
-  for line in tab.texts(css("dialog .effect")).chunks(4) {
+  for line in shown_votes(tab).chunks(4) {
     listed.push("{line[0].cut(' ').1 else ""}: {line[1]}, {line[2]}")
   }
 
@@ -170,7 +170,7 @@ test "any handover shows each of its votes, and the board then differs by just t
   tab.click(css(".name", text: names[0]))
   tab.click("Hand over the pair with {names[1]}")
   tab.click(css(".offers b", text: names[2]))
-  shown = tab.texts(css("dialog .effect"))
+  shown = shown_votes(tab)
   tab.click("Hand over")
 
   after = json.decode<Book>(tab.stored(:local, "book") else "")

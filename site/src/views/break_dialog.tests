@@ -1,9 +1,9 @@
 import json
 import test_tabs { css, open_blank_tab, open_tab, wait }
-import ../helpers/actions { on_sheet, read_down_the_votes, set_safety_margin }
+import ../helpers/actions { go_regardless, on_sheet, read_down_the_votes, set_safety_margin }
 import ../helpers/boxes { holds, shows_in_dialog, window_of }
-import ../helpers/days { hourly_from_ten, long_pair_day, open_day }
-import ../helpers/readers { cells, counts, notices, on_leave, pairs, results }
+import ../helpers/days { hourly_from_ten, long_pair_day, open_day, open_plain_day }
+import ../helpers/readers { cells, counts, notices, on_leave, pairs, results, shown_votes }
 
 with test_tabs
 
@@ -13,7 +13,7 @@ test "breaking a pair shows each vote that it affects, and then does what it sho
   tab.click("Break Ada Thorne and Gideon Pike")
   expect tab.texts(css(".impact")) == ["This affects 3 votes, and changes 1 result."]
   fates = "Thorne stays away. Pike is recalled."
-  expect tab.texts(css("dialog .effect")) == [
+  expect shown_votes(tab) == [
     "10:30 Ferry Subsidies Bill", "Carried by 3 (30–27)", "Carried by 2 (30–28)", fates,
     "12:15 Motion to Save the Lighthouses", "Defeated by 3 (26–29)", "Defeated by 2 (27–29)", fates,
     "14:30 Eel Fisheries Bill", "Carried by 1 (29–28)", "Tied (29–29)", fates,
@@ -55,7 +55,7 @@ test "a break that would end leave says whose, allows for it in the counts, and 
   tab.click("Break Ada Thorne and Ivo Castell")
   expect tab.texts(css("dialog .ended")) == ["Leave would end for Felix Marsh."]
   fates = "Thorne stays away. Castell is recalled."
-  expect tab.texts(css("dialog .effect")) == [
+  expect shown_votes(tab) == [
     "18:30 Night Trains Bill",
     "Carried by 2 (29–27)",
     "Carried by 1 (29–28)",
@@ -77,6 +77,28 @@ test "a break that would end leave says whose, allows for it in the counts, and 
   expect notices(tab).size == 2
 }
 
+test "a break names everyone whose leave would end, and each vote's row says whose" {
+  tab = open_plain_day()
+  go_regardless(tab, "Ann")
+  set_safety_margin(tab, "4")
+  on_sheet(tab, "Bob", "Grant leave for 19:00")
+  on_sheet(tab, "Cy", "Grant leave for 14:00")
+  tab.click("Break Ann and Eve")
+  expect tab.texts(css("dialog :is(.impact, .ended)"))
+    == ["This affects 2 votes, and changes no result.", "Leave would end for Bob, Cy."]
+  (now, broken) = ("Carried by 4 (18–14)", "Carried by 4 (19–15)")
+  expect shown_votes(tab) == [
+    "14:00 Roads Bill",
+    now,
+    broken,
+    "Ann stays away. Eve is recalled. Cy's leave ends.",
+    "19:00 Canals Bill",
+    now,
+    broken,
+    "Ann stays away. Eve is recalled. Bob's leave ends.",
+  ]
+}
+
 test "the question opens at its warning, and the rest can be reached by touch" {
   set_time_limit(120s)
   (width, height, votes) = each((390, 800, 6), (1366, 680, 14))
@@ -90,8 +112,7 @@ test "the question opens at its warning, and the rest can be reached by touch" {
     tab.tap("Break Ann and Eve")
     wait(1s)
     expect tab.texts(css(".impact")) == ["This affects {votes} votes, and changes 1 result."]
-    expect tab.texts(css("dialog .effect"))[..3]
-      == ["10:00 Bill 1", "Carried by 1 (15–14)", "Tied (15–15)"]
+    expect shown_votes(tab)[..3] == ["10:00 Bill 1", "Carried by 1 (15–14)", "Tied (15–15)"]
     expect shows_in_dialog(tab, css("dialog :is(.impact, tr:has(.changed))"))
 
     tab.scroll_by(css("dialog"), 0.0, 5000.0)

@@ -1,12 +1,12 @@
 import json
 import test_tabs { BrowserTab, css, open_blank_tab, open_tab, wait }
-import ../helpers/actions { on_sheet, read_down_the_votes, set_safety_margin }
+import ../helpers/actions { go_regardless, on_sheet, read_down_the_votes, set_safety_margin }
 import ../helpers/boxes { holds, shows_in_dialog, window_of }
 import ../helpers/days {
   add_absentee, hourly_from_ten, long_pair_day, open_day, open_plain_day, plain_day,
 }
 import ../helpers/readers {
-  counts, notices, on_leave, pairs, recall_lines, results, spares, with_verdict,
+  counts, notices, on_leave, pairs, recall_lines, results, shown_votes, spares, with_verdict,
 }
 import ../rules/clock { Span }
 
@@ -143,13 +143,6 @@ test "the new pair is confirmed even if it was kept apart" {
 
 fn warnings(tab: BrowserTab) -> List<Text> { tab.texts(css(".warnings p")) }
 
-fn go_regardless(tab: BrowserTab, name: Str) {
-  tab.click(name)
-  tab.click("Edit all day")
-  tab.click("Goes even without a pair, and can't be recalled")
-  tab.click("Save")
-}
-
 test "a handover says first which result it would upset or restore" {
   tab = open_tab("/")
   tab.click("Confirm all 4")
@@ -168,8 +161,6 @@ test "a handover says first which result it would upset or restore" {
   tab.click("Hand over")
   expect results(tab)[2] == "Carried by 1"
 }
-
-fn shown_votes(tab: BrowserTab) -> List<Text> { tab.texts(css("dialog .effect")) }
 
 test "a handover shows first the count that it would move, though the result stands" {
   tab = open_tab("/")
@@ -243,6 +234,31 @@ test "a member who goes regardless may end others' leave, with a warning and the
   tab.click("Undo")
   expect pairs(tab, "confirmed") == ["Ann & Eve: 14:00, 19:00"] and on_leave(tab) == ["Bob"]
   expect_quiet(tab)
+}
+
+test "a handover warns of each result that it would upset, and then of the leave" {
+  tab = open_plain_day()
+  tab.click("Day")
+  tab.click("Title and parties…")
+  tab.type("Government seats", "16")
+  tab.click("Save")
+  go_regardless(tab, "Ann")
+  set_safety_margin(tab, "1")
+  on_sheet(tab, "Flo", "Grant leave for 19:00")
+  begin(tab, "Ann", "Eve")
+  choose(tab, "Cy")
+  expect warnings(tab)
+    == ["Leaves the 14:00 vote tied", "Leaves the 19:00 vote tied", "Leave would end for Flo."]
+  expect shown_votes(tab) == [
+    "14:00 Roads Bill",
+    "Carried by 1 (15–14)",
+    "Tied (14–14)",
+    "Ann stays away.",
+    "19:00 Canals Bill",
+    "Carried by 2 (15–13)",
+    "Tied (14–14)",
+    "Ann stays away. Flo's leave ends.",
+  ]
 }
 
 test "no leave ends for a partner who goes regardless, since they're never without a pair" {

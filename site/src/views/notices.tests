@@ -1,6 +1,6 @@
 import json
 import test_tabs { BrowserTab, css, open_tab, wait }
-import ../helpers/actions { bar_vote, on_sheet, set_safety_margin }
+import ../helpers/actions { add_vote, bar_vote, move_vote, on_sheet, set_safety_margin }
 import ../helpers/boxes { holds, window_of }
 import ../helpers/days { open_day, open_full_day, open_plain_day, open_twenty_pairs }
 import ../helpers/readers { counts, names_owed, notices, on_leave, spares, with_verdict }
@@ -220,19 +220,6 @@ test "a member who loses leave for several votes has one line, which their sheet
   expect tab.texts(css("dialog .notice li")) == ["Ann is no longer on leave at 14:00, 19:00."]
 }
 
-fn move_vote(tab: BrowserTab, title: Str, time: Str) {
-  tab.click(title)
-  tab.type("Time", time)
-  tab.click("Save")
-}
-
-fn add_vote(tab: BrowserTab, title: Str, time: Str) {
-  tab.click("Add vote")
-  tab.type("Title", title)
-  tab.type("Time", time)
-  tab.click("Save")
-}
-
 test "moving or adding a vote says whose slip is out of date" {
   tab = open_plain_day()
   move_vote(tab, "Roads Bill", "11:00")
@@ -281,6 +268,54 @@ test "a member's own longer request leaves no notice, though it recalls them" {
   tab.type("Back at", "15:00")
   tab.click("Save")
   expect with_verdict(tab, "must_stay").has("Di") and notices(tab).is_empty()
+}
+
+test "a notice has the pairs first, then the leave, and then the slips" {
+  tab = open_plain_day()
+  set_safety_margin(tab, "3")
+  on_sheet(tab, "Bob", "Grant leave for 19:00")
+  move_vote(tab, "Canals Bill", "11:00")
+  expect notices(tab)[0] == "Leave ended for 1 member; 1 slip out of date"
+  tab.click("Undo")
+  on_sheet(tab, "Cy", "Pair with Flo")
+  move_vote(tab, "Canals Bill", "11:00")
+  expect notices(tab) == [
+    "1 pair ended, and leave for 1 member; 1 slip out of date",
+    "Cy and Flo are no longer paired at 19:00.",
+    "Bob is no longer on leave at 19:00.",
+    "Di's slip is out of date: now recalled for 11:00.",
+  ]
+}
+
+fn set_reds_line(tab: BrowserTab, title: Str, line: Str) {
+  tab.click(title)
+  tab.type("Reds line", line)
+  tab.click("Save")
+}
+
+test "a line that's changed back puts slips out of date, but not for someone already recalled" {
+  tab = open_plain_day()
+  set_reds_line(tab, "Roads Bill", "Abstain")
+  expect notices(tab) == ["1 pair ended", "Ann and Eve are no longer paired at 14:00."]
+  tab.click("Dismiss")
+  set_reds_line(tab, "Roads Bill", "Aye")
+  expect notices(tab) == [
+    "2 slips out of date",
+    "Ann's slip is out of date: now recalled for 14:00.",
+    "Cy's slip is out of date: now recalled for 14:00.",
+  ]
+}
+
+test "moving a vote that members were already recalled for leaves no notice" {
+  tab = open_tab("/")
+  tab.click("Confirm all 4")
+  move_vote(tab, "The Salt Budget", "16:30")
+  expect notices(tab).is_empty()
+  tab.click("Slips")
+  for name in ["Cecily Vane", "Ivo Castell"] {
+    expect tab.texts(css(".slip[data-member='{name}'] .withheld"))
+      == ["16:30 The Salt Budget You must attend"]
+  }
 }
 
 // What the whip does next. A number picks one of the day's votes, or of the members on the board.

@@ -1,6 +1,8 @@
 import test_tabs { BrowserTab, css, open_tab, wait }
-import ../helpers/actions { on_sheet, set_own_margin }
-import ../helpers/days { add_absentee, day_of_bills, open_day, open_full_day, open_roomy_day }
+import ../helpers/actions { add_vote, on_sheet, set_own_margin, set_safety_margin }
+import ../helpers/days {
+  add_absentee, day_of_bills, open_day, open_full_day, open_plain_day, open_roomy_day,
+}
 import ../helpers/readers {
   cells, counts, notices, on_leave, pairs, recall_lines, results, spares, with_verdict,
 }
@@ -146,6 +148,20 @@ test "nobody with a proposed pair is proposed for leave, on any vote" {
   expect pairs(tab, "proposed") == ["Ann & Eve: 19:00"] and leave(tab).is_empty()
   tab.click("Confirm Ann and Eve")
   expect leave(tab) == ["Ann: 14:00"] and on_leave(tab).is_empty()
+}
+
+test "confirming all replaces just its own members' leave, as one step for Undo" {
+  tab = open_plain_day()
+  set_safety_margin(tab, "3")
+  for name in ["Bob", "Cy"] { on_sheet(tab, name, "Grant leave for 19:00") }
+  add_vote(tab, "Docks Bill", "20:00")
+  tab.click("Dismiss")
+  expect counts(tab) == ["19–14", "17–14", "20–15"]
+  tab.click("Confirm all 2")
+  expect counts(tab) == ["19–14", "17–13", "18–13"] and notices(tab).is_empty()
+  expect on_leave(tab) == ["Cy"] and cells(tab, "Bob")[0] == "with Flo Aye"
+  tab.click("Undo")
+  expect on_leave(tab) == ["Cy", "Bob"] and counts(tab) == ["19–14", "17–14", "20–15"]
 }
 
 test "a member who was passed over is forgotten once they're removed" {
