@@ -1,29 +1,29 @@
-// Lays out the board: a row for each member who has asked for leave, and in each vote's column a
+// Lays out the board: a row for each member who has asked to be away, and in each vote's column a
 // thread between the two members of each pair.
 import ./book { Agreement, Book, Pair }
 import ./house { MemberId, Side, VoteId }
-import ./papers { Leave }
+import ./papers { Answer }
 
 // Each party has a heading, and then its members.
-pub type Row = heading(Side) | member(Leave)
+pub type Row = heading(Side) | member(Answer)
 
 pub fn Row.identity(self) -> Text {
   match self {
     :heading(side) => side.name
-    :member(leave) => "{Int(leave.member.id)}"
+    :member(answer) => "{Int(answer.member.id)}"
   }
 }
 
 pub fn rows(book: Book) -> List<Row> {
-  // Everyone who has asked for leave has a row, under their own party's heading.
-  spec everyone = papers.all_leave(book)
+  // Everyone who has asked to be away has a row, under their own party's heading.
+  spec everyone = papers.all_answers(book)
   claim result
     == [Row.heading(:government)]
       + everyone.filter(it => it.member.side == :government).map(it => Row.member(it))
       + [Row.heading(:opposition)]
       + everyone.filter(it => it.member.side == :opposition).map(it => Row.member(it))
 
-  asking = papers.all_leave(book)
+  asking = papers.all_answers(book)
   Side.all.flat_map(
     side => [Row.heading(side)]
       + asking.filter(it => it.member.side == side).map(it => Row.member(it))
@@ -78,5 +78,5 @@ pub fn threads(
 }
 
 fn row_of(rows: [Row], id: MemberId) -> Size? {
-  rows.find_where(row => row is :member(leave) and leave.member.id == id)
+  rows.find_where(row => row is :member(answer) and answer.member.id == id)
 }

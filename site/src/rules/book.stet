@@ -92,10 +92,10 @@ fn Handover.applied_to(self, pairing: Pairing) -> Pairing {
 // A member's leave to miss one vote without a pair.
 pub data Grant { member: MemberId, vote: VoteId }
 
-// A member, and some votes that they miss, or would miss, by leave.
-pub data Absence { key member: MemberId, votes: List<VoteId> }
+// One member's leave for some votes, which is a grant for each.
+pub data Leave { key member: MemberId, votes: List<VoteId> }
 
-pub spec fn Absence.has(self, grant: Grant) -> Bool {
+pub spec fn Leave.has(self, grant: Grant) -> Bool {
   @member == grant.member and @votes.has(grant.vote)
 }
 
@@ -435,14 +435,14 @@ pub fn gather(sitting: Sitting, pairings: [Pairing]) -> List<Agreement> {
 }
 
 // Groups grants by their member. The members and their votes both stay in the order given.
-pub fn by_member(grants: [Grant]) -> List<Absence> {
+pub fn by_member(grants: [Grant]) -> List<Leave> {
   // Each member is listed once, with all of their votes and no others.
   claim result.all_distinct(it => it.member) and result.all(it => not it.votes.is_empty())
   claim every grant: Grant { result.any(it => it.has(grant)) == grants.has(grant) }
 
   grants
     .group_by(grant => grant.member)
-    .map((member, group) => Absence { member, votes: group.map(grant => grant.vote) })
+    .map((member, group) => Leave { member, votes: group.map(grant => grant.vote) })
 }
 
 fn in_order_of_time(sitting: Sitting, pairings: [Pairing]) -> List<Pairing> {

@@ -1,6 +1,6 @@
 // What confirming, breaking or handing over a pair would do to each vote, before it's done, and
 // what the whip has to be told of an edit.
-import ./book { Absence, Agreement, Book, Grant, Handover, Pair, Pairing, by_member, gather }
+import ./book { Agreement, Book, Grant, Handover, Leave, Pair, Pairing, by_member, gather }
 import ./count { Tally, attendance, full_house, tally }
 import ./house { Member, MemberId, Vote, VoteId }
 import ./margins
@@ -62,7 +62,7 @@ pub fn of_breaking(book: Book, pair: Pair) -> List<Effect> {
 
 // The leave that an edit, a break or a handover ends, in the order that it was granted. Leave that
 // a pair has replaced is left out, since its member may still go.
-pub fn ended_leave(before: Book, after: Book) -> List<Absence> {
+pub fn ended_leave(before: Book, after: Book) -> List<Leave> {
   // Each member who loses any is listed once, with just the votes that they lose.
   claim result.all_distinct(it => it.member) and result.all(it => not it.votes.is_empty())
   claim every grant: Grant {

@@ -22,7 +22,7 @@ pub fn offers(book: Book, pair: Pair, side: Side) -> List<Handover> {
     }
   }
 
-  asking = papers.all_leave(book).map(leave => leave.member)
+  asking = papers.all_answers(book).map(answer => answer.member)
   prove book.sitting.members.all_distinct(member => member.id)
   prove asking.all_distinct(member => member.id)
   prove every member in book.sitting.members { member.requests.is_empty() or asking.has(member) }

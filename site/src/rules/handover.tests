@@ -64,8 +64,8 @@ test "a handover allows its new pair, and no other that was kept apart" {
 fn offers_by_model(book: Book, agreement: Agreement, first: Member) -> List<Handover> {
   var found = List<Handover>()
   for row in board.rows(book) {
-    :member(leave) = row else continue
-    colleague = leave.member
+    :member(answer) = row else continue
+    colleague = answer.member
     if colleague.side != first.side or colleague.id == first.id { continue }
     votes = book.sitting.timetable().filter(
       vote => agreement.votes.has(vote.id)

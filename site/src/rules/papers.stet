@@ -11,10 +11,16 @@ pub table Verdict | label: Str {
   goes_unpaired   | "Goes unpaired"
 }
 
-// The votes that a member has asked to miss, in order of time, sorted by the answer.
-pub data Leave { member: Member, permitted: List<Vote>, recalled: List<Vote>, unpaired: List<Vote> }
+// The answer to a member's requests. Each vote that they asked to miss is in one of the three
+// lists, which are in order of time.
+pub data Answer {
+  member: Member,
+  permitted: List<Vote>,
+  recalled: List<Vote>,
+  unpaired: List<Vote>,
+}
 
-pub fn Leave.verdict(self) -> Verdict {
+pub fn Answer.verdict(self) -> Verdict {
   claim (result == :goes_unpaired) == (@unpaired.size > 0)
   claim (result == :must_stay) == (@recalled.size > 0 and @permitted.size + @unpaired.size == 0)
   claim (result == :may_leave) == (@recalled.size + @unpaired.size == 0)
@@ -25,7 +31,7 @@ pub fn Leave.verdict(self) -> Verdict {
 }
 
 // A request that falls between votes gets a slip too.
-pub fn Leave.has_slip(self) -> Bool {
+pub fn Answer.has_slip(self) -> Bool {
   claim result == (@permitted.size > 0 or @recalled.size + @unpaired.size == 0)
 
   @verdict() == :may_leave or not @permitted.is_empty()
@@ -54,7 +60,7 @@ pub spec fn is_owed_slip(book: Book, member: Member) -> Bool {
     or not book.sitting.votes.any(vote => is_denied(book, member, vote))
 }
 
-pub fn leave_of(book: Book, member: Member) -> Leave {
+pub fn answer_for(book: Book, member: Member) -> Answer {
   claim identical(result.member, member)
 
   // Nobody is permitted to miss a vote unless they have a pair or leave for it, or would abstain.
@@ -88,7 +94,7 @@ pub fn leave_of(book: Book, member: Member) -> Leave {
     == day.filter(vote => is_denied(book, member, vote) and member.goes_regardless(vote))
 
   votes = book.sitting.timetable()
-  Leave {
+  Answer {
     member,
     permitted: votes.filter(
       vote => attendance(book, member, vote) is :paired(_) | :excused | :on_leave
@@ -98,53 +104,53 @@ pub fn leave_of(book: Book, member: Member) -> Leave {
   }
 }
 
-// Everyone who has asked for leave, with the government first, and then by when they'd go.
-pub fn all_leave(book: Book) -> List<Leave> {
+// Everyone who has asked to be away, with the government first, and then by when they'd go.
+pub fn all_answers(book: Book) -> List<Answer> {
   // Nobody who has asked is left out or listed twice, and each has their own answer.
   claim is_permutation(
-    result.map(leave => leave.member),
+    result.map(answer => answer.member),
     book.sitting.members.filter(member => member.requests.size > 0),
   )
-  claim every leave in result { identical(leave, leave_of(book, leave.member)) }
+  claim every answer in result { identical(answer, answer_for(book, answer.member)) }
 
   asking = book.sitting.members.filter(member => not member.requests.is_empty())
   asking
     .sorted_by(member => (Int(member.side), member.requests.first()?.span.leaves else 0))
-    .map(member => leave_of(book, member))
+    .map(member => answer_for(book, member))
 }
 
 // The slips to print.
-pub fn slips(book: Book) -> List<Leave> {
+pub fn slips(book: Book) -> List<Answer> {
   // Everyone who has asked, and is owed a slip, gets just one.
   claim is_permutation(
-    result.map(leave => leave.member),
+    result.map(answer => answer.member),
     book.sitting.members.filter(member => member.requests.size > 0 and is_owed_slip(book, member)),
   )
-  claim every leave in result { identical(leave, leave_of(book, leave.member)) }
+  claim every answer in result { identical(answer, answer_for(book, answer.member)) }
 
-  everyone = all_leave(book)
-  prove every leave in everyone { leave.has_slip() == is_owed_slip(book, leave.member) } by {
-    slip_is_owed(book, leave.member)
+  everyone = all_answers(book)
+  prove every answer in everyone { answer.has_slip() == is_owed_slip(book, answer.member) } by {
+    slip_is_owed(book, answer.member)
   }
 
   prove identical(
-    everyone.filter(leave => leave.has_slip()).map(leave => leave.member),
-    everyone.map(leave => leave.member).filter(member => is_owed_slip(book, member)),
+    everyone.filter(answer => answer.has_slip()).map(answer => answer.member),
+    everyone.map(answer => answer.member).filter(member => is_owed_slip(book, member)),
   )
   proof permutation_filter(
-    everyone.map(leave => leave.member),
+    everyone.map(answer => answer.member),
     book.sitting.members.filter(member => member.requests.size > 0),
     member => is_owed_slip(book, member),
   )
-  everyone.filter(leave => leave.has_slip())
+  everyone.filter(answer => answer.has_slip())
 }
 
 proof fn slip_is_owed(book: Book, member: Member) {
-  spec leave = leave_of(book, member)
-  claim leave.has_slip() == is_owed_slip(book, member)
+  spec answer = answer_for(book, member)
+  claim answer.has_slip() == is_owed_slip(book, member)
 
-  prove (leave.permitted.size > 0) == book.sitting.votes.any(vote => may_miss(book, member, vote))
-  prove (leave.verdict() == :may_leave)
+  prove (answer.permitted.size > 0) == book.sitting.votes.any(vote => may_miss(book, member, vote))
+  prove (answer.verdict() == :may_leave)
     == not book.sitting.votes.any(vote => is_denied(book, member, vote))
 }
 
@@ -172,7 +178,7 @@ pub fn recalls(book: Book) -> List<Recall> {
 // Nobody who acts on their slip is missed: they aren't recalled for that vote, or counted on for
 // it.
 pub proof fn a_slip_is_safe_to_use(book: Book, member: Member, vote: Vote) {
-  require leave_of(book, member).permitted.has(vote)
+  require answer_for(book, member).permitted.has(vote)
   claim lobby_of(member, vote) == :abstain or stays_away(book, member, vote)
   claim every recall in recalls(book) { recall.vote != vote or not recall.members.has(member) }
 
@@ -187,12 +193,12 @@ pub proof fn a_slip_is_safe_to_use(book: Book, member: Member, vote: Vote) {
 pub proof fn both_partners_get_slips(book: Book, member: Member, vote: Vote) {
   require book.sitting.members.has(member) and book.sitting.votes.has(vote)
   require book.is_paired(member.id, vote.id)
-  claim slips(book).any(leave => leave.member.id == member.id and leave.permitted.has(vote))
+  claim slips(book).any(answer => answer.member.id == member.id and answer.permitted.has(vote))
 }
 
 // Leave is as good as a pair: it earns a slip for its vote.
 pub proof fn leave_gets_a_slip(book: Book, member: Member, vote: Vote) {
   require book.sitting.members.has(member) and book.sitting.votes.has(vote)
   require book.is_on_leave(member.id, vote.id)
-  claim slips(book).any(leave => leave.member.id == member.id and leave.permitted.has(vote))
+  claim slips(book).any(answer => answer.member.id == member.id and answer.permitted.has(vote))
 }

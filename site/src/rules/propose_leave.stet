@@ -2,7 +2,7 @@
 // of the book, which keeps the rules.
 import ./book { Agreement, Book, Grant }
 import ./house { MemberId }
-import ./papers { Leave }
+import ./papers { Answer }
 import ./safety
 
 // Each member's grants are together, in the order that they're to be made.
@@ -14,10 +14,10 @@ pub fn proposals(book: Book, proposed_pairs: [Agreement]) -> List<Grant> {
   claim every grant in result { is_open_to(book, proposed_pairs, grant.member) }
 
   if book.sitting.votes.all(vote => book.spare(vote) is none) { return [] }
-  waiting = papers.all_leave(book)
-    .filter(leave => is_open_to(book, proposed_pairs, leave.member.id))
-    .sorted_by(leave => leave.recalled.size)
-    .map(leave => grants_for(leave))
+  waiting = papers.all_answers(book)
+    .filter(answer => is_open_to(book, proposed_pairs, answer.member.id))
+    .sorted_by(answer => answer.recalled.size)
+    .map(answer => grants_for(answer))
 
   prove every wanted in waiting {
     wanted.all(grant => is_open_to(book, proposed_pairs, grant.member))
@@ -42,8 +42,8 @@ fn is_open_to(book: Book, proposed_pairs: [Agreement], id: MemberId) -> Bool {
   not book.passed_over.has(id) and not proposed_pairs.any(it => it.pair.has(id))
 }
 
-fn grants_for(leave: Leave) -> List<Grant> {
-  leave.recalled.map(vote => Grant { member: leave.member.id, vote: vote.id })
+fn grants_for(answer: Answer) -> List<Grant> {
+  answer.recalled.map(vote => Grant { member: answer.member.id, vote: vote.id })
 }
 
 fn grant_what_fits(edit trial: Book, wanted: [Grant]) {

@@ -16,8 +16,8 @@ pub type Refusal =
   | gone
   | out_of_ids
 
-// Only the members who ask for leave or leave the line need to be named. The rest of a party's
-// seats are held by members who attend every vote, and follow the line.
+// Only the members who ask to be away or don't follow the line need to be named. The rest of a
+// party's seats are held by members who attend every vote, and follow the line.
 pub type Sitting {
   pub readonly title: Text,
   pub readonly government: Party,

@@ -2,7 +2,7 @@
 import fields
 import extra/data_table
 import ../desk
-import ../rules/book { Absence, Book }
+import ../rules/book { Book, Leave }
 import ../rules/clock
 import ../rules/count { Tally }
 import ../rules/effects { Effect }
@@ -45,7 +45,7 @@ fn line_for(effect: Effect, members: Str) -> Line {
 
 fn score(tally: Tally) -> Text { "{tally.describe()} ({tally.ayes}–{tally.noes})" }
 
-fn fates(after: Book, unpaired: [MemberId], ended: [Absence], vote: Vote) -> Text {
+fn fates(after: Book, unpaired: [MemberId], ended: [Leave], vote: Vote) -> Text {
   members = unpaired.filter_map(id => copy after.sitting.member(id))
   of_unpaired = members.map(member => {
     is_away = count.attendance(after, member, vote).is_away()

@@ -26,8 +26,8 @@ fn expect_board(tab: BrowserTab, book: Book) {
   expect tab.texts(css(".vote-card.upset .title")) == upset.map(vote => vote.title)
   expect tab.is_visible("Every result is as expected.") == upset.is_empty()
   for verdict in Verdict.all {
-    leaves = papers.all_leave(book).filter(leave => leave.verdict() == verdict)
-    expect with_verdict(tab, verdict.name) == leaves.map(leave => leave.member.name)
+    answers = papers.all_answers(book).filter(answer => answer.verdict() == verdict)
+    expect with_verdict(tab, verdict.name) == answers.map(answer => answer.member.name)
   }
 }
 
@@ -112,19 +112,19 @@ test "the slips and the recall list show what a day's papers say" (world: World)
   tab = open_day(book)
   tab.click("Slips")
   slips = papers.slips(book)
-  expect tab.texts(css(".slip h3")) == slips.map(leave => leave.member.name)
-  granted = slips.filter(leave => leave.verdict() == :may_leave)
-  expect tab.texts(css(".slip:not(:has(.partial)) h3")) == granted.map(leave => leave.member.name)
-  permitted = slips.flat_map(leave => leave.permitted.map(vote => clock.show(vote.time)))
+  expect tab.texts(css(".slip h3")) == slips.map(answer => answer.member.name)
+  granted = slips.filter(answer => answer.verdict() == :may_leave)
+  expect tab.texts(css(".slip:not(:has(.partial)) h3")) == granted.map(answer => answer.member.name)
+  permitted = slips.flat_map(answer => answer.permitted.map(vote => clock.show(vote.time)))
   expect tab.texts(css(".slip li:not(.withheld) time")) == permitted
 
   tab.click("Recall list")
   tab.set_printing(true)
   expect recall_lines(tab).map(it => "{it.title()}: {it.member}") == papers.recalls(book)
     .flat_map(it => it.members.map(member => "{it.vote.title}: {member.name}"))
-  absent = papers.all_leave(book).filter(leave => leave.verdict() == :goes_unpaired)
+  absent = papers.all_answers(book).filter(answer => answer.verdict() == :goes_unpaired)
   expect tab.texts(css(".beyond-recall li")) == absent.map(
-    leave => "{leave.member.name}: {names_owed(book, leave.unpaired.map(vote => vote.id))}"
+    answer => "{answer.member.name}: {names_owed(book, answer.unpaired.map(vote => vote.id))}"
   )
 }
 
@@ -220,7 +220,7 @@ test "the page shows a day's spares and proposed leave, and all the leave that t
   proposed = propose_leave.proposals(book, propose.proposals(book))
   listed = lines_owed(book, proposed, ": ", "")
   expect pairs(tab, "proposed-leave") == listed
-  if listed.size == 1 { tab.click(css(".absence button", text: "Grant")) }
+  if listed.size == 1 { tab.click(css(".proposed-leave li button", text: "Grant")) }
   if listed.size > 1 { tab.click("Grant all {listed.size}") }
   expect book.grant_all(proposed) is none
   expect_board(tab, book)

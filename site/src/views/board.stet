@@ -3,7 +3,7 @@ import ../desk
 import ../rules/board { Row, Thread }
 import ../rules/book { Pair }
 import ../rules/house { Side, Vote }
-import ../rules/papers { Leave }
+import ../rules/papers { Answer }
 import ./cell { Cell }
 import ./dialogs
 import ./vote_card { VoteCard }
@@ -29,7 +29,7 @@ pub view Board() {
         for row in @rows key row.identity() {
           match row {
             :heading(side) => <PartyRow side={side} rows={@rows}/>
-            :member(leave) => <MemberRow leave={leave}/>
+            :member(answer) => <MemberRow answer={answer}/>
           }
         }
       </tbody>
@@ -62,8 +62,8 @@ view PartyRow(side: Side, rows: [Row]) {
   </tr>
 }
 
-view MemberRow(leave: Leave) {
-  member = leave.member
+view MemberRow(answer: Answer) {
+  member = answer.member
 
   <tr class="member {member.side.name}" data-member={member.name}>
     <th scope="row">
@@ -74,7 +74,7 @@ view MemberRow(leave: Leave) {
           </button>
           <small>{member.requests.map(request => request.span.describe()).join(", ")}</small>
         </div>
-        <span class="verdict {leave.verdict().name}">{leave.verdict().label}</span>
+        <span class="verdict {answer.verdict().name}">{answer.verdict().label}</span>
       </div>
     </th>
     for vote in desk.timetable {

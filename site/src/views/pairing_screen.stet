@@ -41,8 +41,8 @@ view FirstSteps() {
 }
 
 view Summary() {
-  live asking = papers.all_leave(desk.book)
-  live leaving = @asking.count(leave => leave.verdict() == :may_leave)
+  live asking = papers.all_answers(desk.book)
+  live leaving = @asking.count(answer => answer.verdict() == :may_leave)
 
   <div role="status">
     <h2>

@@ -14,7 +14,7 @@ li { margin: 0; min-width: 0; overflow-wrap: anywhere; }
 .none { margin: 0; font-size: 0.8125rem; color: var(--muted-foreground); }
 .proposed-leave li:first-child { margin-top: 0.375rem; }
 
-.pair, .absence {
+.pair, .leave {
   display: flex;
   flex-wrap: wrap;
   align-items: center;
@@ -26,7 +26,7 @@ li { margin: 0; min-width: 0; overflow-wrap: anywhere; }
   font-size: 0.875rem;
 }
 
-.proposed .pair, .absence { border: 1px dashed var(--muted-foreground); }
+.proposed .pair, .leave { border: 1px dashed var(--muted-foreground); }
 .confirmed .pair { box-shadow: inset 3px 0 var(--good); }
 .pairs .pair.lit { border-color: var(--foreground); }
 

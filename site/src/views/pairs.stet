@@ -2,7 +2,7 @@
 // that's proposed.
 import icons { Icon }
 import ../desk
-import ../rules/book { Absence, Agreement, Grant, Pair }
+import ../rules/book { Agreement, Grant, Leave, Pair }
 import ../rules/effects { Effect }
 import ./dialogs
 
@@ -151,18 +151,18 @@ view ProposedLeave() {
       </button>
     </p>
     <ul>
-      for absence in desk.proposed_leave { <LeaveCard absence={absence}/> }
+      for leave in desk.proposed_leave { <LeaveCard leave={leave}/> }
     </ul>
   </section>
 }
 
-view LeaveCard(absence: Absence) {
-  member = desk.book.sitting.member(absence.member) else return
-  grants = absence.votes.map(vote => Grant { member: member.id, vote })
+view LeaveCard(leave: Leave) {
+  member = desk.book.sitting.member(leave.member) else return
+  grants = leave.votes.map(vote => Grant { member: member.id, vote })
 
-  <li class="absence">
+  <li class="leave">
     <div class="names"><b class={member.side.name}>{member.name}</b></div>
-    <div class="times">{desk.times_of(absence.votes)}</div>
+    <div class="times">{desk.times_of(leave.votes)}</div>
     <div class="buttons">
       <button
         class="ghost small"

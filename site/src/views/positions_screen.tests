@@ -16,7 +16,7 @@ test "a rebel moves the margin by two, and loses their pair for that vote" {
   expect tab.is_visible("Unpaired absences change 2 results, at 10:30, 14:30.")
 }
 
-test "a rebel who hasn't asked for leave can be named, and is counted" {
+test "a rebel who hasn't asked to be away can be named, and is counted" {
   tab = open_tab("/")
   tab.click("Positions")
   expect tab.has_text(css(".unnamed"), "other 26 Lantern Party and 24 Harbor League members")

@@ -72,13 +72,13 @@ fn why_recalled(vote: Vote, member: Member) -> Str {
 }
 
 view BeyondRecall() {
-  live absent = papers.all_leave(desk.book).filter(leave => not leave.unpaired.is_empty())
+  live absent = papers.all_answers(desk.book).filter(answer => not answer.unpaired.is_empty())
 
   if @absent.is_empty() { return }
   <h4>"Away without a pair, and can't be recalled"</h4>
   <ul class="beyond-recall">
-    for leave in @absent key leave.member.id {
-      <li><b>{leave.member.name}</b>": {desk.times_of(leave.unpaired.map(vote => vote.id))}"</li>
+    for answer in @absent key answer.member.id {
+      <li><b>{answer.member.name}</b>": {desk.times_of(answer.unpaired.map(vote => vote.id))}"</li>
     }
   </ul>
 }

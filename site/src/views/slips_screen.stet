@@ -3,33 +3,33 @@ import ../desk
 import ../rules/clock
 import ../rules/count
 import ../rules/house { Request, Vote }
-import ../rules/papers { Leave }
+import ../rules/papers { Answer }
 import ./printing { PrintHead }
 
 pub view SlipsScreen() {
-  live granted = papers.slips(desk.book)
+  live slips = papers.slips(desk.book)
 
   <PrintHead
-    title={@granted.size.with_noun("permission slip", "permission slips")}
+    title={@slips.size.with_noun("permission slip", "permission slips")}
     button="Print slips"
-    is_empty={@granted.is_empty()}
+    is_empty={@slips.is_empty()}
   />
-  if @granted.is_empty() {
+  if @slips.is_empty() {
     <p class="empty">"Nobody has leave yet. Confirm a pair, and its slips appear here."</p>
   }
   <div class="slips">
-    for leave in @granted key leave.member.id { <Slip leave={leave}/> }
+    for answer in @slips key answer.member.id { <Slip answer={answer}/> }
   </div>
 }
 
-view Slip(leave: Leave) {
-  member = leave.member
+view Slip(answer: Answer) {
+  member = answer.member
   asked = desk.timetable.filter(vote => member.asks_to_miss(vote))
 
   <article class="slip {member.side.name}" data-member={member.name}>
     <header>
       <span>"Permission to be absent"</span>
-      if leave.verdict() == :may_leave {
+      if answer.verdict() == :may_leave {
         <b class="stamp">"Granted"</b>
       } else {
         <b class="stamp partial">"In part"</b>
@@ -41,10 +41,10 @@ view Slip(leave: Leave) {
     if asked.is_empty() { <p class="no-votes">"No vote falls in that time."</p> }
     <ul>
       for vote in asked {
-        <li class.withheld={not leave.permitted.has(vote)}>
+        <li class.withheld={not answer.permitted.has(vote)}>
           <time>{clock.show(vote.time)}</time>
           " "
-          <span>"{vote.title} "<small>{terms(leave, vote)}</small></span>
+          <span>"{vote.title} "<small>{terms(answer, vote)}</small></span>
         </li>
       }
     </ul>
@@ -57,8 +57,8 @@ fn describe(request: Request) -> Text {
   if request.reason.is_empty() { asked } else { "{asked}: {request.reason}" }
 }
 
-fn terms(leave: Leave, vote: Vote) -> Text {
-  match count.attendance(desk.book, leave.member, vote) {
+fn terms(answer: Answer, vote: Vote) -> Text {
+  match count.attendance(desk.book, answer.member, vote) {
     :paired(partner) => "Paired with {desk.name_of(partner)}"
     :excused => "Excused, since you would abstain"
     :on_leave => "Leave without a pair"
