@@ -1,7 +1,8 @@
 // What the page calls a vote, where it would otherwise give only its time or only its title.
 import ./clock
 import ./house { Vote }
-import ./sitting { Sitting, as_shown }
+import ./sitting { Sitting }
+import ./spelling { as_shown }
 
 fn in_full(vote: Vote) -> Text { "{clock.show(vote.time)} {vote.title}" }
 

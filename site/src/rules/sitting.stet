@@ -1,7 +1,7 @@
 // All that the whip enters about a day: the parties, their members, the votes and the requests.
 import json { Json }
-import unicode
 import ./house { Member, MemberId, Position, Request, RequestId, SafetyMargin, Side, Vote, VoteId }
+import ./spelling { is_filled, key_of, look_of }
 
 // Every seat is drawn, so there has to be a limit. This one is above any real party's size.
 pub const max_seats = 999
@@ -62,41 +62,6 @@ pub type Sitting {
 
 // Reading one tests the claims above, so a file that breaks them isn't opened.
 pub Sitting is Json
-
-pub fn is_filled(name: Str) -> Bool { not unicode.trim(name).is_empty() }
-
-// It's optional only so that a claim may call it, since name_key isn't proved to return.
-fn key_of(name: Str) -> Text? { unicode.name_key(name) }
-
-// Two names are one member's just when they have the same look. Keyboards differ in their
-// apostrophes, and Turkish in its capital of i. In a key, İ is an i and then a combining dot.
-fn look_of(name: Str) -> Text? {
-  as_shown(try key_of(name))
-    .replace("‘", "'")
-    .replace("’", "'")
-    .replace("ı", "i")
-    .replace("i\u{307}", "i")
-}
-
-// A page draws any run of spaces as one, and some characters not at all.
-pub fn as_shown(text: Str) -> Text {
-  var visible = ""
-  for character in text.chars {
-    if not unicode.is_default_ignorable(character) { visible.push_char(character) }
-  }
-
-  unicode.words(visible).join(" ")
-}
-
-fn are_all_different(keys: [Text?]) -> Bool {
-  claim result == keys.all_distinct(key => key)
-
-  for i, key in keys {
-    if keys[..i].has(key) { return false }
-  }
-
-  true
-}
 
 pub fn Sitting.new(title: Str, take government: Party, take opposition: Party) -> Sitting {
   require is_filled(title) and is_filled(government.name) and is_filled(opposition.name)
@@ -314,3 +279,13 @@ fn Sitting.place_of(self, id: MemberId) -> Size {
 
 // Only a day whose file was edited by hand can run out.
 pub fn Sitting.has_spare_id(self) -> Bool { @last_id < Int.max_value() }
+
+fn are_all_different(keys: [Text?]) -> Bool {
+  claim result == keys.all_distinct(key => key)
+
+  for i, key in keys {
+    if keys[..i].has(key) { return false }
+  }
+
+  true
+}

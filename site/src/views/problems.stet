@@ -2,7 +2,8 @@
 import unicode
 import ../desk
 import ../rules/house { SafetyMargin, max_safety_margin }
-import ../rules/sitting { Refusal, as_shown, is_filled }
+import ../rules/sitting { Refusal }
+import ../rules/spelling { as_shown, is_filled }
 
 // Something that's wrong with what was typed, before the rules see it.
 pub data Problem { message: Text }
