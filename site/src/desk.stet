@@ -3,11 +3,13 @@ import json
 import storage
 import extra/undo
 import widgets/toasts
-import ./rules/book { Agreement, Book, Grant, Handover, Pair, Pairing, by_member, gather }
+import ./rules/book { Book }
 import ./rules/effects
 import ./rules/example
+import ./rules/grants { Grant, by_member }
 import ./rules/house { MemberId, Vote, VoteId }
 import ./rules/naming
+import ./rules/pairings { Agreement, Handover, Pair, Pairing, by_pair }
 import ./rules/propose
 import ./rules/propose_leave
 import ./rules/sitting { Sitting }
@@ -166,7 +168,7 @@ pub fn revise(take sitting: Sitting) {
 // The notice is written before the change is saved, so it names the members and the votes as they
 // stood. But a recall is for a vote as it will stand.
 fn commit_with_notice(take next: Book, lapsed: [Pairing]) {
-  pairs = gather(@book.sitting, lapsed)
+  pairs = by_pair(@book.sitting, lapsed)
     .map(it => "{names_of(it.pair)} are no longer paired at {times_of(it.votes)}.")
   leave = effects.ended_leave(@book, next)
     .map(it => "{name_of(it.member)} is no longer on leave at {times_of(it.votes)}.")

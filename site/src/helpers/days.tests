@@ -1,9 +1,10 @@
 // The days that the page tests open.
 import json
 import test_tabs { BrowserTab, open_blank_tab }
-import ../rules/book { Book, Pair }
+import ../rules/book { Book }
 import ../rules/clock { Minute, Span }
 import ../rules/house { MemberId, Request, RequestId, Side, Vote, VoteId }
+import ../rules/pairings { Pair }
 import ../rules/sitting { Party, Seats, Sitting }
 import ./actions { add_eve, on_sheet }
 

@@ -1,7 +1,8 @@
 // Lays out the board: a row for each member who has asked to be away, and in each vote's column a
 // thread between the two members of each pair.
-import ./book { Agreement, Book, Pair }
+import ./book { Book }
 import ./house { MemberId, Side, VoteId }
+import ./pairings { Agreement, Pair }
 import ./papers { Answer }
 
 // Each party has a heading, and then its members.

@@ -1,103 +1,10 @@
 // The pairing book: a sitting, and the pairs and the leave that the whip has agreed to for it.
 import json { Json }
+import ./grants { Grant }
 import ./house { Member, MemberId, Side, Vote, VoteId }
+import ./pairings { Agreement, Handover, Pair, Pairing, by_pair, is_paired }
 import ./safety { Obstacle }
 import ./sitting { Sitting }
-
-pub data Pair { government: MemberId, opposition: MemberId }
-
-pub fn Pair.with_member(member: Member, partner: MemberId) -> Pair {
-  match member.side {
-    :government => Pair { government: member.id, opposition: partner }
-    :opposition => Pair { government: partner, opposition: member.id }
-  }
-}
-
-pub fn Pair.has(self, id: MemberId) -> Bool { @government == id or @opposition == id }
-
-pub fn Pair.on(self, side: Side) -> MemberId {
-  if side == :government { @government } else { @opposition }
-}
-
-pub fn Pair.other_than(self, id: MemberId) -> MemberId {
-  if @government == id { @opposition } else { @government }
-}
-
-// The pair with this member on that side.
-pub fn Pair.replacing(self, side: Side, id: MemberId) -> Pair {
-  claim every it: Side {
-    result.on(it) == if it == side { id } else { @on(it) }
-  }
-
-  match side {
-    :government => Pair { ..self, government: id }
-    :opposition => Pair { ..self, opposition: id }
-  }
-}
-
-pub fn Pair.is_in(self, sitting: Sitting) -> Bool {
-  sitting.member(@government) is not none and sitting.member(@opposition) is not none
-}
-
-// A pair's agreement to miss one vote.
-pub data Pairing { pair: Pair, vote: VoteId }
-
-spec fn Pairing.stands(self, sitting: Sitting) -> Bool {
-  any first in sitting.members {
-    any second in sitting.members {
-      any held in sitting.votes {
-        first.id == @pair.government
-          and second.id == @pair.opposition
-          and held.id == @vote
-          and house.can_pair(first, second, held)
-      }
-    }
-  }
-}
-
-pub fn Pairing.counts(self, sitting: Sitting) -> Bool {
-  claim result == @stands(sitting)
-
-  government = sitting.member(@pair.government) else return false
-  opposition = sitting.member(@pair.opposition) else return false
-  vote = sitting.vote(@vote) else return false
-  house.can_pair(government, opposition, vote)
-}
-
-fn Pairing.clashes_with(self, other: Pairing) -> Bool {
-  @vote == other.vote and (other.pair.has(@pair.government) or other.pair.has(@pair.opposition))
-}
-
-pub fn Pairing.covers(self, grant: Grant) -> Bool {
-  @vote == grant.vote and @pair.has(grant.member)
-}
-
-// A pair, and the votes that its members miss together.
-pub data Agreement { key pair: Pair, votes: List<VoteId> }
-
-pub spec fn Agreement.has(self, pairing: Pairing) -> Bool {
-  @pair == pairing.pair and @votes.has(pairing.vote)
-}
-
-// A colleague takes the place on one side of a pair, for these of its votes.
-pub data Handover { pair: Pair, side: Side, key colleague: MemberId, votes: List<VoteId> }
-
-pub fn Handover.new_pair(self) -> Pair { @pair.replacing(@side, @colleague) }
-
-fn Handover.applied_to(self, pairing: Pairing) -> Pairing {
-  is_taken = pairing.pair == @pair and @votes.has(pairing.vote)
-  if is_taken { Pairing { ..pairing, pair: @new_pair() } } else { pairing }
-}
-
-// A member's leave to miss one vote without a pair.
-pub data Grant { member: MemberId, vote: VoteId }
-
-// One member's leave for some votes, which is a grant for each.
-pub data Leave { key member: MemberId, votes: List<VoteId> }
-
-pub spec fn Leave.has(self, grant: Grant) -> Bool {
-  @member == grant.member and @votes.has(grant.vote)
-}
 
 // The pairs in `kept_apart` have been broken or declined, and aren't to be proposed again. Nor is
 // leave for the members in `passed_over`. The `grants` are in the order that they were made.
@@ -137,9 +44,7 @@ pub Book is Json
 
 pub fn Book.new(take sitting: Sitting) -> Book { Book { sitting } }
 
-pub fn Book.is_paired(self, id: MemberId, vote: VoteId) -> Bool {
-  @pairings.any(pairing => pairing.vote == vote and pairing.pair.has(id))
-}
+pub fn Book.is_paired(self, id: MemberId, vote: VoteId) -> Bool { is_paired(@pairings, id, vote) }
 
 pub fn Book.partner(self, id: MemberId, vote: VoteId) -> MemberId? {
   claim (result is not none) == @is_paired(id, vote)
@@ -392,7 +297,7 @@ pub fn Book.revise(edit self, take sitting: Sitting) -> List<Pairing> {
 pub fn Book.agreements(self) -> List<Agreement> {
   claim every pairing: Pairing { result.any(it => it.has(pairing)) == @pairings.has(pairing) }
 
-  gather(@sitting, @pairings)
+  by_pair(@sitting, @pairings)
 }
 
 // All the votes that these two could still be paired for.
@@ -410,63 +315,6 @@ pub fn Book.possible_agreements(self, member: Member) -> List<Agreement> {
     .map(other => @possible_agreement(Pair.with_member(member, other.id)))
     .filter(agreement => not agreement.votes.is_empty())
     .sorted_by(agreement => -agreement.votes.size)
-}
-
-// Groups pairings by their pair. The pairs and their votes are both in order of time.
-pub fn gather(sitting: Sitting, pairings: [Pairing]) -> List<Agreement> {
-  // Each pair is listed once, with all of its votes and no others.
-  claim result.all_distinct(agreement => agreement.pair)
-  claim every agreement in result {
-    agreement.votes.size > 0
-      and agreement.votes.all(vote => pairings.has(Pairing { pair: agreement.pair, vote }))
-  }
-
-  claim every pairing in pairings {
-    sitting.vote(pairing.vote) is none or result.any(agreement => agreement.has(pairing))
-  }
-
-  claim if pairings.all_distinct(it => it) {
-    every agreement in result { agreement.votes.all_distinct(it => it) }
-  }
-
-  in_order_of_time(sitting, pairings)
-    .group_by(pairing => pairing.pair)
-    .map((pair, group) => Agreement { pair, votes: group.map(pairing => pairing.vote) })
-}
-
-// Groups grants by their member. The members and their votes both stay in the order given.
-pub fn by_member(grants: [Grant]) -> List<Leave> {
-  // Each member is listed once, with all of their votes and no others.
-  claim result.all_distinct(it => it.member) and result.all(it => not it.votes.is_empty())
-  claim every grant: Grant { result.any(it => it.has(grant)) == grants.has(grant) }
-
-  grants
-    .group_by(grant => grant.member)
-    .map((member, group) => Leave { member, votes: group.map(grant => grant.vote) })
-}
-
-fn in_order_of_time(sitting: Sitting, pairings: [Pairing]) -> List<Pairing> {
-  claim every pairing in result { pairings.has(pairing) }
-  claim every pairing in pairings { sitting.vote(pairing.vote) is none or result.has(pairing) }
-  claim if pairings.all_distinct(it => it) { result.all_distinct(it => it) }
-
-  timetable = sitting.timetable()
-  var ordered = List<Pairing>()
-  for at, vote in timetable {
-    invariant every pairing in ordered {
-      pairings.has(pairing) and timetable[..at].any(it => it.id == pairing.vote)
-    }
-
-    invariant every pairing in pairings {
-      not timetable[..at].any(it => it.id == pairing.vote) or ordered.has(pairing)
-    }
-
-    invariant if pairings.all_distinct(it => it) { ordered.all_distinct(it => it) }
-
-    ordered.append(pairings.filter(pairing => pairing.vote == vote.id))
-  }
-
-  ordered
 }
 
 // No rule that's tested on reading turns away a day that the page has saved.
@@ -503,10 +351,4 @@ proof fn covers_one_more(grants: [Grant], pair: Pair, votes: [VoteId], at: Int) 
       .filter(it => not covers(pair, votes[..at], it))
       .filter(it => not Pairing { pair, vote: votes[at] }.covers(it))
     == grants.filter(it => not covers(pair, votes[..at + 1], it))
-}
-
-// Reading a saved day makes a copy of its sitting, which has to pass the book's claims again.
-proof fn a_copy_counts_alike(pairing: Pairing, a: Sitting, b: Sitting) {
-  about pairing.stands(a), pairing.stands(b)
-  claim if a == b { pairing.stands(a) == pairing.stands(b) }
 }

@@ -1,6 +1,7 @@
 // Who is in the House for each vote, and how the vote comes out.
-import ./book { Book, Pair }
+import ./book { Book }
 import ./house { Member, MemberId, Position, Side, Vote }
+import ./pairings { Pair }
 import ./sitting { Sitting }
 import ./tellers { full_lobby, missing_from, stays_away }
 

@@ -1,9 +1,11 @@
 // What confirming, breaking or handing over a pair would do to each vote, before it's done, and
 // what the whip has to be told of an edit.
-import ./book { Agreement, Book, Grant, Handover, Leave, Pair, Pairing, by_member, gather }
+import ./book { Book }
 import ./count { Tally, attendance, full_house, tally }
+import ./grants { Grant, Leave, by_member }
 import ./house { Member, MemberId, Vote, VoteId }
 import ./margins
+import ./pairings { Agreement, Handover, Pair, Pairing, by_pair }
 import ./papers
 import ./safety
 import ./sitting { Sitting }
@@ -263,7 +265,7 @@ spec fn revised(book: Book, edited: Sitting) -> (Book, List<Pairing>) {
 // An edit's notice has a line for each pair in `ended`, with that pair's votes.
 pub proof fn an_edit_hides_no_ended_pair(book: Book, edited: Sitting) {
   spec after = revised(book, edited).0
-  spec ended = gather(book.sitting, revised(book, edited).1)
+  spec ended = by_pair(book.sitting, revised(book, edited).1)
   claim ended.all_distinct(it => it.pair) and ended.all(it => not it.votes.is_empty())
   claim every pairing: Pairing {
     ended.any(it => it.has(pairing))
@@ -292,18 +294,18 @@ pub proof fn an_edit_hides_no_recall(
   }
 
   spec recall = Grant { member: member.id, vote: vote.id }
-  spec by_pair = gather(book.sitting, revised(book, edited).1)
+  spec as_pair = by_pair(book.sitting, revised(book, edited).1)
     .any(it => it.pair.has(member.id) and it.votes.has(vote.id))
-  spec by_leave = ended_leave(book, after).any(it => it.has(recall))
-  spec by_slip =
+  spec as_leave = ended_leave(book, after).any(it => it.has(recall))
+  spec as_slip =
     outdated_slips(book, after).any(it => it.member == member.id and it.votes.has(vote.id))
-  claim Int(by_pair) + Int(by_leave) + Int(by_slip) == 1
+  claim Int(as_pair) + Int(as_leave) + Int(as_slip) == 1
 
-  prove by_pair == book.is_paired(was.id, vote.id)
-  prove by_leave == book.is_on_leave(was.id, vote.id)
+  prove as_pair == book.is_paired(was.id, vote.id)
+  prove as_leave == book.is_on_leave(was.id, vote.id)
   one_footing(book, was, vote.id)
   a_new_recall_is_found(book, after, was, member, vote)
-  prove by_slip == was_let_be(book, was, vote.id)
+  prove as_slip == was_let_be(book, was, vote.id)
 }
 
 // Someone who isn't recalled for a vote has a pair, has leave or is let be.

@@ -1,8 +1,9 @@
 // The day that a first visit opens on. It has a little of everything: a member in hospital, a rebel
 // on each side, an abstention, a barred vote, and more requests than partners.
-import ./book { Book, Pair }
+import ./book { Book }
 import ./clock { Span }
 import ./house { MemberId, Position, Request, RequestId, Side, Vote, VoteId }
+import ./pairings { Pair }
 import ./sitting { Party, Sitting }
 
 pub fn day() -> Book {

@@ -1,7 +1,8 @@
 // Who could take over a member's place in a pair, and what a handover leaves as it was.
-import ./book { Book, Handover, Pair, Pairing }
+import ./book { Book }
 import ./effects { after_handing_over }
 import ./house { Member, MemberId, Side, Vote, VoteId }
+import ./pairings { Handover, Pair, Pairing }
 import ./papers
 
 // The colleagues are in the board's order, and each one's votes in order of time.

@@ -1,6 +1,6 @@
 import ./board
-import ./book { Agreement }
 import ./house { Member }
+import ./pairings { Agreement }
 import ./propose
 import ./worlds { Plan, World, id_of, pair_of, sitting_of, votes_at }
 

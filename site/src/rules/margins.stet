@@ -1,7 +1,9 @@
 // The proof that pairing and leave are safe. Nothing in this file runs.
-import ./book { Book, Grant, Pairing }
+import ./book { Book }
 import ./count { attendance, full_house, is_upset, tally, unpaired_absentees }
+import ./grants { Grant }
 import ./house { Member, MemberId, Position, Vote }
+import ./pairings { Pairing }
 import ./safety
 import ./sitting { Sitting }
 import ./tellers {

@@ -1,7 +1,7 @@
 // Chooses pairs that share no member, by solving a flow from one member of each to the other.
 import graph
-import ./book { Pair }
 import ./house { MemberId }
+import ./pairings { Pair }
 
 pub data Candidate { pair: Pair, cost: Int }
 

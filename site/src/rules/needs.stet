@@ -1,7 +1,8 @@
 // Who still needs a pair, who they could have, and whose need comes first.
-import ./book { Book, Pair }
+import ./book { Book }
 import ./count
 import ./house { Member, MemberId, Position, Side, Vote, VoteId }
+import ./pairings { Pair }
 
 pub type Needs { pub readonly options: Options, priorities: Priorities }
 

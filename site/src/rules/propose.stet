@@ -5,12 +5,13 @@
 // it. Within that, it gets as many pairs as it can have. When there aren't enough partners to go
 // round, they go first to those who leave regardless, and then to those whose whole request can be
 // met. After that, the same two members are kept together.
-import ./book { Agreement, Book, Pair, Pairing, gather }
+import ./book { Book }
 import ./count { Outcome }
 import ./house { Position, Side, Vote, VoteId }
 import ./margins
 import ./matching { Candidate, Quota, cheapest_matching }
 import ./needs { Needs, Options }
+import ./pairings { Agreement, Pair, Pairing, by_pair }
 
 pub fn proposals(book: Book) -> List<Agreement> {
   // They can all be confirmed together, and doing that upsets no result.
@@ -74,7 +75,7 @@ fn added_to(book: Book, trial: Book) -> List<Agreement> {
 
   added = trial.pairings[book.pairings.size..]
   prove added.all_distinct(it => it)
-  found = gather(book.sitting, added)
+  found = by_pair(book.sitting, added)
   prove every agreement in found {
     added.has(Pairing { pair: agreement.pair, vote: agreement.votes[0] })
   }

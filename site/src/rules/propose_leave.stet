@@ -1,7 +1,9 @@
 // Proposes leave without a pair. As with the pairs, each grant has to be accepted by a trial copy
 // of the book, which keeps the rules.
-import ./book { Agreement, Book, Grant }
+import ./book { Book }
+import ./grants { Grant }
 import ./house { MemberId }
+import ./pairings { Agreement }
 import ./papers { Answer }
 import ./safety
 

@@ -1,7 +1,8 @@
 // When leave without a pair is safe. The book keeps these rules, so they take its parts.
-import ./book { Grant, Pairing }
 import ./count { full_house }
+import ./grants { Grant }
 import ./house { Member, MemberId, Position, Vote, VoteId }
+import ./pairings { Pairing, is_paired }
 import ./sitting { Sitting }
 import ./tellers { lobby_of }
 
@@ -35,10 +36,6 @@ pub fn takes_from(lobby: Position?, sitting: Sitting, vote: Vote, grant: Grant) 
   grant.vote == vote.id
     and sitting.member(grant.member) is some(member)
     and member.position(vote) == lobby
-}
-
-fn is_paired(pairings: [Pairing], id: MemberId, vote: VoteId) -> Bool {
-  pairings.any(pairing => pairing.vote == vote and pairing.pair.has(id))
 }
 
 // Whether the member would be recalled for the vote without this leave.

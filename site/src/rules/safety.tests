@@ -1,9 +1,10 @@
 // Compares the book with a slow model of leave, which follows the owner's words step by step.
 import json
-import ./book { Book, Pair }
+import ./book { Book }
 import ./count { Tally }
 import ./handover
 import ./house { Member, Side }
+import ./pairings { Pair }
 import ./propose
 import ./propose_leave
 import ./sitting { Party }

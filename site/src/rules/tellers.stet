@@ -1,7 +1,8 @@
 // What "an exact head count" means: each seat is walked into one lobby, or is empty. This is
 // written from the entries alone, and calls none of the code that it judges. Nothing in this file
 // runs.
-import ./book { Book, Grant }
+import ./book { Book }
+import ./grants { Grant }
 import ./house { Member, Position, Request, SafetyMargin, Side, Vote }
 import ./sitting { Sitting }
 

@@ -1,7 +1,9 @@
 // Small generated days, in which members often want the same votes.
-import ./book { Book, Grant, Pair, Pairing }
+import ./book { Book }
 import ./clock { Span }
+import ./grants { Grant }
 import ./house { MemberId, Position, Request, RequestId, Side, Vote, VoteId }
+import ./pairings { Pair, Pairing }
 import ./sitting { Party, Seats, Sitting }
 
 pub type Hour = Int where 0 <= it < 4

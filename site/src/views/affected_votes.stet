@@ -2,10 +2,11 @@
 import fields
 import extra/data_table
 import ../desk
-import ../rules/book { Book, Leave }
+import ../rules/book { Book }
 import ../rules/clock
 import ../rules/count { Tally }
 import ../rules/effects { Effect }
+import ../rules/grants { Leave }
 import ../rules/house { MemberId, Vote }
 
 data Line { id: Text, vote: Text, before: Text, after: Text, members: Text, is_changed: Bool }

@@ -5,12 +5,14 @@ import test_tabs { BrowserTab, css, open_tab }
 import ../helpers/actions { save_from_other_tab, set_safety_margin }
 import ../helpers/days { open_day }
 import ../helpers/readers { counts, names_owed, pairs, recall_lines, shown_votes, with_verdict }
-import ../rules/book { Agreement, Book, Grant }
+import ../rules/book { Book }
 import ../rules/clock
 import ../rules/count { Tally }
 import ../rules/effects
+import ../rules/grants { Grant }
 import ../rules/handover
 import ../rules/house { Side }
+import ../rules/pairings { Agreement }
 import ../rules/papers { Recall, Verdict }
 import ../rules/propose
 import ../rules/propose_leave

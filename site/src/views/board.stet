@@ -1,8 +1,8 @@
 // The board has the votes across the top, and the members who want to be away down the side.
 import ../desk
 import ../rules/board { Row, Thread }
-import ../rules/book { Pair }
 import ../rules/house { Side, Vote }
+import ../rules/pairings { Pair }
 import ../rules/papers { Answer }
 import ./cell { Cell }
 import ./dialogs

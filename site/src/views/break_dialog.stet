@@ -1,8 +1,8 @@
 // Shows every vote that breaking a pair would affect, before it's broken.
 import widgets/dialog
 import ../desk
-import ../rules/book { Pair }
 import ../rules/effects
+import ../rules/pairings { Pair }
 import ./affected_votes { AffectedVotes }
 import ./dialogs
 

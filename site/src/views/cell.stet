@@ -1,8 +1,8 @@
 // Where one member will be for one vote.
 import ../desk
-import ../rules/book { Pair }
 import ../rules/count { Attendance }
 import ../rules/house { Member, Vote }
+import ../rules/pairings { Pair }
 
 pub view Cell(member: Member, vote: Vote) {
   live attendance = count.attendance(desk.book, member, vote)

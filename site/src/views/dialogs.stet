@@ -1,6 +1,6 @@
 // Which dialog is open. There's only ever one.
-import ../rules/book { Pair }
 import ../rules/house { Member, MemberId, Request, Side, Vote }
+import ../rules/pairings { Pair }
 import ./break_dialog { BreakDialog }
 import ./day_dialog { DayDialog }
 import ./handover_dialog { HandoverDialog }

@@ -2,10 +2,11 @@
 // would do before it's done.
 import widgets/dialog
 import ../desk
-import ../rules/book { Book, Pair }
+import ../rules/book { Book }
 import ../rules/effects { Effect }
 import ../rules/handover
 import ../rules/house { MemberId, Side }
+import ../rules/pairings { Pair }
 import ./affected_votes { AffectedVotes }
 import ./dialogs
 import ./pairs { ChangedResults }

@@ -2,10 +2,11 @@
 import icons { Icon }
 import widgets/dialog
 import ../desk
-import ../rules/book { Agreement, Grant }
 import ../rules/clock
 import ../rules/count
+import ../rules/grants { Grant }
 import ../rules/house { Member, MemberId, Request, Vote }
+import ../rules/pairings { Agreement }
 import ./dialogs
 import ./notices { Notices }
 import ./pairs { Consequences }

@@ -4,9 +4,10 @@ import ../helpers/actions { add_vote, bar_vote, move_vote, on_sheet, set_safety_
 import ../helpers/boxes { holds, window_of }
 import ../helpers/days { open_day, open_full_day, open_plain_day, open_twenty_pairs }
 import ../helpers/readers { counts, names_owed, notices, on_leave, spares, with_verdict }
-import ../rules/book { Book, Pair }
+import ../rules/book { Book }
 import ../rules/clock
 import ../rules/house { VoteId }
+import ../rules/pairings { Pair }
 import ../rules/papers
 import ../rules/propose
 import ../rules/worlds { Hour, World }

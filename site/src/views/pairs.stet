@@ -2,8 +2,9 @@
 // that's proposed.
 import icons { Icon }
 import ../desk
-import ../rules/book { Agreement, Grant, Leave, Pair }
 import ../rules/effects { Effect }
+import ../rules/grants { Grant, Leave }
+import ../rules/pairings { Agreement, Pair }
 import ./dialogs
 
 pub view Pairs() {

@@ -6,8 +6,9 @@ import ../helpers/days {
 import ../helpers/readers {
   cells, counts, notices, on_leave, pairs, recall_lines, results, spares, with_verdict,
 }
-import ../rules/book { Book, Pair }
+import ../rules/book { Book }
 import ../rules/clock { Span }
+import ../rules/pairings { Pair }
 
 with test_tabs
 
