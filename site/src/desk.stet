@@ -9,16 +9,14 @@ import ./rules/example
 import ./rules/grants { Grant, by_member }
 import ./rules/house { MemberId, Vote, VoteId }
 import ./rules/naming
+import ./rules/notice { Notice }
 import ./rules/pairings { Agreement, Handover, Pair, Pairing, by_pair }
 import ./rules/propose
 import ./rules/propose_leave
 import ./rules/sitting { Sitting }
 
-// A line for each pair that one change ended, and for each member whose leave it ended, or whose
-// slip it put out of date. A later notice has a higher id.
-pub data Notice { key id: Int, pairs: List<Text>, leave: List<Text>, slips: List<Text> }
-
-type Change = quiet | ends(Notice) | replaces_day
+// What a change does to the notices.
+type Change = quiet | adds_notice(Notice) | replaces_day
 
 // A book, and the change that led to it, so that Undo and Redo keep the notices true.
 data Version { book: Book, change: Change }
@@ -68,21 +66,17 @@ pub live proposed_leave = by_member(@proposed_grants)
 // A saved day may still remember a pair whose member has been removed.
 pub live kept_apart = @book.kept_apart.filter(pair => pair.is_in(@book.sitting))
 
-pub fn name_of(id: MemberId) -> Text { @book.sitting.member(id)?.name else "" }
+pub fn name_of(id: MemberId) -> Text { naming.of_member(@book.sitting, id) }
 
 live short_names = @book.sitting.short_names()
 
 pub fn short_name_of(id: MemberId) -> Text { @short_names.get(id) else "" }
 
-pub fn names_of(pair: Pair) -> Text { "{name_of(pair.government)} and {name_of(pair.opposition)}" }
+pub fn names_of(pair: Pair) -> Text { naming.of_pair(@book.sitting, pair) }
 
 pub fn time_of(vote: Vote) -> Text { naming.by_time(@book.sitting, vote) }
 
-pub fn times_of(votes: [VoteId]) -> Text { times_on(@book.sitting, votes) }
-
-fn times_on(day: Sitting, votes: [VoteId]) -> Text {
-  day.timetable().filter(it => votes.has(it.id)).map(it => naming.by_time(day, it)).join(", ")
-}
+pub fn times_of(votes: [VoteId]) -> Text { naming.by_times(@book.sitting, votes) }
 
 pub fn proposal_for(id: MemberId, vote: VoteId) -> Pair? {
   @proposed.first_where(it => it.pair.has(id) and it.votes.has(vote))?.pair
@@ -101,7 +95,7 @@ fn commit(take next: Book, change: Change = :quiet) {
 pub fn undo_change() {
   var restored = current_version()
   if not @history.undo(edit restored) { return }
-  if @last_change is :ends(notice) { dismiss(notice.id) }
+  if @last_change is :adds_notice(notice) { dismiss(notice.id) }
   save(restored)
 }
 
@@ -117,7 +111,7 @@ fn current_version() -> Version { Version { book: @book, change: @last_change } 
 fn announce(change: Change) {
   match change {
     :quiet => {}
-    :ends(notice) => @notices.insert(0, notice)
+    :adds_notice(notice) => @notices.insert(0, notice)
     :replaces_day => @notices.clear()
   }
 }
@@ -158,28 +152,18 @@ pub fn discard_unread(text: Str) {
 
 pub fn open_book(take other: Book) { commit(other, change: :replaces_day) }
 
-// Takes an edited sitting, and tells the whip of any pairs, leave or slips that no longer stand.
+// Takes an edited sitting.
 pub fn revise(take sitting: Sitting) {
   var next = @book
-  lapsed = next.revise(sitting)
-  commit_with_notice(next, lapsed)
+  next.revise(sitting)
+  commit_with_notice(next)
 }
 
-// The notice is written before the change is saved, so it names the members and the votes as they
-// stood. But a recall is for a vote as it will stand.
-fn commit_with_notice(take next: Book, lapsed: [Pairing]) {
-  pairs = by_pair(@book.sitting, lapsed)
-    .map(it => "{names_of(it.pair)} are no longer paired at {times_of(it.votes)}.")
-  leave = effects.ended_leave(@book, next)
-    .map(it => "{name_of(it.member)} is no longer on leave at {times_of(it.votes)}.")
-  slips = effects.outdated_slips(@book, next).map(it => {
-    times = times_on(next.sitting, it.votes)
-    "{name_of(it.member)}'s slip is out of date: now recalled for {times}."
-  })
-
-  if pairs.is_empty() and leave.is_empty() and slips.is_empty() { return commit(next) }
-  @last_notice_id += 1
-  commit(next, change: :ends(Notice { id: @last_notice_id, pairs, leave, slips }))
+// Tells the whip of any pairs, leave or slips that no longer stand.
+fn commit_with_notice(take next: Book) {
+  owed = notice.of_change(@last_notice_id + 1, @book, next) else return commit(next)
+  @last_notice_id = owed.id
+  commit(next, change: :adds_notice(owed))
 }
 
 pub fn confirm(agreements: [Agreement]) {
@@ -192,7 +176,7 @@ pub fn confirm(agreements: [Agreement]) {
   commit(next)
 }
 
-pub fn break_pair(pair: Pair) { commit_with_notice(effects.after_breaking(@book, pair), []) }
+pub fn break_pair(pair: Pair) { commit_with_notice(effects.after_breaking(@book, pair)) }
 
 pub fn hand_over(handover: Handover) {
   next = effects.after_handing_over(@book, handover) else {
@@ -200,7 +184,7 @@ pub fn hand_over(handover: Handover) {
     return
   }
 
-  commit_with_notice(next, [])
+  commit_with_notice(next)
 }
 
 pub fn decline(pair: Pair) {

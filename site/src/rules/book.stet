@@ -47,20 +47,17 @@ pub Book is Json
 pub fn Book.new(take sitting: Sitting) -> Book { Book { sitting } }
 
 // Replaces the sitting with an edited one. An edit can stop a pair from counting for a vote, as
-// when a member turns rebel, so those pairings are dropped and returned. It can end leave too.
-pub fn Book.revise(edit self, take sitting: Sitting) -> List<Pairing> {
+// when a member turns rebel, so those pairings are dropped. It can end leave too.
+pub fn Book.revise(edit self, take sitting: Sitting) {
   claim identical(@sitting, old sitting)
   claim @pairings == (old @pairings).filter(pairing => pairing.counts(@sitting))
   claim @grants == safety.lasting(@sitting, @pairings, old @grants)
-  claim result == (old @pairings).filter(pairing => not pairing.counts(@sitting))
 
-  lapsed = @pairings.filter(pairing => not pairing.counts(sitting))
   @pairings.retain(pairing => pairing.counts(sitting))
   @kept_apart.retain(pair => pair.is_in(sitting))
   @grants = safety.lasting(sitting, @pairings, @grants)
   @passed_over.retain(id => sitting.member(id) is not none)
   @sitting = sitting
-  lapsed
 }
 
 // No rule that's tested on reading turns away a day that the page has saved.

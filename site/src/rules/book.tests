@@ -1,4 +1,5 @@
 import ./house { Vote }
+import ./notice
 import ./worlds { Plan, World, pair_of, sitting_of, votes_at }
 
 const all_day = Plan { hours: (0, 3) }
@@ -32,7 +33,9 @@ test "barring a vote ends a pair for that vote alone" {
   expect book.confirm(book.possible_agreement(pair))
   var edited = copy book.sitting
   edited.replace_vote(Vote { ..edited.votes[2], is_barred: true })
-  expect book.revise(edited) == [Pairing { pair, vote: book.sitting.votes[2].id }]
+  before = copy book
+  book.revise(edited)
+  expect notice.of_change(1, before, book)?.lines == ["G0 and O0 are no longer paired at 02:00."]
   expect book.agreements() == [Agreement { pair, votes: votes_at(book, [0, 1, 3]) }]
 }
 

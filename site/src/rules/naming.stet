@@ -1,8 +1,16 @@
-// What the page calls a vote, where it would otherwise give only its time or only its title.
+// What the page calls a member, a pair or a vote. A vote is named in full where its time alone, or
+// its title alone, would also fit another.
 import ./clock
-import ./house { Vote }
+import ./house { MemberId, Vote, VoteId }
+import ./pairings { Pair }
 import ./sitting { Sitting }
 import ./spelling { as_shown }
+
+pub fn of_member(day: Sitting, id: MemberId) -> Text { day.member(id)?.name else "" }
+
+pub fn of_pair(day: Sitting, pair: Pair) -> Text {
+  "{of_member(day, pair.government)} and {of_member(day, pair.opposition)}"
+}
 
 fn in_full(vote: Vote) -> Text { "{clock.show(vote.time)} {vote.title}" }
 
@@ -12,6 +20,11 @@ pub fn by_time(day: Sitting, vote: Vote) -> Text {
 
   is_shared = day.votes.any(other => other.id != vote.id and other.time == vote.time)
   if is_shared { in_full(vote) } else { clock.show(vote.time) }
+}
+
+// They're put in order of time.
+pub fn by_times(day: Sitting, votes: [VoteId]) -> Text {
+  day.timetable().filter(it => votes.has(it.id)).map(it => by_time(day, it)).join(", ")
 }
 
 pub fn by_title(day: Sitting, vote: Vote) -> Text {

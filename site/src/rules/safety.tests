@@ -173,7 +173,7 @@ test "leave is granted, replaced and ended as the model says" (
       :change(change) => {
         var day = copy book.sitting
         change.apply(edit day, first.sitting) catch _ { continue }
-        _ = book.revise(day)
+        book.revise(day)
         expect book.grants == model_of(book, before).settled()
       }
     }
@@ -196,7 +196,7 @@ test "a day that's full of leave loses just what the model says" (world: RoomyWo
     change.apply(edit day, full.sitting)
     day.set_safety_margin(margin)
     var book = copy full
-    _ = book.revise(day)
+    book.revise(day)
     expect book.grants == model_of(book, full.grants).settled()
     expect_sound(book)
   }

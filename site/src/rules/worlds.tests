@@ -148,7 +148,7 @@ pub fn RoomyWorld.book(self) -> Book {
     sitting.replace_vote(Vote { ..sitting.votes[hour], safety_margin: own })
   }
 
-  _ = book.revise(sitting)
+  book.revise(sitting)
   for (who, hour) in @asked { _ = book.grant(grant_of(book, who, hour)) }
   book
 }

@@ -8,13 +8,14 @@ import ../rules/count { Tally }
 import ../rules/effects { Effect }
 import ../rules/grants { Leave }
 import ../rules/house { MemberId, Vote }
+import ../rules/notice
 
 data Line { id: Text, vote: Text, before: Text, after: Text, members: Text, is_changed: Bool }
 Line is fields.Fields
 
 // `after` is the book as it would be, and `unpaired` has those who would lose their pair.
 pub view AffectedVotes(affected: [Effect], after: Book, unpaired: [MemberId], after_label: Str) {
-  live ended = effects.ended_leave(desk.book, after)
+  live ended = notice.ended_leave(desk.book, after)
   live lines = affected.map(effect => line_for(effect, fates(after, unpaired, @ended, effect.vote)))
   live columns = [
     data_table.column("vote", "Vote", sortable: false, cell_class: "wrap"),

@@ -12,6 +12,7 @@ import ../rules/effects
 import ../rules/grants { Grant }
 import ../rules/handover
 import ../rules/house { Side }
+import ../rules/notice
 import ../rules/pairings { Agreement }
 import ../rules/papers { Recall, Verdict }
 import ../rules/propose
@@ -188,7 +189,7 @@ test "any handover shows each of its votes, and the board then differs by just t
     expect recounted[i] == "{tally.ayes}–{tally.noes}"
     var fates =
       "{names[0]} {if members.any(it => it.id == first) { "is recalled" } else { "stays away" }}."
-    for ended in effects.ended_leave(book, after).filter(it => it.votes.has(vote.id)) {
+    for ended in notice.ended_leave(book, after).filter(it => it.votes.has(vote.id)) {
       fates.add(" {book.sitting.member(ended.member)?.name else ""}'s leave ends.")
     }
 

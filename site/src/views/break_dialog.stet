@@ -2,6 +2,7 @@
 import widgets/dialog
 import ../desk
 import ../rules/effects
+import ../rules/notice
 import ../rules/pairings { Pair }
 import ./affected_votes { AffectedVotes }
 import ./dialogs
@@ -10,7 +11,7 @@ pub view BreakDialog(pair: Pair) {
   live affected = effects.of_breaking(desk.book, pair)
   live changed = @affected.count(effect => effect.changes_result())
   live broken = effects.after_breaking(desk.book, pair)
-  live ended = effects.ended_leave(desk.book, @broken)
+  live ended = notice.ended_leave(desk.book, @broken)
 
   fn break_pair() {
     desk.break_pair(pair)

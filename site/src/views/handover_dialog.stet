@@ -6,6 +6,7 @@ import ../rules/book { Book }
 import ../rules/effects { Effect }
 import ../rules/handover
 import ../rules/house { MemberId, Side }
+import ../rules/notice
 import ../rules/pairings { Pair }
 import ./affected_votes { AffectedVotes }
 import ./dialogs
@@ -96,7 +97,7 @@ pub view HandoverDialog(pair: Pair, side: Side) {
 
 // A handover can change a result, or end others' leave, if one of the two members goes regardless.
 view Warnings(affected: [Effect], after: Book) {
-  live ended = effects.ended_leave(desk.book, after)
+  live ended = notice.ended_leave(desk.book, after)
 
   <ChangedResults affected={affected}/>
   if not @ended.is_empty() {

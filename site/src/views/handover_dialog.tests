@@ -364,7 +364,7 @@ test "a long list of colleagues scrolls, and its buttons stay in view" {
     _ = add_absentee(edit day, name, :government, Span { leaves: 18 * 60 })
   }
 
-  _ = book.revise(day)
+  book.revise(day)
   tab = open_day(book)
   tab.resize(width, height)
   begin(tab, "Ann", "Eve")
@@ -382,7 +382,7 @@ test "a choice's warnings are in view, however many colleagues and votes there a
   var book = long_pair_day(hourly_from_ten(votes), none)
   var day = copy book.sitting
   for i in 1..=each(2, 15) { _ = add_absentee(edit day, "Red {i}", :government) }
-  _ = book.revise(day)
+  book.revise(day)
   tab = open_day(book)
   tab.resize(width, height)
   begin(tab, "Ann", "Eve")
