@@ -4,6 +4,7 @@ import ./count { Tally, attendance, full_house, tally }
 import ./grants { Grant, Leave, by_member }
 import ./house { Member, MemberId, Vote, VoteId }
 import ./margins
+import ./notice
 import ./pairings { Agreement, Handover, Pair, Pairing, by_pair }
 import ./papers
 import ./safety
@@ -33,6 +34,23 @@ pub fn Effect.upsets_result(self) -> Bool {
   claim result == not (have_same_result(@after, @expected) or have_same_result(@after, @before))
 
   @changes_result() and @after.outcome() != @expected.outcome()
+}
+
+// All that the whip is shown before a break or a handover. `after` is the book as it would be.
+pub data Preview { after: Book, affected: List<Effect>, ended_leave: List<Leave> }
+
+pub fn preview_break(book: Book, pair: Pair) -> Preview {
+  preview(book, after_breaking(book, pair), of_breaking(book, pair))
+}
+
+// It's none if the handover is refused.
+pub fn preview_handover(book: Book, handover: Handover) -> Preview? {
+  preview(book, try after_handing_over(book, handover), of_handing_over(book, handover))
+}
+
+fn preview(book: Book, take after: Book, take affected: List<Effect>) -> Preview {
+  ended_leave = notice.ended_leave(book, after)
+  Preview { after, affected, ended_leave }
 }
 
 pub fn after_breaking(book: Book, pair: Pair) -> Book {

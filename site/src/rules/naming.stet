@@ -12,7 +12,7 @@ pub fn of_pair(day: Sitting, pair: Pair) -> Text {
   "{of_member(day, pair.government)} and {of_member(day, pair.opposition)}"
 }
 
-fn in_full(vote: Vote) -> Text { "{clock.show(vote.time)} {vote.title}" }
+pub fn in_full(vote: Vote) -> Text { "{clock.show(vote.time)} {vote.title}" }
 
 pub fn by_time(day: Sitting, vote: Vote) -> Text {
   spec is_alone = every other in day.votes { other.id == vote.id or other.time != vote.time }

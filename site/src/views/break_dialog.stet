@@ -4,14 +4,11 @@ import ../desk
 import ../rules/effects
 import ../rules/notice
 import ../rules/pairings { Pair }
-import ./affected_votes { AffectedVotes }
+import ./consequences { AffectedVotes, EndedLeave, Impact }
 import ./dialogs
 
 pub view BreakDialog(pair: Pair) {
-  live affected = effects.of_breaking(desk.book, pair)
-  live changed = @affected.count(effect => effect.changes_result())
-  live broken = effects.after_breaking(desk.book, pair)
-  live ended = notice.ended_leave(desk.book, @broken)
+  live preview = effects.preview_break(desk.book, pair)
 
   fn break_pair() {
     desk.break_pair(pair)
@@ -20,18 +17,10 @@ pub view BreakDialog(pair: Pair) {
 
   <dialog.Dialog class="wide question" aria-label="Break a pair" on.close={dialogs.close()}>
     <h2>"Break the pair of {desk.names_of(pair)}?"</h2>
-    <p class="impact" class.changed={@changed > 0}>
-      "This affects {@affected.size.with_noun("vote", "votes")}, and changes "
-      if @changed == 0 { "no result." } else { "{@changed.with_noun("result", "results")}." }
-    </p>
-    if not @ended.is_empty() {
-      <p class="ended changed">
-        "Leave would end for {@ended.map(it => desk.name_of(it.member)).join(", ")}."
-      </p>
-    }
+    <Impact preview={@preview}/>
+    <EndedLeave preview={@preview}/>
     <AffectedVotes
-      affected={@affected}
-      after={@broken}
+      preview={@preview}
       unpaired={[pair.government, pair.opposition]}
       after_label="If broken"
     />

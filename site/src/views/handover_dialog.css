@@ -18,4 +18,4 @@ small { display: block; color: var(--muted-foreground); }
 
 /* They're scrolled clear of the buttons, with room for the first vote under them. */
 .warnings { display: grid; gap: 0.25rem; scroll-margin-block: 1rem 14rem; }
-.ended { font-size: 0.75rem; font-weight: 600; color: var(--alarm); }
+.warnings :global(.ended) { margin: 0; font-size: 0.75rem; font-weight: 600; }

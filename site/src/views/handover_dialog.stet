@@ -8,9 +8,8 @@ import ../rules/handover
 import ../rules/house { MemberId, Side }
 import ../rules/notice
 import ../rules/pairings { Pair }
-import ./affected_votes { AffectedVotes }
+import ./consequences { AffectedVotes, ChangedResults, EndedLeave }
 import ./dialogs
-import ./pairs { ChangedResults }
 
 pub view HandoverDialog(pair: Pair, side: Side) {
   var colleague: MemberId? = none
@@ -18,13 +17,12 @@ pub view HandoverDialog(pair: Pair, side: Side) {
   // These follow the book, so what's handed over is what's shown, whatever another tab has done.
   live offers = handover.offers(desk.book, pair, side)
   live chosen = copy @offers.first_where(offer => offer.colleague == @colleague)
-  live handed = if @chosen is some(offer) {
-    effects.after_handing_over(desk.book, offer)
+  live preview = if @chosen is some(offer) {
+    effects.preview_handover(desk.book, offer)
   } else {
     none
   }
 
-  live affected = @chosen.map(offer => effects.of_handing_over(desk.book, offer)) else []
   live name = desk.name_of(pair.on(side))
   live partner = desk.name_of(pair.other_than(pair.on(side)))
 
@@ -72,13 +70,16 @@ pub view HandoverDialog(pair: Pair, side: Side) {
               </label>
             }
           </div>
+          // A result can change, or others' leave end, if one of the two members goes regardless.
           <div id="handover-warnings" class="warnings" role="status">
-            if @handed is some(after) { <Warnings affected={@affected} after={after}/> }
+            if @preview is some(preview) {
+              <ChangedResults affected={preview.affected}/>
+              <EndedLeave preview={preview}/>
+            }
           </div>
-          if @handed is some(after) {
+          if @preview is some(preview) {
             <AffectedVotes
-              affected={@affected}
-              after={after}
+              preview={preview}
               unpaired={[pair.on(side)]}
               after_label="If handed over"
             />
@@ -93,16 +94,4 @@ pub view HandoverDialog(pair: Pair, side: Side) {
       </footer>
     </form>
   </dialog.Dialog>
-}
-
-// A handover can change a result, or end others' leave, if one of the two members goes regardless.
-view Warnings(affected: [Effect], after: Book) {
-  live ended = notice.ended_leave(desk.book, after)
-
-  <ChangedResults affected={affected}/>
-  if not @ended.is_empty() {
-    <p class="ended">
-      "Leave would end for {@ended.map(it => desk.name_of(it.member)).join(", ")}."
-    </p>
-  }
 }

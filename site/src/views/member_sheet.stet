@@ -2,14 +2,14 @@
 import icons { Icon }
 import widgets/dialog
 import ../desk
-import ../rules/clock
 import ../rules/count
 import ../rules/grants { Grant }
 import ../rules/house { Member, MemberId, Request, Vote }
+import ../rules/naming
 import ../rules/pairings { Agreement }
+import ./consequences { Consequences }
 import ./dialogs
 import ./notices { Notices }
-import ./pairs { Consequences }
 import ./problems { ProblemNote, attempt, required }
 
 pub view MemberSheet(id: MemberId) {
@@ -148,7 +148,7 @@ view Leave(member: Member) {
         grant = Grant { member: member.id, vote: vote.id }
         <li>
           <div>
-            <b>"{clock.show(vote.time)} {vote.title}"</b>
+            <b>{naming.in_full(vote)}</b>
             <small>{describe_leave(member, vote)}</small>
           </div>
           if desk.book.is_on_leave(member.id, vote.id) {

@@ -43,19 +43,6 @@ li { margin: 0; min-width: 0; overflow-wrap: anywhere; }
 
 .buttons { order: 2; display: flex; gap: 0.125rem; }
 
-.consequence {
-  display: flex;
-  align-items: center;
-  gap: 0.25rem;
-  width: 100%;
-  margin: 0;
-  font-size: 0.75rem;
-  font-weight: 600;
-}
-
-.good { color: var(--good); }
-.bad { color: var(--alarm); }
-
 :is(.kept-apart, .passed-over) li {
   display: flex;
   align-items: center;

@@ -1,10 +1,10 @@
 // The lists beside the board: the pairs that are proposed, confirmed and kept apart, and the leave
 // that's proposed.
-import icons { Icon }
 import ../desk
 import ../rules/effects { Effect }
 import ../rules/grants { Grant, Leave }
 import ../rules/pairings { Agreement, Pair }
+import ./consequences { Consequences }
 import ./dialogs
 
 pub view Pairs() {
@@ -89,25 +89,6 @@ view PairCard(agreement: Agreement, children: view()) {
     <div class="times">{desk.times_of(agreement.votes)}</div>
     children()
   </li>
-}
-
-// Which results would change if this were confirmed.
-pub view Consequences(agreement: Agreement) {
-  <ChangedResults affected={effects.of_confirming(desk.book, agreement)}/>
-}
-
-pub view ChangedResults(affected: [Effect]) {
-  for effect in affected key effect.vote.id {
-    time = desk.time_of(effect.vote)
-    if effect.restores_result() {
-      <p class="consequence good"><Icon name={icons.shield_check}/>"Restores the {time} result"</p>
-    } else if effect.upsets_result() {
-      <p class="consequence bad">
-        <Icon name={icons.triangle_alert}/>
-        "Leaves the {time} vote {effect.after.describe().lower_ascii()}"
-      </p>
-    }
-  }
 }
 
 view KeptApart() {

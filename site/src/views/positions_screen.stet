@@ -2,7 +2,6 @@
 import fields
 import extra/data_table
 import ../desk
-import ../rules/clock
 import ../rules/house { Member, MemberId, Position, Side, Vote }
 import ../rules/naming
 import ./dialogs
@@ -24,12 +23,7 @@ pub view PositionsScreen() {
     data_table.column("party", "Party", filter: true),
   ]
     + desk.timetable.map(
-      vote => data_table.column(
-        field_of(vote),
-        "{clock.show(vote.time)} {vote.title}",
-        width: 160,
-        has_data: false,
-      )
+      vote => data_table.column(field_of(vote), naming.in_full(vote), width: 160, has_data: false)
     )
   live table = data_table.table(
     @lines,

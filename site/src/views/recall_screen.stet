@@ -2,9 +2,9 @@
 import fields
 import extra/data_table
 import ../desk
-import ../rules/clock
 import ../rules/count
 import ../rules/house { Member, Vote }
+import ../rules/naming
 import ../rules/papers
 import ./outlook { Outlook }
 import ./printing { PrintHead }
@@ -57,7 +57,7 @@ pub view RecallScreen() {
 fn line_for(vote: Vote, member: Member) -> Line {
   Line {
     id: "{Int(vote.id)} {Int(member.id)}",
-    vote: "{clock.show(vote.time)} {vote.title}",
+    vote: naming.in_full(vote),
     member: member.name,
     party: desk.book.sitting.party(member.side).name,
     position: member.position(vote).label,

@@ -1,1 +1,0 @@
-.changed { font-weight: 700; color: var(--alarm); }
