@@ -5,7 +5,7 @@ import ../rules/papers
 import ./board { Board }
 import ./dialogs
 import ./outlook { Outlook }
-import ./pairs { Pairs }
+import ./side_lists { SideLists }
 
 pub view PairingScreen() {
   <div class="pairing">
@@ -23,7 +23,7 @@ pub view PairingScreen() {
     } else {
       <Board/>
     }
-    <Pairs/>
+    <SideLists/>
   </div>
 }
 
