@@ -28,7 +28,7 @@ pub proof fn only_unpaired_absences_move_a_margin(book: Book, vote: Vote) {
 }
 
 // So on a vote that nobody misses regardless, no choice of pairs or leave can change the result.
-pub proof fn pairs_change_no_result(book: Book, vote: Vote) {
+pub proof fn pairs_and_leave_change_no_result(book: Book, vote: Vote) {
   require book.sitting.vote(vote.id) == vote
   require every member in book.sitting.members { not member.goes_regardless(vote) }
   claim not is_upset(book, vote)

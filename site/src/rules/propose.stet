@@ -36,54 +36,23 @@ pub fn proposals(book: Book) -> List<Agreement> {
 
   // Pairs come first, so they're proposed as if nobody had leave.
   bare = book.without_leave()
-  trial = with_best_pairs(bare)
+  trial = pair_off_the_day(bare)
   found = added_to(bare, trial)
   prove every after: Book {
     if after.is_result_of(book, found) {
       every vote in book.sitting.votes { not upsets(book, after, vote) }
     }
   } by {
-    order_is_ignored(book, [], book, bare)
-    order_is_ignored(book, found, trial, after)
+    order_and_leave_are_ignored(book, [], book, bare)
+    order_and_leave_are_ignored(book, found, trial, after)
   }
 
   found
 }
 
-// The vote has a new result that isn't the expected one, or a tie on the way back to it.
-spec fn upsets(before: Book, after: Book, vote: Vote) -> Bool {
-  outcome = count.tally(after, vote).outcome()
-  count.is_upset(after, vote)
-    and outcome != count.tally(before, vote).outcome()
-    and not (outcome == :tied and count.is_upset(before, vote))
-}
-
-// The later book has the earlier one's pairings, and then perhaps some more.
-spec fn extends(earlier: Book, later: Book) -> Bool {
-  identical(later.sitting, earlier.sitting)
-    and later.pairings.size >= earlier.pairings.size
-    and later.pairings[..earlier.pairings.size] == earlier.pairings
-}
-
-// The agreements that would turn the book into the trial copy.
-fn added_to(book: Book, trial: Book) -> List<Agreement> {
-  proved require extends(book, trial)
-  claim book.are_fair_together(result) and trial.is_result_of(book, result)
-  claim every agreement in result {
-    trial.pairings.any(pairing => pairing.pair == agreement.pair and not book.pairings.has(pairing))
-  }
-
-  added = trial.pairings[book.pairings.size..]
-  prove added.all_distinct(it => it)
-  found = by_pair(book.sitting, added)
-  prove every agreement in found {
-    added.has(Pairing { pair: agreement.pair, vote: agreement.votes[0] })
-  }
-
-  found
-}
-
-fn with_best_pairs(book: Book) -> Book {
+// Returns a trial copy of the book. The votes are taken in order of time, and for each it finds the
+// pairs that are still open, prices them, chooses among them and adds the choice.
+fn pair_off_the_day(book: Book) -> Book {
   claim extends(book, result)
   claim every vote in book.sitting.votes { not upsets(book, result, vote) }
   claim every pairing in result.pairings {
@@ -101,29 +70,63 @@ fn with_best_pairs(book: Book) -> Book {
       book.pairings.has(pairing) or needs.options.has(pairing.pair)
     }
 
-    open = needs.options.filter((_, votes) => votes.has(vote.id))
-    prove every pair, _ in open { needs.options.has(pair) }
-    add_if_safe(edit trial, vote, pairs_for(trial, vote, open, needs))
+    open = open_options(trial, vote.id, needs.options)
+    add_if_safe(edit trial, vote, choose_by_result(trial, vote, price(trial, vote.id, open, needs)))
   }
 
   trial
 }
 
-// The best pairs that give the vote its expected result, or else a tie. If none do, no choice
-// changes its result.
-fn pairs_for(book: Book, vote: Vote, options: Options, needs: Needs) -> List<Pair> {
-  claim every pair in result { options.has(pair) }
+// The options for this vote in which neither member is paired for it yet.
+fn open_options(book: Book, vote: VoteId, options: Options) -> Options {
+  claim every pair, _ in result { options.has(pair) }
 
-  preferred = best_pairs(book, vote.id, options, needs, none)
-  with_preferred = with_pairs(book, vote, preferred)
+  taken = Set.of(book.pairings
+    .filter(it => it.vote == vote)
+    .flat_map(it => [it.pair.government, it.pair.opposition]))
+  options.filter(
+    (pair, votes) => votes.has(vote)
+      and not taken.has(pair.government)
+      and not taken.has(pair.opposition)
+  )
+}
+
+// Gives each pair a cost, which is lower the more it's preferred. Being partners already outweighs
+// having more votes in common, and priority outweighs both.
+fn price(book: Book, vote: VoteId, open: Options, needs: Needs) -> List<Candidate> {
+  claim every candidate in result { open.has(candidate.pair) }
+
+  longest = open.values().map(votes => votes.size).max() else return []
+  partners = Set.of(book.pairings.map(pairing => pairing.pair))
+
+  // Having fewer votes in common costs a pair less than `longest`, and being new costs `longest`.
+  // So the two come to less than `2 * longest`, and no choice has more than `open.size` pairs. One
+  // step of one member's priority therefore costs more than a whole choice could save on them.
+  new_partner_cost = longest
+  priority_cost = 2 * longest * open.size
+  open.map((pair, votes) => {
+    ranks = Side.all.sum(side => Int(needs.priority(pair.on(side), vote)))
+    strangeness = if partners.has(pair) { 0 } else { new_partner_cost }
+    Candidate { pair, cost: (longest - votes.size) + strangeness + ranks * priority_cost }
+  })
+}
+
+// The cheapest pairs that give the vote its expected result, or else a tie. If none do, no choice
+// changes its result.
+fn choose_by_result(book: Book, vote: Vote, candidates: [Candidate]) -> List<Pair> {
+  claim every pair in result { candidates.any(candidate => candidate.pair == pair) }
+
+  if candidates.is_empty() { return [] }
+  preferred = cheapest_matching(candidates, none)
+  with_preferred = after_adding(book, vote, preferred)
   if not count.is_upset(with_preferred, vote) { return preferred }
 
   margin = count.tally(with_preferred, vote).margin()
   narrowest = count.full_house(book.sitting, vote).margin().clamp(-1, 1)
   for wanted in [narrowest, 0] {
     quota = quota_to_move(wanted - margin, book, vote, preferred) else continue
-    pairs = best_pairs(book, vote.id, options, needs, quota)
-    if count.tally(with_pairs(book, vote, pairs), vote).margin() == wanted { return pairs }
+    pairs = cheapest_matching(candidates, quota)
+    if count.tally(after_adding(book, vote, pairs), vote).margin() == wanted { return pairs }
   }
 
   preferred
@@ -151,13 +154,18 @@ fn add_if_safe(edit trial: Book, vote: Vote, pairs: [Pair]) {
     (old trial).pairings.has(pairing) or pairs.has(pairing.pair)
   }
 
-  next = with_pairs(trial, vote, pairs)
+  next = after_adding(trial, vote, pairs)
   before = count.tally(trial, vote).outcome()
   expected = count.full_house(trial.sitting, vote).outcome()
   if is_between(count.tally(next, vote).outcome(), before, expected) { trial = next }
 }
 
-fn with_pairs(book: Book, vote: Vote, pairs: [Pair]) -> Book {
+fn is_between(outcome: Outcome, a: Outcome, b: Outcome) -> Bool {
+  outcome == a or outcome == b or (outcome == :tied and a != b)
+}
+
+// A copy of the book, with these pairs added for this one vote.
+fn after_adding(book: Book, vote: Vote, pairs: [Pair]) -> Book {
   claim extends(book, result)
   claim every other in book.sitting.votes {
     other.id == vote.id or count.tally(result, other) == count.tally(book, other)
@@ -183,41 +191,42 @@ fn with_pairs(book: Book, vote: Vote, pairs: [Pair]) -> Book {
   next
 }
 
-fn is_between(outcome: Outcome, a: Outcome, b: Outcome) -> Bool {
-  outcome == a or outcome == b or (outcome == :tied and a != b)
+// The agreements that would turn the book into the trial copy.
+fn added_to(book: Book, trial: Book) -> List<Agreement> {
+  proved require extends(book, trial)
+  claim book.are_fair_together(result) and trial.is_result_of(book, result)
+  claim every agreement in result {
+    trial.pairings.any(pairing => pairing.pair == agreement.pair and not book.pairings.has(pairing))
+  }
+
+  added = trial.pairings[book.pairings.size..]
+  prove added.all_distinct(it => it)
+  found = by_pair(book.sitting, added)
+  prove every agreement in found {
+    added.has(Pairing { pair: agreement.pair, vote: agreement.votes[0] })
+  }
+
+  found
 }
 
-fn best_pairs(
-  book: Book,
-  vote: VoteId,
-  options: Options,
-  needs: Needs,
-  quota: Quota?,
-) -> List<Pair> {
-  claim every pair in result { options.has(pair) }
-
-  partners = Set.of(book.pairings.map(pairing => pairing.pair))
-  taken = Set.of(book.pairings
-    .filter(it => it.vote == vote)
-    .flat_map(it => [it.pair.government, it.pair.opposition]))
-  open =
-    options.filter((pair, _) => not taken.has(pair.government) and not taken.has(pair.opposition))
-  longest = open.values().map(votes => votes.size).max() else return []
-
-  // Being partners already outweighs having more votes in common, and priority outweighs both.
-  new_partner_cost = longest
-  priority_cost = 2 * longest * open.size
-  candidates = open.map((pair, votes) => {
-    ranks = Side.all.sum(side => Int(needs.priority(pair.on(side), vote)))
-    strangeness = if partners.has(pair) { 0 } else { new_partner_cost }
-    Candidate { pair, cost: (longest - votes.size) + strangeness + ranks * priority_cost }
-  })
-
-  cheapest_matching(candidates, quota)
+// The vote has a new result that isn't the expected one, or a tie on the way back to it.
+spec fn upsets(before: Book, after: Book, vote: Vote) -> Bool {
+  outcome = count.tally(after, vote).outcome()
+  count.is_upset(after, vote)
+    and outcome != count.tally(before, vote).outcome()
+    and not (outcome == :tied and count.is_upset(before, vote))
 }
 
-// Two books that hold the same agreements have the same results, whoever has leave.
-proof fn order_is_ignored(book: Book, agreements: [Agreement], a: Book, b: Book) {
+// The later book has the earlier one's pairings, and then perhaps some more.
+spec fn extends(earlier: Book, later: Book) -> Bool {
+  identical(later.sitting, earlier.sitting)
+    and later.pairings.size >= earlier.pairings.size
+    and later.pairings[..earlier.pairings.size] == earlier.pairings
+}
+
+// Two books that hold the same agreements have the same results, in whatever order they were
+// confirmed, and whoever has leave.
+proof fn order_and_leave_are_ignored(book: Book, agreements: [Agreement], a: Book, b: Book) {
   require a.is_result_of(book, agreements) and b.is_result_of(book, agreements)
   claim every vote in book.sitting.votes {
     count.tally(a, vote).outcome() == count.tally(b, vote).outcome()
