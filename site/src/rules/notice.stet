@@ -50,6 +50,11 @@ fn what_ended(pairs: Size, members: Size) -> Text {
 
 // The pairs that an edit has stopped from counting, each with the votes that it loses.
 fn ended_pairs(before: Book, after: Book) -> List<Agreement> {
+  claim every pairing: Pairing {
+    result.any(it => it.has(pairing))
+      == (before.pairings.has(pairing) and not pairing.counts(after.sitting))
+  }
+
   // A break or a handover edits nothing, so the pair that the whip herself ended isn't listed.
   claim if identical(before.sitting, after.sitting) { result.is_empty() }
 
