@@ -2,7 +2,7 @@ import test_tabs { BoundingBox, BrowserTab, css, open_tab }
 import ./helpers/actions { bar_vote, save_from_other_tab, set_safety_margin }
 import ./helpers/boxes { holds, window_of }
 import ./helpers/days { busy_day, open_full_day, open_twenty_pairs }
-import ./helpers/readers { counts, on_leave, results }
+import ./helpers/readers { counts, on_leave, recall_lines, results, with_verdict }
 
 with test_tabs
 
@@ -18,6 +18,33 @@ test "each vote shows its head count and its result" {
     == ["Carried by 2", "Defeated by 2", "Tied", "Carried by 2", "Carried by 1", "Carried by 2"]
   expect tab.texts(css(".upset .expected")) == ["Full House 31–30"]
   expect tab.texts(css(".vote-card .expected"))[0] == "Full House 32–29"
+}
+
+test "the example in README.md runs as shown" {
+  tab = open_tab("/")
+  expect tab.is_visible("5 of 11 members may leave") and counts(tab)[2] == "30–30"
+  expect tab.is_visible("The 14:30 vote would be tied, not carried. Away unpaired: Ada Thorne.")
+
+  tab.click("Confirm all 4")
+  expect tab.is_visible("7 of 11 members may leave") and counts(tab)[2] == "29–28"
+  expect with_verdict(tab, "must_stay") == ["Felix Marsh"] and counts(tab)[5] == "30–27"
+
+  tab.click("Set a safety margin")
+  tab.type("Safety margin", "2")
+  tab.click("Save")
+  tab.click("Grant leave to Felix Marsh")
+  expect tab.is_visible("8 of 11 members may leave") and counts(tab)[5] == "29–27"
+
+  tab.click("Slips")
+  expect tab.is_visible("11 permission slips") and tab.is_enabled("Print slips")
+  expect tab.texts(css(".slip:has(.partial) h3")) == ["Ada Thorne", "Cecily Vane", "Ivo Castell"]
+  expect tab.texts(css(".withheld time")) == ["16:00", "16:00", "16:00"]
+
+  tab.click("Recall list")
+  expect tab.is_visible("2 recalls") and tab.is_enabled("Print recall list")
+  expect recall_lines(tab).map(it => "{it.time()} {it.member}")
+    == ["16:00 Cecily Vane", "16:00 Ivo Castell"]
+  expect tab.texts(css(".beyond-recall li")) == ["Ada Thorne: 16:00"]
 }
 
 test "the picture of a vote has a dot for each head" {
