@@ -10,7 +10,7 @@ import ./rules/grants { Grant, by_member }
 import ./rules/house { MemberId, Vote, VoteId }
 import ./rules/naming
 import ./rules/notice { Notice }
-import ./rules/pairings { Agreement, Handover, Pair, Pairing, by_pair }
+import ./rules/pairings { Agreement, Handover, Pair }
 import ./rules/propose
 import ./rules/propose_leave
 import ./rules/sitting { Sitting }

@@ -1,14 +1,11 @@
 // What confirming, breaking or handing over a pair would do to each vote, before it's done.
 import ./book { Book }
 import ./count { Tally, attendance, full_house, tally }
-import ./grants { Grant, Leave, by_member }
-import ./house { Member, MemberId, Vote, VoteId }
-import ./margins
+import ./grants { Leave }
+import ./house { Vote }
 import ./notice
-import ./pairings { Agreement, Handover, Pair, Pairing, by_pair }
-import ./papers
+import ./pairings { Agreement, Handover, Pair, Pairing }
 import ./safety
-import ./sitting { Sitting }
 
 // One vote's count before and after a change, and what's expected of it in a full House.
 pub data Effect { vote: Vote, before: Tally, after: Tally, expected: Tally }

@@ -5,7 +5,6 @@ import ./grants { Grant }
 import ./house { Member, MemberId, Position, Vote }
 import ./pairings { Pairing }
 import ./safety
-import ./sitting { Sitting }
 import ./tellers {
   full_lobby, has_leave, has_pair, lobby_of, loose_from, missing_from, safety_margin_for,
   stays_away,

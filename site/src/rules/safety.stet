@@ -1,7 +1,7 @@
 // When leave without a pair is safe. The book keeps these rules, so they take its parts.
 import ./count { full_house }
 import ./grants { Grant }
-import ./house { Member, MemberId, Position, Vote, VoteId }
+import ./house { Member, Position, Vote }
 import ./pairings { Pairing, is_paired }
 import ./sitting { Sitting }
 import ./tellers { lobby_of }

@@ -4,7 +4,6 @@ import ./book { Book }
 import ./count { Tally }
 import ./handover
 import ./house { Member, Side }
-import ./pairings { Pair }
 import ./propose
 import ./propose_leave
 import ./sitting { Party }

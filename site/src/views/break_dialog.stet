@@ -2,7 +2,6 @@
 import widgets/dialog
 import ../desk
 import ../rules/effects
-import ../rules/notice
 import ../rules/pairings { Pair }
 import ./consequences { AffectedVotes, EndedLeave, Impact }
 import ./dialogs

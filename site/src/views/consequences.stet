@@ -3,13 +3,11 @@ import fields
 import icons { Icon }
 import extra/data_table
 import ../desk
-import ../rules/book { Book }
 import ../rules/count { Tally }
 import ../rules/effects { Effect, Preview }
 import ../rules/grants { Leave }
 import ../rules/house { MemberId, Vote }
 import ../rules/naming
-import ../rules/notice
 import ../rules/pairings { Agreement }
 
 // Which results would change if this were confirmed.

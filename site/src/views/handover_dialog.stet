@@ -2,11 +2,9 @@
 // would do before it's done.
 import widgets/dialog
 import ../desk
-import ../rules/book { Book }
-import ../rules/effects { Effect }
+import ../rules/effects
 import ../rules/handover
 import ../rules/house { MemberId, Side }
-import ../rules/notice
 import ../rules/pairings { Pair }
 import ./consequences { AffectedVotes, ChangedResults, EndedLeave }
 import ./dialogs

@@ -1,7 +1,6 @@
 // The lists beside the board, of pairs and of leave. Both parts take their look from
 // side_lists.css.
 import ../desk
-import ../rules/effects { Effect }
 import ../rules/grants { Grant, Leave }
 import ../rules/pairings { Agreement, Pair }
 import ./consequences { Consequences }
